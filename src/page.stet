@@ -1,9 +1,11 @@
 // A slotted page. Its directory says where in its heap each slot's record lies, so two copies can
 // hold the same records at quite different offsets.
+part page_image
 
 pub const slot_count = 64
 pub const capacity = 3312  // This is what the header and the directory leave for the heap.
 
+pub type PageNumber = distinct u32
 pub type Slot = Int where 0 <= it < slot_count
 pub type Version = Int where it >= 0
 pub type ByteCount = Int where 0 <= it <= capacity

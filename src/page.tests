@@ -27,7 +27,9 @@ test "a page can be filled to its last byte, and no further" {
 type FewSlots = Int where 0 <= it < 5
 type Step = put(FewSlots, Version, ByteCount?, u8) | rearrange(List<FewSlots>)
 
-test "a page agrees with a plain list of records" (steps: List<Step>) {
+test "a page agrees with a plain list of records, and reads back from its image" (
+  steps: List<Step>,
+) {
   var page = Page.empty(), model = List.filled(slot_count, Record {})
   for step in steps {
     match step {
@@ -45,5 +47,40 @@ test "a page agrees with a plain list of records" (steps: List<Step>) {
     }
 
     for slot, expected in model { expect page.get(slot) == expected }
+    expect Page.decode(page.encode(PageNumber(1)), PageNumber(1)) == page
   }
+}
+
+expect heap_start + capacity == image_size
+
+fn sample_page() -> Page {
+  var page = Page.empty()
+  page.put(63, record(Int.max_value(), "last"))
+  page.put(0, record(1, "first"))
+  page.put(1, record(2, ""))
+  page.put(2, Record { version: 3 })
+  page
+}
+
+test "an image is only accepted as the page that it was made from" {
+  image = sample_page().encode(PageNumber(7))
+  expect Page.decode(image, PageNumber(7)) == sample_page()
+  expect Page.decode(image, PageNumber(8)) is none
+  expect Page.decode(image[..4095], PageNumber(7)) is none
+}
+
+test "a change to any byte of an image is noticed" {
+  image = sample_page().encode(PageNumber(7))
+  for at in 0..image.size {
+    var damaged = copy image
+    damaged[at] ^= 1
+    expect Page.decode(damaged, PageNumber(7)) is none
+  }
+}
+
+test "a directory that points outside the heap is refused, even with a good checksum" {
+  var image = sample_page().encode(PageNumber(7))
+  image.store_le16(header_size + 8, 5)
+  image.store_le32(0, crc.crc32c(0, image[4..]))
+  expect Page.decode(image, PageNumber(7)) is none
 }
