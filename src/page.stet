@@ -53,6 +53,22 @@ pub fn Page.get(self, slot: Slot) -> Record {
   Record { version: entry.version, value: copy @heap[extent.offset..extent.offset + extent.size] }
 }
 
+// Returns each slot's record, in the order of the slots.
+pub fn Page.records(self) -> List<Record> {
+  claim result.size == slot_count and every slot: Slot { result[slot] == @get(slot) }
+  claim result.sum(record => Int(record.size())) == @used_bytes() <= capacity
+
+  var records = List<Record>()
+  for slot in 0..slot_count {
+    invariant records.sum(record => Int(record.size()))
+      == @directory[..slot].sum(entry => Int(entry.size()))
+
+    records.push(@get(slot))
+  }
+
+  records
+}
+
 pub fn Page.extent(self, slot: Slot) -> Extent? { @directory[slot].extent }
 
 pub fn Page.used_bytes(self) -> Int { @directory.sum(entry => Int(entry.size())) }

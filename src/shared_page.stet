@@ -1,0 +1,185 @@
+// What the server knows about one page: its merged records, the latest committed ones, who has
+// claimed each, and who has been granted its free bytes. Nothing here touches a file.
+import ./page { ByteCount, Page, Record, Slot, capacity, slot_count }
+
+pub type ClientName = Text
+
+pub type Refusal =
+  | claimed_by(ClientName)
+  | not_claimed
+  | wrong_version
+  | not_enough_free(free: Int)
+  | grant_too_small(missing: Int)
+
+// `committed` is ahead of `merged` from a commit until a copy brings that record back. `draft` is
+// the holder's latest log entry, which isn't committed yet.
+pub data SlotState {
+  merged: Record,
+  committed: Record,
+  holder: ClientName? = none,
+  draft: Record? = none,
+}
+
+// The bytes that an edit needs from its client's grant.
+pub fn growth(committed: Record, edited: Record) -> ByteCount {
+  max(edited.size() - committed.size(), 0)
+}
+
+fn SlotState.draft_growth(self) -> ByteCount {
+  if @draft is some(draft) { growth(@committed, draft) } else { 0 }
+}
+
+// A record that has shrunk keeps its old room until it's merged. Copies arrive in any order, so the
+// larger version may have to share the merged page with whatever is committed next.
+fn SlotState.reserved(self) -> Int { max(@merged.size(), @committed.size()) + @draft_growth() }
+
+spec fn SlotState.largest_size(self) -> Int {
+  max(max(@merged.size(), @committed.size()), if @draft is some(draft) { draft.size() } else { 0 })
+}
+
+spec fn SlotState.is_consistent(self) -> Bool {
+  (@merged == @committed or @merged.version < @committed.version)
+    and if @draft is some(draft) {
+      @holder is not none and draft.version == @committed.version + 1
+    }
+}
+
+// `grants` has the bytes that each client has been granted and that its drafts haven't used.
+pub type SharedPage {
+  pub readonly slots: List<SlotState>,
+  pub readonly grants: Map<ClientName, ByteCount> = Map(),
+}
+  claim @slots.size == slot_count
+  claim every state in @slots { state.is_consistent() }
+  claim @slots.sum(state => state.reserved()) + @grants.values().sum() <= capacity
+
+  // Only a commit changes which record is committed.
+  claim every method except [commit] {
+    every slot in 0..slot_count { @slots[slot].committed == old @slots[slot].committed }
+  }
+
+// The page has room even if every client uses all of its grant, and each slot ends up with the
+// largest of its versions.
+pub proof fn grants_fit_together(shared: SharedPage) {
+  claim shared.slots.sum(state => state.largest_size()) + shared.grants.values().sum() <= capacity
+
+  sum_le(shared.slots, state => state.largest_size(), state => state.reserved())
+}
+
+pub fn SharedPage.new(stored: Page) -> SharedPage {
+  claim every slot: Slot {
+    result.slots[slot] == SlotState { merged: stored.get(slot), committed: stored.get(slot) }
+  }
+
+  SharedPage {
+    slots: stored.records().map(record => SlotState { merged: record, committed: record }),
+  }
+}
+
+pub fn SharedPage.free_bytes(self) -> Int {
+  capacity - @slots.sum(state => state.reserved()) - @grants.values().sum(count => Int(count))
+}
+
+pub fn SharedPage.unused_grant(self, client: Str) -> ByteCount { @grants.get(client) else 0 }
+
+// Returns the latest committed record, which the client has to base its edits on.
+pub fn SharedPage.claim_record(edit self, client: Str, slot: Slot) -> Record {
+  claim fails == (old @slots[slot].holder is some(holder) and holder != client)
+  claim if fails { identical(self, old self) } else { result == @slots[slot].committed }
+  claim if succeeds { @slots[slot].holder == client }
+  claim @only_changed_for(old self, client)
+
+  edit state = @slots[slot]
+  if state.holder is some(holder) and holder != client { fail Refusal.claimed_by(holder) }
+
+  state.holder = client
+  state.committed
+}
+
+// Adds to the client's grant.
+pub fn SharedPage.grant(edit self, client: Str, count: Size) {
+  claim fails == (count > old @free_bytes())
+  claim if fails { identical(self, old self) }
+  claim if succeeds {
+    @unused_grant(client) == (old self).unused_grant(client) + count
+  }
+
+  claim @only_changed_for(old self, client)
+
+  free = @free_bytes()
+  if count > free { fail Refusal.not_enough_free(free) }
+
+  @grants[client] = @unused_grant(client) + count
+}
+
+// Takes a log entry as the slot's draft. The draft that it replaces gives its bytes back.
+pub fn SharedPage.accept_entry(edit self, client: Str, slot: Slot, record: Record) {
+  spec before = old @slots[slot]
+  claim succeeds
+    == (before.holder == client
+      and record.version == before.committed.version + 1
+      and growth(before.committed, record)
+        <= (old self).unused_grant(client) + before.draft_growth())
+  claim if fails { identical(self, old self) }
+  claim if succeeds {
+    @slots == (old @slots).with_item_at(slot, SlotState { ..before, draft: record })
+  }
+
+  claim @only_changed_for(old self, client)
+
+  state = @slots[slot]
+  if state.holder != client { fail Refusal.not_claimed }
+  if record.version - 1 != state.committed.version { fail Refusal.wrong_version }
+
+  left = @unused_grant(client) + state.draft_growth() - growth(state.committed, record)
+  if left < 0 { fail Refusal.grant_too_small(-left) }
+
+  @slots[slot].draft = record
+  @grants[client] = left
+}
+
+// Commits the client's drafts, and ends its claims and its grant.
+pub fn SharedPage.commit(edit self, client: Str) {
+  claim every slot, before in old @slots {
+    if before.holder == client {
+      @slots[slot]
+        == SlotState { merged: before.merged, committed: before.draft else before.committed }
+    }
+  }
+
+  claim not @grants.has(client) and @only_changed_for(old self, client)
+
+  for slot in 0..slot_count {
+    edit state = @slots[slot]
+    if state.holder == client {
+      state = SlotState { merged: state.merged, committed: state.draft else state.committed }
+    }
+  }
+
+  @grants.swap_remove(client)
+}
+
+// Drops the client's drafts, and ends its claims and its grant.
+pub fn SharedPage.release(edit self, client: Str) {
+  claim every state in @slots { state.holder != client }
+  claim not @grants.has(client) and @only_changed_for(old self, client)
+
+  for slot in 0..slot_count {
+    edit state = @slots[slot]
+    if state.holder == client {
+      state = SlotState { merged: state.merged, committed: state.committed }
+    }
+  }
+
+  @grants.swap_remove(client)
+}
+
+// Other clients' claims, drafts and grants are as they were, and so are the records under them.
+spec fn SharedPage.only_changed_for(self, before: SharedPage, client: Str) -> Bool {
+  (every slot, state in before.slots {
+    if state.holder is some(holder) and holder != client { @slots.get(slot) == state }
+  })
+    and every other: ClientName {
+      other == client or @grants.get(other) == before.grants.get(other)
+    }
+}
