@@ -47,6 +47,24 @@ pub fn Page.empty() -> Page {
   Page {}
 }
 
+// Lays out a record for each slot, in the order of the slots.
+pub fn Page.of(records: [Record]) -> Page {
+  proved require records.size == slot_count
+  proved require records.sum(record => Int(record.size())) <= capacity
+  claim every slot: Slot { result.get(slot) == records[slot] }
+
+  var page = Page {}
+  for slot, record in records {
+    invariant page.heap.size == records[..slot].sum(each => Int(each.size()))
+    invariant every done in 0..slot { page.get(done) == records[done] }
+    invariant every later in slot..slot_count { page.directory[later] == DirectoryEntry {} }
+
+    page.append(slot, record)
+  }
+
+  page
+}
+
 pub fn Page.get(self, slot: Slot) -> Record {
   entry = @directory[slot]
   extent = entry.extent else return Record { version: entry.version }

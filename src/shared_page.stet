@@ -58,6 +58,15 @@ pub type SharedPage {
     every slot in 0..slot_count { @slots[slot].committed == old @slots[slot].committed }
   }
 
+  // A merged record is only ever replaced by the committed one, which is newer.
+  claim every method {
+    every slot, before in old @slots {
+      @slots[slot].merged == before.merged
+        or (@slots[slot].merged == before.committed
+          and before.committed.version > before.merged.version)
+    }
+  }
+
 // The page has room even if every client uses all of its grant, and each slot ends up with the
 // largest of its versions.
 pub proof fn grants_fit_together(shared: SharedPage) {
@@ -172,6 +181,81 @@ pub fn SharedPage.release(edit self, client: Str) {
   }
 
   @grants.swap_remove(client)
+}
+
+// What a merge did with a slot in which the copy differed from the merged page.
+pub type Verdict = merged | outdated | uncommitted
+
+// Merges a copy slot by slot, so its layout doesn't matter. A client can send anything, and an edit
+// that was dropped has the same version as the next one that's committed, so a record is only taken
+// if its value matches the log's too.
+pub fn SharedPage.merge(edit self, returned: Page) -> List<(Slot, Verdict)> {
+  claim every slot, before in old @slots {
+    @slots[slot]
+      == if returned.get(slot) == before.committed {
+        SlotState { ..before, merged: before.committed }
+      } else {
+        before
+      }
+  }
+
+  claim identical(@grants, old @grants)
+
+  var verdicts = List<(Slot, Verdict)>()
+  for slot in 0..slot_count {
+    record = returned.get(slot)
+    edit state = @slots[slot]
+    if record == state.merged { continue }
+
+    if record == state.committed {
+      state.merged = record
+      verdicts.push((slot, :merged))
+    } else if record.version < state.committed.version {
+      verdicts.push((slot, :outdated))
+    } else {
+      verdicts.push((slot, :uncommitted))
+    }
+  }
+
+  verdicts
+}
+
+// Merges the committed records that no copy has brought back, and returns their slots.
+pub fn SharedPage.rebuild(edit self) -> List<Slot> {
+  claim every slot, before in old @slots {
+    @slots[slot] == SlotState { ..before, merged: before.committed }
+  }
+
+  @merge(@committed_page()).map(((slot, _)) => slot)
+}
+
+pub fn SharedPage.merged_page(self) -> Page {
+  claim every slot: Slot { result.get(slot) == @slots[slot].merged }
+
+  proof sum_le(@slots, state => Int(state.merged.size()), state => state.reserved())
+  Page.of(@slots.map(state => state.merged))
+}
+
+// This is what a client fetches, so that it sees a commit whose copy is still on its way.
+pub fn SharedPage.committed_page(self) -> Page {
+  claim every slot: Slot { result.get(slot) == @slots[slot].committed }
+
+  proof sum_le(@slots, state => Int(state.committed.size()), state => state.reserved())
+  Page.of(@slots.map(state => state.committed))
+}
+
+// Two copies give the same page in either order, and a copy that arrives twice changes nothing
+// more.
+pub fn arrival_order_is_ignored(shared: SharedPage, first: Page, second: Page) -> Bool {
+  claim result
+
+  var forward = copy shared, backward = copy shared
+  _ = forward.merge(first)
+  _ = forward.merge(second)
+  _ = backward.merge(second)
+  _ = backward.merge(first)
+  _ = backward.merge(second)
+  forward.slots == backward.slots
 }
 
 // Other clients' claims, drafts and grants are as they were, and so are the records under them.

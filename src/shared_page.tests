@@ -43,3 +43,53 @@ test "an entry has to fit in its grant, and a smaller one gives bytes back" {
   shared.accept_entry("ann", 0, record(1, "a"))
   expect shared.unused_grant("ann") == 3
 }
+
+// Fetches the page, edits one record, and sends its log entry. Returns the edited copy.
+fn edited_copy(edit shared: SharedPage, client: Str, slot: Slot, text: Str) -> Page {
+  var local = shared.committed_page()
+  base = shared.claim_record(client, slot)
+  edited = record(base.version + 1, text)
+  shared.grant(client, growth(base, edited))
+  shared.accept_entry(client, slot, edited)
+  local.put(slot, edited)
+  local
+}
+
+test "copies with different layouts are merged by slot" {
+  var shared = empty()
+  from_ann = edited_copy(edit shared, "ann", 0, "ann's")
+  from_bob = edited_copy(edit shared, "bob", 1, "bob's")
+  expect from_ann.extent(0) == from_bob.extent(1)
+
+  shared.commit("ann")
+  shared.commit("bob")
+  expect shared.merge(from_bob) == [(1, Verdict.merged)]
+  expect shared.merge(from_ann) == [(0, Verdict.merged), (1, Verdict.outdated)]
+  expect shared.merged_page().records()[..2] == [record(1, "ann's"), record(1, "bob's")]
+}
+
+test "a dropped edit isn't mistaken for a committed one of the same version" {
+  var shared = empty()
+  dropped = edited_copy(edit shared, "ann", 0, "dropped")
+  expect shared.merge(dropped) == [(0, Verdict.uncommitted)]
+  shared.release("ann")
+
+  _ = edited_copy(edit shared, "bob", 0, "kept")
+  shared.commit("bob")
+  expect shared.merge(dropped) == [(0, Verdict.uncommitted)]
+  expect shared.rebuild() == [0]
+  expect shared.merged_page().get(0) == record(1, "kept")
+}
+
+test "the bytes of a record that shrank are free once it's merged" {
+  var shared = empty()
+  large = edited_copy(edit shared, "ann", 0, "x".repeat(3312))
+  shared.commit("ann")
+  _ = shared.merge(large)
+
+  small = edited_copy(edit shared, "ann", 0, "x")
+  shared.commit("ann")
+  expect shared.free_bytes() == 0
+  _ = shared.merge(small)
+  expect shared.free_bytes() == 3311
+}
