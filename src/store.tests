@@ -1,0 +1,82 @@
+import system { FakeDisk }
+import ./history { Address }
+
+with Fs, Disk, FileInfo, FileControl = FakeDisk.new()
+
+fn record(version: Int, text: Str) -> Record { Record { version, value: copy text.bytes } }
+
+fn entry(client: Str, number: u32, slot: Slot, take value: Record) -> Entry {
+  address = Address { page: PageNumber(number), slot }
+  Entry { client, change: Edit { address, record: value } }
+}
+
+fn save_record(store: Store, number: u32, slot: Slot, value: Record) {
+  var stored = Page.empty()
+  stored.put(slot, value)
+  store.save_page(PageNumber(number), stored)
+}
+
+test "recovery redoes what the pages lack, and abandons what wasn't committed" {
+  store = Store.open("db")
+  unfinished = entry("bob", 1, 5, record(1, "unfinished"))
+  _ = store.replace_log([
+    :sent(entry("ann", 0, 0, record(1, "merged"))),
+    :sent(entry("ann", 1, 2, record(1, "logged"))),
+    :sent(unfinished),
+    :committed("ann"),
+  ])
+  save_record(store, 0, 0, record(1, "merged"))
+  expect store.abandoned_edits() == [unfinished]
+
+  expect store.recover().recovery == Recovery {
+    rebuilt: [RebuiltPage { number: PageNumber(1), slots: [2] }],
+    abandoned: [unfinished],
+  }
+
+  expect store.read_page(PageNumber(1)).get(2) == record(1, "logged")
+  expect store.read_page(PageNumber(1)).get(5) == Record {}
+
+  again = store.recover()
+  expect again.recovery == Recovery { rebuilt: [], abandoned: [] }
+    and again.abandoned == [unfinished]
+}
+
+test "a log that's older than a page doesn't undo it" {
+  store = Store.open("db")
+  _ = store.replace_log([:unmerged(entry("ann", 0, 0, record(1, "old")).change)])
+  save_record(store, 0, 0, record(2, "new"))
+  expect store.recover().recovery.rebuilt.is_empty()
+  expect store.read_page(PageNumber(0)).get(0) == record(2, "new")
+}
+
+test "pages are visited in order, whether they're in a file or only in the log" {
+  store = Store.open("db")
+  _ = store.replace_log([:unmerged(entry("ann", 9, 0, record(1, "logged")).change)])
+  save_record(store, 10, 0, record(1, "saved"))
+
+  var seen = List<(u32, Record)>()
+  store.each_page((number, found) => seen.push((u32(number), found.get(0))))
+  expect seen == [(u32(9), record(1, "logged")), (u32(10), record(1, "saved"))]
+}
+
+test "damage is refused, and not taken for an empty store" {
+  store = Store.open("db")
+  save_record(store, 0, 0, record(1, "x".repeat(3000)))
+  expect store.recover() fails StoreError.missing_log
+
+  _ = store.replace_log([:unmerged(entry("ann", 0, 1, record(1, "y".repeat(3000))).change)])
+  expect store.recover() fails StoreError.damaged_page(PageNumber(0))
+
+  io.save("db/pages/0", "not a page")
+  expect store.read_page(PageNumber(0)) fails StoreError.damaged_page(PageNumber(0))
+
+  io.save("db/log", "not a log")
+  expect store.recover() fails StoreError.damaged_log
+}
+
+test "a store has one server at a time" {
+  expect Store.open_to_read("db") fails StoreError.no_store
+  _store = Store.open("db")
+  expect Store.open("db") fails StoreError.in_use
+  expect Store.open_to_read("db") fails StoreError.in_use
+}
