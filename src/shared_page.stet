@@ -91,6 +91,19 @@ pub fn SharedPage.free_bytes(self) -> Int {
 
 pub fn SharedPage.unused_grant(self, client: Str) -> ByteCount { @grants.get(client) else 0 }
 
+pub fn SharedPage.is_merged(self) -> Bool { @slots.all(state => state.merged == state.committed) }
+
+// Returns whether the merged page alone is enough to make this one again.
+pub fn SharedPage.is_idle(self) -> Bool {
+  claim if result {
+    @grants.is_empty() and every state in @slots {
+      state == SlotState { merged: state.merged, committed: state.merged }
+    }
+  }
+
+  @grants.is_empty() and @is_merged() and @slots.all(state => state.holder is none)
+}
+
 // Returns the latest committed record, which the client has to base its edits on.
 pub fn SharedPage.claim_record(edit self, client: Str, slot: Slot) -> Record {
   claim fails == (old @slots[slot].holder is some(holder) and holder != client)
