@@ -1,0 +1,148 @@
+// Runs a script's steps on one server and its simulated clients, and says what each step did.
+import ./client { Client, Mistake }
+import ./page { Image, PageNumber }
+import ./script { Action, Step }
+import ./server { DamagedCopy, Server }
+import ./shared_page { ClientName, Refusal }
+import ./store { Recovery }
+import ./wording { page_name, place }
+
+// A copy that's on its way. It outlives any kill, and can be delivered late or many times.
+data PostedCopy { number: PageNumber, image: Image }
+
+type Unknown = client(ClientName) | label(Text)
+
+pub unique type Simulation {
+  host: Server,
+  clients: Map<ClientName, Client> = Map(),
+  posted: Map<Text, PostedCopy> = Map(),
+  pub readonly refusals: Int = 0,
+}
+
+// Also returns the report of the recovery, if the last run was killed.
+pub fn Simulation.start(folder: Path) -> (Simulation, Text) {
+  (host, recovery) = Server.start(folder)
+  (Simulation { host }, report(recovery))
+}
+
+// Returns the lines to print. A step that's refused says why, and changes nothing.
+pub fn Simulation.run(edit self, step: Step) -> Text {
+  @attempt(step) catch problem {
+    reason = match problem {
+      Refusal(refusal) => wording.refusal(refusal)
+      Mistake(:not_fetched(number)) => "fetch {page_name(number)} first"
+      Mistake(:no_transaction) => "nothing is claimed or reserved"
+      Unknown(:client(name)) => "no client is called {name}"
+      Unknown(:label(label)) => "no copy was posted as {label}"
+      DamagedCopy(_) => panic("a simulated client's images are whole")
+      else => fail problem
+    }
+
+    @refusals += 1
+    say(if step is :client(name, _) { name } else { "server" }, ["refused: {reason}"])
+  }
+}
+
+// Ends the run as if everyone were killed, which leaves every commit in its page's file.
+pub fn Simulation.stop(edit self) -> Text { @restart_server() }
+
+fn Simulation.attempt(edit self, step: Step) -> Text {
+  match step {
+    :client(name, action) => @act(name, action)
+    :deliver(label) => {
+      posted = @posted.get(label) else fail Unknown.label(label)
+      deliver(edit @host, posted.number, posted.image)
+    }
+    :show(number) => {
+      shared = @host.page(number)
+      free = shared.free_bytes().with_noun("free byte", "free bytes")
+      say("server", ["{page_name(number)} has {free}"]) + indent(wording.server_view(shared))
+    }
+    :abandoned => {
+      count = @host.abandoned.size.with_noun("abandoned edit", "abandoned edits")
+      say("server", [count]) + indent(@host.abandoned.map(wording.abandoned))
+    }
+    :checkpoint => {
+      @host.checkpoint()
+      say("server", ["wrote a checkpoint"])
+    }
+    :kill_client(name) => {
+      killed = @clients.swap_remove(name) else fail Unknown.client(name)
+      say(name, ["killed{unsent_note(killed)}"]) + report(@host.recover_client(name))
+    }
+    :kill_server => say("server", ["killed and restarted"]) + @restart_server()
+  }
+}
+
+fn Simulation.restart_server(edit self) -> Text {
+  var output = report(@host.restart())
+  for name in @clients.keys().sorted() {
+    edit user = @clients[name]
+    if not user.has_transaction() { continue }
+
+    output.add(say(name, ["lost its claims and grants{unsent_note(user)}"]))
+    user.forget_transaction(@host)
+  }
+
+  output
+}
+
+fn Simulation.act(edit self, name: Str, action: Action) -> Text {
+  edit user = @clients.get_or_insert_by(name, () => Client.new(name))
+  outcome = match action {
+    :fetch(number) => {
+      user.fetch(@host, number)
+      "fetched {page_name(number)}"
+    }
+    :look(number) => return say(name, ["copy of {page_name(number)}"])
+      + indent(wording.layout(user.copy_of(number)))
+    :claim_record(address) =>
+      "claimed {place(address)} {wording.record(user.claim_record(edit @host, address))}"
+    :reserve(number, count) => {
+      total = user.reserve(edit @host, number, count)
+      "holds a grant of {total.with_noun("byte", "bytes")} on {page_name(number)}"
+    }
+    :put(address, value) => {
+      user.write(@host, address, value)
+      "wrote {place(address)}"
+    }
+    :delete(address) => {
+      user.write(@host, address, none)
+      "deleted {place(address)}"
+    }
+    :rearrange(number, leading) => {
+      user.rearrange(number, leading)
+      "rearranged {page_name(number)}"
+    }
+    :send => "sent {user.send(edit @host).with_noun("log entry", "log entries")}"
+    :commit => "committed {user.commit(edit @host).with_noun("record", "records")}"
+    :abort => {
+      user.abort(edit @host)
+      "aborted"
+    }
+    :return_copy(number) => return deliver(edit @host, number, user.image_of(number))
+    :post(number, label) => {
+      @posted[label] = PostedCopy { number, image: user.image_of(number) }
+      "posted {page_name(number)} as {label}"
+    }
+  }
+
+  say(name, [outcome])
+}
+
+fn deliver(edit host: Server, number: PageNumber, image: [u8]) -> Text {
+  say("server", [wording.merge(number, host.merge(number, image))])
+}
+
+// The server never saw these edits, so it can't list them.
+fn unsent_note(user: Client) -> Text {
+  if user.unsent.is_empty() { return "" }
+
+  ", with {user.unsent.size.with_noun("edit", "edits")} never sent"
+}
+
+fn report(recovery: Recovery) -> Text { say("server", wording.recovery(recovery)) }
+
+fn say(speaker: Str, lines: [Text]) -> Text { lines.map(line => "{speaker}: {line}\n").join("") }
+
+fn indent(lines: [Text]) -> Text { lines.map(line => "  {line}\n").join("") }

@@ -1,0 +1,100 @@
+// How records, pages, merges and recoveries are put into words.
+import json
+import printf
+import ./history { Address, Entry }
+import ./page { Page, PageNumber, Record, Slot }
+import ./shared_page { Refusal, SharedPage, Verdict }
+import ./store { Recovery }
+
+pub fn page_name(number: PageNumber) -> Text { "page {u32(number)}" }
+
+pub fn place(address: Address) -> Text { "{page_name(address.page)} slot {address.slot}" }
+
+pub fn record(shown: Record) -> Text {
+  value = shown.value
+    else return if shown.version == 0 { "empty" } else { "v{shown.version} deleted" }
+  "v{shown.version} {printf.replace_control_chars(json.encode(value.utf8_lossy()))}"
+}
+
+expect record(Record { version: 2, value: copy "a\t\"b\"".bytes }) == `v2 "a\t\"b\""`
+
+pub fn abandoned(entry: Entry) -> Text {
+  "abandoned by {entry.client}: {place(entry.change.address)} {record(entry.change.record)}"
+}
+
+pub fn refusal(reason: Refusal) -> Text {
+  match reason {
+    :claimed_by(holder) => "{holder} has claimed that record"
+    :not_claimed => "claim that record first"
+    :wrong_version => "the edit isn't based on the committed record"
+    :not_enough_free(free) => "the page has only {free.with_noun("free byte", "free bytes")}"
+    :grant_too_small(missing) => "reserve {missing.with_noun("more byte", "more bytes")} first"
+  }
+}
+
+// A client's copy, with the offset of each record.
+pub fn layout(local: Page) -> List<Text> {
+  var lines = List<Text>()
+  for slot, found in local.records() {
+    if found.version == 0 { continue }
+
+    offset = if local.extent(slot) is some(extent) { " at offset {extent.offset}" } else { "" }
+    lines.push("slot {slot} {record(found)}{offset}")
+  }
+
+  lines
+}
+
+// The merged page, with what's committed, claimed and granted on top of it.
+pub fn server_view(shared: SharedPage) -> List<Text> {
+  var lines = List<Text>()
+  for slot, state in shared.slots {
+    if state.committed.version == 0 and state.holder is none { continue }
+
+    var line = "slot {slot} {record(state.merged)}"
+    if state.committed != state.merged { line.add(", awaiting {record(state.committed)}") }
+    if state.holder is some(holder) { line.add(", claimed by {holder}") }
+    if state.draft is some(draft) { line.add(", uncommitted {record(draft)}") }
+    lines.push(line)
+  }
+
+  for client in shared.grants.keys().sorted() {
+    unused = shared.unused_grant(client)
+    lines.push("{client} has {unused.with_noun("granted byte", "granted bytes")} left")
+  }
+
+  lines
+}
+
+pub fn merge(number: PageNumber, verdicts: [(Slot, Verdict)]) -> Text {
+  var parts = List<Text>()
+  for verdict in Verdict.all {
+    matching = verdicts.filter(((_, given)) => given == verdict).map(((slot, _)) => slot)
+    if not matching.is_empty() { parts.push("{verb(verdict)} {slots(matching)}") }
+  }
+
+  "{page_name(number)}: {if parts.is_empty() { "nothing to merge" } else { parts.join("; ") }}"
+}
+
+table verb(verdict: Verdict) -> Str {
+  :merged      => "merged"
+  :outdated    => "ignored outdated"
+  :uncommitted => "ignored uncommitted"
+}
+
+pub fn recovery(done: Recovery) -> List<Text> {
+  var lines = List<Text>()
+  if done.has_torn_end {
+    lines.push("dropped an unfinished write at the end of the log")
+  }
+
+  for rebuilt in done.rebuilt {
+    lines.push("rebuilt {page_name(rebuilt.number)} {slots(rebuilt.slots)} from the log")
+  }
+
+  lines + done.abandoned.map(abandoned)
+}
+
+fn slots(numbers: [Slot]) -> Text {
+  "{if numbers.size == 1 { "slot" } else { "slots" }} {numbers.map(slot => "{slot}").join(", ")}"
+}
