@@ -1,4 +1,8 @@
+import random
 import system { FakeDisk }
+import ./history { Address }
+import ./model { Model, lookup }
+import ./page { Page, Record, Slot }
 
 with Fs, Disk, FileInfo, FileControl = FakeDisk.new()
 
@@ -141,4 +145,95 @@ test "a refusal says what's in the way" {
     > kill cat
     server: refused: no client is called cat
     """)
+}
+
+const names: List<Text> = ["ann", "bob", "cat"]
+const page_count = 2
+const slots_in_use = 4
+
+// Few records, of sizes that soon fill a page, so that clients keep getting in each other's way.
+fn random_steps(edit rng: random.Rng) -> List<Step> {
+  name = names[rng.below(names.size)]
+  number = PageNumber(u32(rng.below(page_count)))
+  address = Address { page: number, slot: rng.below(slots_in_use) }
+  size = [1, 6, 828, 1656, 3312][rng.below(5)]
+  text = List.filled(size, 'a' + u8(rng.below(3)))
+  label = "copy{rng.below(4)}"
+  actions: List<Action> = match rng.below(50) {
+    0 => return [:kill_server]
+    1 => return [:kill_client(name)]
+    2 => return [:checkpoint]
+    3..=7 => return [:deliver(label)]
+    8..=12 => [:fetch(number)]
+    13..=22 => [:claim_record(address), :reserve(number, size), :put(address, text)]
+    23..=26 => [:claim_record(address), :put(address, text)]
+    27..=28 => [:claim_record(address), :delete(address)]
+    29 => [:put(address, text)]
+    30..=31 => [:rearrange(number, [address.slot])]
+    32..=35 => [:send]
+    36..=41 => [:commit]
+    42 => [:abort]
+    43..=45 => [:return_copy(number)]
+    else => [:post(number, label)]
+  }
+
+  actions.map(action => Step.client(name, action))
+}
+
+// Takes a step in both, and expects them to agree on whether it's allowed.
+fn step_both(edit world: Simulation, edit expected: Model, step: Step) {
+  is_known = match step {
+    :deliver(label) => world.posted.has(label)
+    :kill_client(name) => world.clients.has(name)
+    else => true
+  }
+
+  refusals = world.refusals
+  _ = world.run(step)
+  is_allowed = is_known and expected.apply(step)
+  expect (world.refusals == refusals) == is_allowed
+  if not is_allowed { return }
+
+  if step is :client(name, :return_copy(number)) {
+    expected.arrive(number, world.clients[name].copy_of(number).records())
+  } else if step is :deliver(label) {
+    posted = world.posted[label]
+    arrived = Page.decode(posted.image, posted.number) else panic("a damaged copy")
+    expected.arrive(posted.number, arrived.records())
+  }
+}
+
+fn expect_agreement(world: Simulation, expected: Model) {
+  expect world.host.abandoned == expected.abandoned
+  for index in 0..page_count {
+    number = PageNumber(u32(index))
+    shared = world.host.page(number)
+    saved =
+      Fs.files.get("db/pages/{index}").map(image => Page.decode(image, number)) else Page.empty()
+    expect shared.free_bytes() == expected.free_bytes(number)
+    for slot in 0..slots_in_use {
+      address = Address { page: number, slot }
+      committed = lookup(expected.committed, address)
+      expect shared.slots[slot].committed == committed
+      expect saved?.get(slot) == lookup(expected.merged, address)
+      if expected.holders.get(address) is some(name) {
+        own = expected.edited.get(address) else committed
+        expect world.clients[name].copy_of(number).get(slot) == own
+      }
+    }
+  }
+}
+
+test "three clients' interleaved steps agree with the model" (seed: u64) {
+  set_time_limit(120s)
+  var world = Simulation.start("db").0, expected = Model {}, rng = random.new(seed)
+  for _ in 0..200 {
+    for step in random_steps(edit rng) {
+      step_both(edit world, edit expected, step)
+      expect_agreement(world, expected)
+    }
+  }
+
+  step_both(edit world, edit expected, :kill_server)
+  expect_agreement(world, expected)
 }

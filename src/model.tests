@@ -1,0 +1,129 @@
+// A slow and plain model of the rules, with no pages' layouts, no log and no files. It shares only
+// data types with the real code.
+import ./history { Address, Edit, Entry }
+import ./page { PageNumber, Record, Value }
+import ./script { Action, Step }
+
+pub data Model {
+  committed: Map<Address, Record> = Map(),
+  merged: Map<Address, Record> = Map(),
+  holders: Map<Address, Text> = Map(),
+  edited: Map<Address, Record> = Map(),
+  sent: Map<Address, Record> = Map(),
+  granted: Map<(Text, PageNumber), Int> = Map(),
+  fetched: Set<(Text, PageNumber)> = Set(),
+  abandoned: List<Entry> = [],
+}
+
+pub fn lookup(records: Map<Address, Record>, address: Address) -> Record {
+  records.get(address) else Record {}
+}
+
+fn length(record: Record) -> Int { record.value?.size else 0 }
+
+pub fn Model.free_bytes(self, number: PageNumber) -> Int {
+  var free = 3312
+  for address, record in @committed {
+    if address.page == number {
+      free -= max(length(record), length(lookup(@merged, address)))
+    }
+  }
+
+  for (_, granted_on), count in @granted {
+    if granted_on == number { free -= count }
+  }
+
+  free
+}
+
+// A copy has arrived with these records.
+pub fn Model.arrive(edit self, number: PageNumber, records: [Record]) {
+  for address, record in @committed {
+    if address.page == number and records[address.slot] == record { @merged[address] = record }
+  }
+}
+
+// Returns whether the step is allowed. The caller passes any copy that it returns to `arrive`.
+pub fn Model.apply(edit self, step: Step) -> Bool {
+  match step {
+    :client(name, action) => return @act(name, action)
+    :kill_client(name) => {
+      @abandon(name)
+      @fetched.retain(((owner, _)) => owner != name)
+    }
+    :kill_server => {
+      for name in @holders.values().sorted() { @abandon(name) }
+      @granted.clear()
+      @merged = @committed
+    }
+    :deliver(_) | :show(_) | :abandoned | :checkpoint => {}
+  }
+
+  true
+}
+
+fn Model.act(edit self, name: Text, action: Action) -> Bool {
+  match action {
+    :fetch(number) => _ = @fetched.add((name, number))
+    :look(number) | :rearrange(number, _) | :return_copy(number) | :post(number, _) =>
+      return @fetched.has((name, number))
+    :claim_record(address) => {
+      if not @fetched.has((name, address.page)) { return false }
+      if @holders.get_or_insert(address, name) != name { return false }
+    }
+    :reserve(number, count) => {
+      if not @fetched.has((name, number)) or count > @free_bytes(number) { return false }
+      @granted.get_or_insert((name, number), 0) += count
+    }
+    :put(address, value) => return @write(name, address, value)
+    :delete(address) => return @write(name, address, none)
+    :send => for address, record in @edits_of(name, @edited) { @sent[address] = record }
+    :commit => {
+      for address, record in @edits_of(name, @edited) { @committed[address] = record }
+      return @finish(name)
+    }
+    :abort => return @finish(name)
+  }
+
+  true
+}
+
+fn Model.write(edit self, name: Text, address: Address, value: Value?) -> Bool {
+  if @holders.get(address) != name { return false }
+
+  var edits = @edits_of(name, @edited), needed = 0
+  edits[address] = Record { version: lookup(@committed, address).version + 1, value }
+  for other, record in edits {
+    if other.page == address.page {
+      needed += max(length(record) - length(lookup(@committed, other)), 0)
+    }
+  }
+
+  if needed > (@granted.get((name, address.page)) else 0) { return false }
+
+  @edited[address] = edits[address]
+  true
+}
+
+fn Model.edits_of(self, name: Text, edits: Map<Address, Record>) -> Map<Address, Record> {
+  edits.filter((address, _) => @holders[address] == name)
+}
+
+fn Model.abandon(edit self, name: Text) {
+  for address in @edits_of(name, @sent).keys().sorted() {
+    @abandoned.push(Entry { client: name, change: Edit { address, record: @sent[address] } })
+  }
+
+  _ = @finish(name)
+  @merged = @committed
+}
+
+// Returns whether the client held anything.
+fn Model.finish(edit self, name: Text) -> Bool {
+  held = @holders.size + @granted.size
+  @holders.retain((_, holder) => holder != name)
+  @granted.retain(((owner, _), _) => owner != name)
+  @edited.retain((address, _) => @holders.has(address))
+  @sent.retain((address, _) => @holders.has(address))
+  @holders.size + @granted.size < held
+}
