@@ -1,6 +1,7 @@
 // These tests run the real main on a simulated machine.
 import server/scenarios {
-  CommandResult, becomes_true, check_concurrent, run_command, start_command, write_file,
+  CommandResult, becomes_true, check_all_or_nothing, check_concurrent, run_command, start_command,
+  write_file,
 }
 
 // Commits "kept", and then sends "lost" without committing it.
@@ -94,5 +95,88 @@ test "two commands at once act as if one ran after the other" (
     _ = run_command("run db")
     reads: List<Text> = ["show db", "abandoned db"]
     check_concurrent(first.arguments, second.arguments, reads, busy: ["in use"])
+  })
+}
+
+// Returns the lines with which a client claims a record and writes it.
+fn write_lines(name: Str, number: Int, slot: Int, text: Str) -> Text {
+  """
+    {name}: fetch {number}
+    {name}: claim {number} {slot}
+    {name}: reserve {number} {text.size}
+    {name}: put {number} {slot} {text}
+
+    """
+}
+
+fn write_two_pages(text: Str) -> Text {
+  "{write_lines("ann", 0, 0, text)}{write_lines("ann", 1, 0, text)}ann: send\nann: commit\n"
+}
+
+// A deleted record isn't shown, so the state is the same if this is run twice.
+const delete_two_pages = """
+  ann: fetch 0
+  ann: fetch 1
+  ann: claim 0 0
+  ann: claim 1 0
+  ann: delete 0 0
+  ann: delete 1 0
+  ann: commit
+  ann: return 0
+  """
+
+test "a commit of two pages is whole or absent, even if its recovery fails too" with scenarios {
+  with_tool(() => {
+    expect run_command("run db", input: write_two_pages("first")).exit_code == 0
+
+    // The log's bytes differ by its random salt, and by what an interrupted run abandoned.
+    check_all_or_nothing("run db", input: delete_two_pages, reads: ["show db"], ignored_files: [
+      "db/log",
+    ])
+  })
+}
+
+// What `show` prints after each of ann's commits.
+const states: List<Text> = [
+  "",
+  "page 0 slot 0 v1 \"first\"\npage 1 slot 0 v1 \"first\"\n",
+  "page 0 slot 0 v2 \"second\"\npage 1 slot 0 v2 \"second\"\n",
+]
+
+test "whatever fails, each edit that was sent is committed or listed as abandoned" with scenarios {
+  set_time_limit(120s)
+  input = [
+    write_two_pages("first"),
+    "ann: return 0\n",
+    write_lines("bob", 0, 1, "bob's"),
+    "bob: send\ncheckpoint\n",
+    write_lines("cat", 1, 1, "cat's"),
+    "cat: send\nkill cat\n",
+    write_two_pages("second"),
+    "ann: return 1\n",
+  ].join("")
+
+  with_tool(() => {
+    told = simulate(() => run_command("run db", input: input)).stdout
+    expect run_command("run db").exit_code == 0
+    shown = run_command("show db").stdout
+    abandoned = run_command("abandoned db").stdout
+
+    // A commit may have been saved just before the failure kept it from being confirmed.
+    commits = states.find(shown) else panic("half a commit: {shown}")
+    expect told.count("ann: committed") <= commits <= told.count("ann: sent")
+
+    for index, text in ["first", "second"] {
+      listed = abandoned.count(text)
+      if index < commits {
+        expect listed == 0
+      } else if index < told.count("ann: sent") {
+        expect listed == 2
+      }
+    }
+
+    for name in ["bob", "cat"] {
+      if told.contains("{name}: sent") { expect abandoned.count("{name}'s") == 1 }
+    }
   })
 }
