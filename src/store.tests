@@ -80,3 +80,27 @@ test "a store has one server at a time" {
   expect Store.open("db") fails StoreError.in_use
   expect Store.open_to_read("db") fails StoreError.in_use
 }
+
+test "a commit that was never synced isn't half kept if the power fails during recovery" {
+  {
+    store = Store.open("db")
+    var log = store.replace_log(
+      [0, 1].map(number => Event.sent(entry("ann", u32(number), 0, record(1, "new"))))
+    )
+    synced_size = log.size()
+    log.append(bytes.encode(Batch { events: [:committed("ann")] }))
+
+    // This leaves the disk as a kill between the commit's write and its sync would.
+    whole = io.read("db/log")
+    io.save("db/log", whole[..synced_size])
+    io.open_to_write("db/log").add(whole[synced_size..])
+
+    Disk.power_loss_after = each(0..25)
+    _ = store.recover() catch io.Error { .. } {}
+  }
+
+  Disk.restart(each(0..10))
+  store = Store.open("db")
+  _ = store.recover()
+  expect store.read_page(PageNumber(0)).get(0) == store.read_page(PageNumber(1)).get(0)
+}
