@@ -108,7 +108,10 @@ pub fn SharedPage.is_idle(self) -> Bool {
 pub fn SharedPage.claim_record(edit self, client: Str, slot: Slot) -> Record {
   claim fails == (old @slots[slot].holder is some(holder) and holder != client)
   claim if fails { identical(self, old self) } else { result == @slots[slot].committed }
-  claim if succeeds { @slots[slot].holder == client }
+  claim if succeeds {
+    @slots == (old @slots).with_item_at(slot, SlotState { ..old @slots[slot], holder: client })
+  }
+
   claim @only_changed_for(old self, client)
 
   edit state = @slots[slot]
@@ -163,10 +166,12 @@ pub fn SharedPage.accept_entry(edit self, client: Str, slot: Slot, record: Recor
 // Commits the client's drafts, and ends its claims and its grant.
 pub fn SharedPage.commit(edit self, client: Str) {
   claim every slot, before in old @slots {
-    if before.holder == client {
-      @slots[slot]
-        == SlotState { merged: before.merged, committed: before.draft else before.committed }
-    }
+    @slots[slot]
+      == if before.holder == client {
+        SlotState { merged: before.merged, committed: before.draft else before.committed }
+      } else {
+        before
+      }
   }
 
   claim not @grants.has(client) and @only_changed_for(old self, client)
