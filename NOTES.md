@@ -16,3 +16,20 @@ SPEC.md is a short brief. These are the choices that its owner is likeliest to w
 5. Once I'm told that my edits are committed, they survive any kill. A commit is never half kept.
 6. An edit that I sent, and that a kill kept me from committing, is listed as abandoned.
 7. However I rearrange my copy, every record in it stays the same.
+
+## Other rules
+- Bytes that a shrunk or deleted record gives up are free only once that edit is merged or rebuilt.
+  They can't pay for another record's growth in the same transaction.
+- A commit or an abort ends all of the client's claims and grants. Without any, it's refused.
+- A claim or a grant that can't be given is refused at once. Nobody waits.
+- Only a slot's latest commit is merged. A copy with an earlier one is reported as outdated.
+- A client fetches a page again by itself after an abort or a killed server has ended its transaction
+  there, and when old records in its copy take up room that it needs.
+- Killing a client rebuilds every page that's waiting for a copy, whoever made the commit.
+- The end of a script counts as a kill of everyone. Copies that are posted don't outlast the run.
+- The abandoned list has a client's last entry for each record. It's never cleared.
+- A commit that a kill kept from being confirmed may have been saved. `show` says which, though until
+  the next `run` has recovered the store, a power cut can still take that commit back, whole.
+- A damaged page or log is refused, and not repaired. But damage to the log's last write looks like a
+  crash during it, so that write is dropped and reported, and a page whose file was removed is empty.
+- While a run has the store, other commands on it are refused.
