@@ -110,14 +110,9 @@ pub fn Page.rearrange(edit self, leading: [Slot]) {
   claim @heap.size == @used_bytes() == old @used_bytes()
 
   var packed = Page {}
-  for slot in leading {
-    invariant packed.is_packed_part_of(self)
-
-    packed.copy_slot(self, slot)
-  }
+  for slot in leading { packed.copy_slot(self, slot) }
 
   for slot in 0..slot_count {
-    invariant packed.is_packed_part_of(self)
     invariant every done in 0..slot { packed.get(done) == @get(done) }
 
     packed.copy_slot(self, slot)

@@ -71,8 +71,6 @@ pub type SharedPage {
 // largest of its versions.
 pub proof fn grants_fit_together(shared: SharedPage) {
   claim shared.slots.sum(state => state.largest_size()) + shared.grants.values().sum() <= capacity
-
-  sum_le(shared.slots, state => state.largest_size(), state => state.reserved())
 }
 
 pub fn SharedPage.new(stored: Page) -> SharedPage {
