@@ -7,8 +7,6 @@ import ./page { Image, Page, PageNumber, Record, Slot }
 import ./shared_page { ClientName, SharedPage, Verdict }
 import ./store { RebuiltPage, Recovered, Recovery, Store }
 
-const min_bytes_between_checkpoints = 1 << 20
-
 pub type DamagedCopy {}
 
 // `active` has only the pages that differ from their files, by a claim, a grant or a commit that
@@ -16,15 +14,19 @@ pub type DamagedCopy {}
 pub unique type Server {
   files: Store,
   log: LogFile,
+  min_bytes_between_checkpoints: Size,
   pub readonly abandoned: List<Entry>,
   active: Map<PageNumber, SharedPage> = Map(),
   transactions: Map<ClientName, Set<PageNumber>> = Map(),
 }
 
-pub fn Server.start(folder: Path) -> (Server, Recovery) {
+pub fn Server.start(
+  folder: Path,
+  min_bytes_between_checkpoints: Size = 1 << 20,
+) -> (Server, Recovery) {
   files = Store.open(folder)
   Recovered { log, abandoned, recovery } = take files.recover()
-  (Server { files, log, abandoned }, recovery)
+  (Server { files, log, min_bytes_between_checkpoints, abandoned }, recovery)
 }
 
 // Forgets everything that isn't on the disk, as a kill would, and starts again.
@@ -141,11 +143,17 @@ pub fn Server.checkpoint(edit self) {
 }
 
 // The log has to double between checkpoints, so that carrying much over doesn't make them frequent.
+fn Server.is_checkpoint_due(self) -> Bool {
+  @log.size() - @log.first_size >= max(@log.first_size, @min_bytes_between_checkpoints)
+}
+
 fn Server.write(edit self, take events: List<Event>) {
   claim if succeeds { LogFile.append returned _ }
 
-  growth = @log.size() - @log.first_size
-  if growth >= max(@log.first_size, min_bytes_between_checkpoints) { @checkpoint() }
+  // A checkpoint is made from memory, which doesn't have these events yet, so it would erase them.
+  claim before LogFile.replace(_, _) { LogFile.append never called }
+
+  if @is_checkpoint_due() { @checkpoint() }
 
   @log.append(bytes.encode(Batch { events }))
 }

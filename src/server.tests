@@ -1,3 +1,4 @@
+import io
 import system { FakeDisk }
 import ./shared_page { Refusal }
 
@@ -77,4 +78,95 @@ test "checkpoints keep the log short" {
   expect server.log.size() < 1 << 18
   _ = server.restart()
   expect server.saved(0).version == 400
+}
+
+// The requests that write to the log, any of which may find that a checkpoint is due.
+type Request = send | commit | abort | kill
+
+// Bob has a commit that isn't merged, Ann and Cat have open entries, and Dan's was abandoned.
+fn server_before_checkpoint() -> Server {
+  var server = Server.start("db", min_bytes_between_checkpoints: 1000).0
+  _ = server.send_text("dan", 4, "dan's")
+  _ = server.recover_client("dan")
+  _ = server.send_text("bob", 2, "bob's")
+  server.commit("bob")
+  _ = server.send_text("cat", 3, "cat's")
+  _ = server.send_text("ann", 0, "one")
+  _ = server.send_text("ann", 1, "two")
+  while not server.is_checkpoint_due() { server.abort("eve") }
+  server
+}
+
+fn Server.ask_as_ann(edit self, request: Request) {
+  match request {
+    :send => _ = @send_text("ann", 1, "new")
+    :commit => @commit("ann")
+    :abort => @abort("ann")
+    :kill => _ = @recover_client("ann")
+  }
+}
+
+// Recovers the store, and returns the values that it has kept and those that it has abandoned.
+fn recovered_values() -> Text {
+  (server, _) = Server.start("db")
+  kept = List.filled_by(5, number => server.saved(u32(number)))
+  "{values(kept)} | {values(server.abandoned.map(entry => entry.change.record))}"
+}
+
+fn values(records: [Record]) -> Text {
+  records.filter_map(record => record.value?.utf8_lossy()).join(" ")
+}
+
+const values_before = "bob's | dan's one two cat's"
+
+table values_after(request: Request) -> Str {
+  :send   => "bob's | dan's one new cat's"
+  :commit => "one two bob's | dan's cat's"
+  :abort  => "bob's | dan's cat's"
+  :kill   => "bob's | dan's one two cat's"
+}
+
+test "a request that sets off a checkpoint survives a power cut" {
+  request = each(Request.all)
+  {
+    var server = server_before_checkpoint()
+    size = server.log.size()
+    server.ask_as_ann(request)
+    expect server.log.size() < size
+  }
+
+  Disk.restart(each(0..3))
+  expect recovered_values() == values_after(request)
+}
+
+test "entries that were dropped at a checkpoint aren't revived by their client's next commit" {
+  request = each(Request.abort, :kill)
+  {
+    var server = server_before_checkpoint()
+    server.ask_as_ann(request)
+    _ = server.send_text("ann", 0, "later")
+    server.commit("ann")
+  }
+
+  abandoned = if request is :kill { "dan's one two cat's" } else { "dan's cat's" }
+  expect recovered_values() == "later bob's | {abandoned}"
+}
+
+test "a power cut during a request's checkpoint loses nothing that was confirmed" {
+  set_time_limit(120s)
+  request = each(Request.all)
+  changes = each(0..=16)
+  var is_confirmed = true
+  {
+    var server = server_before_checkpoint()
+    Disk.power_loss_after = changes
+    server.ask_as_ann(request) catch io.Error { .. } { is_confirmed = false }
+  }
+
+  Disk.restart(each(0..5))
+  found = recovered_values()
+  expect found == values_after(request) or (not is_confirmed and found == values_before)
+
+  // The cuts reach from before the request's first change to after its last.
+  if changes is 0 | 16 { expect is_confirmed == (changes == 16) }
 }

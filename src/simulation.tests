@@ -224,13 +224,38 @@ fn expect_agreement(world: Simulation, expected: Model) {
   }
 }
 
+// Reads a copy of the store, to see what a kill of the server would leave if it came just now.
+fn expect_recoverable(expected: Model) {
+  Fs.folders["copy/pages"] = true
+  for path in Fs.files.keys() {
+    if path.strip_prefix("db/") is some(name) { Fs.write_file("copy/{name}", Fs.files[path]) }
+  }
+
+  files = store.Store.open_to_read("copy")
+  var found = Map<Address, Record>()
+  files.each_page(
+    (number, recovered) => for slot in 0..slots_in_use {
+      record = recovered.get(slot)
+      if record != Record {} { found[Address { page: number, slot }] = record }
+    }
+  )
+
+  var after_kill = copy expected
+  _ = after_kill.apply(:kill_server)
+  expect found == after_kill.committed and files.abandoned_edits() == after_kill.abandoned
+}
+
+// The server makes a checkpoint whenever its log has doubled, so they fall on all kinds of request.
 test "three clients' interleaved steps agree with the model" (seed: u64) {
   set_time_limit(120s)
-  var world = Simulation.start("db").0, expected = Model {}, rng = random.new(seed)
+  var world = Simulation { host: Server.start("db", min_bytes_between_checkpoints: 0).0 }
+  var expected = Model {}, rng = random.new(seed)
   for _ in 0..200 {
     for step in random_steps(edit rng) {
+      changes = Disk.changes_tried
       step_both(edit world, edit expected, step)
       expect_agreement(world, expected)
+      if Disk.changes_tried > changes { expect_recoverable(expected) }
     }
   }
 
