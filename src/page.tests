@@ -84,3 +84,11 @@ test "a directory that points outside the heap is refused, even with a good chec
   image.store_le32(0, crc.crc32c(0, image[4..]))
   expect Page.decode(image, PageNumber(7)) is none
 }
+
+test "records that overlap to overfill the heap are refused, even with a good checksum" {
+  var image = sample_page().encode(PageNumber(7))
+  image.store_le16(header_size + 8, 0)
+  image.store_le16(header_size + 10, 9)
+  image.store_le32(0, crc.crc32c(0, image[4..]))
+  expect Page.decode(image, PageNumber(7)) is none
+}
