@@ -21,12 +21,61 @@ pub type Event =
 pub data Batch { events: List<Event> }
 pub Batch is Bytes { is_saved = true }
 
+// The entry that a client last sent for a record, unless it has since committed or been released.
+pub spec fn open_in(log: [Event], client: Str, address: Address) -> Record? {
+  last = log.last() else return none
+  match last {
+    :sent(entry) if entry.client == client and entry.change.address == address =>
+      entry.change.record
+    :committed(name) | :released(name) if name == client => none
+    else => open_in(log[..log.size - 1], client, address)
+  }
+}
+
+// The record that a log last committed at an address.
+pub spec fn committed_in(log: [Event], address: Address) -> Record? {
+  last = log.last() else return none
+  earlier = log[..log.size - 1]
+  match last {
+    :committed(client) => open_in(earlier, client, address) else committed_in(earlier, address)
+    :unmerged(change) if change.address == address => change.record
+    else => committed_in(earlier, address)
+  }
+}
+
+// The entries that a log already lists as abandoned.
+pub spec fn abandoned_in(log: [Event]) -> [Entry] {
+  last = log.last() else return []
+  earlier = abandoned_in(log[..log.size - 1])
+  if last is :abandoned(entry) { earlier + [entry] } else { earlier }
+}
+
+// The entries are just those that the log leaves open, and none is there twice.
+pub spec fn are_open_in(log: [Event], entries: [Entry]) -> Bool {
+  every entry: Entry {
+    entries.count_of(entry)
+      == if open_in(log, entry.client, entry.change.address) == entry.change.record { 1 } else { 0 }
+  }
+}
+
 pub type Edits = Map<Address, Record>
 
 pub type History {
   pub readonly committed: Edits = Map(),
   pub readonly open: Map<ClientName, Edits> = Map(),
   pub readonly abandoned: List<Entry> = [],
+  pub readonly log: ProofOnly<List<Event>> = proof_only([]),
+}
+  claim every address: Address { @committed.get(address) == committed_in(@log, address) }
+  claim every client: ClientName {
+    every address: Address {
+      find_open(@open, client, address) == open_in(@log, client, address)
+    }
+  }
+  claim @abandoned == abandoned_in(@log)
+
+spec fn find_open(open: Map<ClientName, Edits>, client: Str, address: Address) -> Record? {
+  if open.get(client) is some(edits) { edits.get(address) } else { none }
 }
 
 pub fn History.new() -> History { History {} }
@@ -43,7 +92,9 @@ pub fn History.apply(edit self, event: Event) {
   }
 
   claim if event is :committed(client) | :released(client) { not @open.has(client) }
+  claim @log == old @log + [event]
 
+  @log = proof_only(@log + [event])
   match event {
     :sent(entry) =>
       @open.get_or_insert(entry.client, Map())[entry.change.address] = entry.change.record
@@ -58,12 +109,51 @@ pub fn History.apply(edit self, event: Event) {
 
 // Returns each record's last entry that was neither committed nor released, by client and address.
 pub fn History.unfinished(self) -> List<Entry> {
+  claim are_open_in(@log, result)
+
   var entries = List<Entry>()
   for client, edits in @open {
-    for address, record in edits {
-      entries.push(Entry { client, change: Edit { address, record } })
+    invariant every entry: Entry {
+      entries.count_of(entry)
+        == if not _rest.has(entry.client)
+            and find_open(@open, entry.client, entry.change.address) == entry.change.record {
+              1
+            } else {
+              0
+            }
     }
+
+    entries.append(entries_of(client, edits))
   }
 
   entries.sorted_by(entry => (entry.client[..], entry.change.address))
+}
+
+fn entries_of(client: Str, edits: Edits) -> List<Entry> {
+  claim every entry: Entry {
+    result.count_of(entry)
+      == if entry.client == client and edits.get(entry.change.address) == entry.change.record {
+        1
+      } else {
+        0
+      }
+  }
+
+  var entries = List<Entry>()
+  for address, record in edits {
+    invariant every entry: Entry {
+      entries.count_of(entry)
+        == if entry.client == client
+            and not _rest.has(entry.change.address)
+            and edits.get(entry.change.address) == entry.change.record {
+              1
+            } else {
+              0
+            }
+    }
+
+    entries.push(Entry { client, change: Edit { address, record } })
+  }
+
+  entries
 }
