@@ -4,9 +4,11 @@
 //     pages/N  the merged page N. A page that has no file is empty.
 import bytes
 import io
-import ./history { Batch, Edit, Entry, Event, History }
+import ./history {
+  Address, Batch, Edit, Entry, Event, History, abandoned_in, are_open_in, committed_in,
+}
 import ./log_file { LogFile }
-import ./page { Page, PageNumber, Record, Slot, capacity }
+import ./page { Page, PageNumber, Record, Slot, capacity, slot_count }
 
 pub type StoreError = no_store | in_use | missing_log | damaged_log | damaged_page(PageNumber)
 
@@ -57,17 +59,52 @@ pub fn Store.replace_log(self, take events: List<Event>) -> LogFile {
 }
 
 // What the log says, once everything that it left unfinished is abandoned.
-data Findings {
-  committed: Map<PageNumber, List<Edit>> = Map(),
-  abandoned_earlier: List<Entry> = [],
-  abandoned_now: List<Entry> = [],
-  has_torn_end: Bool = false,
+type Findings {
+  committed: Map<PageNumber, List<Edit>>,
+  abandoned_earlier: List<Entry>,
+  abandoned_now: List<Entry>,
+  has_torn_end: Bool,
+  log: ProofOnly<List<Event>>,
+}
+  claim every number: PageNumber {
+    are_committed_on(@log, number, @committed.get(number) else [])
+  }
+  claim @abandoned_earlier == abandoned_in(@log) and are_open_in(@log, @abandoned_now)
+
+// The edits are just those that the log last committed on the page.
+spec fn are_committed_on(log: [Event], number: PageNumber, edits: [Edit]) -> Bool {
+  every change: Edit {
+    edits.has(change)
+      == (change.address.page == number and committed_in(log, change.address) == change.record)
+  }
+}
+
+fn Findings.of(replayed: History, has_torn_end: Bool) -> Findings {
+  claim result.log == replayed.log
+
+  edits = replayed.committed.map((address, record) => Edit { address, record })
+  prove every change: Edit {
+    edits.has(change) == (replayed.committed.get(change.address) == change.record)
+  }
+
+  sorted = edits.sorted_by(change => change.address)
+  prove every change: Edit {
+    sorted.has(change) == (replayed.committed.get(change.address) == change.record)
+  }
+
+  Findings {
+    committed: sorted.group_by(change => change.address.page),
+    abandoned_earlier: replayed.abandoned,
+    abandoned_now: replayed.unfinished(),
+    has_torn_end,
+    log: replayed.log,
+  }
 }
 
 fn Store.read_log(self) -> Findings {
   log = io.read("{@folder}/log") catch io.Error { reason: :missing, .. } {
     if not @stored_pages().is_empty() { fail StoreError.missing_log }
-    return Findings {}
+    return Findings.of(History.new(), has_torn_end: false)
   }
 
   contents = log_file.parse(log) else fail StoreError.damaged_log
@@ -77,23 +114,63 @@ fn Store.read_log(self) -> Findings {
     for event in batch.events { replayed.apply(event) }
   }
 
-  edits = replayed.committed.map((address, record) => Edit { address, record })
-  Findings {
-    committed: edits.sorted_by(change => change.address).group_by(change => change.address.page),
-    abandoned_earlier: replayed.abandoned,
-    abandoned_now: replayed.unfinished(),
-    has_torn_end: contents.has_torn_end,
+  Findings.of(replayed, contents.has_torn_end)
+}
+
+// Each slot is as it was stored, or else has a newer record that the log committed there. And none
+// is older than what the log committed.
+spec fn is_redone(redone: Page, stored: Page, log: [Event], number: PageNumber) -> Bool {
+  every slot: Slot {
+    is_slot_redone(
+      redone.get(slot),
+      stored.get(slot),
+      committed_in(log, Address { page: number, slot }),
+    )
   }
 }
 
-// Reads a page, and redoes the edits that it lacks. Returns their slots too.
-fn Store.redo(self, number: PageNumber, edits: [Edit]) -> (Page, List<Slot>) {
-  var records = @read_page(number).records(), redone = List<Slot>()
-  for change in edits {
+spec fn is_slot_redone(redone: Record, stored: Record, logged: Record?) -> Bool {
+  (redone == stored or (logged == redone and redone.version > stored.version))
+    and if logged is some(record) { redone.version >= record.version }
+}
+
+// Redoes the edits that a page lacks. Returns their slots too.
+fn Findings.redo(self, number: PageNumber, stored: Page) -> (Page, List<Slot>) {
+  claim if succeeds { is_redone(result.0, stored, @log, number) }
+  claim if succeeds {
+    every slot: Slot {
+      result.1.has(slot) == (result.0.get(slot) != stored.get(slot))
+    }
+  }
+
+  edits = @committed.get(number) else []
+  prove are_committed_on(@log, number, edits)
+  var records = stored.records(), redone = List<Slot>()
+  for at, change in edits {
+    invariant records.size == slot_count
+    invariant every slot: Slot {
+      records[slot] == stored.get(slot)
+        or (committed_in(@log, Address { page: number, slot }) == records[slot]
+          and records[slot].version > stored.get(slot).version)
+    }
+
+    invariant every done in edits[..at] {
+      records[done.address.slot].version >= done.record.version
+    }
+
+    invariant every slot: Slot { redone.has(slot) == (records[slot] != stored.get(slot)) }
+
+    prove edits.has(change)
     slot = change.address.slot
     if change.record.version > records[slot].version {
       records[slot] = change.record
       redone.push(slot)
+    }
+  }
+
+  prove every slot: Slot {
+    if committed_in(@log, Address { page: number, slot }) is some(record) {
+      edits.has(Edit { address: Address { page: number, slot }, record })
     }
   }
 
@@ -113,6 +190,20 @@ pub data Recovered { log: LogFile, abandoned: List<Entry>, recovery: Recovery }
 
 // Brings every page up to its last commit, and starts a new log. It's safe to kill at any point.
 pub fn Store.recover(self) -> Recovered {
+  // It only saves what the log committed, never over a newer record, and leaves other slots alone.
+  claim before Store.save_page(_, number, saved) {
+    last Store.read_log returned found
+      and last Store.read_page(number: number) returned stored
+      and is_redone(saved, stored, found.log, number)
+  }
+
+  // Each entry that the log left open is listed once, after those that were abandoned earlier.
+  claim if succeeds {
+    last Store.read_log returned found
+      and are_open_in(found.log, result.recovery.abandoned)
+      and result.abandoned == abandoned_in(found.log) + result.recovery.abandoned
+  }
+
   findings = @read_log()
   abandoned = findings.abandoned_earlier + findings.abandoned_now
   kept = abandoned.map(entry => Event.abandoned(entry))
@@ -125,8 +216,8 @@ pub fn Store.recover(self) -> Recovered {
   }
 
   var rebuilt = List<RebuiltPage>()
-  for number, edits in findings.committed {
-    (redone, slots) = @redo(number, edits)
+  for number, _ in findings.committed {
+    (redone, slots) = findings.redo(number, @read_page(number))
     if slots.is_empty() { continue }
 
     @save_page(number, redone)
@@ -149,17 +240,21 @@ pub fn Store.recover(self) -> Recovered {
 
 // Visits the pages in order, as recovery would leave them, and changes no file.
 pub fn Store.each_page<E>(self, visit: fn(PageNumber, Page) fails E | StoreError | io.Error) {
-  committed = @read_log().committed
-  var numbers = @stored_pages() + committed.keys()
+  findings = @read_log()
+  var numbers = @stored_pages() + findings.committed.keys()
   numbers.sort()
   numbers.dedup()
-  for number in numbers {
-    visit(number, @redo(number, committed.get(number) else []).0)
-  }
+  for number in numbers { visit(number, findings.redo(number, @read_page(number)).0) }
 }
 
 // Returns the edits that recovery would list, oldest first, and changes no file.
 pub fn Store.abandoned_edits(self) -> List<Entry> {
+  claim if succeeds {
+    last Store.read_log returned found
+      and result == abandoned_in(found.log) + found.abandoned_now
+      and are_open_in(found.log, found.abandoned_now)
+  }
+
   findings = @read_log()
   findings.abandoned_earlier + findings.abandoned_now
 }

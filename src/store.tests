@@ -49,6 +49,24 @@ test "a log that's older than a page doesn't undo it" {
   expect store.read_page(PageNumber(0)).get(0) == record(2, "new")
 }
 
+test "rebuilding one slot keeps a page's other records, and any that's newer than the log's" {
+  store = Store.open("db")
+  _ = store.replace_log([
+    :unmerged(entry("ann", 0, 0, record(1, "old")).change),
+    :unmerged(entry("ann", 0, 63, Record { version: 2 }).change),
+    :sent(entry("bob", 0, 1, record(2, "never committed"))),
+  ])
+  var stored = Page.empty()
+  stored.put(0, record(2, "new"))
+  stored.put(1, record(1, "kept"))
+  stored.put(63, record(1, "deleted since"))
+  store.save_page(PageNumber(0), stored)
+
+  expect store.recover().recovery.rebuilt == [RebuiltPage { number: PageNumber(0), slots: [63] }]
+  stored.put(63, Record { version: 2 })
+  expect store.read_page(PageNumber(0)).records() == stored.records()
+}
+
 test "pages are visited in order, whether they're in a file or only in the log" {
   store = Store.open("db")
   _ = store.replace_log([:unmerged(entry("ann", 9, 0, record(1, "logged")).change)])
