@@ -12,14 +12,39 @@ const magic = "PGL1"
 const file_header_size = 8
 const frame_header_size = 16
 
-pub unique type LogFile { appender: io.Appender, salt: u32, pub readonly first_size: Size }
+// `contents` is all that has been written to the file, and `payloads` is what it was written for.
+pub unique type LogFile {
+  appender: io.Appender,
+  salt: u32,
+  pub readonly first_size: Size,
+  pub readonly size: Size,
+  pub readonly contents: ProofOnly<List<u8>>,
+  pub readonly payloads: ProofOnly<List<List<u8>>>,
+}
+  claim @payloads.size > 0 and @size == @contents.size == end_of(@payloads)
+  claim every log: List<u8> {
+    if @contents.is_prefix_of(log) { has_frames(log, @salt, @payloads) }
+  }
 
 // Replaces the log with one that has a single frame. A crash leaves the old log or the new one.
 pub fn LogFile.replace(path: Path, payload: [u8]) -> LogFile {
+  claim if succeeds {
+    result.payloads == [payload] and any io.save(to, saved, is_durable) returned _ {
+      is_durable and to == path and saved == result.contents
+    }
+  }
+
   salt = u32(Random.below(1 << 32))
   contents = beginning(salt, payload)
   io.save(path, contents)
-  LogFile { appender: io.open_appender(path), salt, first_size: contents.size }
+  LogFile {
+    appender: io.open_appender(path),
+    salt,
+    first_size: contents.size,
+    size: contents.size,
+    contents: proof_only(contents),
+    payloads: proof_only([payload]),
+  }
 }
 
 // Each frame is synced before the next is written, so only the last can ever be torn.
@@ -28,11 +53,26 @@ pub fn LogFile.append(edit self, payload: [u8]) {
     io.Appender.add returned _ and @appender.synced_size == @appender.size
   }
 
-  @appender.add(frame(@salt, @appender.size, payload))
-  @appender.sync()
-}
+  claim @payloads == if succeeds { old @payloads + [payload] } else { old @payloads }
+  claim if succeeds {
+    @appender.added == old @appender.added + @contents[old @size..]
+  }
 
-pub fn LogFile.size(self) -> Size { @appender.size }
+  framed = frame(@salt, @size, payload)
+  @appender.add(framed)
+  @appender.sync()
+
+  prove every log: List<u8> {
+    if (@contents + framed).is_prefix_of(log) { has_frames(log, @salt, @payloads + [payload]) }
+  } by {
+    prove @contents.is_prefix_of(log)
+    prove appears_at(log, framed, @size)
+    one_more_frame(log, @salt, @payloads, payload)
+  }
+
+  @size += framed.size
+  (@contents, @payloads) = (proof_only(@contents + framed), proof_only(@payloads + [payload]))
+}
 
 pub data Contents { payloads: List<[u8]>, has_torn_end: Bool }
 
@@ -40,13 +80,43 @@ pub data Contents { payloads: List<[u8]>, has_torn_end: Bool }
 pub fn parse(log: [u8]) -> Contents? {
   claim never panics
 
+  // A log reads back as it was written.
+  claim every written: LogFile {
+    if log == written.contents {
+      result is some(found) and found.payloads == written.payloads and not found.has_torn_end
+    }
+  }
+
+  // Whatever a crash leaves after the last whole frame, no earlier frame is silently dropped.
+  claim every written: LogFile {
+    if written.contents.is_prefix_of(log) and result is some(found) {
+      written.payloads.is_prefix_of(found.payloads)
+    }
+  }
+
   if not log.starts_with(magic) { return none }
 
   salt = try log.le32(magic.size)
   var payloads = List<[u8]>(), end: Size = file_header_size
   while payload_at(log, salt, end) is some(payload) {
+    invariant end == end_of(payloads) and end <= log.size
+    invariant every written: LogFile {
+      if written.contents.is_prefix_of(log) {
+        payloads.is_prefix_of(written.payloads) or written.payloads.is_prefix_of(payloads)
+      }
+    }
+
     payloads.push(payload)
     end += frame_header_size + payload.size
+  }
+
+  prove every written: LogFile {
+    if written.contents.is_prefix_of(log) {
+      written.payloads.is_prefix_of(payloads)
+        and if log == written.contents { payloads == written.payloads and end == log.size }
+    }
+  } by {
+    reads_every_frame(log, written, payloads)
   }
 
   if payloads.is_empty() { return none }
@@ -60,10 +130,20 @@ pub fn parse(log: [u8]) -> Contents? {
 }
 
 fn beginning(salt: u32, payload: [u8]) -> List<u8> {
+  claim result.size == end_of([payload])
+  claim every log: List<u8> {
+    if result.is_prefix_of(log) { has_frames(log, salt, [payload]) }
+  }
+
   concat([magic, salt.le_bytes(), frame(salt, file_header_size, payload)])
 }
 
 fn frame(salt: u32, offset: Size, payload: [u8]) -> List<u8> {
+  claim result.size == frame_header_size + payload.size
+  claim every log: List<u8> {
+    if appears_at(log, result, offset) { has_frame(log, salt, offset, payload) }
+  }
+
   fields = concat([u64(payload.size).le_bytes(), crc.crc32c(0, payload).le_bytes()])
   concat([fields, seal(salt, offset, fields).le_bytes(), payload])
 }
@@ -81,4 +161,41 @@ fn payload_at(log: [u8], salt: u32, offset: Size) -> [u8]? {
   if header.load_le32(8) != crc.crc32c(0, payload) { return none }
 
   payload
+}
+
+spec fn end_of(payloads: [[u8]]) -> Int {
+  file_header_size + payloads.sum(payload => frame_header_size + payload.size)
+}
+
+spec fn has_frame(log: [u8], salt: u32, offset: Int, payload: [u8]) -> Bool {
+  0 <= offset <= log.size <= 1 << 48 and payload_at(log, salt, offset) == payload
+}
+
+spec fn has_frames(log: [u8], salt: u32, payloads: [[u8]]) -> Bool {
+  log.starts_with(magic)
+    and log.le32(magic.size) == salt
+    and every at, payload in payloads { has_frame(log, salt, end_of(payloads[..at]), payload) }
+}
+
+proof fn one_more_frame(log: [u8], salt: u32, payloads: [[u8]], next: [u8]) {
+  require has_frames(log, salt, payloads) and has_frame(log, salt, end_of(payloads), next)
+  claim has_frames(log, salt, payloads + [next])
+}
+
+proof fn reads_every_frame(log: [u8], written: LogFile, found: [[u8]]) {
+  require written.contents.is_prefix_of(log) and end_of(found) <= log.size <= 1 << 48
+  require found.is_prefix_of(written.payloads) or written.payloads.is_prefix_of(found)
+  require payload_at(log, written.salt, end_of(found)) is none
+  claim written.payloads.is_prefix_of(found)
+  claim if log == written.contents { found == written.payloads and end_of(found) == log.size }
+
+  count = written.payloads.size
+  prove has_frames(log, written.salt, written.payloads)
+  if found.size < count {
+    prove found == written.payloads[..found.size]
+    prove has_frame(log, written.salt, end_of(found), written.payloads[found.size])
+  } else {
+    prove found[..count] == written.payloads
+    prove end_of(found) >= end_of(found[..count]) + (found.size - count)
+  }
 }

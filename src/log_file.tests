@@ -6,7 +6,7 @@ with Fs, Disk, FileInfo, FileControl = FakeDisk.new()
 fn sample_log() -> (List<u8>, Size) {
   var log = LogFile.replace("log", "first")
   log.append("second")
-  last_start = log.size()
+  last_start = log.size
   log.append("third")
   (io.read("log"), last_start)
 }

@@ -144,7 +144,7 @@ pub fn Server.checkpoint(edit self) {
 
 // The log has to double between checkpoints, so that carrying much over doesn't make them frequent.
 fn Server.is_checkpoint_due(self) -> Bool {
-  @log.size() - @log.first_size >= max(@log.first_size, @min_bytes_between_checkpoints)
+  @log.size - @log.first_size >= max(@log.first_size, @min_bytes_between_checkpoints)
 }
 
 fn Server.write(edit self, take events: List<Event>) {

@@ -105,7 +105,7 @@ test "a commit that was never synced isn't half kept if the power fails during r
     var log = store.replace_log(
       [0, 1].map(number => Event.sent(entry("ann", u32(number), 0, record(1, "new"))))
     )
-    synced_size = log.size()
+    synced_size = log.size
     log.append(bytes.encode(Batch { events: [:committed("ann")] }))
 
     // This leaves the disk as a kill between the commit's write and its sync would.
