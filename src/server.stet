@@ -1,7 +1,7 @@
 // The page server. Each request changes copies of its pages, writes to the disk, and only then
 // keeps the copies, so a refused request changes nothing. After a failure of the disk, restart it.
-import bytes
-import ./history { Address, Batch, Edit, Entry, Event }
+import ./event_log { EventLog }
+import ./history { Address, Edit, Entry, Event }
 import ./log_file { LogFile }
 import ./page { Image, Page, PageNumber, Record, Slot }
 import ./shared_page { ClientName, SharedPage, Verdict }
@@ -13,7 +13,7 @@ pub type DamagedCopy {}
 // isn't merged. `transactions` has the pages on which each client holds a claim or a grant.
 pub unique type Server {
   files: Store,
-  log: LogFile,
+  log: EventLog,
   min_bytes_between_checkpoints: Size,
   pub readonly abandoned: List<Entry>,
   active: Map<PageNumber, SharedPage> = Map(),
@@ -144,7 +144,8 @@ pub fn Server.checkpoint(edit self) {
 
 // The log has to double between checkpoints, so that carrying much over doesn't make them frequent.
 fn Server.is_checkpoint_due(self) -> Bool {
-  @log.size - @log.first_size >= max(@log.first_size, @min_bytes_between_checkpoints)
+  file = @log.file
+  file.size - file.first_size >= max(file.first_size, @min_bytes_between_checkpoints)
 }
 
 fn Server.write(edit self, take events: List<Event>) {
@@ -155,7 +156,7 @@ fn Server.write(edit self, take events: List<Event>) {
 
   if @is_checkpoint_due() { @checkpoint() }
 
-  @log.append(bytes.encode(Batch { events }))
+  @log.append(events)
 }
 
 fn Server.keep(edit self, number: PageNumber, take shared: SharedPage) {

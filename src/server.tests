@@ -75,7 +75,7 @@ test "checkpoints keep the log short" {
     server.commit("ann")
   }
 
-  expect server.log.size < 1 << 18
+  expect server.log.file.size < 1 << 18
   _ = server.restart()
   expect server.saved(0).version == 400
 }
@@ -130,9 +130,9 @@ test "a request that sets off a checkpoint survives a power cut" {
   request = each(Request.all)
   {
     var server = server_before_checkpoint()
-    size = server.log.size
+    size = server.log.file.size
     server.ask_as_ann(request)
-    expect server.log.size < size
+    expect server.log.file.size < size
   }
 
   Disk.restart(each(0..3))

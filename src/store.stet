@@ -2,12 +2,9 @@
 //
 //     log      a checkpoint, and the events since
 //     pages/N  the merged page N. A page that has no file is empty.
-import bytes
 import io
-import ./history {
-  Address, Batch, Edit, Entry, Event, History, abandoned_in, are_open_in, committed_in,
-}
-import ./log_file { LogFile }
+import ./event_log { EventLog }
+import ./history { Address, Edit, Entry, Event, History, abandoned_in, are_open_in, committed_in }
 import ./page { Page, PageNumber, Record, Slot, capacity, slot_count }
 
 pub type StoreError = no_store | in_use | missing_log | damaged_log | damaged_page(PageNumber)
@@ -54,8 +51,8 @@ fn Store.stored_pages(self) -> List<PageNumber> {
   io.list_names("{@folder}/pages").filter_map(name => PageNumber(try u32.of(try name.to_u64())))
 }
 
-pub fn Store.replace_log(self, take events: List<Event>) -> LogFile {
-  LogFile.replace("{@folder}/log", bytes.encode(Batch { events }))
+pub fn Store.replace_log(self, take events: List<Event>) -> EventLog {
+  EventLog.replace("{@folder}/log", events)
 }
 
 // What the log says, once everything that it left unfinished is abandoned.
@@ -107,14 +104,8 @@ fn Store.read_log(self) -> Findings {
     return Findings.of(History.new(), has_torn_end: false)
   }
 
-  contents = log_file.parse(log) else fail StoreError.damaged_log
-  var replayed = History.new()
-  for payload in contents.payloads {
-    batch = bytes.try_decode<Batch>(payload) else fail StoreError.damaged_log
-    for event in batch.events { replayed.apply(event) }
-  }
-
-  Findings.of(replayed, contents.has_torn_end)
+  found = event_log.replay(log) else fail StoreError.damaged_log
+  Findings.of(found.replayed, found.has_torn_end)
 }
 
 // Each slot is as it was stored, or else has a newer record that the log committed there. And none
@@ -186,7 +177,7 @@ pub data RebuiltPage { number: PageNumber, slots: List<Slot> }
 pub data Recovery { rebuilt: List<RebuiltPage>, abandoned: List<Entry>, has_torn_end: Bool = false }
 
 // `abandoned` has every edit that was ever abandoned in this store.
-pub data Recovered { log: LogFile, abandoned: List<Entry>, recovery: Recovery }
+pub data Recovered { log: EventLog, abandoned: List<Entry>, recovery: Recovery }
 
 // Brings every page up to its last commit, and starts a new log. It's safe to kill at any point.
 pub fn Store.recover(self) -> Recovered {

@@ -1,4 +1,5 @@
 import system { FakeDisk }
+import ./log_file { LogFile }
 import ./history { Address }
 
 with Fs, Disk, FileInfo, FileControl = FakeDisk.new()
@@ -90,6 +91,9 @@ test "damage is refused, and not taken for an empty store" {
 
   io.save("db/log", "not a log")
   expect store.recover() fails StoreError.damaged_log
+
+  _ = LogFile.replace("db/log", "a whole frame, but not a batch")
+  expect store.recover() fails StoreError.damaged_log
 }
 
 test "a store has one server at a time" {
@@ -105,8 +109,8 @@ test "a commit that was never synced isn't half kept if the power fails during r
     var log = store.replace_log(
       [0, 1].map(number => Event.sent(entry("ann", u32(number), 0, record(1, "new"))))
     )
-    synced_size = log.size
-    log.append(bytes.encode(Batch { events: [:committed("ann")] }))
+    synced_size = log.file.size
+    log.append([:committed("ann")])
 
     // This leaves the disk as a kill between the commit's write and its sync would.
     whole = io.read("db/log")

@@ -1,0 +1,77 @@
+// The server's log, which has a batch of events in each frame of its file.
+import bytes
+import ./history { Batch, Event, History }
+import ./log_file { LogFile }
+
+// `events` is all that has been written to this log and synced.
+pub unique type EventLog {
+  pub readonly file: LogFile,
+  batches: ProofOnly<List<Batch>>,
+  pub readonly events: ProofOnly<List<Event>>,
+}
+  claim spell(@file.payloads, @batches) and @events == events_of(@batches)
+
+// Replaces the log with one that has just these events. A crash leaves the old log or the new one.
+pub fn EventLog.replace(path: Path, take events: List<Event>) -> EventLog {
+  claim if succeeds { result.events == old events }
+
+  batch = Batch { events }
+  EventLog {
+    file: LogFile.replace(path, bytes.encode(batch)),
+    batches: proof_only([batch]),
+    events: proof_only(batch.events),
+  }
+}
+
+// A crash keeps all of the events or none.
+pub fn EventLog.append(edit self, take events: List<Event>) {
+  claim @events == if succeeds { old @events + old events } else { old @events }
+
+  batch = Batch { events }
+  @file.append(bytes.encode(batch))
+  (@batches, @events) = (proof_only(@batches + [batch]), proof_only(@events + batch.events))
+}
+
+pub data Replay { replayed: History, has_torn_end: Bool }
+
+// Returns none if the log has damage that a crash can't explain.
+pub fn replay(log: [u8]) -> Replay? {
+  // It replays just the events that were written, in their order.
+  claim every written: EventLog {
+    if log == written.file.contents {
+      result is some(found) and found.replayed.log == written.events
+    }
+  }
+
+  contents = try log_file.parse(log)
+  Replay { replayed: try replay_batches(contents.payloads), has_torn_end: contents.has_torn_end }
+}
+
+fn replay_batches(payloads: [[u8]]) -> History? {
+  claim every batches: List<Batch> {
+    if spell(payloads, batches) { result is some(found) and found.log == events_of(batches) }
+  }
+
+  var replayed = History.new()
+  for at, payload in payloads {
+    invariant every batches: List<Batch> {
+      if spell(payloads, batches) { replayed.log == events_of(batches[..at]) }
+    }
+
+    batch = try bytes.try_decode<Batch>(payload)
+    spec earlier = replayed.log
+    for done, event in batch.events {
+      invariant replayed.log == earlier + batch.events[..done]
+
+      replayed.apply(event)
+    }
+  }
+
+  replayed
+}
+
+spec fn spell(payloads: [[u8]], batches: [Batch]) -> Bool {
+  payloads.size == batches.size and every at, batch in batches { bytes.spells(payloads[at], batch) }
+}
+
+spec fn events_of(batches: [Batch]) -> [Event] { batches.flat_map(batch => batch.events) }
