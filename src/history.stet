@@ -58,6 +58,49 @@ pub spec fn are_open_in(log: [Event], entries: [Entry]) -> Bool {
   }
 }
 
+// Returns the events with which a new log carries on from an old one.
+pub fn carry_over(abandoned: [Entry], unmerged: [Edit], open: [Entry]) -> List<Event> {
+  claim carries(result, abandoned, unmerged, open)
+
+  var events = List<Event>()
+  for at, entry in abandoned {
+    invariant carries(events, abandoned[..at], [], [])
+
+    events.push(:abandoned(entry))
+  }
+
+  for at, change in unmerged {
+    invariant carries(events, abandoned, unmerged[..at], [])
+
+    events.push(:unmerged(change))
+  }
+
+  for at, entry in open {
+    invariant carries(events, abandoned, unmerged, open[..at])
+
+    events.push(:sent(entry))
+  }
+
+  events
+}
+
+// The log has nothing but these, and leaves none of their addresses out.
+pub spec fn carries(log: [Event], abandoned: [Entry], unmerged: [Edit], open: [Entry]) -> Bool {
+  abandoned_in(log) == abandoned
+    and (every change in unmerged { committed_in(log, change.address) is not none })
+    and (every address: Address {
+      if committed_in(log, address) is some(record) { unmerged.has(Edit { address, record }) }
+    })
+    and (every entry in open { open_in(log, entry.client, entry.change.address) is not none })
+    and every client: ClientName {
+      every address: Address {
+        if open_in(log, client, address) is some(record) {
+          open.has(Entry { client, change: Edit { address, record } })
+        }
+      }
+    }
+}
+
 pub type Edits = Map<Address, Record>
 
 pub type History {

@@ -4,7 +4,10 @@
 //     pages/N  the merged page N. A page that has no file is empty.
 import io
 import ./event_log { EventLog }
-import ./history { Address, Edit, Entry, Event, History, abandoned_in, are_open_in, committed_in }
+import ./history {
+  Address, Edit, Entry, Event, History, abandoned_in, are_open_in, carry_over, committed_in,
+  open_in,
+}
 import ./page { Page, PageNumber, Record, Slot, capacity, slot_count }
 
 pub type StoreError = no_store | in_use | missing_log | damaged_log | damaged_page(PageNumber)
@@ -52,6 +55,8 @@ fn Store.stored_pages(self) -> List<PageNumber> {
 }
 
 pub fn Store.replace_log(self, take events: List<Event>) -> EventLog {
+  claim if succeeds { result.events == old events }
+
   EventLog.replace("{@folder}/log", events)
 }
 
@@ -96,6 +101,29 @@ fn Findings.of(replayed: History, has_torn_end: Bool) -> Findings {
     has_torn_end,
     log: replayed.log,
   }
+}
+
+// Returns a log that commits what this one did, and has nothing open.
+fn Findings.carry_over(self, abandoned: [Entry]) -> List<Event> {
+  claim abandoned_in(result) == abandoned
+  claim every address: Address { committed_in(result, address) == committed_in(@log, address) }
+
+  var unmerged = List<Edit>()
+  for _, edits in @committed {
+    invariant every change: Edit {
+      unmerged.has(change)
+        == (not _rest.has(change.address.page)
+          and committed_in(@log, change.address) == change.record)
+    }
+
+    unmerged.extend(edits)
+  }
+
+  prove every address: Address {
+    if committed_in(@log, address) is some(record) { unmerged.has(Edit { address, record }) }
+  }
+
+  carry_over(abandoned, unmerged, [])
 }
 
 fn Store.read_log(self) -> Findings {
@@ -195,19 +223,36 @@ pub fn Store.recover(self) -> Recovered {
       and result.abandoned == abandoned_in(found.log) + result.recovery.abandoned
   }
 
+  // Any log that it writes has the whole abandoned list. It has the same commits too, until each is
+  // in its page's file and the pages' folder has been synced.
+  claim before Store.replace_log(_, events) {
+    last Store.read_log returned found
+      and abandoned_in(events) == abandoned_in(found.log) + found.abandoned_now
+      and ((every address: Address {
+        committed_in(events, address) == committed_in(found.log, address)
+      })
+        or (io.sync returned _
+          and every number, _ in found.committed { file_has_commits(found.log, number) }))
+  }
+
+  claim before Store.save_page(_, _, _) { Store.replace_log returned _ }
+
+  // The new log has only the abandoned list.
+  claim if succeeds { history.carries(result.log.events, result.abandoned, [], []) }
+
   findings = @read_log()
   abandoned = findings.abandoned_earlier + findings.abandoned_now
-  kept = abandoned.map(entry => Event.abandoned(entry))
 
   // The last commit may be readable without being synced. If one of its pages were saved and the
   // power then failed, half of it would remain. So the log is made durable first.
-  if not findings.committed.is_empty() {
-    unmerged = findings.committed.values().flatten().map(change => Event.unmerged(change))
-    _ = @replace_log(kept + unmerged)
-  }
+  if not findings.committed.is_empty() { _ = @replace_log(findings.carry_over(abandoned)) }
 
   var rebuilt = List<RebuiltPage>()
   for number, _ in findings.committed {
+    invariant every done, _ in findings.committed {
+      _rest.has(done) or file_has_commits(findings.log, done)
+    }
+
     (redone, slots) = findings.redo(number, @read_page(number))
     if slots.is_empty() { continue }
 
@@ -219,7 +264,7 @@ pub fn Store.recover(self) -> Recovered {
   io.sync("{@folder}/pages")
 
   Recovered {
-    log: @replace_log(kept),
+    log: @replace_log(carry_over(abandoned, [], [])),
     abandoned,
     recovery: Recovery {
       rebuilt,
@@ -227,6 +272,16 @@ pub fn Store.recover(self) -> Recovered {
       has_torn_end: findings.has_torn_end,
     },
   }
+}
+
+// The page has been read or saved with every record that the log committed on it, or a later one.
+spec fn file_has_commits(log: [Event], number: PageNumber) -> Bool {
+  (any Store.read_page(_, from) returned stored {
+    from == number and is_redone(stored, stored, log, number)
+  })
+    or any Store.save_page(_, to, saved) returned _ {
+      to == number and is_redone(saved, saved, log, number)
+    }
 }
 
 // Visits the pages in order, as recovery would leave them, and changes no file.
