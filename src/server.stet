@@ -1,23 +1,21 @@
 // The page server. Each request changes copies of its pages, writes to the disk, and only then
 // keeps the copies, so a refused request changes nothing. After a failure of the disk, restart it.
+import ./active_pages { ActivePages, Pages, stands_for }
 import ./event_log { EventLog }
-import ./history { Address, Edit, Entry, Event }
+import ./history { Address, Edit, Entry, Event, carry_over }
 import ./log_file { LogFile }
 import ./page { Image, Page, PageNumber, Record, Slot }
-import ./shared_page { ClientName, SharedPage, Verdict }
+import ./shared_page { SharedPage, Verdict }
 import ./store { RebuiltPage, Recovered, Recovery, Store }
 
 pub type DamagedCopy {}
 
-// `active` has only the pages that differ from their files, by a claim, a grant or a commit that
-// isn't merged. `transactions` has the pages on which each client holds a claim or a grant.
 pub unique type Server {
   files: Store,
   log: EventLog,
   min_bytes_between_checkpoints: Size,
   pub readonly abandoned: List<Entry>,
-  active: Map<PageNumber, SharedPage> = Map(),
-  transactions: Map<ClientName, Set<PageNumber>> = Map(),
+  pub readonly active: ActivePages = ActivePages.new(),
 }
 
 pub fn Server.start(
@@ -31,15 +29,16 @@ pub fn Server.start(
 
 // Forgets everything that isn't on the disk, as a kill would, and starts again.
 pub fn Server.restart(edit self) -> Recovery {
-  @active.clear()
-  @transactions.clear()
+  @active = ActivePages.new()
   Recovered { log, abandoned, recovery } = take @files.recover()
   (@log, @abandoned) = (log, abandoned)
   recovery
 }
 
 pub fn Server.page(self, number: PageNumber) -> SharedPage {
-  @active.get(number) else SharedPage.new(@files.read_page(number))
+  claim if succeeds { stands_for(@active.pages.get(number), result) }
+
+  @active.pages.get(number) else SharedPage.new(@files.read_page(number))
 }
 
 pub fn Server.fetch(self, number: PageNumber) -> Image {
@@ -49,29 +48,39 @@ pub fn Server.fetch(self, number: PageNumber) -> Image {
 pub fn Server.claim_record(edit self, client: Str, address: Address) -> Record {
   var shared = @page(address.page)
   record = shared.claim_record(client, address.slot)
-  @transactions.get_or_insert(client, Set()).add(address.page)
-  @keep(address.page, shared)
+  @active.keep_for(client, address.page, shared)
   record
 }
 
 pub fn Server.grant(edit self, client: Str, number: PageNumber, count: Size) {
   var shared = @page(number)
   shared.grant(client, count)
-  @transactions.get_or_insert(client, Set()).add(number)
-  @keep(number, shared)
+  @active.keep_for(client, number, shared)
 }
 
 // Logs all of a client's entries, or none if one is refused.
 pub fn Server.receive(edit self, client: Str, edits: [Edit]) {
-  var changed = Map<PageNumber, SharedPage>()
+  changed = @accept_entries(client, edits)
+  @write(edits.map(change => Event.sent(Entry { client, change })))
+  @active.keep_all(changed)
+}
+
+// Returns copies of the pages that the edits are on, with the edits as their drafts.
+fn Server.accept_entries(self, client: Str, edits: [Edit]) -> Pages {
+  claim if succeeds {
+    every number, shared in result { @active.has_same_users(number, shared) }
+  }
+
+  var changed: Pages = Map()
   for change in edits {
+    invariant every number, shared in changed { @active.has_same_users(number, shared) }
+
     number = change.address.page
     edit shared = changed.get_or_insert_by(number, () => @page(number))
     shared.accept_entry(client, change.address.slot, change.record)
   }
 
-  @write(edits.map(change => Event.sent(Entry { client, change })))
-  for (number, shared) in changed.into_list() { @keep(number, shared) }
+  changed
 }
 
 // One event commits the client's entries on every page. No page is written until a copy comes back.
@@ -80,12 +89,12 @@ pub fn Server.commit(edit self, client: Str) {
   claim before SharedPage.commit(_, _) { LogFile.append returned _ }
 
   @write([:committed(client)])
-  @end_transaction(client, (edit shared) => shared.commit(client))
+  @active.end_transaction(client, :commit)
 }
 
 pub fn Server.abort(edit self, client: Str) {
   @write([:released(client)])
-  @end_transaction(client, (edit shared) => shared.release(client))
+  @active.end_transaction(client, :release)
 }
 
 pub fn Server.merge(edit self, number: PageNumber, image: [u8]) -> List<(Slot, Verdict)> {
@@ -94,7 +103,7 @@ pub fn Server.merge(edit self, number: PageNumber, image: [u8]) -> List<(Slot, V
   verdicts = shared.merge(returned)
   if verdicts.any(((_, verdict)) => verdict is :merged) {
     @files.save_page(number, shared.merged_page())
-    @keep(number, shared)
+    @active.keep(number, shared)
   }
 
   verdicts
@@ -103,18 +112,17 @@ pub fn Server.merge(edit self, number: PageNumber, image: [u8]) -> List<(Slot, V
 // Abandons a killed client's drafts. Its copies are gone, and the server doesn't know who else has
 // its commits, so every page that's waiting for a copy is rebuilt from the log's entries.
 pub fn Server.recover_client(edit self, client: Str) -> Recovery {
-  abandoned = @drafts(client)
+  abandoned = @active.drafts(client)
   @write(abandoned.map(entry => Event.abandoned(entry)) + [Event.released(client)])
   @abandoned.extend(abandoned)
-  @end_transaction(client, (edit shared) => shared.release(client))
+  @active.end_transaction(client, :release)
 
   var rebuilt = List<RebuiltPage>()
-  waiting = @active.filter_map((number, shared) => if shared.is_merged() { none } else { number })
-  for number in waiting.sorted() {
+  for number in @active.waiting() {
     var shared = @page(number)
     slots = shared.rebuild()
     @files.save_page(number, shared.merged_page())
-    @keep(number, shared)
+    @active.keep(number, shared)
     rebuilt.push(RebuiltPage { number, slots })
   }
 
@@ -123,23 +131,7 @@ pub fn Server.recover_client(edit self, client: Str) -> Recovery {
 
 // Replaces the log with one that has only what the pages' files lack.
 pub fn Server.checkpoint(edit self) {
-  var events = @abandoned.map(entry => Event.abandoned(entry))
-  for number, shared in @active {
-    for slot, state in shared.slots {
-      if state.committed != state.merged {
-        events.push(:unmerged(Edit {
-          address: Address { page: number, slot },
-          record: state.committed,
-        }))
-      }
-    }
-  }
-
-  for client, _ in @transactions {
-    events.append(@drafts(client).map(entry => Event.sent(entry)))
-  }
-
-  @log = @files.replace_log(events)
+  @log = @files.replace_log(carry_over(@abandoned, @active.unmerged_edits(), @active.all_drafts()))
 }
 
 // The log has to double between checkpoints, so that carrying much over doesn't make them frequent.
@@ -157,35 +149,4 @@ fn Server.write(edit self, take events: List<Event>) {
   if @is_checkpoint_due() { @checkpoint() }
 
   @log.append(events)
-}
-
-fn Server.keep(edit self, number: PageNumber, take shared: SharedPage) {
-  if shared.is_idle() { @active.swap_remove(number) } else { @active[number] = shared }
-}
-
-fn Server.end_transaction(edit self, client: Str, finish: fn(edit SharedPage)) {
-  numbers = @transactions.swap_remove(client) else return
-  for number in numbers {
-    var shared = @active.swap_remove(number) else panic("a claim or a grant keeps its page active")
-    finish(edit shared)
-    @keep(number, shared)
-  }
-}
-
-// Returns the client's last entry for each record, in the order of their addresses.
-fn Server.drafts(self, client: Str) -> List<Entry> {
-  numbers = @transactions.get(client) else return []
-  var entries = List<Entry>()
-  for number in numbers.keys().sorted() {
-    for slot, state in @active[number].slots {
-      if state.holder == client and state.draft is some(record) {
-        entries.push(Entry {
-          client,
-          change: Edit { address: Address { page: number, slot }, record },
-        })
-      }
-    }
-  }
-
-  entries
 }

@@ -27,7 +27,7 @@ test "a page's file changes when a copy with a committed record comes back" {
   image = server.fetch(PageNumber(0))
   expect server.merge(PageNumber(1), image) fails DamagedCopy {}
   expect server.merge(PageNumber(0), image) == [(0, Verdict.merged)]
-  expect server.saved(0) == sent.change.record and server.active.is_empty()
+  expect server.saved(0) == sent.change.record and server.active.pages.is_empty()
 }
 
 test "if one entry is refused, none is taken" {
@@ -38,7 +38,7 @@ test "if one entry is refused, none is taken" {
   expect server.receive("ann", edits) fails Refusal.not_claimed
 
   server.commit("ann")
-  expect server.active.is_empty() and server.restart().rebuilt.is_empty()
+  expect server.active.pages.is_empty() and server.restart().rebuilt.is_empty()
 }
 
 test "a killed client's commits are rebuilt, and its other entries abandoned" {
@@ -49,7 +49,7 @@ test "a killed client's commits are rebuilt, and its other entries abandoned" {
 
   expect server.recover_client("ann")
     == Recovery { rebuilt: [RebuiltPage { number: PageNumber(0), slots: [0] }], abandoned: [lost] }
-  expect server.saved(0) == kept.change.record and server.active.is_empty()
+  expect server.saved(0) == kept.change.record and server.active.pages.is_empty()
   expect server.restart() == Recovery { rebuilt: [], abandoned: [] } and server.abandoned == [lost]
 }
 

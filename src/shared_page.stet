@@ -37,6 +37,14 @@ spec fn SlotState.largest_size(self) -> Int {
   max(max(@merged.size(), @committed.size()), if @draft is some(draft) { draft.size() } else { 0 })
 }
 
+pub spec fn SlotState.draft_of(self, client: Str) -> Record? {
+  if @holder == client { @draft } else { none }
+}
+
+pub spec fn SlotState.unmerged(self) -> Record? {
+  if @committed == @merged { none } else { @committed }
+}
+
 spec fn SlotState.is_consistent(self) -> Bool {
   (@merged == @committed or @merged.version < @committed.version)
     and if @draft is some(draft) {
@@ -78,6 +86,8 @@ pub fn SharedPage.new(stored: Page) -> SharedPage {
     result.slots[slot] == SlotState { merged: stored.get(slot), committed: stored.get(slot) }
   }
 
+  claim result.is_idle()
+
   SharedPage {
     slots: stored.records().map(record => SlotState { merged: record, committed: record }),
   }
@@ -88,6 +98,10 @@ pub fn SharedPage.free_bytes(self) -> Int {
 }
 
 pub fn SharedPage.unused_grant(self, client: Str) -> ByteCount { @grants.get(client) else 0 }
+
+pub spec fn SharedPage.is_used_by(self, client: Str) -> Bool {
+  @grants.has(client) or any slot in 0..slot_count { @slots[slot].holder == client }
+}
 
 pub fn SharedPage.is_merged(self) -> Bool { @slots.all(state => state.merged == state.committed) }
 
@@ -110,7 +124,7 @@ pub fn SharedPage.claim_record(edit self, client: Str, slot: Slot) -> Record {
     @slots == (old @slots).with_item_at(slot, SlotState { ..old @slots[slot], holder: client })
   }
 
-  claim @only_changed_for(old self, client)
+  claim @only_changed_for(old self, client) and identical(@grants, old @grants)
 
   edit state = @slots[slot]
   if state.holder is some(holder) and holder != client { fail Refusal.claimed_by(holder) }
@@ -124,10 +138,10 @@ pub fn SharedPage.grant(edit self, client: Str, count: Size) {
   claim fails == (count > old @free_bytes())
   claim if fails { identical(self, old self) }
   claim if succeeds {
-    @unused_grant(client) == (old self).unused_grant(client) + count
+    @grants.has(client) and @unused_grant(client) == (old self).unused_grant(client) + count
   }
 
-  claim @only_changed_for(old self, client)
+  claim @only_changed_for(old self, client) and @slots == old @slots
 
   free = @free_bytes()
   if count > free { fail Refusal.not_enough_free(free) }
@@ -149,6 +163,7 @@ pub fn SharedPage.accept_entry(edit self, client: Str, slot: Slot, record: Recor
   }
 
   claim @only_changed_for(old self, client)
+  claim every name: ClientName { @is_used_by(name) == (old self).is_used_by(name) }
 
   state = @slots[slot]
   if state.holder != client { fail Refusal.not_claimed }
@@ -186,6 +201,15 @@ pub fn SharedPage.commit(edit self, client: Str) {
 
 // Drops the client's drafts, and ends its claims and its grant.
 pub fn SharedPage.release(edit self, client: Str) {
+  claim every slot, before in old @slots {
+    @slots[slot]
+      == if before.holder == client {
+        SlotState { merged: before.merged, committed: before.committed }
+      } else {
+        before
+      }
+  }
+
   claim every state in @slots { state.holder != client }
   claim not @grants.has(client) and @only_changed_for(old self, client)
 

@@ -1,0 +1,207 @@
+// The pages that the server has in memory. They're those that differ from their files, by a claim,
+// a grant or a commit that isn't merged.
+import ./history { Address, Edit, Entry }
+import ./page { PageNumber, Record, Slot }
+import ./shared_page { ClientName, SharedPage }
+
+pub type Pages = Map<PageNumber, SharedPage>
+
+// `transactions` has the pages on which each client holds a claim or a grant.
+pub type ActivePages {
+  pub readonly pages: Pages = Map(),
+  transactions: Map<ClientName, Set<PageNumber>> = Map(),
+}
+  claim every client: ClientName {
+    every number: PageNumber {
+      (@transactions.get(client) is some(numbers) and numbers.has(number))
+        == (@pages.get(number) is some(shared) and shared.is_used_by(client))
+    }
+  }
+
+pub spec fn ActivePages.is_used_by(self, client: Str, number: PageNumber) -> Bool {
+  @pages.get(number) is some(shared) and shared.is_used_by(client)
+}
+
+pub spec fn ActivePages.has_same_users(self, number: PageNumber, shared: SharedPage) -> Bool {
+  every name: ClientName { shared.is_used_by(name) == @is_used_by(name, number) }
+}
+
+pub spec fn ActivePages.draft_of(self, client: Str, address: Address) -> Record? {
+  if @pages.get(address.page) is some(shared) {
+    shared.slots[address.slot].draft_of(client)
+  } else {
+    none
+  }
+}
+
+pub spec fn ActivePages.unmerged(self, address: Address) -> Record? {
+  if @pages.get(address.page) is some(shared) {
+    shared.slots[address.slot].unmerged()
+  } else {
+    none
+  }
+}
+
+// The page is this one, or else both are idle.
+pub spec fn stands_for(found: SharedPage?, shared: SharedPage) -> Bool {
+  if found is some(kept) { identical(kept, shared) } else { shared.is_idle() }
+}
+
+pub fn ActivePages.new() -> ActivePages { ActivePages {} }
+
+// Keeps a page on which the client has just been given a claim or a grant.
+pub fn ActivePages.keep_for(edit self, client: Str, number: PageNumber, take shared: SharedPage) {
+  proved require every name: ClientName {
+    shared.is_used_by(name) == (name == client or @is_used_by(name, number))
+  }
+
+  claim is_replaced(@pages, old @pages, number, old shared)
+
+  @transactions.get_or_insert(client, Set()).add(number)
+  put(edit @pages, number, shared)
+}
+
+// Keeps a changed page, which the same clients are using.
+pub fn ActivePages.keep(edit self, number: PageNumber, take shared: SharedPage) {
+  proved require @has_same_users(number, shared)
+  claim is_replaced(@pages, old @pages, number, old shared)
+
+  put(edit @pages, number, shared)
+}
+
+pub fn ActivePages.keep_all(edit self, take changed: Pages) {
+  proved require every number, shared in changed { @has_same_users(number, shared) }
+  claim every number: PageNumber {
+    if (old changed).get(number) is some(shared) {
+      stands_for(@pages.get(number), shared)
+    } else {
+      identical(@pages.get(number), (old @pages).get(number))
+    }
+  }
+
+  spec all = changed
+  spec numbers = changed.keys()
+  for at, number in changed.keys() {
+    invariant every later in at..numbers.size { changed.has(numbers[later]) }
+    invariant every done in 0..at { not changed.has(numbers[done]) }
+    invariant every other, shared in changed { identical(all.get(other), some(shared)) }
+    invariant every other: PageNumber {
+      if all.get(other) is some(shared) and not changed.has(other) {
+        stands_for(@pages.get(other), shared)
+      } else {
+        identical(@pages.get(other), (old @pages).get(other))
+      }
+    }
+
+    @keep(number, changed.swap_remove(number) else panic("each key comes once"))
+  }
+}
+
+pub type Ending = commit | release
+
+// Commits or drops the client's drafts on every page, and ends its claims and grants.
+pub fn ActivePages.end_transaction(edit self, client: Str, ending: Ending) {
+  claim every name: ClientName {
+    every address: Address {
+      @draft_of(name, address)
+        == if name == client { none } else { (old self).draft_of(name, address) }
+    }
+  }
+
+  claim every address: Address {
+    @unmerged(address)
+      == if ending is :commit and (old self).draft_of(client, address) is some(draft) {
+        some(draft)
+      } else {
+        (old self).unmerged(address)
+      }
+  }
+
+  claim never panics
+
+  numbers = @transactions.swap_remove(client) else Set()
+  for number in numbers {
+    invariant @pages.size <= old @pages.size
+    invariant every other: PageNumber {
+      if numbers.has(other) and not _rest.has(other) {
+        (old @pages).get(other) is some(before)
+          and stands_for(@pages.get(other), ended(before, client, ending))
+      } else {
+        identical(@pages.get(other), (old @pages).get(other))
+      }
+    }
+
+    shared = @pages.swap_remove(number) else panic("a claim or a grant keeps its page active")
+    put(edit @pages, number, ended(shared, client, ending))
+  }
+}
+
+fn ended(take shared: SharedPage, client: Str, ending: Ending) -> SharedPage {
+  match ending {
+    :commit => shared.commit(client)
+    :release => shared.release(client)
+  }
+
+  shared
+}
+
+// Returns the client's last entry for each record, in the order of their addresses.
+pub fn ActivePages.drafts(self, client: Str) -> List<Entry> {
+  numbers = @transactions.get(client) else return []
+  var entries = List<Entry>()
+  for number in numbers.keys().sorted() {
+    for slot, state in @pages[number].slots {
+      if state.holder == client and state.draft is some(record) {
+        entries.push(Entry {
+          client,
+          change: Edit { address: Address { page: number, slot }, record },
+        })
+      }
+    }
+  }
+
+  entries
+}
+
+pub fn ActivePages.all_drafts(self) -> List<Entry> {
+  var entries = List<Entry>()
+  for client, _ in @transactions { entries.append(@drafts(client)) }
+  entries
+}
+
+// Returns the committed records that their pages' files lack.
+pub fn ActivePages.unmerged_edits(self) -> List<Edit> {
+  var edits = List<Edit>()
+  for number, shared in @pages {
+    for slot, state in shared.slots {
+      if state.committed != state.merged {
+        edits.push(Edit { address: Address { page: number, slot }, record: state.committed })
+      }
+    }
+  }
+
+  edits
+}
+
+// Returns the pages that are waiting for a copy, in order.
+pub fn ActivePages.waiting(self) -> List<PageNumber> {
+  @pages.filter_map((number, shared) => if shared.is_merged() { none } else { number }).sorted()
+}
+
+fn put(edit pages: Pages, number: PageNumber, take shared: SharedPage) {
+  claim is_replaced(pages, old pages, number, old shared)
+  claim pages.size <= old pages.size + 1
+
+  if shared.is_idle() { pages.swap_remove(number) } else { pages[number] = shared }
+}
+
+pub spec fn is_replaced(
+  pages: Pages,
+  before: Pages,
+  number: PageNumber,
+  shared: SharedPage,
+) -> Bool {
+  stands_for(pages.get(number), shared) and every other: PageNumber {
+    other == number or identical(pages.get(other), before.get(other))
+  }
+}
