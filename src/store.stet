@@ -136,26 +136,30 @@ fn Store.read_log(self) -> Findings {
   Findings.of(found.replayed, found.has_torn_end)
 }
 
-// Each slot is as it was stored, or else has a newer record that the log committed there. And none
-// is older than what the log committed.
+// Each slot is as it was stored, or else has a newer record that the log committed there.
 spec fn is_redone(redone: Page, stored: Page, log: [Event], number: PageNumber) -> Bool {
   every slot: Slot {
-    is_slot_redone(
-      redone.get(slot),
-      stored.get(slot),
-      committed_in(log, Address { page: number, slot }),
-    )
+    redone.get(slot) == stored.get(slot)
+      or (committed_in(log, Address { page: number, slot }) == redone.get(slot)
+        and redone.get(slot).version > stored.get(slot).version)
   }
 }
 
-spec fn is_slot_redone(redone: Record, stored: Record, logged: Record?) -> Bool {
-  (redone == stored or (logged == redone and redone.version > stored.version))
-    and if logged is some(record) { redone.version >= record.version }
+// No slot is older than what the log committed there.
+spec fn has_commits(found: Page, log: [Event], number: PageNumber) -> Bool {
+  every slot: Slot {
+    if committed_in(log, Address { page: number, slot }) is some(record) {
+      found.get(slot).version >= record.version
+    }
+  }
 }
 
 // Redoes the edits that a page lacks. Returns their slots too.
 fn Findings.redo(self, number: PageNumber, stored: Page) -> (Page, List<Slot>) {
-  claim if succeeds { is_redone(result.0, stored, @log, number) }
+  claim if succeeds {
+    is_redone(result.0, stored, @log, number) and has_commits(result.0, @log, number)
+  }
+
   claim if succeeds {
     every slot: Slot {
       result.1.has(slot) == (result.0.get(slot) != stored.get(slot))
@@ -274,13 +278,12 @@ pub fn Store.recover(self) -> Recovered {
   }
 }
 
-// The page has been read or saved with every record that the log committed on it, or a later one.
 spec fn file_has_commits(log: [Event], number: PageNumber) -> Bool {
   (any Store.read_page(_, from) returned stored {
-    from == number and is_redone(stored, stored, log, number)
+    from == number and has_commits(stored, log, number)
   })
     or any Store.save_page(_, to, saved) returned _ {
-      to == number and is_redone(saved, saved, log, number)
+      to == number and has_commits(saved, log, number)
     }
 }
 
