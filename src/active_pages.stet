@@ -34,6 +34,10 @@ pub spec fn ActivePages.draft_of(self, client: Str, address: Address) -> Record?
   }
 }
 
+pub spec fn ActivePages.has_draft(self, entry: Entry) -> Bool {
+  @draft_of(entry.client, entry.change.address) == entry.change.record
+}
+
 pub spec fn ActivePages.unmerged(self, address: Address) -> Record? {
   if @pages.get(address.page) is some(shared) {
     shared.slots[address.slot].unmerged()
@@ -147,10 +151,30 @@ fn ended(take shared: SharedPage, client: Str, ending: Ending) -> SharedPage {
 
 // Returns the client's last entry for each record, in the order of their addresses.
 pub fn ActivePages.drafts(self, client: Str) -> List<Entry> {
-  numbers = @transactions.get(client) else return []
+  claim every entry: Entry {
+    result.has(entry) == (entry.client == client and @has_draft(entry))
+  }
+
+  numbers = (@transactions.get(client) else return []).keys().sorted()
   var entries = List<Entry>()
-  for number in numbers.keys().sorted() {
+  for at, number in numbers {
+    invariant every entry: Entry {
+      entries.has(entry)
+        == (entry.client == client
+          and @has_draft(entry)
+          and numbers[..at].has(entry.change.address.page))
+    }
+
+    spec earlier = entries
     for slot, state in @pages[number].slots {
+      invariant every entry: Entry {
+        entries.has(entry)
+          == (earlier.has(entry)
+            or (entry.client == client
+              and @has_draft(entry)
+              and is_below(entry.change.address, number, slot)))
+      }
+
       if state.holder == client and state.draft is some(record) {
         entries.push(Entry {
           client,
@@ -164,16 +188,42 @@ pub fn ActivePages.drafts(self, client: Str) -> List<Entry> {
 }
 
 pub fn ActivePages.all_drafts(self) -> List<Entry> {
+  claim every entry: Entry { result.has(entry) == @has_draft(entry) }
+
   var entries = List<Entry>()
-  for client, _ in @transactions { entries.append(@drafts(client)) }
+  for client, _ in @transactions {
+    invariant every entry: Entry {
+      entries.has(entry) == (@has_draft(entry) and not _rest.has(entry.client))
+    }
+
+    entries.append(@drafts(client))
+  }
+
   entries
 }
 
 // Returns the committed records that their pages' files lack.
 pub fn ActivePages.unmerged_edits(self) -> List<Edit> {
+  claim every change: Edit {
+    result.has(change) == (@unmerged(change.address) == change.record)
+  }
+
   var edits = List<Edit>()
   for number, shared in @pages {
+    invariant every change: Edit {
+      edits.has(change)
+        == (@unmerged(change.address) == change.record and not _rest.has(change.address.page))
+    }
+
+    spec earlier = edits
     for slot, state in shared.slots {
+      invariant every change: Edit {
+        edits.has(change)
+          == (earlier.has(change)
+            or (@unmerged(change.address) == change.record
+              and is_below(change.address, number, slot)))
+      }
+
       if state.committed != state.merged {
         edits.push(Edit { address: Address { page: number, slot }, record: state.committed })
       }
@@ -181,6 +231,10 @@ pub fn ActivePages.unmerged_edits(self) -> List<Edit> {
   }
 
   edits
+}
+
+spec fn is_below(address: Address, number: PageNumber, slot: Int) -> Bool {
+  address.page == number and address.slot < slot
 }
 
 // Returns the pages that are waiting for a copy, in order.

@@ -2,10 +2,10 @@
 // keeps the copies, so a refused request changes nothing. After a failure of the disk, restart it.
 import ./active_pages { ActivePages, Pages, stands_for }
 import ./event_log { EventLog }
-import ./history { Address, Edit, Entry, Event, carry_over }
+import ./history { Address, Edit, Entry, Event, abandoned_in, carry_over, committed_in, open_in }
 import ./log_file { LogFile }
 import ./page { Image, Page, PageNumber, Record, Slot }
-import ./shared_page { SharedPage, Verdict }
+import ./shared_page { ClientName, SharedPage, Verdict }
 import ./store { RebuiltPage, Recovered, Recovery, Store }
 
 pub type DamagedCopy {}
@@ -17,6 +17,22 @@ pub unique type Server {
   pub readonly abandoned: List<Entry>,
   pub readonly active: ActivePages = ActivePages.new(),
 }
+
+// Recovery from this log would find every commit that isn't merged, and would abandon just the
+// edits that are abandoned already and the drafts.
+spec fn Server.is_logged_in(self, log: [Event]) -> Bool {
+  abandoned_in(log) == @abandoned
+    and (every address: Address {
+      if @active.unmerged(address) is some(record) { committed_in(log, address) == record }
+    })
+    and every client: ClientName {
+      every address: Address {
+        open_in(log, client, address) == @active.draft_of(client, address)
+      }
+    }
+}
+
+pub spec fn Server.is_logged(self) -> Bool { @is_logged_in(@log.events) }
 
 pub fn Server.start(
   folder: Path,
@@ -131,7 +147,27 @@ pub fn Server.recover_client(edit self, client: Str) -> Recovery {
 
 // Replaces the log with one that has only what the pages' files lack.
 pub fn Server.checkpoint(edit self) {
-  @log = @files.replace_log(carry_over(@abandoned, @active.unmerged_edits(), @active.all_drafts()))
+  claim if succeeds { @is_logged() } else { @log.events == old @log.events }
+  claim if succeeds {
+    every address: Address {
+      committed_in(@log.events, address) == @active.unmerged(address)
+    }
+  }
+
+  (unmerged, drafts) = (@active.unmerged_edits(), @active.all_drafts())
+  prove every address: Address {
+    if @active.unmerged(address) is some(record) { unmerged.has(Edit { address, record }) }
+  }
+
+  prove every client: ClientName {
+    every address: Address {
+      if @active.draft_of(client, address) is some(record) {
+        drafts.has(Entry { client, change: Edit { address, record } })
+      }
+    }
+  }
+
+  @log = @files.replace_log(carry_over(@abandoned, unmerged, drafts))
 }
 
 // The log has to double between checkpoints, so that carrying much over doesn't make them frequent.
