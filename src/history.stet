@@ -200,3 +200,55 @@ fn entries_of(client: Str, edits: Edits) -> List<Entry> {
 
   entries
 }
+
+pub spec fn last_edit(edits: [Edit], address: Address) -> Record? {
+  last = edits.last() else return none
+  if last.address == address { last.record } else { last_edit(edits[..edits.size - 1], address) }
+}
+
+pub proof fn sending_only_opens(log: [Event], events: [Event], client: ClientName, edits: [Edit]) {
+  require events.size == edits.size
+  require every at, change in edits { events[at] == Event.sent(Entry { client, change }) }
+  claim abandoned_in(log + events) == abandoned_in(log)
+  claim every address: Address {
+    committed_in(log + events, address) == committed_in(log, address)
+  }
+
+  claim every name: ClientName {
+    every address: Address {
+      open_in(log + events, name, address)
+        == if name == client {
+          last_edit(edits, address) else open_in(log, name, address)
+        } else {
+          open_in(log, name, address)
+        }
+    }
+  }
+
+  last = edits.size - 1
+  if last >= 0 {
+    sending_only_opens(log, events[..last], client, edits[..last])
+    prove (log + events)[..log.size + last] == log + events[..last]
+  }
+}
+
+pub proof fn abandoning_only_lists(log: [Event], events: [Event], entries: [Entry]) {
+  require events.size == entries.size
+  require every at, entry in entries { events[at] == Event.abandoned(entry) }
+  claim abandoned_in(log + events) == abandoned_in(log) + entries
+  claim every address: Address {
+    committed_in(log + events, address) == committed_in(log, address)
+  }
+
+  claim every name: ClientName {
+    every address: Address {
+      open_in(log + events, name, address) == open_in(log, name, address)
+    }
+  }
+
+  last = entries.size - 1
+  if last >= 0 {
+    abandoning_only_lists(log, events[..last], entries[..last])
+    prove (log + events)[..log.size + last] == log + events[..last]
+  }
+}

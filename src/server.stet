@@ -2,7 +2,10 @@
 // keeps the copies, so a refused request changes nothing. After a failure of the disk, restart it.
 import ./active_pages { ActivePages, Pages, stands_for }
 import ./event_log { EventLog }
-import ./history { Address, Edit, Entry, Event, abandoned_in, carry_over, committed_in, open_in }
+import ./history {
+  Address, Edit, Entry, Event, abandoned_in, carry_over, abandoning_only_lists, committed_in,
+  last_edit, open_in, sending_only_opens,
+}
 import ./log_file { LogFile }
 import ./page { Image, Page, PageNumber, Record, Slot }
 import ./shared_page { ClientName, SharedPage, Verdict }
@@ -17,6 +20,10 @@ pub unique type Server {
   pub readonly abandoned: List<Entry>,
   pub readonly active: ActivePages = ActivePages.new(),
 }
+  // Every request leaves the log in step with memory, even if it made a checkpoint.
+  claim every method except [write, restart] {
+    if (old self).is_logged() { @is_logged() }
+  }
 
 // Recovery from this log would find every commit that isn't merged, and would abandon just the
 // edits that are abandoned already and the drafts.
@@ -38,6 +45,8 @@ pub fn Server.start(
   folder: Path,
   min_bytes_between_checkpoints: Size = 1 << 20,
 ) -> (Server, Recovery) {
+  claim if succeeds { result.0.is_logged() }
+
   files = Store.open(folder)
   Recovered { log, abandoned, recovery } = take files.recover()
   (Server { files, log, min_bytes_between_checkpoints, abandoned }, recovery)
@@ -45,6 +54,8 @@ pub fn Server.start(
 
 // Forgets everything that isn't on the disk, as a kill would, and starts again.
 pub fn Server.restart(edit self) -> Recovery {
+  claim if succeeds { @is_logged() }
+
   @active = ActivePages.new()
   Recovered { log, abandoned, recovery } = take @files.recover()
   (@log, @abandoned) = (log, abandoned)
@@ -76,20 +87,27 @@ pub fn Server.grant(edit self, client: Str, number: PageNumber, count: Size) {
 
 // Logs all of a client's entries, or none if one is refused.
 pub fn Server.receive(edit self, client: Str, edits: [Edit]) {
+  claim if succeeds {
+    every address: Address {
+      @active.draft_of(client, address)
+        == (last_edit(edits, address) else (old @active).draft_of(client, address))
+    }
+  }
+
   changed = @accept_entries(client, edits)
   @write(edits.map(change => Event.sent(Entry { client, change })))
+  spec events = edits.map(change => Event.sent(Entry { client, change }))
+  proof sending_only_opens(@log_before(events), events, client, edits)
   @active.keep_all(changed)
 }
 
 // Returns copies of the pages that the edits are on, with the edits as their drafts.
 fn Server.accept_entries(self, client: Str, edits: [Edit]) -> Pages {
-  claim if succeeds {
-    every number, shared in result { @active.has_same_users(number, shared) }
-  }
+  claim if succeeds { @has_accepted(result, client, edits) }
 
   var changed: Pages = Map()
-  for change in edits {
-    invariant every number, shared in changed { @active.has_same_users(number, shared) }
+  for at, change in edits {
+    invariant @has_accepted(changed, client, edits[..at])
 
     number = change.address.page
     edit shared = changed.get_or_insert_by(number, () => @page(number))
@@ -103,6 +121,15 @@ fn Server.accept_entries(self, client: Str, edits: [Edit]) -> Pages {
 pub fn Server.commit(edit self, client: Str) {
   claim if succeeds { LogFile.append returned _ }
   claim before SharedPage.commit(_, _) { LogFile.append returned _ }
+
+  // Once this returns, the log commits every entry that the client had sent.
+  claim if (old self).is_logged() and succeeds {
+    every address: Address {
+      if (old @active).draft_of(client, address) is some(draft) {
+        committed_in(@log.events, address) == draft and @active.unmerged(address) == draft
+      }
+    }
+  }
 
   @write([:committed(client)])
   @active.end_transaction(client, :commit)
@@ -128,13 +155,26 @@ pub fn Server.merge(edit self, number: PageNumber, image: [u8]) -> List<(Slot, V
 // Abandons a killed client's drafts. Its copies are gone, and the server doesn't know who else has
 // its commits, so every page that's waiting for a copy is rebuilt from the log's entries.
 pub fn Server.recover_client(edit self, client: Str) -> Recovery {
+  claim if succeeds {
+    @abandoned == old @abandoned + result.abandoned and every entry: Entry {
+      result.abandoned.has(entry) == (entry.client == client and (old @active).has_draft(entry))
+    }
+  }
+
   abandoned = @active.drafts(client)
   @write(abandoned.map(entry => Event.abandoned(entry)) + [Event.released(client)])
+  spec listed = abandoned.map(entry => Event.abandoned(entry))
+  proof abandoning_only_lists(@log_before(listed + [Event.released(client)]), listed, abandoned)
   @abandoned.extend(abandoned)
   @active.end_transaction(client, :release)
+  Recovery { rebuilt: @rebuild_waiting_pages(), abandoned }
+}
 
+fn Server.rebuild_waiting_pages(edit self) -> List<RebuiltPage> {
   var rebuilt = List<RebuiltPage>()
   for number in @active.waiting() {
+    invariant if (old self).is_logged() { @is_logged() }
+
     var shared = @page(number)
     slots = shared.rebuild()
     @files.save_page(number, shared.merged_page())
@@ -142,7 +182,7 @@ pub fn Server.recover_client(edit self, client: Str) -> Recovery {
     rebuilt.push(RebuiltPage { number, slots })
   }
 
-  Recovery { rebuilt, abandoned }
+  rebuilt
 }
 
 // Replaces the log with one that has only what the pages' files lack.
@@ -179,10 +219,43 @@ fn Server.is_checkpoint_due(self) -> Bool {
 fn Server.write(edit self, take events: List<Event>) {
   claim if succeeds { LogFile.append returned _ }
 
+  // The log ends with the events, and what comes before them is still in step with memory.
+  claim if (old self).is_logged() {
+    if succeeds {
+      @log.events == @log_before(old events) + old events and @is_logged_in(@log_before(old events))
+    } else {
+      @is_logged()
+    }
+  }
+
   // A checkpoint is made from memory, which doesn't have these events yet, so it would erase them.
   claim before LogFile.replace(_, _) { LogFile.append never called }
 
   if @is_checkpoint_due() { @checkpoint() }
 
   @log.append(events)
+}
+
+spec fn Server.log_before(self, last: [Event]) -> [Event] {
+  @log.events[..max(@log.events.size - last.size, 0)]
+}
+
+// The changed pages differ from the active ones only by having the edits as the client's drafts.
+spec fn Server.has_accepted(self, changed: Pages, client: Str, edits: [Edit]) -> Bool {
+  (every number, shared in changed { @active.has_same_users(number, shared) })
+    and every address: Address {
+      if changed.get(address.page) is some(shared) {
+        shared.slots[address.slot].unmerged() == @active.unmerged(address)
+          and every name: ClientName {
+            shared.slots[address.slot].draft_of(name)
+              == if name == client {
+                last_edit(edits, address) else @active.draft_of(name, address)
+              } else {
+                @active.draft_of(name, address)
+              }
+          }
+      } else {
+        last_edit(edits, address) is none
+      }
+    }
 }
