@@ -3,10 +3,27 @@ import cli
 import io
 import system
 import ./history { Address }
+import ./log_file { LogFile }
 import ./script { BadLine }
+import ./server { Server }
 import ./simulation { Simulation }
 import ./store { Store, StoreError }
 import ./wording
+
+// These are the only ways to change a page's file or the log, and each has claims of its own.
+claim never uses Store.save_page except [Server.merge, Server.rebuild_waiting_pages, Store.recover]
+claim never uses LogFile.replace except [Server.checkpoint, Store.recover]
+claim never uses LogFile.append except [Server.write]
+
+claim never uses files except [
+  files.read,
+  io.make_folders,
+  io.lock,
+  io.sync,
+  Store.save_page,
+  LogFile.replace,
+  LogFile.append,
+]
 
 // A page server that merges its clients' copies of a page, and recovers from their logs.
 data Options { command: Command }

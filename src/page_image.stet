@@ -90,7 +90,7 @@ fn decode_entry(bytes: [u8]) -> DirectoryEntry? {
   DirectoryEntry { version, extent: Extent { offset, size } }
 }
 
-spec fn Page.has_image(self, image: [u8], number: PageNumber) -> Bool {
+pub spec fn Page.has_image(self, image: [u8], number: PageNumber) -> Bool {
   image.size == image_size
     and image.load_le32(0) == crc.crc32c(0, image[4..])
     and has_header(image, number, @heap.size)

@@ -25,6 +25,9 @@ pub unique type Server {
     if (old self).is_logged() { @is_logged() }
   }
 
+  // A commit stays in memory, and so in the log, until it's saved in its page or is replaced.
+  claim every method except [commit, restart] { @has_kept_or_saved(old @active) }
+
 // Recovery from this log would find every commit that isn't merged, and would abandon just the
 // edits that are abandoned already and the drafts.
 spec fn Server.is_logged_in(self, log: [Event]) -> Bool {
@@ -40,6 +43,26 @@ spec fn Server.is_logged_in(self, log: [Event]) -> Bool {
 }
 
 pub spec fn Server.is_logged(self) -> Bool { @is_logged_in(@log.events) }
+
+spec fn Server.has_kept_or_saved(self, before: ActivePages) -> Bool {
+  every address: Address {
+    if before.unmerged(address) is some(record) {
+      @active.unmerged(address) == record
+        or any Store.save_page(_, number, saved) returned _ {
+          number == address.page and saved.get(address.slot) == record
+        }
+    }
+  }
+}
+
+// Each slot is as it was merged before, or else has its committed record, which is newer.
+spec fn only_gains_commits(saved: Page, before: SharedPage) -> Bool {
+  every slot: Slot {
+    saved.get(slot) == before.slots[slot].merged
+      or (saved.get(slot) == before.slots[slot].committed
+        and saved.get(slot).version > before.slots[slot].merged.version)
+  }
+}
 
 pub fn Server.start(
   folder: Path,
@@ -127,6 +150,8 @@ pub fn Server.commit(edit self, client: Str) {
     every address: Address {
       if (old @active).draft_of(client, address) is some(draft) {
         committed_in(@log.events, address) == draft and @active.unmerged(address) == draft
+      } else {
+        @active.unmerged(address) == (old @active).unmerged(address)
       }
     }
   }
@@ -141,6 +166,10 @@ pub fn Server.abort(edit self, client: Str) {
 }
 
 pub fn Server.merge(edit self, number: PageNumber, image: [u8]) -> List<(Slot, Verdict)> {
+  claim before Store.save_page(_, to, saved) {
+    last Server.page(number: to) returned found and only_gains_commits(saved, found)
+  }
+
   returned = Page.decode(image, number) else fail DamagedCopy {}
   var shared = @page(number)
   verdicts = shared.merge(returned)
@@ -171,9 +200,14 @@ pub fn Server.recover_client(edit self, client: Str) -> Recovery {
 }
 
 fn Server.rebuild_waiting_pages(edit self) -> List<RebuiltPage> {
+  claim before Store.save_page(_, to, saved) {
+    last Server.page(number: to) returned found and only_gains_commits(saved, found)
+  }
+
   var rebuilt = List<RebuiltPage>()
   for number in @active.waiting() {
     invariant if (old self).is_logged() { @is_logged() }
+    invariant @has_kept_or_saved(old @active)
 
     var shared = @page(number)
     slots = shared.rebuild()

@@ -46,6 +46,11 @@ pub fn Store.read_page(self, number: PageNumber) -> Page {
 
 // A save replaces the whole file, so a page is never torn, and the log needn't hold its image.
 pub fn Store.save_page(self, number: PageNumber, merged: Page) {
+  claim if succeeds { io.save returned _ }
+  claim before io.save(path, image, is_durable) {
+    is_durable and path == @page_path(number) and merged.has_image(image, number)
+  }
+
   io.save(@page_path(number), merged.encode(number))
 }
 
