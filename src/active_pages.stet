@@ -46,6 +46,46 @@ pub spec fn ActivePages.unmerged(self, address: Address) -> Record? {
   }
 }
 
+// The committed record, if the client has claimed it.
+pub spec fn ActivePages.claimed_by(self, client: Str, address: Address) -> Record? {
+  if @pages.get(address.page) is some(shared) {
+    shared.slots[address.slot].claimed_by(client)
+  } else {
+    none
+  }
+}
+
+pub spec fn ActivePages.granted(self, client: Str, number: PageNumber) -> Int {
+  if @pages.get(number) is some(shared) { shared.granted(client) } else { 0 }
+}
+
+// The client still has its grants and its claims, and the claimed records are the same.
+pub spec fn ActivePages.keeps_promises(self, before: ActivePages, client: Str) -> Bool {
+  (every number: PageNumber { @granted(client, number) >= before.granted(client, number) })
+    and every address: Address {
+      if before.claimed_by(client, address) is some(record) {
+        @claimed_by(client, address) == record
+      }
+    }
+}
+
+pub spec fn ActivePages.keeps_all_promises(self, before: ActivePages) -> Bool {
+  every name: ClientName { @keeps_promises(before, name) }
+}
+
+pub spec fn ActivePages.keeps_promises_to_others(self, before: ActivePages, client: Str) -> Bool {
+  every name: ClientName { name == client or @keeps_promises(before, name) }
+}
+
+// The page gives each client the same claims and grant as the one that's kept.
+pub spec fn ActivePages.has_same_promises(self, number: PageNumber, shared: SharedPage) -> Bool {
+  every name: ClientName {
+    shared.granted(name) == @granted(name, number) and every slot: Slot {
+      shared.slots[slot].claimed_by(name) == @claimed_by(name, Address { page: number, slot })
+    }
+  }
+}
+
 // The page is this one, or else both are idle.
 pub spec fn stands_for(found: SharedPage?, shared: SharedPage) -> Bool {
   if found is some(kept) { identical(kept, shared) } else { shared.is_idle() }
@@ -67,14 +107,19 @@ pub fn ActivePages.keep_for(edit self, client: Str, number: PageNumber, take sha
 
 // Keeps a changed page, which the same clients are using.
 pub fn ActivePages.keep(edit self, number: PageNumber, take shared: SharedPage) {
-  proved require @has_same_users(number, shared)
+  proved require @has_same_users(number, shared) and @has_same_promises(number, shared)
+  claim @keeps_all_promises(old self)
   claim is_replaced(@pages, old @pages, number, old shared)
 
   put(edit @pages, number, shared)
 }
 
 pub fn ActivePages.keep_all(edit self, take changed: Pages) {
-  proved require every number, shared in changed { @has_same_users(number, shared) }
+  proved require every number, shared in changed {
+    @has_same_users(number, shared) and @has_same_promises(number, shared)
+  }
+
+  claim @keeps_all_promises(old self)
   claim every number: PageNumber {
     if (old changed).get(number) is some(shared) {
       stands_for(@pages.get(number), shared)
@@ -86,6 +131,7 @@ pub fn ActivePages.keep_all(edit self, take changed: Pages) {
   spec all = changed
   spec numbers = changed.keys()
   for at, number in changed.keys() {
+    invariant @keeps_all_promises(old self)
     invariant every later in at..numbers.size { changed.has(numbers[later]) }
     invariant every done in 0..at { not changed.has(numbers[done]) }
     invariant every other, shared in changed { identical(all.get(other), some(shared)) }
@@ -121,6 +167,7 @@ pub fn ActivePages.end_transaction(edit self, client: Str, ending: Ending) {
       }
   }
 
+  claim @keeps_promises_to_others(old self, client)
   claim never panics
 
   numbers = @transactions.swap_remove(client) else Set()

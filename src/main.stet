@@ -11,7 +11,7 @@ import ./store { Store, StoreError }
 import ./wording
 
 // These are the only ways to change a page's file or the log, and each has claims of its own.
-claim never uses Store.save_page except [Server.merge, Server.rebuild_waiting_pages, Store.recover]
+claim never uses Store.save_page except [Server.merge, Server.rebuild, Store.recover]
 claim never uses LogFile.replace except [Server.checkpoint, Store.recover]
 claim never uses LogFile.append except [Server.write]
 

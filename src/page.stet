@@ -52,6 +52,7 @@ pub fn Page.of(records: [Record]) -> Page {
   proved require records.size == slot_count
   proved require records.sum(record => Int(record.size())) <= capacity
   claim every slot: Slot { result.get(slot) == records[slot] }
+  claim result.used_bytes() <= records.sum(record => Int(record.size()))
 
   var page = Page {}
   for slot, record in records {
@@ -95,6 +96,10 @@ pub fn Page.used_bytes(self) -> Int { @directory.sum(entry => Int(entry.size()))
 pub fn Page.put(edit self, slot: Slot, record: Record) {
   claim fails == (old @used_bytes() - (old self).get(slot).size() + record.size() > capacity)
   claim if fails { identical(self, old self) } else { @get(slot) == record }
+  claim if succeeds {
+    @used_bytes() == old @used_bytes() - (old self).get(slot).size() + record.size()
+  }
+
   claim every other: Slot { other == slot or @get(other) == (old self).get(other) }
 
   if @used_bytes() - @directory[slot].size() + record.size() > capacity { fail NoRoom {} }

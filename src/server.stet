@@ -7,7 +7,7 @@ import ./history {
   last_edit, open_in, sending_only_opens,
 }
 import ./log_file { LogFile }
-import ./page { Image, Page, PageNumber, Record, Slot }
+import ./page { Image, Page, PageNumber, Record, Slot, capacity }
 import ./shared_page { ClientName, SharedPage, Verdict }
 import ./store { RebuiltPage, Recovered, Recovery, Store }
 
@@ -27,6 +27,11 @@ pub unique type Server {
 
   // A commit stays in memory, and so in the log, until it's saved in its page or is replaced.
   claim every method except [commit, restart] { @has_kept_or_saved(old @active) }
+
+  // A client's claims and grants last until its own transaction ends, or the server is killed.
+  claim every method except [commit, abort, recover_client, restart] {
+    @active.keeps_all_promises(old @active)
+  }
 
 // Recovery from this log would find every commit that isn't merged, and would abandon just the
 // edits that are abandoned already and the drafts.
@@ -92,10 +97,27 @@ pub fn Server.page(self, number: PageNumber) -> SharedPage {
 }
 
 pub fn Server.fetch(self, number: PageNumber) -> Image {
+  // The copy has each claimed record as its holder got it, and room for anyone's grant.
+  claim if succeeds {
+    Page.decode(result, number) is some(fresh) and @is_fresh_copy(fresh, number)
+  }
+
   @page(number).committed_page().encode(number)
 }
 
+pub spec fn Server.is_fresh_copy(self, fresh: Page, number: PageNumber) -> Bool {
+  every name: ClientName {
+    fresh.used_bytes() + @active.granted(name, number) <= capacity and every slot: Slot {
+      if @active.claimed_by(name, Address { page: number, slot }) is some(record) {
+        fresh.get(slot) == record
+      }
+    }
+  }
+}
+
 pub fn Server.claim_record(edit self, client: Str, address: Address) -> Record {
+  claim if succeeds { @active.claimed_by(client, address) == result }
+
   var shared = @page(address.page)
   record = shared.claim_record(client, address.slot)
   @active.keep_for(client, address.page, shared)
@@ -103,6 +125,10 @@ pub fn Server.claim_record(edit self, client: Str, address: Address) -> Record {
 }
 
 pub fn Server.grant(edit self, client: Str, number: PageNumber, count: Size) {
+  claim if succeeds {
+    @active.granted(client, number) == (old @active).granted(client, number) + count
+  }
+
   var shared = @page(number)
   shared.grant(client, count)
   @active.keep_for(client, number, shared)
@@ -127,10 +153,14 @@ pub fn Server.receive(edit self, client: Str, edits: [Edit]) {
 // Returns copies of the pages that the edits are on, with the edits as their drafts.
 fn Server.accept_entries(self, client: Str, edits: [Edit]) -> Pages {
   claim if succeeds { @has_accepted(result, client, edits) }
+  claim if succeeds {
+    every number, shared in result { @active.has_same_promises(number, shared) }
+  }
 
   var changed: Pages = Map()
   for at, change in edits {
     invariant @has_accepted(changed, client, edits[..at])
+    invariant every number, shared in changed { @active.has_same_promises(number, shared) }
 
     number = change.address.page
     edit shared = changed.get_or_insert_by(number, () => @page(number))
@@ -156,11 +186,17 @@ pub fn Server.commit(edit self, client: Str) {
     }
   }
 
+  claim @active.keeps_promises_to_others(old @active, client)
+  claim if fails { identical(@active, old @active) }
+
   @write([:committed(client)])
   @active.end_transaction(client, :commit)
 }
 
 pub fn Server.abort(edit self, client: Str) {
+  claim @active.keeps_promises_to_others(old @active, client)
+  claim if fails { identical(@active, old @active) }
+
   @write([:released(client)])
   @active.end_transaction(client, :release)
 }
@@ -190,6 +226,8 @@ pub fn Server.recover_client(edit self, client: Str) -> Recovery {
     }
   }
 
+  claim @active.keeps_promises_to_others(old @active, client)
+
   abandoned = @active.drafts(client)
   @write(abandoned.map(entry => Event.abandoned(entry)) + [Event.released(client)])
   spec listed = abandoned.map(entry => Event.abandoned(entry))
@@ -200,23 +238,39 @@ pub fn Server.recover_client(edit self, client: Str) -> Recovery {
 }
 
 fn Server.rebuild_waiting_pages(edit self) -> List<RebuiltPage> {
-  claim before Store.save_page(_, to, saved) {
-    last Server.page(number: to) returned found and only_gains_commits(saved, found)
-  }
-
   var rebuilt = List<RebuiltPage>()
   for number in @active.waiting() {
     invariant if (old self).is_logged() { @is_logged() }
     invariant @has_kept_or_saved(old @active)
+    invariant @active.keeps_all_promises(old @active)
 
-    var shared = @page(number)
-    slots = shared.rebuild()
-    @files.save_page(number, shared.merged_page())
-    @active.keep(number, shared)
-    rebuilt.push(RebuiltPage { number, slots })
+    rebuilt.push(@rebuild(number))
   }
 
   rebuilt
+}
+
+fn Server.rebuild(edit self, number: PageNumber) -> RebuiltPage {
+  claim before Store.save_page(_, to, saved) {
+    last Server.page(number: to) returned found and only_gains_commits(saved, found)
+  }
+
+  var shared = @page(number)
+  slots = shared.rebuild()
+  @files.save_page(number, shared.merged_page())
+  @active.keep(number, shared)
+  prove every address: Address {
+    @active.unmerged(address)
+      == if address.page == number { none } else { (old @active).unmerged(address) }
+  }
+
+  prove every name: ClientName {
+    every address: Address {
+      @active.draft_of(name, address) == (old @active).draft_of(name, address)
+    }
+  }
+
+  RebuiltPage { number, slots }
 }
 
 // Replaces the log with one that has only what the pages' files lack.

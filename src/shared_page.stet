@@ -41,6 +41,14 @@ pub spec fn SlotState.draft_of(self, client: Str) -> Record? {
   if @holder == client { @draft } else { none }
 }
 
+pub spec fn SlotState.claimed_by(self, client: Str) -> Record? {
+  if @holder == client { @committed } else { none }
+}
+
+spec fn SlotState.growth_by(self, client: Str) -> Int {
+  if @holder == client { @draft_growth() } else { 0 }
+}
+
 pub spec fn SlotState.unmerged(self) -> Record? {
   if @committed == @merged { none } else { @committed }
 }
@@ -81,6 +89,17 @@ pub proof fn grants_fit_together(shared: SharedPage) {
   claim shared.slots.sum(state => state.largest_size()) + shared.grants.values().sum() <= capacity
 }
 
+proof fn grant_fits_beside_committed(shared: SharedPage, client: Str) {
+  claim shared.slots.sum(state => Int(state.committed.size())) + shared.granted(client) <= capacity
+
+  sum_le(
+    shared.slots,
+    state => state.committed.size() + state.growth_by(client),
+    state => state.reserved(),
+  )
+  prove shared.unused_grant(client) <= shared.grants.values().sum()
+}
+
 pub fn SharedPage.new(stored: Page) -> SharedPage {
   claim every slot: Slot {
     result.slots[slot] == SlotState { merged: stored.get(slot), committed: stored.get(slot) }
@@ -99,6 +118,11 @@ pub fn SharedPage.free_bytes(self) -> Int {
 
 pub fn SharedPage.unused_grant(self, client: Str) -> ByteCount { @grants.get(client) else 0 }
 
+// The client's whole grant, including what its drafts have used.
+pub spec fn SharedPage.granted(self, client: Str) -> Int {
+  @unused_grant(client) + @slots.sum(state => state.growth_by(client))
+}
+
 pub spec fn SharedPage.is_used_by(self, client: Str) -> Bool {
   @grants.has(client) or any slot in 0..slot_count { @slots[slot].holder == client }
 }
@@ -113,6 +137,10 @@ pub fn SharedPage.is_idle(self) -> Bool {
     }
   }
 
+  claim if result {
+    every name: ClientName { @granted(name) == 0 }
+  }
+
   @grants.is_empty() and @is_merged() and @slots.all(state => state.holder is none)
 }
 
@@ -125,6 +153,7 @@ pub fn SharedPage.claim_record(edit self, client: Str, slot: Slot) -> Record {
   }
 
   claim @only_changed_for(old self, client) and identical(@grants, old @grants)
+  claim every name: ClientName { @granted(name) == (old self).granted(name) }
 
   edit state = @slots[slot]
   if state.holder is some(holder) and holder != client { fail Refusal.claimed_by(holder) }
@@ -142,6 +171,7 @@ pub fn SharedPage.grant(edit self, client: Str, count: Size) {
   }
 
   claim @only_changed_for(old self, client) and @slots == old @slots
+  claim every name: ClientName { name == client or @granted(name) == (old self).granted(name) }
 
   free = @free_bytes()
   if count > free { fail Refusal.not_enough_free(free) }
@@ -164,6 +194,7 @@ pub fn SharedPage.accept_entry(edit self, client: Str, slot: Slot, record: Recor
 
   claim @only_changed_for(old self, client)
   claim every name: ClientName { @is_used_by(name) == (old self).is_used_by(name) }
+  claim every name: ClientName { @granted(name) == (old self).granted(name) }
 
   state = @slots[slot]
   if state.holder != client { fail Refusal.not_claimed }
@@ -188,6 +219,7 @@ pub fn SharedPage.commit(edit self, client: Str) {
   }
 
   claim not @grants.has(client) and @only_changed_for(old self, client)
+  claim every name: ClientName { name == client or @granted(name) == (old self).granted(name) }
 
   for slot in 0..slot_count {
     edit state = @slots[slot]
@@ -212,6 +244,7 @@ pub fn SharedPage.release(edit self, client: Str) {
 
   claim every state in @slots { state.holder != client }
   claim not @grants.has(client) and @only_changed_for(old self, client)
+  claim every name: ClientName { name == client or @granted(name) == (old self).granted(name) }
 
   for slot in 0..slot_count {
     edit state = @slots[slot]
@@ -240,6 +273,7 @@ pub fn SharedPage.merge(edit self, returned: Page) -> List<(Slot, Verdict)> {
   }
 
   claim identical(@grants, old @grants)
+  claim every name: ClientName { @granted(name) == (old self).granted(name) }
 
   var verdicts = List<(Slot, Verdict)>()
   for slot in 0..slot_count {
@@ -266,6 +300,8 @@ pub fn SharedPage.rebuild(edit self) -> List<Slot> {
     @slots[slot] == SlotState { ..before, merged: before.committed }
   }
 
+  claim every name: ClientName { @granted(name) == (old self).granted(name) }
+
   @merge(@committed_page()).map(((slot, _)) => slot)
 }
 
@@ -279,6 +315,9 @@ pub fn SharedPage.merged_page(self) -> Page {
 // This is what a client fetches, so that it sees a commit whose copy is still on its way.
 pub fn SharedPage.committed_page(self) -> Page {
   claim every slot: Slot { result.get(slot) == @slots[slot].committed }
+  claim every name: ClientName { result.used_bytes() + @granted(name) <= capacity } by {
+    grant_fits_beside_committed(self, name)
+  }
 
   proof sum_le(@slots, state => Int(state.committed.size()), state => state.reserved())
   Page.of(@slots.map(state => state.committed))
