@@ -1,7 +1,9 @@
 // A simulated client. It edits its own copies of pages, and keeps a log entry for each edit until
 // it sends them. All that it has is in memory, so killing it is dropping it.
+part client_room
+
 import ./history { Address, Edit }
-import ./page { Image, NoRoom, Page, PageNumber, Record, Slot, Value }
+import ./page { Image, NoRoom, Page, PageNumber, Record, Slot, Value, capacity }
 import ./server { Server }
 import ./shared_page { ClientName, Refusal, growth }
 
@@ -11,10 +13,24 @@ pub type Mistake = not_fetched(PageNumber) | no_transaction
 data Holding { claims: Map<Slot, Record> = Map(), granted: Int = 0 }
 
 pub type Client {
-  name: ClientName,
+  pub readonly name: ClientName,
   copies: Map<PageNumber, Page> = Map(),
   holdings: Map<PageNumber, Holding> = Map(),
   pub readonly unsent: List<Edit> = [],
+}
+  // Its edits to a page never need more than it was granted there.
+  claim every number, holding in @holdings {
+    @copies.get(number) is some(local) and holding.growth(local) <= holding.granted
+  }
+
+// The server has every claim and grant that the client thinks it holds.
+pub spec fn Client.is_backed_by(self, host: Server) -> Bool {
+  every number, holding in @holdings {
+    holding.granted <= host.active.granted(@name, number)
+      and every slot, committed in holding.claims {
+        host.active.claimed_by(@name, Address { page: number, slot }) == committed
+      }
+  }
 }
 
 pub fn Client.new(name: Str) -> Client { Client { name } }
@@ -29,16 +45,24 @@ pub fn Client.image_of(self, number: PageNumber) -> Image { @copy_of(number).enc
 
 // Replaces the copy with the page's latest committed records, apart from those that are claimed.
 pub fn Client.fetch(edit self, host: Server, number: PageNumber) {
-  var fresh = Page.decode(host.fetch(number), number) else panic("the server's images are whole")
-  if @holdings.get(number) is some(holding) {
-    for slot, _ in holding.claims { put_granted(edit fresh, slot, @copies[number].get(slot)) }
+  proved require @is_backed_by(host)
+  claim identical(@holdings, old @holdings)
+  claim if succeeds { @has_room(host, number) }
+  claim if @holdings.get(number) is some(holding) {
+    every slot, _ in holding.claims { @copies[number].get(slot) == (old @copies)[number].get(slot) }
   }
+
+  var fresh = Page.decode(host.fetch(number), number) else panic("the server's images are whole")
+  if @holdings.get(number) is some(holding) { holding.restore(edit fresh, @copies[number]) }
 
   @copies[number] = fresh
 }
 
 // Claims a record, and brings it up to date in the copy, so that no edit starts from an old value.
 pub fn Client.claim_record(edit self, edit host: Server, address: Address) -> Record {
+  proved require @is_backed_by(host)
+  claim @is_backed_by(host) and host.active.keeps_promises_to_others(old host.active, @name)
+
   local = @copy_of(address.page).get(address.slot)
   if @committed_record(address) is not none { return local }
 
@@ -51,6 +75,9 @@ pub fn Client.claim_record(edit self, edit host: Server, address: Address) -> Re
 
 // Asks for more of a page's free bytes, and returns how many this transaction has been granted.
 pub fn Client.reserve(edit self, edit host: Server, number: PageNumber, count: Size) -> Int {
+  proved require @is_backed_by(host)
+  claim @is_backed_by(host) and host.active.keeps_promises_to_others(old host.active, @name)
+
   _ = @copy_of(number)
   host.grant(@name, number, count)
   edit holding = @holdings.get_or_insert(number, Holding {})
@@ -60,6 +87,15 @@ pub fn Client.reserve(edit self, edit host: Server, number: PageNumber, count: S
 
 // Edits a claimed record in the copy. A value of none deletes it.
 pub fn Client.write(edit self, host: Server, address: Address, value: Value?) {
+  proved require @is_backed_by(host)
+  claim @is_backed_by(host)
+
+  // An edit is refused just if its record isn't claimed, or the grant doesn't cover it.
+  claim (fails Refusal) == not (old self).may_write(address, Record { value })
+  claim if succeeds {
+    @copies.get(address.page) is some(local) and local.get(address.slot).value == value
+  }
+
   committed = @committed_record(address) else fail Refusal.not_claimed
   record = Record { version: committed.version + 1, value }
   missing = growth(committed, record) - @bytes_left_for(address)
@@ -72,10 +108,18 @@ pub fn Client.write(edit self, host: Server, address: Address, value: Value?) {
 pub fn Client.rearrange(edit self, number: PageNumber, leading: [Slot]) {
   edit local = @copies.get(number) else fail Mistake.not_fetched(number)
   local.rearrange(leading)
+  proof {
+    if @holdings.get(number) is some(holding) {
+      same_growth(holding, (old @copies)[number], @copies[number], none)
+    }
+  }
 }
 
 // Sends the log entries that the server hasn't had, and returns how many there were.
 pub fn Client.send(edit self, edit host: Server) -> Int {
+  proved require @is_backed_by(host)
+  claim @is_backed_by(host) and host.active.keeps_promises_to_others(old host.active, @name)
+
   if not @unsent.is_empty() { host.receive(@name, @unsent) }
 
   replace(edit @unsent, []).size
@@ -83,6 +127,9 @@ pub fn Client.send(edit self, edit host: Server) -> Int {
 
 // Returns how many records were committed.
 pub fn Client.commit(edit self, edit host: Server) -> Int {
+  proved require @is_backed_by(host)
+  claim @is_backed_by(host) and host.active.keeps_promises_to_others(old host.active, @name)
+
   if not @has_transaction() { fail Mistake.no_transaction }
 
   _ = @send(edit host)
@@ -98,6 +145,9 @@ pub fn Client.commit(edit self, edit host: Server) -> Int {
 }
 
 pub fn Client.abort(edit self, edit host: Server) {
+  proved require @is_backed_by(host)
+  claim @is_backed_by(host) and host.active.keeps_promises_to_others(old host.active, @name)
+
   if not @has_transaction() { fail Mistake.no_transaction }
 
   host.abort(@name)
@@ -106,6 +156,8 @@ pub fn Client.abort(edit self, edit host: Server) {
 
 // Undoes a transaction that the server no longer has, by fetching its pages again.
 pub fn Client.forget_transaction(edit self, host: Server) {
+  claim not @has_transaction()
+
   @unsent.clear()
   for number in replace(edit @holdings, Map()).keys() { @fetch(host, number) }
 }
@@ -116,10 +168,23 @@ fn Client.committed_record(self, address: Address) -> read Record? {
 
 // Returns how much of the grant isn't used by edits to the page's other records.
 fn Client.bytes_left_for(self, address: Address) -> Int {
+  proved require @holdings.has(address.page)
+  claim result
+    == @holdings[address.page].granted
+      - @holdings[address.page].growth_except(@copies[address.page], address.slot)
+
   holding = @holdings[address.page]
   var left = holding.granted
+  spec claims = holding.claims.entry_list()
+  spec var done = 0
   for slot, committed in holding.claims {
+    invariant 0 <= done <= claims.size and done + _rest.size() == claims.size
+    invariant left
+      == holding.granted
+        - claims[..done].sum(held => growth_of(held, @copies[address.page], address.slot))
+
     if slot != address.slot { left -= growth(committed, @copies[address.page].get(slot)) }
+    spec done += 1
   }
 
   left
@@ -127,12 +192,74 @@ fn Client.bytes_left_for(self, address: Address) -> Int {
 
 // An old copy may be full of records that others have since shrunk. A fresh one has the room.
 fn Client.place(edit self, host: Server, address: Address, record: Record) {
+  proved require @is_backed_by(host)
+  proved require @may_write(address, record) or @is_new_claim(host, address, record)
+  claim identical(@holdings, old @holdings)
+  claim if succeeds {
+    @copies.get(address.page) is some(local) and local.get(address.slot) == record
+  }
+
   @copies[address.page].put(address.slot, record) catch NoRoom {} {
     @fetch(host, address.page)
+    proof {
+      if @holdings.get(address.page) is some(holding) {
+        same_growth(holding, (old @copies)[address.page], @copies[address.page], address.slot)
+        one_claim_apart(holding, @copies[address.page], address.slot)
+      }
+    }
+
     put_granted(edit @copies[address.page], address.slot, record)
+  }
+
+  proof {
+    if @holdings.get(address.page) is some(holding) {
+      same_growth(holding, (old @copies)[address.page], @copies[address.page], address.slot)
+      one_claim_apart(holding, (old @copies)[address.page], address.slot)
+      one_claim_apart(holding, @copies[address.page], address.slot)
+    }
   }
 }
 
+// Puts the claimed records of an old copy into a fresh one.
+fn Holding.restore(self, edit fresh: Page, local: Page) {
+  proved require every slot, committed in @claims { fresh.get(slot) == committed }
+  proved require fresh.used_bytes() + @growth(local) <= capacity
+  claim every slot: Slot {
+    fresh.get(slot) == if @claims.has(slot) { local.get(slot) } else { (old fresh).get(slot) }
+  }
+
+  claim fresh.used_bytes() == old fresh.used_bytes() + @net_growth(fresh)
+    and @growth(fresh) == @growth(local)
+
+  spec claims = @claims.entry_list()
+  spec var done = 0
+  for slot, _ in @claims {
+    invariant 0 <= done <= claims.size and done + _rest.size() == claims.size
+    invariant every other: Slot {
+      fresh.get(other)
+        == if @claims.has(other) and not _rest.has(other) {
+          local.get(other)
+        } else {
+          (old fresh).get(other)
+        }
+    }
+
+    invariant fresh.used_bytes()
+      == old fresh.used_bytes() + claims[..done].sum(held => size_change(held, local))
+    invariant fresh.used_bytes() + claims[done..].sum(held => growth_of(held, local, none))
+      <= capacity
+
+    put_granted(edit fresh, slot, local.get(slot))
+    spec done += 1
+  }
+
+  proof same_growth(self, local, fresh, none)
+}
+
+// Each caller proves that there's room, so the panic can't be reached.
 fn put_granted(edit fresh: Page, slot: Slot, record: Record) {
+  proved require fresh.used_bytes() - fresh.get(slot).size() + record.size() <= capacity
+  claim Page.put never failed
+
   fresh.put(slot, record) catch _ { panic("a fresh copy has room for all that was granted") }
 }

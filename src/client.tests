@@ -66,3 +66,20 @@ test "granted bytes can be used even if the copy is full of old records" {
   bob.put_text(edit host, 1, "b".repeat(3312))
   expect bob.commit(edit host) == 1 and bob.text(0) == ""
 }
+
+test "a claimed record fits in a copy that's full of old records, and the client's edits stay" {
+  var host = Server.start("db").0
+  var ann = connect(host, "ann")
+  ann.put_text(edit host, 0, "a".repeat(3308))
+  _ = ann.commit(edit host)
+  var bob = connect(host, "bob")
+  bob.put_text(edit host, 2, "mine")
+
+  ann.put_text(edit host, 0, "")
+  _ = ann.commit(edit host)
+  ann.put_text(edit host, 1, "b".repeat(3308))
+  _ = ann.commit(edit host)
+
+  _ = bob.claim_record(edit host, at(1))
+  expect bob.text(0) == "" and bob.text(1) == "b".repeat(3308) and bob.text(2) == "mine"
+}

@@ -18,6 +18,7 @@ pub unique type Simulation {
   posted: Map<Text, PostedCopy> = Map(),
   pub readonly refusals: Int = 0,
 }
+  claim every name, user in @clients { user.name == name and user.is_backed_by(@host) }
 
 // Also returns the report of the recovery, if the last run was killed.
 pub fn Simulation.start(folder: Path) -> (Simulation, Text) {
@@ -75,13 +76,17 @@ fn Simulation.attempt(edit self, step: Step) -> Text {
 }
 
 fn Simulation.restart_server(edit self) -> Text {
+  // A client is set aside until it has learned that its transaction is gone.
+  var waiting = replace(edit @clients, Map())
   var output = report(@host.restart())
-  for name in @clients.keys().sorted() {
-    edit user = @clients[name]
-    if not user.has_transaction() { continue }
+  for name in waiting.keys().sorted() {
+    var user = waiting.swap_remove(name) else panic("each key comes once")
+    if user.has_transaction() {
+      output.add(say(name, ["lost its claims and grants{unsent_note(user)}"]))
+      user.forget_transaction(@host)
+    }
 
-    output.add(say(name, ["lost its claims and grants{unsent_note(user)}"]))
-    user.forget_transaction(@host)
+    @clients[name] = user
   }
 
   output
