@@ -92,6 +92,10 @@ pub fn Server.restart(edit self) -> Recovery {
 
 pub fn Server.page(self, number: PageNumber) -> SharedPage {
   claim if succeeds { stands_for(@active.pages.get(number), result) }
+  claim if succeeds and not @active.pages.has(number) {
+    last Store.read_page(number: number) returned stored
+      and every slot: Slot { result.slots[slot].merged == stored.get(slot) }
+  }
 
   @active.pages.get(number) else SharedPage.new(@files.read_page(number))
 }

@@ -37,6 +37,13 @@ fn Store.locked(folder: Path, is_shared: Bool) -> Store {
 fn Store.page_path(self, number: PageNumber) -> Path { "{@folder}/pages/{u32(number)}" }
 
 pub fn Store.read_page(self, number: PageNumber) -> Page {
+  // A page is only taken for empty if its file is missing.
+  claim if succeeds {
+    (any io.read(path, _) returned contents {
+      path == @page_path(number) and Page.decode(contents, number) == result
+    }) or (io.read failed io.Error { reason: :missing, .. } and result == Page.empty())
+  }
+
   image = io.read(@page_path(number)) catch io.Error { reason: :missing, .. } {
     return Page.empty()
   }
@@ -132,6 +139,12 @@ fn Findings.carry_over(self, abandoned: [Entry]) -> List<Event> {
 }
 
 fn Store.read_log(self) -> Findings {
+  claim if succeeds {
+    (any io.read(_, _) returned contents {
+      event_log.replay(contents) is some(whole) and result.log == whole.replayed.log
+    }) or io.read failed io.Error { reason: :missing, .. }
+  }
+
   log = io.read("{@folder}/log") catch io.Error { reason: :missing, .. } {
     if not @stored_pages().is_empty() { fail StoreError.missing_log }
     return Findings.of(History.new(), has_torn_end: false)
