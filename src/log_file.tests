@@ -48,3 +48,15 @@ test "an earlier log's frames don't pass for this one's" {
   expect texts(start + frame(1, start.size, "next"))?.size == 2
   expect texts(start + frame(2, start.size, "next"))?.size == 1
 }
+
+test "a replaced log's leftovers on the disk aren't read as the new log's frames" {
+  (earlier, _) = sample_log()
+  _ = LogFile.replace("log", "first")
+  start = io.read("log")
+  expect texts(concat([start, earlier[start.size..]]))?.size == 1
+}
+
+test "a frame only counts at the offset that it was written for" {
+  (log, last_start) = sample_log()
+  expect texts(concat([log, log[last_start..]]))?.size == 3
+}

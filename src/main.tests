@@ -180,3 +180,19 @@ test "whatever fails, each edit that was sent is committed or listed as abandone
     }
   })
 }
+
+// A killed run of the first version left these files. A round trip wouldn't notice a change of
+// format.
+const golden_log: [u8] = embed "golden/log"
+const golden_page: [u8] = embed "golden/page7"
+
+test "a store that an earlier version wrote can still be read" with scenarios {
+  with_tool(() => {
+    write_file("db/log", golden_log)
+    write_file("db/pages/7", golden_page)
+    expect run_command("show db")
+      == CommandResult { stdout: "page 7 slot 0 v1 \"merged\"\npage 7 slot 63 v1 \"logged\"\n" }
+    expect run_command("abandoned db")
+      == CommandResult { stdout: "abandoned by ann: page 7 slot 0 v2 deleted\n" }
+  })
+}

@@ -80,6 +80,17 @@ test "checkpoints keep the log short" {
   expect server.saved(0).version == 400
 }
 
+test "a checkpoint that carries much over isn't soon followed by another" {
+  var server = Server.start("db", min_bytes_between_checkpoints: 0).0
+  _ = server.send_text("ann", 0, "x".repeat(3000))
+  server.checkpoint()
+  _ = server.send_text("bob", 1, "x".repeat(2000))
+  expect not server.is_checkpoint_due()
+
+  _ = server.send_text("cat", 2, "x".repeat(2000))
+  expect server.is_checkpoint_due()
+}
+
 // The requests that write to the log, any of which may find that a checkpoint is due.
 type Request = send | commit | abort | kill
 
@@ -93,7 +104,10 @@ fn server_before_checkpoint() -> Server {
   _ = server.send_text("cat", 3, "cat's")
   _ = server.send_text("ann", 0, "one")
   _ = server.send_text("ann", 1, "two")
-  while not server.is_checkpoint_due() { server.abort("eve") }
+
+  // The long name pads the log.
+  server.abort("eve".repeat(400))
+  expect server.is_checkpoint_due()
   server
 }
 

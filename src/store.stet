@@ -34,6 +34,8 @@ fn Store.locked(folder: Path, is_shared: Bool) -> Store {
   Store { folder, lock }
 }
 
+fn Store.pages_folder(self) -> Path { "{@folder}/pages" }
+
 fn Store.page_path(self, number: PageNumber) -> Path { "{@folder}/pages/{u32(number)}" }
 
 pub fn Store.read_page(self, number: PageNumber) -> Page {
@@ -63,7 +65,7 @@ pub fn Store.save_page(self, number: PageNumber, merged: Page) {
 
 // Other names are skipped, since a killed save may leave its temporary file behind.
 fn Store.stored_pages(self) -> List<PageNumber> {
-  io.list_names("{@folder}/pages").filter_map(name => PageNumber(try u32.of(try name.to_u64())))
+  io.list_names(@pages_folder()).filter_map(name => PageNumber(try u32.of(try name.to_u64())))
 }
 
 pub fn Store.replace_log(self, take events: List<Event>) -> EventLog {
@@ -253,7 +255,7 @@ pub fn Store.recover(self) -> Recovered {
       and ((every address: Address {
         committed_in(events, address) == committed_in(found.log, address)
       })
-        or (io.sync returned _
+        or (io.sync(@pages_folder()) returned _
           and every number, _ in found.committed { file_has_commits(found.log, number) }))
   }
 
@@ -283,7 +285,7 @@ pub fn Store.recover(self) -> Recovered {
   }
 
   // A page that needed nothing may have been renamed into place by a save that was then killed.
-  io.sync("{@folder}/pages")
+  io.sync(@pages_folder())
 
   Recovered {
     log: @replace_log(carry_over(abandoned, [], [])),

@@ -126,3 +126,52 @@ test "a commit that was never synced isn't half kept if the power fails during r
   _ = store.recover()
   expect store.read_page(PageNumber(0)).get(0) == store.read_page(PageNumber(1)).get(0)
 }
+
+test "a page whose save was killed before its name was synced survives recovery and a power cut" {
+  kept = record(1, "kept")
+  {
+    store = Store.open("db")
+    _ = store.replace_log([:unmerged(entry("ann", 0, 0, kept).change)])
+
+    var merged = Page.empty()
+    merged.put(0, kept)
+    io.save("db/pages/saving", merged.encode(PageNumber(0)))
+    io.rename("db/pages/saving", "db/pages/0", durable: false)
+    expect store.recover().recovery.rebuilt.is_empty()
+  }
+
+  Disk.restart(each(0..10))
+  store = Store.open("db")
+  _ = store.recover()
+  expect store.read_page(PageNumber(0)).get(0) == kept
+}
+
+test "a torn commit is reported, and its entries are abandoned" {
+  store = Store.open("db")
+  sent = entry("ann", 0, 0, record(1, "torn"))
+  {
+    var log = store.replace_log([:sent(sent)])
+    log.append([:committed("ann")])
+  }
+
+  whole = io.read("db/log")
+  io.save("db/log", whole[..whole.size - 1])
+  expect store.recover().recovery == Recovery { rebuilt: [], abandoned: [sent], has_torn_end: true }
+}
+
+test "the last page is found by its file, and a killed save's leftover is skipped" {
+  store = Store.open("db")
+  _ = store.recover()
+  save_record(store, u32.max_value(), 0, record(1, "last"))
+  io.save("db/pages/.0.saving~", "part of a page")
+
+  var seen = List<u32>()
+  store.each_page((number, _) => seen.push(u32(number)))
+  expect seen == [u32.max_value()]
+}
+
+test "readers share a store, and keep a server out" {
+  _ = Store.open("db")
+  _readers = (Store.open_to_read("db"), Store.open_to_read("db"))
+  expect Store.open("db") fails StoreError.in_use
+}
