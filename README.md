@@ -75,10 +75,14 @@ back a record whose version and value are the ones that were last committed. If 
 recovery redoes the edit from the log. Nothing uncommitted is saved in a page, so nothing is undone.
 
 To read the code, start with the rules in src/shared_page.stet. src/page.stet has the slotted page,
-src/server.stet and src/client.stet the two sides, and src/store.stet the recovery.
+src/server.stet and src/client.stet the two sides, src/history.stet what a log means, and
+src/store.stet the recovery. `stet doc FILE --code` prints a file without its proofs.
 
 ## What's proved
-These hold for each page in the server's memory, whatever a client sends:
+The proofs cover what's in memory, the bytes that are written, and what's made of the bytes that are
+read. They don't cover what the disk does in between, or a crash.
+
+**A page in the server's memory,** whatever a client sends:
 - No returned copy changes what's committed, or puts an older record over a newer one.
 - A merge takes exactly those records of a copy that are the latest committed ones. Two copies give
   the same page in either order, and a repeat changes nothing.
@@ -86,14 +90,38 @@ These hold for each page in the server's memory, whatever a client sends:
 - Nobody can claim or change a record that another client has claimed, and a commit commits only
   that client's own entries.
 
-Also, rearranging a copy keeps every record, and writing one record leaves the others alone. Decoding
-a damaged page's image, or splitting a damaged log into frames, can't crash the program.
+**The server,** wherever a checkpoint falls:
+- When a commit returns, the log commits the client's last sent entry for each record, on every page.
+- After each request, the log has every commit that isn't merged, and exactly the open and abandoned
+  entries. A commit stays there until it's saved in its page, or a later one replaces it.
+- Killing a client abandons all of its open entries, and nobody else's.
+- A page's file is only written by a merge, by the rebuild after a client's kill, and by recovery. The
+  first two only change a slot to its committed record, which is newer.
+
+**Recovery,** for any log and pages that it accepts:
+- It writes only records that the log committed, never one over a newer one, and leaves the other
+  slots alone.
+- It drops the log's commits only once it has read or saved each in its page, at that version or a
+  later one, and has synced the pages' folder.
+- Each entry that the log left open is added to the abandoned list once, and none is dropped from it.
+
+**A client:** its copy has room for what it was granted, after fetching the page again if need be.
+An edit is refused just if its record isn't claimed or the grant doesn't cover it. Rearranging a page
+keeps every record, and writing one record to a page leaves the others alone.
+
+**The formats:**
+- A page's image decodes to the page that was encoded, and can't pass for another page's.
+- A log replays as just the events that were written. If other bytes follow them, it's either refused
+  or split with none of those frames lost.
+- Decoding a damaged page's image, or splitting a damaged log into frames, can't crash the program.
 
 ## What's only tested
-- That the server applies those rules to the right pages and saves them, and all that clients do.
-  Random interleavings of three clients, late copies and kills are compared with a plain model.
-- Recovery: a confirmed commit survives, no commit is half kept, and abandoned edits are listed. Tests
-  try a kill, a power cut and a disk failure at each file operation, and a real `kill -9`.
-- That pages and the log read back as they were written, and that their checksums notice damage.
-
-That a client's copy has room for what it was granted is checked at run time.
+- Kills, power cuts and disk failures: a confirmed commit survives, no commit is half kept, and
+  recovery accepts what's left. Tests try them at each file operation, and a real `kill -9`. They also
+  cut the power during the server's own checkpoint, on a send, a commit, an abort and a client's kill.
+- The rest of the way from a script's line to its answer: that a client sends the edits that it made,
+  that the server accepts them and saves a copy that has news, and that a killed client's entries are
+  listed just once. Random interleavings of three clients, late copies, kills and checkpoints are
+  compared with a plain model, and so is the store after each step that writes to it.
+- What `show` and `abandoned` print, and that other commands are refused while a run has the store.
+- That the checksums notice damage, and that the first version's files, in src/golden/, still read.
