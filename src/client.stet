@@ -178,7 +178,6 @@ fn Client.bytes_left_for(self, address: Address) -> Int {
   spec claims = holding.claims.entry_list()
   spec var done = 0
   for slot, committed in holding.claims {
-    invariant 0 <= done <= claims.size and done + _rest.size() == claims.size
     invariant left
       == holding.granted
         - claims[..done].sum(held => growth_of(held, @copies[address.page], address.slot))

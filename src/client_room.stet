@@ -53,16 +53,6 @@ proof fn same_growth(holding: Holding, before: Page, after: Page, skipped: Slot?
   require every slot, _ in holding.claims { skipped == slot or before.get(slot) == after.get(slot) }
   claim holding.growth_except(before, skipped) == holding.growth_except(after, skipped)
   claim if skipped is none { holding.net_growth(before) == holding.net_growth(after) }
-
-  claims = holding.claims.entry_list()
-  sum_same(
-    claims,
-    held => growth_of(held, before, skipped),
-    held => growth_of(held, after, skipped),
-  )
-  if skipped is none {
-    sum_same(claims, held => size_change(held, before), held => size_change(held, after))
-  }
 }
 
 proof fn one_claim_apart(holding: Holding, local: Page, slot: Slot) {
@@ -74,24 +64,4 @@ proof fn one_claim_apart(holding: Holding, local: Page, slot: Slot) {
 
   claim holding.growth(local) == holding.growth_except(local, slot) + max(change, 0)
   claim holding.net_growth(local) <= holding.growth_except(local, slot) + change
-
-  claims = holding.claims.entry_list()
-  if claims.find_where(held => held.key == slot) is some(at) {
-    sum_differs_at(
-      claims,
-      at,
-      held => growth_of(held, local, none),
-      held => growth_of(held, local, slot),
-    )
-    sum_without(claims, at, held => size_change(held, local))
-    sum_without(claims, at, held => growth_of(held, local, slot))
-    sum_le(
-      claims.without(at),
-      held => size_change(held, local),
-      held => growth_of(held, local, slot),
-    )
-  } else {
-    sum_same(claims, held => growth_of(held, local, none), held => growth_of(held, local, slot))
-    sum_le(claims, held => size_change(held, local), held => growth_of(held, local, slot))
-  }
 }

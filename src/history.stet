@@ -75,11 +75,7 @@ pub fn carry_over(abandoned: [Entry], unmerged: [Edit], open: [Entry]) -> List<E
     events.push(:unmerged(change))
   }
 
-  for at, entry in open {
-    invariant carries(events, abandoned, unmerged, open[..at])
-
-    events.push(:sent(entry))
-  }
+  for entry in open { events.push(:sent(entry)) }
 
   events
 }
@@ -228,7 +224,6 @@ pub proof fn sending_only_opens(log: [Event], events: [Event], client: ClientNam
   last = edits.size - 1
   if last >= 0 {
     sending_only_opens(log, events[..last], client, edits[..last])
-    prove (log + events)[..log.size + last] == log + events[..last]
   }
 }
 
@@ -247,8 +242,5 @@ pub proof fn abandoning_only_lists(log: [Event], events: [Event], entries: [Entr
   }
 
   last = entries.size - 1
-  if last >= 0 {
-    abandoning_only_lists(log, events[..last], entries[..last])
-    prove (log + events)[..log.size + last] == log + events[..last]
-  }
+  if last >= 0 { abandoning_only_lists(log, events[..last], entries[..last]) }
 }

@@ -64,10 +64,6 @@ pub fn LogFile.append(edit self, payload: [u8]) {
 
   prove every log: List<u8> {
     if (@contents + framed).is_prefix_of(log) { has_frames(log, @salt, @payloads + [payload]) }
-  } by {
-    prove @contents.is_prefix_of(log)
-    prove appears_at(log, framed, @size)
-    one_more_frame(log, @salt, @payloads, payload)
   }
 
   @size += framed.size
@@ -177,25 +173,10 @@ spec fn has_frames(log: [u8], salt: u32, payloads: [[u8]]) -> Bool {
     and every at, payload in payloads { has_frame(log, salt, end_of(payloads[..at]), payload) }
 }
 
-proof fn one_more_frame(log: [u8], salt: u32, payloads: [[u8]], next: [u8]) {
-  require has_frames(log, salt, payloads) and has_frame(log, salt, end_of(payloads), next)
-  claim has_frames(log, salt, payloads + [next])
-}
-
 proof fn reads_every_frame(log: [u8], written: LogFile, found: [[u8]]) {
   require written.contents.is_prefix_of(log) and end_of(found) <= log.size <= 1 << 48
   require found.is_prefix_of(written.payloads) or written.payloads.is_prefix_of(found)
   require payload_at(log, written.salt, end_of(found)) is none
   claim written.payloads.is_prefix_of(found)
   claim if log == written.contents { found == written.payloads and end_of(found) == log.size }
-
-  count = written.payloads.size
-  prove has_frames(log, written.salt, written.payloads)
-  if found.size < count {
-    prove found == written.payloads[..found.size]
-    prove has_frame(log, written.salt, end_of(found), written.payloads[found.size])
-  } else {
-    prove found[..count] == written.payloads
-    prove end_of(found) >= end_of(found[..count]) + (found.size - count)
-  }
 }

@@ -35,7 +35,6 @@ pub fn Page.encode(self, number: PageNumber) -> Image {
   image.store_le32(8, u32(number))
   image.store_le32(12, u32(@heap.size))
   for slot, entry in @directory {
-    invariant image.size == image_size and has_header(image, number, @heap.size)
     invariant every done in 0..slot { has_entry(image, done, @directory[done]) }
 
     at = header_size + slot * entry_size

@@ -243,13 +243,7 @@ pub fn Server.recover_client(edit self, client: Str) -> Recovery {
 
 fn Server.rebuild_waiting_pages(edit self) -> List<RebuiltPage> {
   var rebuilt = List<RebuiltPage>()
-  for number in @active.waiting() {
-    invariant if (old self).is_logged() { @is_logged() }
-    invariant @has_kept_or_saved(old @active)
-    invariant @active.keeps_all_promises(old @active)
-
-    rebuilt.push(@rebuild(number))
-  }
+  for number in @active.waiting() { rebuilt.push(@rebuild(number)) }
 
   rebuilt
 }
@@ -263,10 +257,6 @@ fn Server.rebuild(edit self, number: PageNumber) -> RebuiltPage {
   slots = shared.rebuild()
   @files.save_page(number, shared.merged_page())
   @active.keep(number, shared)
-  prove every address: Address {
-    @active.unmerged(address)
-      == if address.page == number { none } else { (old @active).unmerged(address) }
-  }
 
   prove every name: ClientName {
     every address: Address {

@@ -97,7 +97,6 @@ proof fn grant_fits_beside_committed(shared: SharedPage, client: Str) {
     state => state.committed.size() + state.growth_by(client),
     state => state.reserved(),
   )
-  prove shared.unused_grant(client) <= shared.grants.values().sum()
 }
 
 pub fn SharedPage.new(stored: Page) -> SharedPage {

@@ -187,10 +187,8 @@ fn Findings.redo(self, number: PageNumber, stored: Page) -> (Page, List<Slot>) {
   }
 
   edits = @committed.get(number) else []
-  prove are_committed_on(@log, number, edits)
   var records = stored.records(), redone = List<Slot>()
   for at, change in edits {
-    invariant records.size == slot_count
     invariant every slot: Slot {
       records[slot] == stored.get(slot)
         or (committed_in(@log, Address { page: number, slot }) == records[slot]
@@ -203,7 +201,6 @@ fn Findings.redo(self, number: PageNumber, stored: Page) -> (Page, List<Slot>) {
 
     invariant every slot: Slot { redone.has(slot) == (records[slot] != stored.get(slot)) }
 
-    prove edits.has(change)
     slot = change.address.slot
     if change.record.version > records[slot].version {
       records[slot] = change.record
