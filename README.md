@@ -94,7 +94,7 @@ read. They don't cover what the disk does in between, or a crash.
 - When a commit returns, the log commits the client's last sent entry for each record, on every page.
 - After each request, the log has every commit that isn't merged, and exactly the open and abandoned
   entries. A commit stays there until it's saved in its page, or a later one replaces it.
-- Killing a client abandons all of its open entries, and nobody else's.
+- Killing a client lists all of its open entries as abandoned, and nobody else's.
 - A page's file is only written by a merge, by the rebuild after a client's kill, and by recovery. The
   first two only change a slot to its committed record, which is newer.
 
@@ -111,8 +111,8 @@ keeps every record, and writing one record to a page leaves the others alone.
 
 **The formats:**
 - A page's image decodes to the page that was encoded, and can't pass for another page's.
-- A log replays as just the events that were written. If other bytes follow them, it's either refused
-  or split with none of those frames lost.
+- A log replays as just the events that were written. Whatever a crash leaves after its last whole
+  frame, the log is either refused or split into frames with none of the earlier ones lost.
 - Decoding a damaged page's image, or splitting a damaged log into frames, can't crash the program.
 
 ## What's only tested

@@ -38,6 +38,15 @@ pub spec fn ActivePages.has_draft(self, entry: Entry) -> Bool {
   @draft_of(entry.client, entry.change.address) == entry.change.record
 }
 
+// Every client has the drafts that it had, apart from the one that's named.
+pub spec fn ActivePages.keeps_drafts(self, before: ActivePages, apart_from: ClientName?) -> Bool {
+  every name: ClientName {
+    every address: Address {
+      apart_from == name or @draft_of(name, address) == before.draft_of(name, address)
+    }
+  }
+}
+
 pub spec fn ActivePages.unmerged(self, address: Address) -> Record? {
   if @pages.get(address.page) is some(shared) {
     shared.slots[address.slot].unmerged()

@@ -28,6 +28,11 @@ pub unique type Server {
   // A commit stays in memory, and so in the log, until it's saved in its page or is replaced.
   claim every method except [commit, restart] { @has_kept_or_saved(old @active) }
 
+  // An entry stays open until its own client replaces it or ends its transaction.
+  claim every method except [receive, commit, abort, recover_client, restart] {
+    @active.keeps_drafts(old @active, none)
+  }
+
   // A client's claims and grants last until its own transaction ends, or the server is killed.
   claim every method except [commit, abort, recover_client, restart] {
     @active.keeps_all_promises(old @active)
@@ -147,6 +152,8 @@ pub fn Server.receive(edit self, client: Str, edits: [Edit]) {
     }
   }
 
+  claim @active.keeps_drafts(old @active, client)
+
   changed = @accept_entries(client, edits)
   @write(edits.map(change => Event.sent(Entry { client, change })))
   spec events = edits.map(change => Event.sent(Entry { client, change }))
@@ -191,6 +198,7 @@ pub fn Server.commit(edit self, client: Str) {
   }
 
   claim @active.keeps_promises_to_others(old @active, client)
+  claim @active.keeps_drafts(old @active, client)
   claim if fails { identical(@active, old @active) }
 
   @write([:committed(client)])
@@ -199,6 +207,7 @@ pub fn Server.commit(edit self, client: Str) {
 
 pub fn Server.abort(edit self, client: Str) {
   claim @active.keeps_promises_to_others(old @active, client)
+  claim @active.keeps_drafts(old @active, client)
   claim if fails { identical(@active, old @active) }
 
   @write([:released(client)])
@@ -231,6 +240,7 @@ pub fn Server.recover_client(edit self, client: Str) -> Recovery {
   }
 
   claim @active.keeps_promises_to_others(old @active, client)
+  claim @active.keeps_drafts(old @active, client)
 
   abandoned = @active.drafts(client)
   @write(abandoned.map(entry => Event.abandoned(entry)) + [Event.released(client)])
