@@ -1,3 +1,4 @@
+import io
 import random
 import system { FakeDisk }
 import ./history { Address }
@@ -145,6 +146,46 @@ test "a refusal says what's in the way" {
     > kill cat
     server: refused: no client is called cat
     """)
+}
+
+fn Simulation.play(edit self, lines: Str) {
+  for line in lines.lines() { _ = @run(script.parse_line(line) else panic("a blank step")) }
+
+  expect @refusals == 0
+}
+
+// Starts a run in which a client has committed its own name to a slot of page 0.
+fn run_with_commit(folder: Path, name: Str, slot: Slot) -> Simulation {
+  var world = Simulation.start(folder).0
+  world.play("""
+    {name}: fetch 0
+    {name}: claim 0 {slot}
+    {name}: reserve 0 {name.size}
+    {name}: put 0 {slot} {name}
+    {name}: commit
+    """)
+  world
+}
+
+fn committed_values(folder: Path) -> List<Text> {
+  var values = List<Text>()
+  store.Store.open_to_read(folder).each_page((_, found) => {
+    values.extend(found.records().filter_map(record => record.value?.utf8_lossy()))
+  })
+
+  values
+}
+
+test "a copy that's returned after its store was moved erases nothing in the store now there" {
+  {
+    var first = run_with_commit("db", "ann", 0)
+    io.rename("db", "moved")
+    var second = run_with_commit("db", "bob", 1)
+    _ = second.stop()
+    first.play("ann: return 0")
+  }
+
+  expect committed_values("db") == ["bob"] and committed_values("moved") == ["ann"]
 }
 
 const names: List<Text> = ["ann", "bob", "cat"]
