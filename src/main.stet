@@ -25,6 +25,22 @@ claim never uses files except [
   LogFile.append,
 ]
 
+// A path may come to name another store. So once the store is open, it's only reached through its
+// open folder, and no file but the script is found by its path.
+claim never uses files except [
+  io.reader_or_stdin,
+  io.Reader.read_line,
+  Store.open,
+  Store.open_to_read,
+  io.Folder.read,
+  io.Folder.list_names,
+  io.Folder.save,
+  io.Folder.sync,
+  io.Folder.open_appender,
+  io.Appender.add,
+  io.Appender.sync,
+]
+
 // A page server that merges its clients' copies of a page, and recovers from their logs.
 data Options { command: Command }
 

@@ -188,6 +188,25 @@ test "a copy that's returned after its store was moved erases nothing in the sto
   expect committed_values("db") == ["bob"] and committed_values("moved") == ["ann"]
 }
 
+test "whatever a run does after its store is moved, it keeps to that store" {
+  line = each(
+    "ann: return 0",
+    "checkpoint",
+    "kill ann",
+    "kill server",
+    "ann: reserve 0 1\nann: commit",
+  )
+  {
+    var first = run_with_commit("db", "ann", 0)
+    io.rename("db", "moved")
+    _second = run_with_commit("db", "bob", 1)
+    first.play(line)
+    _ = first.stop()
+  }
+
+  expect committed_values("db") == ["bob"] and committed_values("moved") == ["ann"]
+}
+
 const names: List<Text> = ["ann", "bob", "cat"]
 const page_count = 2
 const slots_in_use = 4
