@@ -1,5 +1,6 @@
 // The server's log, which has a batch of events in each frame of its file.
 import bytes
+import io
 import ./history { Batch, Event, History }
 import ./log_file { LogFile }
 
@@ -12,12 +13,12 @@ pub unique type EventLog {
   claim spell(@file.payloads, @batches) and @events == events_of(@batches)
 
 // Replaces the log with one that has just these events. A crash leaves the old log or the new one.
-pub fn EventLog.replace(path: Path, take events: List<Event>) -> EventLog {
+pub fn EventLog.replace(folder: io.Folder, name: Str, take events: List<Event>) -> EventLog {
   claim if succeeds { result.events == old events }
 
   batch = Batch { events }
   EventLog {
-    file: LogFile.replace(path, bytes.encode(batch)),
+    file: LogFile.replace(folder, name, bytes.encode(batch)),
     batches: proof_only([batch]),
     events: proof_only(batch.events),
   }

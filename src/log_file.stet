@@ -27,18 +27,18 @@ pub unique type LogFile {
   }
 
 // Replaces the log with one that has a single frame. A crash leaves the old log or the new one.
-pub fn LogFile.replace(path: Path, payload: [u8]) -> LogFile {
+pub fn LogFile.replace(folder: io.Folder, name: Str, payload: [u8]) -> LogFile {
   claim if succeeds {
-    result.payloads == [payload] and any io.save(to, saved, is_durable) returned _ {
-      is_durable and to == path and saved == result.contents
+    result.payloads == [payload] and any io.Folder.save(_, to, saved, _, is_durable) returned _ {
+      is_durable and to == name and saved == result.contents
     }
   }
 
   salt = u32(Random.below(1 << 32))
   contents = beginning(salt, payload)
-  io.save(path, contents)
+  folder.save(name, contents)
   LogFile {
-    appender: io.open_appender(path),
+    appender: folder.open_appender(name),
     salt,
     first_size: contents.size,
     size: contents.size,

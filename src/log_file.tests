@@ -2,9 +2,11 @@ import system { FakeDisk }
 
 with Fs, Disk, FileInfo, FileControl = FakeDisk.new()
 
+fn new_log() -> LogFile { LogFile.replace(io.Folder.open_to_edit("."), "log", "first") }
+
 // Returns a log of three frames, and the offset at which the last one starts.
 fn sample_log() -> (List<u8>, Size) {
-  var log = LogFile.replace("log", "first")
+  var log = new_log()
   log.append("second")
   last_start = log.size
   log.append("third")
@@ -51,7 +53,7 @@ test "an earlier log's frames don't pass for this one's" {
 
 test "a replaced log's leftovers on the disk aren't read as the new log's frames" {
   (earlier, _) = sample_log()
-  _ = LogFile.replace("log", "first")
+  _ = new_log()
   start = io.read("log")
   expect texts(concat([start, earlier[start.size..]]))?.size == 1
 }

@@ -17,9 +17,10 @@ claim never uses LogFile.append except [Server.write]
 
 claim never uses files except [
   files.read,
-  io.make_folders,
-  io.lock,
-  io.sync,
+  io.Folder.open_or_create,
+  io.Folder.make_folders,
+  io.Folder.lock,
+  io.Folder.sync,
   Store.save_page,
   LogFile.replace,
   LogFile.append,

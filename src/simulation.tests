@@ -189,13 +189,8 @@ test "a copy that's returned after its store was moved erases nothing in the sto
 }
 
 test "whatever a run does after its store is moved, it keeps to that store" {
-  line = each(
-    "ann: return 0",
-    "checkpoint",
-    "kill ann",
-    "kill server",
-    "ann: reserve 0 1\nann: commit",
-  )
+  line =
+    each("ann: return 0", "checkpoint", "kill ann", "kill server", "ann: reserve 0 1\nann: commit")
   {
     var first = run_with_commit("db", "ann", 0)
     io.rename("db", "moved")

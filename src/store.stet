@@ -12,41 +12,46 @@ import ./page { Page, PageNumber, Record, Slot, capacity, slot_count }
 
 pub type StoreError = no_store | in_use | missing_log | damaged_log | damaged_page(PageNumber)
 
-pub unique type Store { folder: Path, lock: io.Lock }
+const log_name = "log"
+const pages_folder = "pages"
+
+// The folder stays open, so that it's still the one that was locked if its path comes to name
+// another.
+pub unique type Store { folder: io.Folder, lock: io.Lock }
 
 // Opens a store for one server, and creates it if it's missing.
-pub fn Store.open(folder: Path) -> Store {
-  io.make_folders("{folder}/pages")
+pub fn Store.open(path: Path) -> Store {
+  folder = io.Folder.open_or_create(path)
+  folder.make_folders(pages_folder)
   Store.locked(folder, is_shared: false)
 }
 
-pub fn Store.open_to_read(folder: Path) -> Store {
-  if not io.exists("{folder}/pages") { fail StoreError.no_store }
+pub fn Store.open_to_read(path: Path) -> Store {
+  folder = io.Folder.open_to_read(path) catch io.Error { reason: :missing | :not_folder, .. } {
+    fail StoreError.no_store
+  }
+
+  if not folder.exists(pages_folder) { fail StoreError.no_store }
 
   Store.locked(folder, is_shared: true)
 }
 
-fn Store.locked(folder: Path, is_shared: Bool) -> Store {
-  lock = io.lock("{folder}/", 0s, is_shared) catch io.Error { reason: :busy, .. } {
-    fail StoreError.in_use
-  }
-
+fn Store.locked(take folder: io.Folder, is_shared: Bool) -> Store {
+  lock = folder.lock(0s, is_shared) catch io.Error { reason: :busy, .. } { fail StoreError.in_use }
   Store { folder, lock }
 }
 
-fn Store.pages_folder(self) -> Path { "{@folder}/pages" }
-
-fn Store.page_path(self, number: PageNumber) -> Path { "{@folder}/pages/{u32(number)}" }
+fn page_path(number: PageNumber) -> Text { "{pages_folder}/{u32(number)}" }
 
 pub fn Store.read_page(self, number: PageNumber) -> Page {
   // A page is only taken for empty if its file is missing.
   claim if succeeds {
-    (any io.read(path, _) returned contents {
-      path == @page_path(number) and Page.decode(contents, number) == result
-    }) or (io.read failed io.Error { reason: :missing, .. } and result == Page.empty())
+    (any io.Folder.read(_, path, _) returned contents {
+      path == page_path(number) and Page.decode(contents, number) == result
+    }) or (io.Folder.read failed io.Error { reason: :missing, .. } and result == Page.empty())
   }
 
-  image = io.read(@page_path(number)) catch io.Error { reason: :missing, .. } {
+  image = @folder.read(page_path(number)) catch io.Error { reason: :missing, .. } {
     return Page.empty()
   }
 
@@ -55,23 +60,23 @@ pub fn Store.read_page(self, number: PageNumber) -> Page {
 
 // A save replaces the whole file, so a page is never torn, and the log needn't hold its image.
 pub fn Store.save_page(self, number: PageNumber, merged: Page) {
-  claim if succeeds { io.save returned _ }
-  claim before io.save(path, image, is_durable) {
-    is_durable and path == @page_path(number) and merged.has_image(image, number)
+  claim if succeeds { io.Folder.save returned _ }
+  claim before io.Folder.save(_, path, image, _, is_durable) {
+    is_durable and path == page_path(number) and merged.has_image(image, number)
   }
 
-  io.save(@page_path(number), merged.encode(number))
+  @folder.save(page_path(number), merged.encode(number))
 }
 
 // Other names are skipped, since a killed save may leave its temporary file behind.
 fn Store.stored_pages(self) -> List<PageNumber> {
-  io.list_names(@pages_folder()).filter_map(name => PageNumber(try u32.of(try name.to_u64())))
+  @folder.list_names(pages_folder).filter_map(name => PageNumber(try u32.of(try name.to_u64())))
 }
 
 pub fn Store.replace_log(self, take events: List<Event>) -> EventLog {
   claim if succeeds { result.events == old events }
 
-  EventLog.replace("{@folder}/log", events)
+  EventLog.replace(@folder, log_name, events)
 }
 
 // What the log says, once everything that it left unfinished is abandoned.
@@ -142,12 +147,12 @@ fn Findings.carry_over(self, abandoned: [Entry]) -> List<Event> {
 
 fn Store.read_log(self) -> Findings {
   claim if succeeds {
-    (any io.read(_, _) returned contents {
+    (any io.Folder.read(_, _, _) returned contents {
       event_log.replay(contents) is some(whole) and result.log == whole.replayed.log
-    }) or io.read failed io.Error { reason: :missing, .. }
+    }) or io.Folder.read failed io.Error { reason: :missing, .. }
   }
 
-  log = io.read("{@folder}/log") catch io.Error { reason: :missing, .. } {
+  log = @folder.read(log_name) catch io.Error { reason: :missing, .. } {
     if not @stored_pages().is_empty() { fail StoreError.missing_log }
     return Findings.of(History.new(), has_torn_end: false)
   }
@@ -252,7 +257,7 @@ pub fn Store.recover(self) -> Recovered {
       and ((every address: Address {
         committed_in(events, address) == committed_in(found.log, address)
       })
-        or (io.sync(@pages_folder()) returned _
+        or (io.Folder.sync(path: pages_folder) returned _
           and every number, _ in found.committed { file_has_commits(found.log, number) }))
   }
 
@@ -282,7 +287,7 @@ pub fn Store.recover(self) -> Recovered {
   }
 
   // A page that needed nothing may have been renamed into place by a save that was then killed.
-  io.sync(@pages_folder())
+  @folder.sync(pages_folder)
 
   Recovered {
     log: @replace_log(carry_over(abandoned, [], [])),

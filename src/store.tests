@@ -92,7 +92,7 @@ test "damage is refused, and not taken for an empty store" {
   io.save("db/log", "not a log")
   expect store.recover() fails StoreError.damaged_log
 
-  _ = LogFile.replace("db/log", "a whole frame, but not a batch")
+  _ = LogFile.replace(store.folder, log_name, "a whole frame, but not a batch")
   expect store.recover() fails StoreError.damaged_log
 }
 
