@@ -1,6 +1,7 @@
 import io
 import system { FakeDisk }
 import ./shared_page { Refusal }
+import ./store { StoreError }
 
 with Fs, Disk, FileInfo, FileControl = FakeDisk.new()
 
@@ -183,4 +184,27 @@ test "a power cut during a request's checkpoint loses nothing that was confirmed
 
   // The cuts reach from before the request's first change to after its last.
   if changes is 0 | 16 { expect is_confirmed == (changes == 16) }
+}
+
+// Commits a record on each of two pages, and returns copies of those that are named. The result is
+// where the commit's frame starts, which is the log's last.
+fn commit_two_pages(returned: [u32]) -> Size {
+  var server = Server.start("db").0
+  _ = server.send_text("ann", 0, "debit")
+  _ = server.send_text("ann", 1, "credit")
+  start = server.log.file.size
+  server.commit("ann")
+  for number in returned {
+    _ = server.merge(PageNumber(number), server.fetch(PageNumber(number)))
+  }
+
+  start
+}
+
+test "a damaged commit that one page already has isn't taken for an unfinished write" {
+  _ = commit_two_pages(returned: [0])
+  var log = io.read("db/log")
+  log[log.size - 1] ^= 1
+  io.save("db/log", log)
+  expect Server.start("db") fails StoreError.damaged_log
 }
