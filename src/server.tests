@@ -208,3 +208,20 @@ test "a damaged commit that one page already has isn't taken for an unfinished w
   io.save("db/log", log)
   expect Server.start("db") fails StoreError.damaged_log
 }
+
+test "wherever the last commit is cut or changed, it's dropped whole or the store is refused" {
+  returned: List<u32> = each([], [0], [1], [0, 1])
+  start = commit_two_pages(returned)
+  var log = io.read("db/log")
+  at = each(start..log.size)
+  if each(true, false) { log.truncate(at) } else { log[at] ^= 1 }
+  io.save("db/log", log)
+
+  if returned.is_empty() {
+    expect recovered_values() == " | debit credit"
+  } else {
+    expect Store.open_to_read("db").each_page((_, _) => {}) fails StoreError.damaged_log
+    expect Store.open_to_read("db").abandoned_edits() fails StoreError.damaged_log
+    expect recovered_values() fails StoreError.damaged_log
+  }
+}

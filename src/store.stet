@@ -152,6 +152,11 @@ fn Store.read_log(self) -> Findings {
     }) or io.Folder.read failed io.Error { reason: :missing, .. }
   }
 
+  // An edit that has reached its page is never taken for abandoned.
+  claim if succeeds {
+    every entry in result.abandoned_now { file_lacks(entry.change) }
+  }
+
   log = @folder.read(log_name) catch io.Error { reason: :missing, .. } {
     if not @stored_pages().is_empty() { fail StoreError.missing_log }
     return Findings.of(History.new(), has_torn_end: false)
@@ -159,6 +164,12 @@ fn Store.read_log(self) -> Findings {
 
   found = event_log.replay(log) else fail StoreError.damaged_log
   Findings.of(found.replayed, found.has_torn_end)
+}
+
+spec fn file_lacks(change: Edit) -> Bool {
+  any Store.read_page(_, from) returned stored {
+    from == change.address.page and stored.get(change.address.slot).version < change.record.version
+  }
 }
 
 // Each slot is as it was stored, or else has a newer record that the log committed there.
