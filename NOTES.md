@@ -31,6 +31,7 @@ SPEC.md is a short brief. These are the choices that its owner is likeliest to w
 - A commit that a kill kept from being confirmed may have been saved. `show` says which, though until
   the next `run` has recovered the store, a power cut can still take that commit back, whole.
 - A damaged page or log is refused, and not repaired. But damage to the log's last write looks like a
-  crash during it, so that write is dropped and reported, and a page whose file was removed is empty.
+  crash during it, so that write is dropped and reported, unless it's a commit that a page already
+  has. A page whose file was removed is empty.
 - While a run has the store, other commands on it are refused. A command keeps to the folder that it
   opened, even if that's moved. STORE may be a link, but a link inside it is refused.

@@ -163,7 +163,19 @@ fn Store.read_log(self) -> Findings {
   }
 
   found = event_log.replay(log) else fail StoreError.damaged_log
-  Findings.of(found.replayed, found.has_torn_end)
+  findings = Findings.of(found.replayed, found.has_torn_end)
+
+  // A page is only saved once its commit is synced, so no crash explains a log that lacks one.
+  for at, entry in findings.abandoned_now {
+    invariant every done in findings.abandoned_now[..at] { file_lacks(done.change) }
+
+    Edit { address, record } = entry.change
+    if @read_page(address.page).get(address.slot).version >= record.version {
+      fail StoreError.damaged_log
+    }
+  }
+
+  findings
 }
 
 spec fn file_lacks(change: Edit) -> Bool {
