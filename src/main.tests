@@ -1,7 +1,7 @@
 // These tests run the real main on a simulated machine.
 import server/scenarios {
-  CommandResult, becomes_true, check_all_or_nothing, check_concurrent, run_command, start_command,
-  write_file,
+  CommandResult, becomes_true, check_all_or_nothing, check_concurrent, read_file_bytes, run_command,
+  start_command, write_file,
 }
 
 // Commits "kept", and then sends "lost" without committing it.
@@ -78,6 +78,26 @@ test "missing and damaged files are reported" with scenarios {
     expect run_command("show db") == failure(3, "the store's page 0 is damaged")
     write_file("db/log", "junk")
     expect run_command("run db") == failure(3, "the store's log is damaged")
+  })
+}
+
+const torn_end_warning = "pagemerge: ignored an unfinished write at the end of the log\n"
+
+// Kills a run once it has sent its second edit, and returns its log.
+fn log_of_killed_run() -> List<u8> {
+  process = start_command("run db")
+  process.type_text(two_edits)
+  expect becomes_true(1m, () => process.stdout().contains("ann: sent"))
+  process.signal(:kill)
+  _ = process.wait_for_exit(1m)
+  read_file_bytes("db/log") else panic("a run makes a log")
+}
+
+test "abandoned says so when it leaves out the log's last write" with scenarios {
+  with_tool(() => {
+    log = log_of_killed_run()
+    write_file("db/log", log[..log.size - 1])
+    expect run_command("abandoned db") == CommandResult { stderr: torn_end_warning }
   })
 }
 
