@@ -101,6 +101,18 @@ test "abandoned says so when it leaves out the log's last write" with scenarios 
   })
 }
 
+test "every command reports a damaged last write, and none reports a whole one" with scenarios {
+  command = each("run", "show", "abandoned")
+  cut = each(0, 1, 16)
+  with_tool(() => {
+    log = log_of_killed_run()
+    write_file("db/log", log[..log.size - cut])
+    outcome = run_command("{command} db")
+    reports = (outcome.stdout + outcome.stderr).count("an unfinished write")
+    expect outcome.exit_code == 0 and reports == min(cut, 1)
+  })
+}
+
 table Concurrent | arguments: Str {
   run            | "run db script"
   show           | "show db"
