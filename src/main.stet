@@ -91,8 +91,18 @@ fn run_lines(edit world: Simulation, edit input: io.Reader) {
   }
 }
 
+// Opens a store for a command that doesn't recover it, and so has no recovery to report.
+fn inspect(folder: Path) -> Store {
+  files = Store.open_to_read(folder)
+  if files.has_torn_end() {
+    io.print_error("pagemerge: ignored an unfinished write at the end of the log")
+  }
+
+  files
+}
+
 fn show(folder: Path) -> u8 {
-  Store.open_to_read(folder).each_page((number, found) => {
+  inspect(folder).each_page((number, found) => {
     var lines = ""
     for slot, record in found.records() {
       if record.value is none { continue }
@@ -107,7 +117,7 @@ fn show(folder: Path) -> u8 {
 }
 
 fn list_abandoned(folder: Path) -> u8 {
-  entries = Store.open_to_read(folder).abandoned_edits()
+  entries = inspect(folder).abandoned_edits()
   io.write_stdout(entries.map(entry => "{wording.abandoned(entry)}\n").join(""))
   0
 }

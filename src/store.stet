@@ -332,6 +332,8 @@ spec fn file_has_commits(log: [Event], number: PageNumber) -> Bool {
     }
 }
 
+pub fn Store.has_torn_end(self) -> Bool { @read_log().has_torn_end }
+
 // Visits the pages in order, as recovery would leave them, and changes no file.
 pub fn Store.each_page<E>(self, visit: fn(PageNumber, Page) fails E | StoreError | io.Error) {
   findings = @read_log()
