@@ -141,6 +141,13 @@ fn write_lines(name: Str, number: Int, slot: Int, text: Str) -> Text {
     """
 }
 
+test "a record with a right-to-left mark is shown as it was written" with scenarios {
+  with_tool(() => {
+    _ = run_command("run db", input: "{write_lines("ann", 0, 0, "a\u{200f}b")}ann: commit\n")
+    expect run_command("show db") == CommandResult { stdout: "page 0 slot 0 v1 \"a\\u200fb\"\n" }
+  })
+}
+
 fn write_two_pages(text: Str) -> Text {
   "{write_lines("ann", 0, 0, text)}{write_lines("ann", 1, 0, text)}ann: send\nann: commit\n"
 }
