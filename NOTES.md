@@ -27,6 +27,7 @@ SPEC.md is a short brief. These are the choices that its owner is likeliest to w
   there, and when old records in its copy take up room that it needs.
 - Killing a client rebuilds every page that's waiting for a copy, whoever made the commit.
 - The end of a script counts as a kill of everyone. Copies that are posted don't outlast the run.
+- A record is printed as a JSON string, with control characters and direction marks escaped.
 - The abandoned list has a client's last entry for each record. It's never cleared.
 - A commit that a kill kept from being confirmed may have been saved. `show` says which, though until
   the next `run` has recovered the store, a power cut can still take that commit back, whole.

@@ -1,6 +1,5 @@
 // How records, pages, merges and recoveries are put into words.
 import json
-import printf
 import ./history { Address, Entry }
 import ./page { Page, PageNumber, Record, Slot }
 import ./shared_page { Refusal, SharedPage, Verdict }
@@ -13,7 +12,21 @@ pub fn place(address: Address) -> Text { "{page_name(address.page)} slot {addres
 pub fn record(shown: Record) -> Text {
   value = shown.value
     else return if shown.version == 0 { "empty" } else { "v{shown.version} deleted" }
-  "v{shown.version} {printf.replace_control_chars(json.encode(value.utf8_lossy()))}"
+  "v{shown.version} {quote(value.utf8_lossy())}"
+}
+
+// Returns a JSON string, in which whatever could upset a terminal is escaped too.
+fn quote(text: Str) -> Text {
+  var quoted = ""
+  for char in json.quote(text).chars {
+    if char.is_unsafe_to_print() {
+      for unit in "{char}".to_utf16() { quoted.add("\\u{Int(unit).hex(4)}") }
+    } else {
+      quoted.push_char(char)
+    }
+  }
+
+  quoted
 }
 
 expect record(Record { version: 2, value: copy "a\t\"b\"".bytes }) == `v2 "a\t\"b\""`
