@@ -62,3 +62,13 @@ test "a frame only counts at the offset that it was written for" {
   (log, last_start) = sample_log()
   expect texts(concat([log, log[last_start..]]))?.size == 3
 }
+
+// Each salt has one offset in 2^32 at which a header of zeros has the right seal. This one's is
+// 1,000.
+test "zeros that a power cut left don't pass for a frame" {
+  salt: u32 = 0xf3981b5e
+  expect seal(salt, 1000, [u8(0); 12]) == 0
+
+  log = beginning(salt, "first") + List.filled(4096, u8(0))
+  expect texts(log)?.size == 1
+}
