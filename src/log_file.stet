@@ -90,6 +90,13 @@ pub fn parse(log: [u8]) -> Contents? {
     }
   }
 
+  // A power cut may leave zeros in place of the last write. They never get the log refused.
+  claim every written: LogFile {
+    if written.is_zero_padded_to(log) {
+      result is some(found) and found.payloads == written.payloads
+    }
+  }
+
   if not log.starts_with(magic) { return none }
 
   salt = try log.le32(magic.size)
@@ -157,6 +164,10 @@ fn payload_at(log: [u8], salt: u32, offset: Size) -> [u8]? {
   if header.load_le32(8) != crc.crc32c(0, payload) { return none }
 
   payload
+}
+
+spec fn LogFile.is_zero_padded_to(self, log: [u8]) -> Bool {
+  @contents.is_prefix_of(log) and every at in @size..log.size { log[at] == 0 }
 }
 
 spec fn end_of(payloads: [[u8]]) -> Int {
