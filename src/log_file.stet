@@ -4,7 +4,8 @@
 //     frame  size of the payload (8), CRC-32C of the payload (4), seal (4), payload
 //
 // The seal is a checksum of the salt, the frame's offset and the 12 bytes before it. So neither an
-// earlier log's leftovers on the disk nor a record that looks like a frame can pass for one.
+// earlier log's leftovers on the disk nor a record that looks like a frame can pass for one. A
+// payload is never empty, since zeros would pass for an empty frame wherever its seal is 0.
 import crc
 import io
 
@@ -28,6 +29,7 @@ pub unique type LogFile {
 
 // Replaces the log with one that has a single frame. A crash leaves the old log or the new one.
 pub fn LogFile.replace(folder: io.Folder, name: Str, payload: [u8]) -> LogFile {
+  require not payload.is_empty()
   claim if succeeds {
     result.payloads == [payload] and any io.Folder.save(_, to, saved, _, is_durable) returned _ {
       is_durable and to == name and saved == result.contents
@@ -49,6 +51,7 @@ pub fn LogFile.replace(folder: io.Folder, name: Str, payload: [u8]) -> LogFile {
 
 // Each frame is synced before the next is written, so only the last can ever be torn.
 pub fn LogFile.append(edit self, payload: [u8]) {
+  require not payload.is_empty()
   claim if succeeds {
     io.Appender.add returned _ and @appender.synced_size == @appender.size
   }
@@ -109,6 +112,10 @@ pub fn parse(log: [u8]) -> Contents? {
       }
     }
 
+    invariant every written: LogFile {
+      if written.is_zero_padded_to(log) { payloads.is_prefix_of(written.payloads) }
+    }
+
     payloads.push(payload)
     end += frame_header_size + payload.size
   }
@@ -122,6 +129,10 @@ pub fn parse(log: [u8]) -> Contents? {
     reads_every_frame(log, written, payloads)
   }
 
+  prove every written: LogFile {
+    if written.is_zero_padded_to(log) { payloads == written.payloads and end == written.size }
+  }
+
   if payloads.is_empty() { return none }
 
   // A later frame shows that the bad one had been synced.
@@ -133,6 +144,7 @@ pub fn parse(log: [u8]) -> Contents? {
 }
 
 fn beginning(salt: u32, payload: [u8]) -> List<u8> {
+  require not payload.is_empty()
   claim result.size == end_of([payload])
   claim every log: List<u8> {
     if result.is_prefix_of(log) { has_frames(log, salt, [payload]) }
@@ -142,6 +154,7 @@ fn beginning(salt: u32, payload: [u8]) -> List<u8> {
 }
 
 fn frame(salt: u32, offset: Size, payload: [u8]) -> List<u8> {
+  require not payload.is_empty()
   claim result.size == frame_header_size + payload.size
   claim every log: List<u8> {
     if appears_at(log, result, offset) { has_frame(log, salt, offset, payload) }
@@ -156,12 +169,16 @@ fn seal(salt: u32, offset: Size, fields: [u8]) -> u32 {
 }
 
 fn payload_at(log: [u8], salt: u32, offset: Size) -> [u8]? {
+  claim if result is not none {
+    any at in offset..log.size { log[at] != 0 }
+  }
+
   header = try log.slice(offset, offset + frame_header_size)
   if header.load_le32(12) != seal(salt, offset, header[..12]) { return none }
 
   start = offset + frame_header_size
   payload = try log.slice(start, start + try Size.of(header.load_le64(0)))
-  if header.load_le32(8) != crc.crc32c(0, payload) { return none }
+  if payload.is_empty() or header.load_le32(8) != crc.crc32c(0, payload) { return none }
 
   payload
 }
