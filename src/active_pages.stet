@@ -6,17 +6,26 @@ import ./shared_page { ClientName, SharedPage }
 
 pub type Pages = Map<PageNumber, SharedPage>
 
-// `transactions` has the pages on which each client holds a claim or a grant.
+// `transactions` has the pages on which each client holds a claim or a grant, and `awaited` has
+// those with a commit that isn't merged.
 pub type ActivePages {
   pub readonly pages: Pages = Map(),
   transactions: Map<ClientName, Set<PageNumber>> = Map(),
+  awaited: Set<PageNumber> = Set(),
 }
+  claim are_awaited_in(@pages, @awaited)
   claim every client: ClientName {
     every number: PageNumber {
       (@transactions.get(client) is some(numbers) and numbers.has(number))
         == (@pages.get(number) is some(shared) and shared.is_used_by(client))
     }
   }
+
+spec fn are_awaited_in(pages: Pages, awaited: Set<PageNumber>) -> Bool {
+  every number: PageNumber {
+    awaited.has(number) == (pages.get(number) is some(shared) and not shared.is_merged())
+  }
+}
 
 pub spec fn ActivePages.is_used_by(self, client: Str, number: PageNumber) -> Bool {
   @pages.get(number) is some(shared) and shared.is_used_by(client)
@@ -111,7 +120,7 @@ pub fn ActivePages.keep_for(edit self, client: Str, number: PageNumber, take sha
   claim is_replaced(@pages, old @pages, number, old shared)
 
   @transactions.get_or_insert(client, Set()).add(number)
-  put(edit @pages, number, shared)
+  put(edit @pages, edit @awaited, number, shared)
 }
 
 // Keeps a changed page, which the same clients are using.
@@ -120,7 +129,7 @@ pub fn ActivePages.keep(edit self, number: PageNumber, take shared: SharedPage) 
   claim @keeps_all_promises(old self)
   claim is_replaced(@pages, old @pages, number, old shared)
 
-  put(edit @pages, number, shared)
+  put(edit @pages, edit @awaited, number, shared)
 }
 
 pub fn ActivePages.keep_all(edit self, take changed: Pages) {
@@ -192,7 +201,7 @@ pub fn ActivePages.end_transaction(edit self, client: Str, ending: Ending) {
     }
 
     shared = @pages.swap_remove(number) else panic("a claim or a grant keeps its page active")
-    put(edit @pages, number, ended(shared, client, ending))
+    put(edit @pages, edit @awaited, number, ended(shared, client, ending))
   }
 }
 
@@ -294,14 +303,22 @@ spec fn is_below(address: Address, number: PageNumber, slot: Int) -> Bool {
 }
 
 // Returns the pages that are waiting for a copy, in order.
-pub fn ActivePages.waiting(self) -> List<PageNumber> {
-  @pages.filter_map((number, shared) => if shared.is_merged() { none } else { number }).sorted()
-}
+pub fn ActivePages.waiting(self) -> List<PageNumber> { @awaited.keys().sorted() }
 
-fn put(edit pages: Pages, number: PageNumber, take shared: SharedPage) {
+fn put(
+  edit pages: Pages,
+  edit awaited: Set<PageNumber>,
+  number: PageNumber,
+  take shared: SharedPage,
+) {
   claim is_replaced(pages, old pages, number, old shared)
   claim pages.size <= old pages.size + 1
+  claim every other: PageNumber {
+    awaited.has(other)
+      == if other == number { not (old shared).is_merged() } else { (old awaited).has(other) }
+  }
 
+  if shared.is_merged() { _ = awaited.swap_remove(number) } else { _ = awaited.add(number) }
   if shared.is_idle() { pages.swap_remove(number) } else { pages[number] = shared }
 }
 
