@@ -94,6 +94,7 @@ read. They don't cover what the disk does in between, or a crash.
 - When a commit returns, the log commits the client's last sent entry for each record, on every page.
 - After each request, the log has every commit that isn't merged, and exactly the open and abandoned
   entries. A commit stays there until it's saved in its page, or a later one replaces it.
+- Only a commit makes the log commit a record. An abort or a client's kill ends its open entries.
 - Killing a client lists all of its open entries as abandoned, and nobody else's.
 - A page's file is only written by a merge, by the rebuild after a client's kill, and by recovery. The
   first two only change a slot to its committed record, which is newer.

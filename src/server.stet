@@ -28,6 +28,11 @@ pub unique type Server {
   // A commit stays in memory, and so in the log, until it's saved in its page or is replaced.
   claim every method except [commit, restart] { @has_kept_or_saved(old @active) }
 
+  // No request but a commit makes the log commit a record.
+  claim every method except [commit, write, restart] {
+    if (old self).is_logged() { commits_no_more(@log.events, old @log.events) }
+  }
+
   // An entry stays open until its own client replaces it or ends its transaction.
   claim every method except [receive, commit, abort, recover_client, restart] {
     @active.keeps_drafts(old @active, none)
@@ -53,6 +58,12 @@ spec fn Server.is_logged_in(self, log: [Event]) -> Bool {
 }
 
 pub spec fn Server.is_logged(self) -> Bool { @is_logged_in(@log.events) }
+
+spec fn commits_no_more(log: [Event], before: [Event]) -> Bool {
+  every address: Address {
+    if committed_in(log, address) is some(record) { committed_in(before, address) == record }
+  }
+}
 
 spec fn Server.has_kept_or_saved(self, before: ActivePages) -> Bool {
   every address: Address {
@@ -206,6 +217,10 @@ pub fn Server.commit(edit self, client: Str) {
 }
 
 pub fn Server.abort(edit self, client: Str) {
+  claim if succeeds {
+    every address: Address { @active.draft_of(client, address) is none }
+  }
+
   claim @active.keeps_promises_to_others(old @active, client)
   claim @active.keeps_drafts(old @active, client)
   claim if fails { identical(@active, old @active) }
@@ -233,6 +248,10 @@ pub fn Server.merge(edit self, number: PageNumber, image: [u8]) -> List<(Slot, V
 // Abandons a killed client's drafts. Its copies are gone, and the server doesn't know who else has
 // its commits, so every page that's waiting for a copy is rebuilt from the log's entries.
 pub fn Server.recover_client(edit self, client: Str) -> Recovery {
+  claim if succeeds {
+    every address: Address { @active.draft_of(client, address) is none }
+  }
+
   claim if succeeds {
     @abandoned == old @abandoned + result.abandoned and every entry: Entry {
       result.abandoned.has(entry) == (entry.client == client and (old @active).has_draft(entry))
@@ -318,6 +337,10 @@ fn Server.write(edit self, take events: List<Event>) {
     } else {
       @is_logged()
     }
+  }
+
+  claim if (old self).is_logged() {
+    commits_no_more(if succeeds { @log_before(old events) } else { @log.events }, old @log.events)
   }
 
   // A checkpoint is made from memory, which doesn't have these events yet, so it would erase them.
