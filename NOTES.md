@@ -7,6 +7,15 @@ SPEC.md is a short brief. These are the choices that its owner is likeliest to w
 - **Whose disk holds the logs?** The server's. An edit that a killed client never sent dies with it,
   so the server can't list it.
 - **How large is a page?** 4,096 bytes, with 64 slots and 3,312 bytes for their records.
+- **Should the store notice when something else cuts or removes its files?** It often can't, since
+  nothing records how long the log is or which pages have files. A log that has lost its end loses
+  the commits there, and can keep half of one. That's reported as one unfinished write, or not at all
+  if the cut falls between writes. A page whose file was removed is empty, and so is a store that has
+  lost its log and has no page's file. Noticing would take a new format, and more syncs.
+- **Should a refused step stop its transaction?** It doesn't, so a script that goes on to `commit`
+  after a refused `put` commits its other edits. The run then exits with 1.
+- **Should a record be any text?** `put` drops the whitespace at its ends, so a script can't write an
+  empty record, or one that starts or ends with a space. That would need a way to quote it.
 
 ## Rules that must always hold
 1. Returning an old copy of a page never erases another client's committed edit.
@@ -22,7 +31,8 @@ SPEC.md is a short brief. These are the choices that its owner is likeliest to w
   They can't pay for another record's growth in the same transaction.
 - A commit or an abort ends all of the client's claims and grants. Without any, it's refused.
 - A claim or a grant that can't be given is refused at once. Nobody waits.
-- Only a slot's latest commit is merged. A copy with an earlier one is reported as outdated.
+- Only a slot's latest commit is merged. A copy with an earlier one is reported as outdated, unless
+  the merged page has that one too.
 - A client fetches a page again by itself after an abort or a killed server has ended its transaction
   there, and when old records in its copy take up room that it needs.
 - Killing a client rebuilds every page that's waiting for a copy, whoever made the commit.
@@ -33,6 +43,6 @@ SPEC.md is a short brief. These are the choices that its owner is likeliest to w
   the next `run` has recovered the store, a power cut can still take that commit back, whole.
 - A damaged page or log is refused, and not repaired. But damage to the log's last write looks like a
   crash during it, so that write is dropped and reported, unless it's a commit that a page already
-  has. A page whose file was removed is empty.
+  has.
 - While a run has the store, other commands on it are refused. A command keeps to the folder that it
   opened, even if that's moved. STORE may be a link, but a link inside it is refused.

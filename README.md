@@ -54,7 +54,7 @@ bytes. A client begins when it's first named. A line that starts with # is a com
 | `ann: fetch PAGE` | Ann gets a copy of the page's committed records, and keeps her own edits |
 | `ann: claim PAGE SLOT` | The record is hers until she commits or aborts, and is updated in her copy |
 | `ann: reserve PAGE BYTES` | She's granted that many more free bytes, which she needs to grow records |
-| `ann: put PAGE SLOT TEXT` | She writes the rest of the line to her copy, and makes a log entry |
+| `ann: put PAGE SLOT TEXT` | She writes the rest of the line, trimmed, to her copy, and makes a log entry |
 | `ann: delete PAGE SLOT` | She deletes the record in the same way |
 | `ann: rearrange PAGE SLOT...` | She packs her copy, with any slots that are named first |
 | `ann: look PAGE` | Prints her copy, with each record's offset |
@@ -105,6 +105,7 @@ read. They don't cover what the disk does in between, or a crash.
 - It drops the log's commits only once it has read or saved each in its page, at that version or a
   later one, and has synced the pages' folder.
 - Each entry that the log left open is added to the abandoned list once, and none is dropped from it.
+  No edit that it adds is already in its page.
 
 **A client:** its copy has room for what it was granted, after fetching the page again if need be.
 An edit is refused just if its record isn't claimed or the grant doesn't cover it. Rearranging a page
@@ -114,6 +115,7 @@ keeps every record, and writing one record to a page leaves the others alone.
 - A page's image decodes to the page that was encoded, and can't pass for another page's.
 - A log replays as just the events that were written. Whatever a crash leaves after its last whole
   frame, the log is either refused or split into frames with none of the earlier ones lost.
+  If what's left is zeros, it isn't refused.
 - Decoding a damaged page's image, or splitting a damaged log into frames, can't crash the program.
 
 ## What's only tested
@@ -124,5 +126,6 @@ keeps every record, and writing one record to a page leaves the others alone.
   that the server accepts them and saves a copy that has news, and that a killed client's entries are
   listed just once. Random interleavings of three clients, late copies, kills and checkpoints are
   compared with a plain model, and so is the store after each step that writes to it.
-- What `show` and `abandoned` print, and that other commands are refused while a run has the store.
+- What `show` and `abandoned` print, that other commands are refused while a run has the store, and
+  that a run keeps to its store if that's moved.
 - That the checksums notice damage, and that the first version's files, in src/golden/, still read.
