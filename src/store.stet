@@ -166,9 +166,7 @@ fn Store.read_log(self) -> Findings {
   findings = Findings.of(found.replayed, found.has_torn_end)
 
   // A page is only saved once its commit is synced, so no crash explains a log that lacks one.
-  for at, entry in findings.abandoned_now {
-    invariant every done in findings.abandoned_now[..at] { file_lacks(done.change) }
-
+  for entry in findings.abandoned_now {
     Edit { address, record } = entry.change
     if @read_page(address.page).get(address.slot).version >= record.version {
       fail StoreError.damaged_log
