@@ -8,8 +8,9 @@ import ./page { Page, Record, Slot }
 with Fs, Disk, FileInfo, FileControl = FakeDisk.new()
 
 // Runs the lines that begin with ">", and expects the others as their output.
-fn expect_session(transcript: Str) {
+fn expect_session(transcript: Str, setup: Str = "") {
   var world = Simulation.start("db").0, actual = ""
+  world.play(setup)
   for line in transcript.lines() {
     command = line.strip_prefix(">") else continue
     actual.add("{line}\n{world.run(script.parse_line(command) else panic("a blank step"))}")
@@ -146,6 +147,46 @@ test "a refusal says what's in the way" {
     > kill cat
     server: refused: no client is called cat
     """)
+}
+
+// Ann's transfers move 10 from the first of these to the second.
+const two_balances = """
+  ann: fetch 0
+  ann: claim 0 0
+  ann: claim 0 1
+  ann: reserve 0 5
+  ann: put 0 0 100
+  ann: put 0 1 95
+  ann: commit
+  ann: return 0
+  """
+
+test "a transfer isn't committed once half of it has been refused" {
+  expect_session(
+    transcript: """
+      > ann: claim 0 0
+      ann: claimed page 0 slot 0 v1 "100"
+      > ann: claim 0 1
+      ann: claimed page 0 slot 1 v1 "95"
+      > ann: put 0 0 90
+      ann: wrote page 0 slot 0
+      > ann: send
+      ann: sent 1 log entry
+      > ann: put 0 1 105
+      ann: refused: reserve 1 more byte first
+      > ann: commit
+      ann: refused: the edit of page 0 slot 1 is missing, so the transaction is aborted
+      > ann: return 0
+      server: page 0: nothing to merge
+      > show 0
+      server: page 0 has 3,307 free bytes
+        slot 0 v1 "100"
+        slot 1 v1 "95"
+      > abandoned
+      server: 0 abandoned edits
+      """,
+    setup: two_balances,
+  )
 }
 
 fn Simulation.play(edit self, lines: Str) {
