@@ -163,7 +163,7 @@ const two_balances = """
 
 test "a transfer isn't committed once half of it has been refused" {
   expect_session(
-    transcript: """
+    """
       > ann: claim 0 0
       ann: claimed page 0 slot 0 v1 "100"
       > ann: claim 0 1
@@ -184,6 +184,39 @@ test "a transfer isn't committed once half of it has been refused" {
         slot 1 v1 "95"
       > abandoned
       server: 0 abandoned edits
+      """,
+    setup: two_balances,
+  )
+}
+
+test "a transfer isn't committed once a killed server has taken half of it away" {
+  expect_session(
+    """
+      > ann: claim 0 0
+      ann: claimed page 0 slot 0 v1 "100"
+      > ann: put 0 0 90
+      ann: wrote page 0 slot 0
+      > ann: send
+      ann: sent 1 log entry
+      > kill server
+      server: killed and restarted
+      server: abandoned by ann: page 0 slot 0 v2 "90"
+      ann: lost its claims and grants
+      > ann: claim 0 1
+      ann: claimed page 0 slot 1 v1 "95"
+      > ann: reserve 0 1
+      ann: holds a grant of 1 byte on page 0
+      > ann: put 0 1 105
+      ann: wrote page 0 slot 1
+      > ann: commit
+      ann: refused: the edit of page 0 slot 0 is missing, so the transaction is aborted
+      > show 0
+      server: page 0 has 3,307 free bytes
+        slot 0 v1 "100"
+        slot 1 v1 "95"
+      > abandoned
+      server: 1 abandoned edit
+        abandoned by ann: page 0 slot 0 v2 "90"
       """,
     setup: two_balances,
   )
