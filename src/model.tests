@@ -4,12 +4,15 @@ import ./history { Address, Edit, Entry }
 import ./page { PageNumber, Record, Value }
 import ./script { Action, Step }
 
+// `attempted` has each client's last edit of each record, whatever came of it, since its last
+// commit, abort or kill.
 pub data Model {
   committed: Map<Address, Record> = Map(),
   merged: Map<Address, Record> = Map(),
   holders: Map<Address, Text> = Map(),
   edited: Map<Address, Record> = Map(),
   sent: Map<Address, Record> = Map(),
+  attempted: Map<(Text, Address), Value?> = Map(),
   granted: Map<(Text, PageNumber), Int> = Map(),
   fetched: Set<(Text, PageNumber)> = Set(),
   abandoned: List<Entry> = [],
@@ -36,6 +39,17 @@ pub fn Model.free_bytes(self, number: PageNumber) -> Int {
   free
 }
 
+// Returns the records of which a commit wouldn't have the client's last attempted edit, in order.
+pub fn Model.missing(self, name: Text) -> List<Address> {
+  var missing = List<Address>()
+  for (owner, address), value in @attempted {
+    has_it = @edits_of(name, @edited).get(address) is some(record) and record.value == value
+    if owner == name and not has_it { missing.push(address) }
+  }
+
+  missing.sorted_by(address => (u32(address.page), address.slot))
+}
+
 // A copy has arrived with these records.
 pub fn Model.arrive(edit self, number: PageNumber, records: [Record]) {
   for address, record in @committed {
@@ -50,6 +64,7 @@ pub fn Model.apply(edit self, step: Step) -> Bool {
     :kill_client(name) => {
       @abandon(name)
       @fetched.retain(((owner, _)) => owner != name)
+      _ = @forget_attempts(name)
     }
     :kill_server => {
       for name in @holders.values().sorted() { @abandon(name) }
@@ -79,16 +94,25 @@ fn Model.act(edit self, name: Text, action: Action) -> Bool {
     :delete(address) => return @write(name, address, none)
     :send => for address, record in @edits_of(name, @edited) { @sent[address] = record }
     :commit => {
-      for address, record in @edits_of(name, @edited) { @committed[address] = record }
-      return @finish(name)
+      is_whole = @missing(name).is_empty()
+      if is_whole {
+        for address, record in @edits_of(name, @edited) { @committed[address] = record }
+      }
+
+      _ = @forget_attempts(name)
+      return @finish(name) and is_whole
     }
-    :abort => return @finish(name)
+    :abort => {
+      had_attempts = @forget_attempts(name)
+      return @finish(name) or had_attempts
+    }
   }
 
   true
 }
 
 fn Model.write(edit self, name: Text, address: Address, value: Value?) -> Bool {
+  @attempted[(name, address)] = value
   if @holders.get(address) != name { return false }
 
   var edits = @edits_of(name, @edited), needed = 0
@@ -116,6 +140,13 @@ fn Model.abandon(edit self, name: Text) {
 
   _ = @finish(name)
   @merged = @committed
+}
+
+// Returns whether the client had attempted any edit.
+fn Model.forget_attempts(edit self, name: Text) -> Bool {
+  count = @attempted.size
+  @attempted.retain(((owner, _), _) => owner != name)
+  @attempted.size < count
 }
 
 // Returns whether the client held anything.

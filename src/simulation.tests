@@ -281,14 +281,14 @@ const page_count = 2
 const slots_in_use = 4
 
 // Few records, of sizes that soon fill a page, so that clients keep getting in each other's way.
-fn random_steps(edit rng: random.Rng) -> List<Step> {
+fn random_steps(edit rng: random.Rng, expected: Model) -> List<Step> {
   name = names[rng.below(names.size)]
   number = PageNumber(u32(rng.below(page_count)))
   address = Address { page: number, slot: rng.below(slots_in_use) }
   size = [1, 6, 828, 1656, 3312][rng.below(5)]
   text = List.filled(size, 'a' + u8(rng.below(3)))
   label = "copy{rng.below(4)}"
-  actions: List<Action> = match rng.below(50) {
+  actions: List<Action> = match rng.below(54) {
     0 => return [:kill_server]
     1 => return [:kill_client(name)]
     2 => return [:checkpoint]
@@ -303,10 +303,21 @@ fn random_steps(edit rng: random.Rng) -> List<Step> {
     36..=41 => [:commit]
     42 => [:abort]
     43..=45 => [:return_copy(number)]
+    46..=49 => expected.missing(name).flat_map(redo) + [Action.commit]
     else => [:post(number, label)]
   }
 
   actions.map(action => Step.client(name, action))
+}
+
+// So many edits are refused that few commits would succeed if clients never tried again.
+fn redo(address: Address) -> List<Action> {
+  [
+    :fetch(address.page),
+    :claim_record(address),
+    :reserve(address.page, 4),
+    :put(address, copy "redo".bytes),
+  ]
 }
 
 // Takes a step in both, and expects them to agree on whether it's allowed.
@@ -318,7 +329,11 @@ fn step_both(edit world: Simulation, edit expected: Model, step: Step) {
   }
 
   refusals = world.refusals
-  _ = world.run(step)
+  answer = world.run(step)
+  if step is :client(name, :commit) and expected.missing(name).first() is some(lowest) {
+    expect answer.contains("the edit of page {u32(lowest.page)} slot {lowest.slot} is missing")
+  }
+
   is_allowed = is_known and expected.apply(step)
   expect (world.refusals == refusals) == is_allowed
   if not is_allowed { return }
@@ -380,7 +395,7 @@ test "three clients' interleaved steps agree with the model" (seed: u64) {
   var world = Simulation { host: Server.start("db", min_bytes_between_checkpoints: 0).0 }
   var expected = Model {}, rng = random.new(seed)
   for _ in 0..200 {
-    for step in random_steps(edit rng) {
+    for step in random_steps(edit rng, expected) {
       changes = Disk.changes_tried
       step_both(edit world, edit expected, step)
       expect_agreement(world, expected)
