@@ -2,7 +2,7 @@
 // it sends them. All that it has is in memory, so killing it is dropping it.
 part client_room
 
-import ./history { Address, Edit }
+import ./history { Address, Edit, last_edit }
 import ./page { Image, NoRoom, Page, PageNumber, Record, Slot, Value, capacity }
 import ./server { Server }
 import ./shared_page { ClientName, Refusal, growth }
@@ -12,12 +12,16 @@ pub type Mistake = not_fetched(PageNumber) | no_transaction
 // What the open transaction holds on one page. A claim has the committed record that came with it.
 data Holding { claims: Map<Slot, Record> = Map(), granted: Int = 0 }
 
+// `attempts` has every edit that it has tried since its last commit or abort, even a refused one.
 pub type Client {
   pub readonly name: ClientName,
   copies: Map<PageNumber, Page> = Map(),
   holdings: Map<PageNumber, Holding> = Map(),
   pub readonly unsent: List<Edit> = [],
+  attempts: ProofOnly<List<Edit>> = proof_only([]),
 }
+  claim every method except [write, commit, abort] { @attempts == old @attempts }
+
   // Its edits to a page never need more than it was granted there.
   claim every number, holding in @holdings {
     @copies.get(number) is some(local) and holding.growth(local) <= holding.granted
@@ -96,6 +100,9 @@ pub fn Client.write(edit self, host: Server, address: Address, value: Value?) {
     @copies.get(address.page) is some(local) and local.get(address.slot).value == value
   }
 
+  claim @attempts == old @attempts + [Edit { address, record: Record { value } }]
+
+  @attempts = proof_only(@attempts + [Edit { address, record: Record { value } }])
   committed = @committed_record(address) else fail Refusal.not_claimed
   record = Record { version: committed.version + 1, value }
   missing = growth(committed, record) - @bytes_left_for(address)
@@ -130,6 +137,17 @@ pub fn Client.commit(edit self, edit host: Server) -> Int {
   proved require @is_backed_by(host)
   claim @is_backed_by(host) and host.active.keeps_promises_to_others(old host.active, @name)
 
+  // A commit has the last edit that was attempted of every record, or else it commits nothing.
+  claim if (old host).is_logged() and succeeds {
+    every address: Address {
+      if last_edit(old @attempts, address) is some(attempt) {
+        host.committed(address) is some(record) and record.value == attempt.value
+      }
+    }
+  }
+
+  claim if fails Mistake { Server.commit never called }
+
   if not @has_transaction() { fail Mistake.no_transaction }
 
   _ = @send(edit host)
@@ -141,6 +159,7 @@ pub fn Client.commit(edit self, edit host: Server) -> Int {
   }
 
   @holdings.clear()
+  @attempts = proof_only([])
   count
 }
 
@@ -151,6 +170,7 @@ pub fn Client.abort(edit self, edit host: Server) {
   if not @has_transaction() { fail Mistake.no_transaction }
 
   host.abort(@name)
+  @attempts = proof_only([])
   @forget_transaction(host)
 }
 

@@ -2,6 +2,7 @@
 import cli
 import io
 import system
+import ./client { Client }
 import ./history { Address }
 import ./log_file { LogFile }
 import ./script { BadLine }
@@ -14,6 +15,9 @@ import ./wording
 claim never uses Store.save_page except [Server.merge, Server.rebuild, Store.recover]
 claim never uses LogFile.replace except [Server.checkpoint, Store.recover]
 claim never uses LogFile.append except [Server.write]
+
+// Only this checks that a transaction has all of its edits.
+claim never uses Server.commit except [Client.commit]
 
 claim never uses files except [
   files.read,

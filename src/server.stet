@@ -59,6 +59,10 @@ spec fn Server.is_logged_in(self, log: [Event]) -> Bool {
 
 pub spec fn Server.is_logged(self) -> Bool { @is_logged_in(@log.events) }
 
+pub spec fn Server.committed(self, address: Address) -> Record? {
+  committed_in(@log.events, address)
+}
+
 spec fn commits_no_more(log: [Event], before: [Event]) -> Bool {
   every address: Address {
     if committed_in(log, address) is some(record) { committed_in(before, address) == record }
