@@ -12,8 +12,6 @@ SPEC.md is a short brief. These are the choices that its owner is likeliest to w
   the commits there, and can keep half of one. That's reported as one unfinished write, or not at all
   if the cut falls between writes. A page whose file was removed is empty, and so is a store that has
   lost its log and has no page's file. Noticing would take a new format, and more syncs.
-- **Should a refused step stop its transaction?** It doesn't, so a script that goes on to `commit`
-  after a refused `put` commits its other edits. The run then exits with 1.
 - **Should a record be any text?** `put` drops the whitespace at its ends, so a script can't write an
   empty record, or one that starts or ends with a space. That would need a way to quote it.
 
@@ -25,11 +23,17 @@ SPEC.md is a short brief. These are the choices that its owner is likeliest to w
 5. Once I'm told that my edits are committed, they survive any kill. A commit is never half kept.
 6. An edit that I sent, and that a kill kept me from committing, is listed as abandoned.
 7. However I rearrange my copy, every record in it stays the same.
+8. A commit that succeeds has my last attempted edit of every record since my previous commit or
+   abort, unless I was killed in between. Otherwise it commits nothing.
 
 ## Other rules
 - Bytes that a shrunk or deleted record gives up are free only once that edit is merged or rebuilt.
   They can't pay for another record's growth in the same transaction.
-- A commit or an abort ends all of the client's claims and grants. Without any, it's refused.
+- A commit or an abort ends all of the client's claims and grants. Without any, it's refused, except
+  that an abort with an edit missing succeeds.
+- A commit that's refused for a missing edit names the lowest page, and then the lowest slot. Like an
+  abort, it neither adds to the abandoned list nor takes from it.
+- After a killed server, `lost its claims and grants` is only said of a client that held some.
 - A claim or a grant that can't be given is refused at once. Nobody waits.
 - Only a slot's latest commit is merged. A copy with an earlier one is reported as outdated, unless
   the merged page has that one too.

@@ -59,7 +59,7 @@ bytes. A client begins when it's first named. A line that starts with # is a com
 | `ann: rearrange PAGE SLOT...` | She packs her copy, with any slots that are named first |
 | `ann: look PAGE` | Prints her copy, with each record's offset |
 | `ann: send` | Her new log entries are saved in the server's log |
-| `ann: commit` | She sends any that remain, and her edits on all pages are committed together |
+| `ann: commit` | She sends any that remain, and her edits on all pages are committed together, unless one is missing |
 | `ann: abort` | Her edits are dropped |
 | `ann: return PAGE` | The server merges her copy, which she keeps |
 | `ann: post PAGE LABEL` | Her copy, as it is now, is held up on its way to the server |
@@ -68,6 +68,14 @@ bytes. A client begins when it's first named. A line that starts with # is a com
 | `abandoned` | Prints the abandoned edits |
 | `checkpoint` | The server shortens its log, as it also does by itself |
 | `kill ann`, `kill server` | It loses all that it had in memory, and the server recovers |
+
+An edit is *missing* if it was refused, for any reason, or if `kill server` took it away before it was
+committed, sent or not. No other step makes one missing. A later edit of the same record by that
+client makes it good, once it succeeds. Until then her `commit` is refused, and acts as an `abort`:
+
+    ann: refused: the edit of page 0 slot 1 is missing, so the transaction is aborted
+
+After that, an `abort` or `kill ann`, nothing of hers is missing.
 
 ## How it works
 A commit only writes to the log, STORE/log. A page's file, STORE/pages/N, changes when a copy brings
@@ -111,6 +119,13 @@ read. They don't cover what the disk does in between, or a crash.
 An edit is refused just if its record isn't claimed or the grant doesn't cover it. Rearranging a page
 keeps every record, and writing one record to a page leaves the others alone.
 
+**A client's commit,** whatever was refused, whatever other clients did, and however often the server
+was killed:
+- If it succeeds, the log commits her last attempted edit of every record since her previous commit,
+  abort or kill. If it's refused for a missing edit, the server isn't asked to commit anything.
+- Only a refused edit or a killed server leaves an edit missing, and a later edit of that record that
+  succeeds makes it good. Nothing is missing after a commit or an abort.
+
 **The formats:**
 - A page's image decodes to the page that was encoded, and can't pass for another page's.
 - A log replays as just the events that were written. Whatever a crash leaves after its last whole
@@ -122,9 +137,10 @@ keeps every record, and writing one record to a page leaves the others alone.
 - Kills, power cuts and disk failures: a confirmed commit survives, no commit is half kept, and
   recovery accepts what's left. Tests try them at each file operation, and a real `kill -9`. They also
   cut the power during the server's own checkpoint, on a send, a commit, an abort and a client's kill.
-- The rest of the way from a script's line to its answer: that a client sends the edits that it made,
-  that the server accepts them and saves a copy that has news, and that a killed client's entries are
-  listed just once. Random interleavings of three clients, late copies, kills and checkpoints are
+- The rest of the way from a script's line to its answer: that each line reaches its client, who
+  outlives a killed server and sends only the edits that she made, that the server accepts them and
+  saves a copy that has news, which edit a refused commit names, and that a killed client's entries
+  are listed just once. Random interleavings of three clients, late copies, kills and checkpoints are
   compared with a plain model, and so is the store after each step that writes to it.
 - What `show` and `abandoned` print, that other commands are refused while a run has the store, and
   that a run keeps to its store if that's moved.

@@ -7,29 +7,45 @@ import ./page { Image, NoRoom, Page, PageNumber, Record, Slot, Value, capacity }
 import ./server { Server }
 import ./shared_page { ClientName, Refusal, growth }
 
-pub type Mistake = not_fetched(PageNumber) | no_transaction
+pub type Mistake = not_fetched(PageNumber) | no_transaction | missing_edit(Address)
 
 // What the open transaction holds on one page. A claim has the committed record that came with it.
 data Holding { claims: Map<Slot, Record> = Map(), granted: Int = 0 }
 
-// `attempts` has every edit that it has tried since its last commit or abort, even a refused one.
+// `edited` has the records that it has written under its claims. `missing` has those whose last
+// edit was refused, or lost with a killed server. `attempts` has every edit that it has tried since
+// its last commit or abort.
 pub type Client {
   pub readonly name: ClientName,
   copies: Map<PageNumber, Page> = Map(),
   holdings: Map<PageNumber, Holding> = Map(),
   pub readonly unsent: List<Edit> = [],
+  edited: Set<Address> = Set(),
+  missing: Set<Address> = Set(),
   attempts: ProofOnly<List<Edit>> = proof_only([]),
 }
   claim every method except [write, commit, abort] { @attempts == old @attempts }
+  claim every method except [write, commit, abort, lose_transaction] {
+    identical(@missing, old @missing)
+  }
+
+  // No attempt at an edit is forgotten.
+  claim every address: Address {
+    (last_edit(@attempts, address) is not none) == (@edited.has(address) or @missing.has(address))
+  }
+
+  // A client that holds nothing has no edit left for a killed server to take away.
+  claim every address in @edited { @holdings.has(address.page) }
 
   // Its edits to a page never need more than it was granted there.
   claim every number, holding in @holdings {
     @copies.get(number) is some(local) and holding.growth(local) <= holding.granted
   }
 
-// The server has every claim and grant that the client thinks it holds.
+// The server has every claim and grant that the client thinks it holds, and every edit that it has
+// sent and doesn't know to be missing.
 pub spec fn Client.is_backed_by(self, host: Server) -> Bool {
-  every number, holding in @holdings {
+  @has_last_attempts(host) and every number, holding in @holdings {
     holding.granted <= host.active.granted(@name, number)
       and every slot, committed in holding.claims {
         host.active.claimed_by(@name, Address { page: number, slot }) == committed
@@ -37,9 +53,20 @@ pub spec fn Client.is_backed_by(self, host: Server) -> Bool {
   }
 }
 
+spec fn Client.has_last_attempts(self, host: Server) -> Bool {
+  every address: Address {
+    if last_edit(@attempts, address) is some(attempt) and not @missing.has(address) {
+      (last_edit(@unsent, address) else host.active.draft_of(@name, address)) is some(record)
+        and record.value == attempt.value
+    }
+  }
+}
+
 pub fn Client.new(name: Str) -> Client { Client { name } }
 
 pub fn Client.has_transaction(self) -> Bool { not @holdings.is_empty() }
+
+spec fn Client.is_clean(self) -> Bool { not @has_transaction() and @missing.is_empty() }
 
 pub fn Client.copy_of(self, number: PageNumber) -> read Page {
   @copies.get(number) else fail Mistake.not_fetched(number)
@@ -66,6 +93,7 @@ pub fn Client.fetch(edit self, host: Server, number: PageNumber) {
 pub fn Client.claim_record(edit self, edit host: Server, address: Address) -> Record {
   proved require @is_backed_by(host)
   claim @is_backed_by(host) and host.active.keeps_promises_to_others(old host.active, @name)
+  claim host.active.keeps_drafts(old host.active, @name)
 
   local = @copy_of(address.page).get(address.slot)
   if @committed_record(address) is not none { return local }
@@ -81,6 +109,7 @@ pub fn Client.claim_record(edit self, edit host: Server, address: Address) -> Re
 pub fn Client.reserve(edit self, edit host: Server, number: PageNumber, count: Size) -> Int {
   proved require @is_backed_by(host)
   claim @is_backed_by(host) and host.active.keeps_promises_to_others(old host.active, @name)
+  claim host.active.keeps_drafts(old host.active, @name)
 
   _ = @copy_of(number)
   host.grant(@name, number, count)
@@ -101,15 +130,23 @@ pub fn Client.write(edit self, host: Server, address: Address, value: Value?) {
   }
 
   claim @attempts == old @attempts + [Edit { address, record: Record { value } }]
+  claim every other: Address {
+    @missing.has(other) == if other == address { fails } else { (old @missing).has(other) }
+  }
 
   @attempts = proof_only(@attempts + [Edit { address, record: Record { value } }])
+
+  // The edit is missing until it has been made, so that no way of refusing it can be overlooked.
+  @missing.add(address)
   committed = @committed_record(address) else fail Refusal.not_claimed
   record = Record { version: committed.version + 1, value }
-  missing = growth(committed, record) - @bytes_left_for(address)
-  if missing > 0 { fail Refusal.grant_too_small(missing) }
+  shortfall = growth(committed, record) - @bytes_left_for(address)
+  if shortfall > 0 { fail Refusal.grant_too_small(shortfall) }
 
   @place(host, address, record)
   @unsent.push(Edit { address, record })
+  @edited.add(address)
+  @missing.swap_remove(address)
 }
 
 pub fn Client.rearrange(edit self, number: PageNumber, leading: [Slot]) {
@@ -126,16 +163,18 @@ pub fn Client.rearrange(edit self, number: PageNumber, leading: [Slot]) {
 pub fn Client.send(edit self, edit host: Server) -> Int {
   proved require @is_backed_by(host)
   claim @is_backed_by(host) and host.active.keeps_promises_to_others(old host.active, @name)
+  claim host.active.keeps_drafts(old host.active, @name)
 
   if not @unsent.is_empty() { host.receive(@name, @unsent) }
 
   replace(edit @unsent, []).size
 }
 
-// Returns how many records were committed.
+// Returns how many records were committed. If an edit is missing, it aborts and fails.
 pub fn Client.commit(edit self, edit host: Server) -> Int {
   proved require @is_backed_by(host)
   claim @is_backed_by(host) and host.active.keeps_promises_to_others(old host.active, @name)
+  claim host.active.keeps_drafts(old host.active, @name)
 
   // A commit has the last edit that was attempted of every record, or else it commits nothing.
   claim if (old host).is_logged() and succeeds {
@@ -147,37 +186,47 @@ pub fn Client.commit(edit self, edit host: Server) -> Int {
   }
 
   claim if fails Mistake { Server.commit never called }
+  claim if old @missing.is_empty() and (old self).has_transaction() { never (fails Mistake) }
+  claim if succeeds or fails Mistake { @is_clean() }
+
+  if @missing.keys().min() is some(lowest) {
+    @abort(edit host)
+    fail Mistake.missing_edit(lowest)
+  }
 
   if not @has_transaction() { fail Mistake.no_transaction }
 
   _ = @send(edit host)
   host.commit(@name)
-
-  var count = 0
-  for number, holding in @holdings {
-    count += holding.claims.count((slot, committed) => @copies[number].get(slot) != committed)
-  }
-
   @holdings.clear()
   @attempts = proof_only([])
-  count
+  replace(edit @edited, Set()).size
 }
 
 pub fn Client.abort(edit self, edit host: Server) {
   proved require @is_backed_by(host)
   claim @is_backed_by(host) and host.active.keeps_promises_to_others(old host.active, @name)
+  claim host.active.keeps_drafts(old host.active, @name)
+  claim (fails Mistake) == (old self).is_clean()
+  claim if succeeds { @is_clean() }
 
-  if not @has_transaction() { fail Mistake.no_transaction }
+  if not @has_transaction() and @missing.is_empty() { fail Mistake.no_transaction }
 
   host.abort(@name)
+  @lose_transaction(host)
+  @missing.clear()
   @attempts = proof_only([])
-  @forget_transaction(host)
 }
 
-// Undoes a transaction that the server no longer has, by fetching its pages again.
-pub fn Client.forget_transaction(edit self, host: Server) {
-  claim not @has_transaction()
+// Undoes a transaction that the server no longer has, by fetching its pages again. Its edits are
+// then missing.
+pub fn Client.lose_transaction(edit self, host: Server) {
+  claim not @has_transaction() and @is_backed_by(host)
+  claim every address: Address {
+    @missing.has(address) == (last_edit(@attempts, address) is not none)
+  }
 
+  @missing.add_all(replace(edit @edited, Set()))
   @unsent.clear()
   for number in replace(edit @holdings, Map()).keys() { @fetch(host, number) }
 }

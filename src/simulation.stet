@@ -26,13 +26,16 @@ pub fn Simulation.start(folder: Path) -> (Simulation, Text) {
   (Simulation { host }, report(recovery))
 }
 
-// Returns the lines to print. A step that's refused says why, and changes nothing.
+// Returns the lines to print. A step that's refused says why. It changes nothing, except that an
+// edit is then missing, and that a commit which lacks one aborts.
 pub fn Simulation.run(edit self, step: Step) -> Text {
   @attempt(step) catch problem {
     reason = match problem {
       Refusal(refusal) => wording.refusal(refusal)
       Mistake(:not_fetched(number)) => "fetch {page_name(number)} first"
       Mistake(:no_transaction) => "nothing is claimed or reserved"
+      Mistake(:missing_edit(address)) =>
+        "the edit of {place(address)} is missing, so the transaction is aborted"
       Unknown(:client(name)) => "no client is called {name}"
       Unknown(:label(label)) => "no copy was posted as {label}"
       DamagedCopy(_) => panic("a simulated client's images are whole")
@@ -80,12 +83,16 @@ fn Simulation.restart_server(edit self) -> Text {
   var waiting = replace(edit @clients, Map())
   var output = report(@host.restart())
   for name in waiting.keys().sorted() {
+    invariant every other, user in waiting { user.name == other }
+    invariant every other, user in @clients { user.name == other and user.is_backed_by(@host) }
+
     var user = waiting.swap_remove(name) else panic("each key comes once")
     if user.has_transaction() {
       output.add(say(name, ["lost its claims and grants{unsent_note(user)}"]))
-      user.forget_transaction(@host)
+      user.lose_transaction(@host)
     }
 
+    prove user.is_backed_by(@host)
     @clients[name] = user
   }
 

@@ -72,6 +72,12 @@ test "a kill rebuilds what was committed, and abandons the rest" {
     ("server: killed and restarted", "\nann: lost its claims and grants, with 1 edit never sent")
   }
 
+  refusal = if victim == "ann" {
+    "nothing is claimed or reserved"
+  } else {
+    "the edit of page 7 slot 0 is missing, so the transaction is aborted"
+  }
+
   expect_session("""
     > ann: fetch 7
     ann: fetched page 7
@@ -106,7 +112,7 @@ test "a kill rebuilds what was committed, and abandons the rest" {
     server: rebuilt page 7 slot 0 from the log
     server: abandoned by ann: page 7 slot 0 v2 "lost"{aftermath.1}
     > ann: commit
-    ann: refused: nothing is claimed or reserved
+    ann: refused: {refusal}
     > deliver late
     server: page 7: ignored uncommitted slot 0
     > show 7
@@ -220,6 +226,130 @@ test "a transfer isn't committed once a killed server has taken half of it away"
       """,
     setup: two_balances,
   )
+}
+
+test "a refused edit can be made good, and a refused claim or grant makes nothing missing" {
+  expect_session(
+    """
+      > bob: fetch 0
+      bob: fetched page 0
+      > bob: claim 0 7
+      bob: claimed page 0 slot 7 empty
+      > ann: claim 0 7
+      ann: refused: bob has claimed that record
+      > ann: reserve 0 4000
+      ann: refused: the page has only 3,307 free bytes
+      > ann: claim 0 0
+      ann: claimed page 0 slot 0 v1 "100"
+      > ann: claim 0 1
+      ann: claimed page 0 slot 1 v1 "95"
+      > ann: put 0 0 90
+      ann: wrote page 0 slot 0
+      > ann: put 0 1 105
+      ann: refused: reserve 1 more byte first
+      > ann: reserve 0 1
+      ann: holds a grant of 1 byte on page 0
+      > ann: put 0 1 105
+      ann: wrote page 0 slot 1
+      > ann: commit
+      ann: committed 2 records
+      > bob: abort
+      bob: aborted
+      """,
+    setup: two_balances,
+  )
+}
+
+test "a refused commit names the lowest missing edit, and the next transaction starts clean" {
+  expect_session("""
+    > ann: fetch 9
+    ann: fetched page 9
+    > ann: fetch 10
+    ann: fetched page 10
+    > bob: fetch 9
+    bob: fetched page 9
+    > bob: claim 9 5
+    bob: claimed page 9 slot 5 empty
+    > ann: claim 9 5
+    ann: refused: bob has claimed that record
+    > ann: delete 10 0
+    ann: refused: claim that record first
+    > ann: put 9 5 x
+    ann: refused: claim that record first
+    > ann: claim 9 6
+    ann: claimed page 9 slot 6 empty
+    > ann: reserve 9 1
+    ann: holds a grant of 1 byte on page 9
+    > ann: put 9 6 y
+    ann: wrote page 9 slot 6
+    > ann: commit
+    ann: refused: the edit of page 9 slot 5 is missing, so the transaction is aborted
+    > ann: claim 9 6
+    ann: claimed page 9 slot 6 empty
+    > ann: reserve 9 1
+    ann: holds a grant of 1 byte on page 9
+    > ann: put 9 6 z
+    ann: wrote page 9 slot 6
+    > ann: commit
+    ann: committed 1 record
+    > ann: delete 9 6
+    ann: refused: claim that record first
+    > ann: abort
+    ann: aborted
+    > ann: abort
+    ann: refused: nothing is claimed or reserved
+    > bob: abort
+    bob: aborted
+    """)
+}
+
+test "after a killed server, a client can redo its edits or abort" {
+  expect_session("""
+    > ann: fetch 0
+    ann: fetched page 0
+    > bob: fetch 0
+    bob: fetched page 0
+    > ann: claim 0 0
+    ann: claimed page 0 slot 0 empty
+    > ann: reserve 0 1
+    ann: holds a grant of 1 byte on page 0
+    > ann: put 0 0 a
+    ann: wrote page 0 slot 0
+    > bob: claim 0 1
+    bob: claimed page 0 slot 1 empty
+    > bob: reserve 0 1
+    bob: holds a grant of 1 byte on page 0
+    > bob: put 0 1 b
+    bob: wrote page 0 slot 1
+    > bob: send
+    bob: sent 1 log entry
+    > kill server
+    server: killed and restarted
+    server: abandoned by bob: page 0 slot 1 v1 "b"
+    ann: lost its claims and grants, with 1 edit never sent
+    bob: lost its claims and grants
+    > ann: claim 0 0
+    ann: claimed page 0 slot 0 empty
+    > ann: reserve 0 1
+    ann: holds a grant of 1 byte on page 0
+    > ann: put 0 0 a
+    ann: wrote page 0 slot 0
+    > ann: commit
+    ann: committed 1 record
+    > bob: abort
+    bob: aborted
+    > bob: claim 0 2
+    bob: claimed page 0 slot 2 empty
+    > bob: reserve 0 1
+    bob: holds a grant of 1 byte on page 0
+    > bob: put 0 2 c
+    bob: wrote page 0 slot 2
+    > bob: commit
+    bob: committed 1 record
+    > abandoned
+    server: 1 abandoned edit
+      abandoned by bob: page 0 slot 1 v1 "b"
+    """)
 }
 
 fn Simulation.play(edit self, lines: Str) {
