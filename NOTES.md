@@ -12,8 +12,6 @@ SPEC.md is a short brief. These are the choices that its owner is likeliest to w
   the commits there, and can keep half of one. That's reported as one unfinished write, or not at all
   if the cut falls between writes. A page whose file was removed is empty, and so is a store that has
   lost its log and has no page's file. Noticing would take a new format, and more syncs.
-- **Should a record be any text?** `put` drops the whitespace at its ends, so a script can't write an
-  empty record, or one that starts or ends with a space. That would need a way to quote it.
 
 ## Rules that must always hold
 1. Returning an old copy of a page never erases another client's committed edit.
@@ -25,6 +23,7 @@ SPEC.md is a short brief. These are the choices that its owner is likeliest to w
 7. However I rearrange my copy, every record in it stays the same.
 8. A commit that succeeds has my last attempted edit of every record since my previous commit or
    abort, unless I was killed in between. Otherwise it commits nothing.
+9. Any text that fits in a record can be written, and reads back the same after any kill.
 
 ## Other rules
 - Bytes that a shrunk or deleted record gives up are free only once that edit is merged or rebuilt.
@@ -42,6 +41,10 @@ SPEC.md is a short brief. These are the choices that its owner is likeliest to w
 - Killing a client rebuilds every page that's waiting for a copy, whoever made the commit.
 - The end of a script counts as a kill of everyone. Copies that are posted don't outlast the run.
 - A record is printed as a JSON string, with control characters and direction marks escaped.
+- Grants and the limit of 3,312 bytes count a record's UTF-8 bytes, and not its escapes. An empty
+  record takes no bytes, and is still a record, unlike a deleted one.
+- After `put-quoted PAGE SLOT`, anything but one JSON string, or half of a surrogate pair, is a line
+  that can't be read. So is a text of more than 3,312 bytes, as it is for `put`.
 - The abandoned list has a client's last entry for each record. It's never cleared.
 - A commit that a kill kept from being confirmed may have been saved. `show` says which, though until
   the next `run` has recovered the store, a power cut can still take that commit back, whole.

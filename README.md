@@ -55,6 +55,7 @@ bytes. A client begins when it's first named. A line that starts with # is a com
 | `ann: claim PAGE SLOT` | The record is hers until she commits or aborts, and is updated in her copy |
 | `ann: reserve PAGE BYTES` | She's granted that many more free bytes, which she needs to grow records |
 | `ann: put PAGE SLOT TEXT` | She writes the rest of the line, trimmed, to her copy, and makes a log entry |
+| `ann: put-quoted PAGE SLOT "TEXT"` | The same, but the text is one JSON string, as `show` prints it. So it can be any text |
 | `ann: delete PAGE SLOT` | She deletes the record in the same way |
 | `ann: rearrange PAGE SLOT...` | She packs her copy, with any slots that are named first |
 | `ann: look PAGE` | Prints her copy, with each record's offset |
@@ -142,6 +143,7 @@ was killed:
   saves a copy that has news, which edit a refused commit names, and that a killed client's entries
   are listed just once. Random interleavings of three clients, late copies, kills and checkpoints are
   compared with a plain model, and so is the store after each step that writes to it.
+- That `put-quoted` reads back whatever `show` prints, and that any text is the same after a kill.
 - What `show` and `abandoned` print, that other commands are refused while a run has the store, and
   that a run keeps to its store if that's moved.
 - That the checksums notice damage, and that the first version's files, in src/golden/, still read.

@@ -1,4 +1,5 @@
 // Reads the lines of a script, such as "ann: put 0 3 hello" and "kill server".
+import json
 import ./history { Address }
 import ./page { PageNumber, Slot, Value }
 import ./shared_page { ClientName }
@@ -29,12 +30,14 @@ pub type Action =
 pub table BadLine | message: Str {
   not_utf8        | "the line isn't UTF-8"
   unknown_step    | "expected NAME: ACTION, deliver LABEL, show PAGE, abandoned, checkpoint or kill NAME"
-  unknown_action  | "expected fetch PAGE, look PAGE, claim PAGE SLOT, reserve PAGE BYTES, put PAGE SLOT TEXT, delete PAGE SLOT, rearrange PAGE SLOT..., send, commit, abort, return PAGE or post PAGE LABEL"
+  unknown_action  | "expected fetch PAGE, look PAGE, claim PAGE SLOT, reserve PAGE BYTES, put PAGE SLOT TEXT, put-quoted PAGE SLOT \"TEXT\", delete PAGE SLOT, rearrange PAGE SLOT..., send, commit, abort, return PAGE or post PAGE LABEL"
   bad_name        | "a name or a label is made of ASCII letters, digits, - and _"
   reserved_name   | "a client can't be called server"
   bad_page        | "a page is a number from 0 to 4294967295"
   bad_slot        | "a slot is a number from 0 to 63"
   bad_count       | "expected a number of bytes"
+  bad_string      | "expected one JSON string"
+  half_pair       | "the string has half of a surrogate pair"
   too_long        | "a record has at most 3312 bytes"
 }
 
@@ -59,8 +62,8 @@ pub fn parse_line(line: [u8]) -> Step? {
 }
 
 fn parse_action(text: Str) -> Action {
-  if text.words_n(4) is ["put", number, slot, rest] {
-    value = Value.of(copy rest.bytes) else fail BadLine.too_long
+  if text.words_n(4) is [verb, number, slot, rest] and verb is "put" | "put-quoted" {
+    value = if verb == "put" { parse_value(rest) } else { parse_value(parse_quoted(rest)) }
     return :put(parse_address(number, slot), value)
   }
 
@@ -79,6 +82,17 @@ fn parse_action(text: Str) -> Action {
     ["post", number, label] => :post(parse_page(number), parse_name(label))
     else => fail BadLine.unknown_action
   }
+}
+
+fn parse_value(text: Str) -> Value { Value.of(copy text.bytes) else fail BadLine.too_long }
+
+fn parse_quoted(quoted: Str) -> Text {
+  text = json.unquote(quoted) else fail BadLine.bad_string
+
+  // `unquote` would silently store U+FFFD in its place.
+  if json.has_lone_surrogate(quoted) { fail BadLine.half_pair }
+
+  text
 }
 
 fn parse_name(word: Str) -> Text {

@@ -415,7 +415,7 @@ fn random_steps(edit rng: random.Rng, expected: Model) -> List<Step> {
   name = names[rng.below(names.size)]
   number = PageNumber(u32(rng.below(page_count)))
   address = Address { page: number, slot: rng.below(slots_in_use) }
-  size = [1, 6, 828, 1656, 3312][rng.below(5)]
+  size = [0, 1, 6, 828, 1656, 3312][rng.below(6)]
   text = List.filled(size, 'a' + u8(rng.below(3)))
   label = "copy{rng.below(4)}"
   actions: List<Action> = match rng.below(54) {

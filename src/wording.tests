@@ -1,6 +1,11 @@
+import ./script
+
 fn expect_shown_exactly(text: Str) {
   shown = record(Record { version: 1, value: copy text.bytes })
   expect json.unquote(shown.trim_prefix("v1 ")) == text
+  expect script.parse_line("ann: put-quoted 0 0 {shown.trim_prefix("v1 ")}")
+      is some(:client(_, :put(_, value)))
+    and value == text.bytes
   expect not shown.chars.any(char => char.is_unsafe_to_print())
 }
 
