@@ -1,17 +1,7 @@
 # Notes
 
 ## Open questions
-SPEC.md is a short brief. These are the choices that its owner is likeliest to want changed.
-- **Do transactions outlive a killed server?** Here they don't. Claims and grants are only in the
-  server's memory, so every edit that wasn't committed is abandoned, even if its client lives on.
-- **Whose disk holds the logs?** The server's. An edit that a killed client never sent dies with it,
-  so the server can't list it.
-- **How large is a page?** 4,096 bytes, with 64 slots and 3,312 bytes for their records.
-- **Should the store notice when something else cuts or removes its files?** It often can't, since
-  nothing records how long the log is or which pages have files. A log that has lost its end loses
-  the commits there, and can keep half of one. That's reported as one unfinished write, or not at all
-  if the cut falls between writes. A page whose file was removed is empty, and so is a store that has
-  lost its log and has no page's file. Noticing would take a new format, and more syncs.
+None.
 
 ## Rules that must always hold
 1. Returning an old copy of a page never erases another client's committed edit.
@@ -26,6 +16,12 @@ SPEC.md is a short brief. These are the choices that its owner is likeliest to w
 9. Any text that fits in a record can be written, and reads back the same after any kill.
 
 ## Other rules
+- A killed server ends open transactions. Claims and grants are only in its memory, so every edit
+  that was sent and not committed is abandoned, even if its client lives on.
+- The logs are the server's. An edit that a killed client never sent dies with it, and isn't listed.
+- A page has 4,096 bytes, with 64 slots and 3,312 bytes for their records.
+- The store needn't notice when something else cuts or removes its files. README.md must give that
+  limit, and say how to copy a store safely.
 - Bytes that a shrunk or deleted record gives up are free only once that edit is merged or rebuilt.
   They can't pay for another record's growth in the same transaction.
 - A commit or an abort ends all of the client's claims and grants. Without any, it's refused, except

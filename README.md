@@ -78,6 +78,23 @@ client makes it good, once it succeeds. Until then her `commit` is refused, and 
 
 After that, an `abort` or `kill ann`, nothing of hers is missing.
 
+## Copying a store
+**The store may not notice if something else cuts or removes its files,** since nothing records how
+long the log is or which pages have files. A log that has lost its end loses the commits there, and
+can keep half of one. That's reported as one unfinished write, or not at all if the cut falls between
+writes. A page whose file was removed is empty, and so is a store that has lost its log and has no
+page's file.
+
+So copy the whole folder, to a path that doesn't exist yet, while no run has the store. A copy made
+during a run can pair older pages with a newer log, and silently lack commits. On Linux, this fails if
+a run has the store, and keeps runs out until it's done:
+
+    flock --shared --nonblock /tmp/shop/ cp -R /tmp/shop/. /tmp/backup && sync
+
+If it fails part of the way, discard the copy. A killed run's store can be copied as it is. Restore a
+copy in the same way, and never mix files from two copies or remove the log, which may have commits
+that no page has yet.
+
 ## How it works
 A commit only writes to the log, STORE/log. A page's file, STORE/pages/N, changes when a copy brings
 back a record whose version and value are the ones that were last committed. If no copy does,
@@ -144,6 +161,6 @@ was killed:
   are listed just once. Random interleavings of three clients, late copies, kills and checkpoints are
   compared with a plain model, and so is the store after each step that writes to it.
 - That `put-quoted` reads back whatever `show` prints, and that any text is the same after a kill.
-- What `show` and `abandoned` print, that other commands are refused while a run has the store, and
-  that a run keeps to its store if that's moved.
+- What `show` and `abandoned` print, that other commands are refused while a run has the store,
+  that a run keeps to its store if that's moved, and the way to copy a store that's given above.
 - That the checksums notice damage, and that the first version's files, in src/golden/, still read.
