@@ -141,8 +141,8 @@ keeps every record, and writing one record to a page leaves the others alone.
 was killed:
 - If it succeeds, the log commits her last attempted edit of every record since her previous commit,
   abort or kill. If it's refused for a missing edit, the server isn't asked to commit anything.
-- Only a refused edit or a killed server leaves an edit missing, and a later edit of that record that
-  succeeds makes it good. Nothing is missing after a commit or an abort.
+- A refused edit makes just its own record missing, and one that succeeds makes it good. A claim or a
+  grant makes nothing missing, and nothing is missing after a commit or an abort.
 
 **The formats:**
 - A page's image decodes to the page that was encoded, and can't pass for another page's.
@@ -157,9 +157,10 @@ was killed:
   cut the power during the server's own checkpoint, on a send, a commit, an abort and a client's kill.
 - The rest of the way from a script's line to its answer: that each line reaches its client, who
   outlives a killed server and sends only the edits that she made, that the server accepts them and
-  saves a copy that has news, which edit a refused commit names, and that a killed client's entries
-  are listed just once. Random interleavings of three clients, late copies, kills and checkpoints are
-  compared with a plain model, and so is the store after each step that writes to it.
+  saves a copy that has news, which edit a refused commit names, that it ends her claims and open
+  entries at the server, and that a killed client's entries are listed just once. Random interleavings
+  of three clients, late copies, kills and checkpoints are compared with a plain model, and so is the
+  store after each step that writes to it.
 - That `put-quoted` reads back whatever `show` prints, and that any text is the same after a kill.
 - What `show` and `abandoned` print, that other commands are refused while a run has the store,
   that a run keeps to its store if that's moved, and the way to copy a store that's given above.
