@@ -14,6 +14,11 @@ None.
 8. A commit that succeeds has my last attempted edit of every record since my previous commit or
    abort, unless I was killed in between. Otherwise it commits nothing.
 9. Any text that fits in a record can be written, and reads back the same after any kill.
+10. An abandoned transaction stays listed, whole, until it's dismissed or its redo is committed.
+    Whenever a kill falls, either that commit is kept and the transaction is off the list, or neither.
+11. A redo never overwrites a commit that was made after its edits were abandoned, so none is
+    committed twice.
+12. In one store, a transaction's number never changes and is never given to another.
 
 ## Other rules
 - A killed server ends open transactions. Claims and grants are only in its memory, so every edit
@@ -25,9 +30,10 @@ None.
 - Bytes that a shrunk or deleted record gives up are free only once that edit is merged or rebuilt.
   They can't pay for another record's growth in the same transaction.
 - A commit or an abort ends all of the client's claims and grants. Without any, it's refused, except
-  that an abort with an edit missing succeeds.
-- A commit that's refused for a missing edit names the lowest page, and then the lowest slot. Like an
-  abort, it neither adds to the abandoned list nor takes from it.
+  that an abort with an edit or a redo missing succeeds.
+- A commit that's refused for a missing edit names the lowest page, and then the lowest slot. With
+  no edit missing, it names the lowest missing redo. Like an abort, it neither adds to the abandoned
+  list nor takes from it.
 - After a killed server, `lost its claims and grants` is only said of a client that held some.
 - A claim or a grant that can't be given is refused at once. Nobody waits.
 - Only a slot's latest commit is merged. A copy with an earlier one is reported as outdated, unless
@@ -41,7 +47,17 @@ None.
   record takes no bytes, and is still a record, unlike a deleted one.
 - After `put-quoted PAGE SLOT`, anything but one JSON string, or half of a surrogate pair, is a line
   that can't be read. So is a text of more than 3,312 bytes, as it is for `put`.
-- The abandoned list has a client's last entry for each record. It's never cleared.
+- An abandoned transaction has its client's last entry for each record, by page and slot. One kill's
+  transactions are numbered in the order of their clients' names. A client that sent nothing gets none.
+- Each edit that an older store's log lists as abandoned is a transaction of its own. Entries that it
+  left open are one transaction for each client, as after any kill.
+- A transaction's number is printed without commas. After `redo` or `dismiss`, it's any run of digits,
+  however long, with no sign. Leading zeros are ignored.
+- A refused redo stays missing across `kill server` and `dismiss`. So does one that's refused because
+  she has redone that number already. A killed server makes a successful redo's edits missing, and not
+  the redo itself.
+- A redo asks for no grant on a page where her grant, less what her other edits there use, is enough.
+- Once a checkpoint is written, edits that have left the abandoned list take no room in the store.
 - A commit that a kill kept from being confirmed may have been saved. `show` says which, though until
   the next `run` has recovered the store, a power cut can still take that commit back, whole.
 - A damaged page or log is refused, and not repaired. But damage to the log's last write looks like a
