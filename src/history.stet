@@ -1,5 +1,6 @@
 // The events in the server's log, and what recovery learns by replaying them.
 import bytes { Bytes }
+import ./abandoned_list { AbandonedList, Transaction, TransactionNumber }
 import ./page { PageNumber, Record, Slot }
 import ./shared_page { ClientName }
 
@@ -14,8 +15,9 @@ pub type Event =
   | sent(Entry)
   | committed(ClientName)
   | released(ClientName)  // The client aborted or was killed.
-  | abandoned(Entry)
+  | abandoned(Entry)  // Only older versions wrote this. Each counts as a transaction of its own.
   | unmerged(Edit)  // A checkpoint carries over a committed edit that isn't in its page's file.
+  | listed(Transaction)
 
 // The events of one frame of the log, which are kept or lost together.
 pub data Batch { events: List<Event> }
@@ -43,32 +45,66 @@ pub spec fn committed_in(log: [Event], address: Address) -> Record? {
   }
 }
 
-// The entries that a log already lists as abandoned.
-pub spec fn abandoned_in(log: [Event]) -> [Entry] {
-  last = log.last() else return []
-  earlier = abandoned_in(log[..log.size - 1])
-  if last is :abandoned(entry) { earlier + [entry] } else { earlier }
+// The highest number that a log has given to an abandoned transaction.
+pub spec fn last_number_in(log: [Event]) -> Int {
+  claim result >= 0
+
+  last = log.last() else return 0
+  earlier = last_number_in(log[..log.size - 1])
+  match last {
+    :abandoned(_) => earlier + 1
+    :listed(listed) => max(earlier, listed.number)
+    else => earlier
+  }
 }
 
-// The entries are just those that the log leaves open, and none is there twice.
-pub spec fn are_open_in(log: [Event], entries: [Entry]) -> Bool {
-  every entry: Entry {
-    entries.count_of(entry)
-      == if open_in(log, entry.client, entry.change.address) == entry.change.record { 1 } else { 0 }
+// The abandoned transaction that a log lists under a number.
+pub spec fn listed_in(log: [Event], number: TransactionNumber) -> Transaction? {
+  last = log.last() else return none
+  match last {
+    :abandoned(entry) if number == last_number_in(log) => Transaction {
+      number,
+      client: entry.client,
+      edits: [entry.change],
+    }
+    :listed(listed) if listed.number == number => listed
+    else => listed_in(log[..log.size - 1], number)
+  }
+}
+
+pub spec fn lists(log: [Event], abandoned: AbandonedList) -> Bool {
+  last_number_in(log) == abandoned.last_number and every number: TransactionNumber {
+    listed_in(log, number) == abandoned.transactions.get(number)
+  }
+}
+
+// Each client that the log leaves with open entries has one transaction, which has just those, and
+// none twice. The transactions have the next numbers.
+pub spec fn are_open_in(log: [Event], transactions: [Transaction]) -> Bool {
+  (every at, open in transactions {
+    open.number == last_number_in(log) + 1 + at
+      and has_open_entries(log, open)
+      and every earlier in 0..at { transactions[earlier].client != open.client }
+  })
+    and every client: ClientName {
+      every address: Address {
+        open_in(log, client, address) is none or any open in transactions { open.client == client }
+      }
+    }
+}
+
+spec fn has_open_entries(log: [Event], open: Transaction) -> Bool {
+  every change: Edit {
+    open.edits.count_of(change)
+      == if open_in(log, open.client, change.address) == change.record { 1 } else { 0 }
   }
 }
 
 // Returns the events with which a new log carries on from an old one.
-pub fn carry_over(abandoned: [Entry], unmerged: [Edit], open: [Entry]) -> List<Event> {
+pub fn carry_over(abandoned: AbandonedList, unmerged: [Edit], open: [Entry]) -> List<Event> {
   claim carries(result, abandoned, unmerged, open)
 
-  var events = List<Event>()
-  for at, entry in abandoned {
-    invariant carries(events, abandoned[..at], [], [])
-
-    events.push(:abandoned(entry))
-  }
-
+  var events = listing(abandoned)
   for at, change in unmerged {
     invariant carries(events, abandoned, unmerged[..at], [])
 
@@ -80,9 +116,23 @@ pub fn carry_over(abandoned: [Entry], unmerged: [Edit], open: [Entry]) -> List<E
   events
 }
 
+fn listing(abandoned: AbandonedList) -> List<Event> {
+  claim carries(result, abandoned, [], [])
+
+  var events = List<Event>()
+  for _, listed in abandoned.transactions { events.push(:listed(listed)) }
+
+  events
+}
+
 // The log has nothing but these, and leaves none of their addresses out.
-pub spec fn carries(log: [Event], abandoned: [Entry], unmerged: [Edit], open: [Entry]) -> Bool {
-  abandoned_in(log) == abandoned
+pub spec fn carries(
+  log: [Event],
+  abandoned: AbandonedList,
+  unmerged: [Edit],
+  open: [Entry],
+) -> Bool {
+  lists(log, abandoned)
     and (every change in unmerged { committed_in(log, change.address) is not none })
     and (every address: Address {
       if committed_in(log, address) is some(record) { unmerged.has(Edit { address, record }) }
@@ -102,7 +152,7 @@ pub type Edits = Map<Address, Record>
 pub type History {
   pub readonly committed: Edits = Map(),
   pub readonly open: Map<ClientName, Edits> = Map(),
-  pub readonly abandoned: List<Entry> = [],
+  pub readonly abandoned: AbandonedList = AbandonedList.new(),
   pub readonly log: ProofOnly<List<Event>> = proof_only([]),
 }
   claim every address: Address { @committed.get(address) == committed_in(@log, address) }
@@ -111,7 +161,7 @@ pub type History {
       find_open(@open, client, address) == open_in(@log, client, address)
     }
   }
-  claim @abandoned == abandoned_in(@log)
+  claim lists(@log, @abandoned)
 
 spec fn find_open(open: Map<ClientName, Edits>, client: Str, address: Address) -> Record? {
   if open.get(client) is some(edits) { edits.get(address) } else { none }
@@ -141,60 +191,47 @@ pub fn History.apply(edit self, event: Event) {
       for address, record in edits { @committed[address] = record }
     }
     :released(client) => @open.swap_remove(client)
-    :abandoned(entry) => @abandoned.push(entry)
+    :abandoned(Entry { client, change }) =>
+      @abandoned.add(Transaction { number: @abandoned.last_number + 1, client, edits: [change] })
     :unmerged(change) => @committed[change.address] = change.record
+    :listed(listed) => @abandoned.add(listed)
   }
 }
 
-// Returns each record's last entry that was neither committed nor released, by client and address.
-pub fn History.unfinished(self) -> List<Entry> {
+// Returns the transactions that were neither committed nor released, numbered by their clients'
+// names.
+pub fn History.unfinished(self) -> List<Transaction> {
   claim are_open_in(@log, result)
 
-  var entries = List<Entry>()
-  for client, edits in @open {
-    invariant every entry: Entry {
-      entries.count_of(entry)
-        == if not _rest.has(entry.client)
-            and find_open(@open, entry.client, entry.change.address) == entry.change.record {
-              1
-            } else {
-              0
-            }
-    }
-
-    entries.append(entries_of(client, edits))
+  var transactions = List<Transaction>()
+  for at, client in @open.keys().sorted() {
+    number = @abandoned.last_number + 1 + at
+    transactions.push(Transaction { number, client, edits: by_address(@open[client]) })
   }
 
-  entries.sorted_by(entry => (entry.client[..], entry.change.address))
+  transactions
 }
 
-fn entries_of(client: Str, edits: Edits) -> List<Entry> {
-  claim every entry: Entry {
-    result.count_of(entry)
-      == if entry.client == client and edits.get(entry.change.address) == entry.change.record {
-        1
-      } else {
-        0
-      }
+fn by_address(edits: Edits) -> List<Edit> {
+  claim every change: Edit {
+    result.count_of(change) == if edits.get(change.address) == change.record { 1 } else { 0 }
   }
 
-  var entries = List<Entry>()
+  var changes = List<Edit>()
   for address, record in edits {
-    invariant every entry: Entry {
-      entries.count_of(entry)
-        == if entry.client == client
-            and not _rest.has(entry.change.address)
-            and edits.get(entry.change.address) == entry.change.record {
-              1
-            } else {
-              0
-            }
+    invariant every change: Edit {
+      changes.count_of(change)
+        == if not _rest.has(change.address) and edits.get(change.address) == change.record {
+          1
+        } else {
+          0
+        }
     }
 
-    entries.push(Entry { client, change: Edit { address, record } })
+    changes.push(Edit { address, record })
   }
 
-  entries
+  changes.sorted_by(change => change.address)
 }
 
 pub spec fn last_edit(edits: [Edit], address: Address) -> Record? {
@@ -205,7 +242,11 @@ pub spec fn last_edit(edits: [Edit], address: Address) -> Record? {
 pub proof fn sending_only_opens(log: [Event], events: [Event], client: ClientName, edits: [Edit]) {
   require events.size == edits.size
   require every at, change in edits { events[at] == Event.sent(Entry { client, change }) }
-  claim abandoned_in(log + events) == abandoned_in(log)
+  claim last_number_in(log + events) == last_number_in(log)
+  claim every number: TransactionNumber {
+    listed_in(log + events, number) == listed_in(log, number)
+  }
+
   claim every address: Address {
     committed_in(log + events, address) == committed_in(log, address)
   }
@@ -225,22 +266,4 @@ pub proof fn sending_only_opens(log: [Event], events: [Event], client: ClientNam
   if last >= 0 {
     sending_only_opens(log, events[..last], client, edits[..last])
   }
-}
-
-pub proof fn abandoning_only_lists(log: [Event], events: [Event], entries: [Entry]) {
-  require events.size == entries.size
-  require every at, entry in entries { events[at] == Event.abandoned(entry) }
-  claim abandoned_in(log + events) == abandoned_in(log) + entries
-  claim every address: Address {
-    committed_in(log + events, address) == committed_in(log, address)
-  }
-
-  claim every name: ClientName {
-    every address: Address {
-      open_in(log + events, name, address) == open_in(log, name, address)
-    }
-  }
-
-  last = entries.size - 1
-  if last >= 0 { abandoning_only_lists(log, events[..last], entries[..last]) }
 }

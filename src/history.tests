@@ -6,6 +6,10 @@ fn entry(client: Str, slot: Slot, text: Str) -> Entry {
   Entry { client, change: Edit { address: at(slot), record: record(text) } }
 }
 
+fn transaction(number: TransactionNumber, entries: [Entry]) -> Transaction {
+  Transaction { number, client: entries[0].client, edits: entries.map(sent => sent.change) }
+}
+
 fn replay(events: [Event]) -> History {
   var history = History.new()
   for event in events { history.apply(event) }
@@ -21,7 +25,8 @@ test "a commit covers only its own client's last entries" {
     :sent(entry("ann", 1, "later")),
   ])
   expect history.committed == Map.of_pairs([(at(0), record("final"))])
-  expect history.unfinished() == [entry("ann", 1, "later"), entry("bob", 2, "bob's")]
+  expect history.unfinished()
+    == [transaction(1, [entry("ann", 1, "later")]), transaction(2, [entry("bob", 2, "bob's")])]
 }
 
 test "a client's next commit doesn't revive what it released" {
@@ -33,7 +38,15 @@ test "a client's next commit doesn't revive what it released" {
     :committed("ann"),
   ])
   expect history.committed == Map.of_pairs([(at(1), record("kept"))])
-  expect history.abandoned == [entry("ann", 0, "lost")] and history.unfinished().is_empty()
+  expect history.abandoned.in_order() == [transaction(1, [entry("ann", 0, "lost")])]
+  expect history.unfinished().is_empty()
+}
+
+test "a client's open entries are one transaction, which is numbered after those that are listed" {
+  (first, second) = (entry("ann", 0, "first"), entry("ann", 1, "second"))
+  history =
+    replay([:sent(second), :listed(transaction(1, [entry("bob", 2, "lost")])), :sent(first)])
+  expect history.unfinished() == [transaction(2, [first, second])]
 }
 
 test "a batch reads back" (batch: Batch) {

@@ -121,8 +121,8 @@ fn show(folder: Path) -> u8 {
 }
 
 fn list_abandoned(folder: Path) -> u8 {
-  entries = inspect(folder).abandoned_edits()
-  io.write_stdout(entries.map(entry => "{wording.abandoned(entry)}\n").join(""))
+  lines = inspect(folder).abandoned_edits().in_order().flat_map(wording.abandoned)
+  io.write_stdout(lines.map(line => "{line}\n").join(""))
   0
 }
 

@@ -20,7 +20,7 @@ const two_edits = """
   """
 
 const kept_record = "page 0 slot 0 v1 \"kept\"\n"
-const lost_edit = "abandoned by ann: page 0 slot 0 v2 \"lost\"\n"
+const lost_edit = "abandoned by ann in transaction 1: page 0 slot 0 v2 \"lost\"\n"
 const recovery_report = "server: rebuilt page 0 slot 0 from the log\nserver: {lost_edit}"
 
 fn with_tool(scene: fn()) {
@@ -336,6 +336,27 @@ test "a store that an earlier version wrote can still be read" with scenarios {
     expect run_command("show db")
       == CommandResult { stdout: "page 7 slot 0 v1 \"merged\"\npage 7 slot 63 v1 \"logged\"\n" }
     expect run_command("abandoned db")
-      == CommandResult { stdout: "abandoned by ann: page 7 slot 0 v2 deleted\n" }
+      == CommandResult { stdout: "abandoned by ann in transaction 1: page 7 slot 0 v2 deleted\n" }
+  })
+}
+
+// A version without numbers listed Bob's two edits, and was killed while Ann's two were open.
+const unnumbered_log: [u8] = embed "golden/unnumbered_log"
+
+test "each edit that an older store has listed gets a number of its own, and keeps it"
+    with scenarios {
+  with_tool(() => {
+    _ = run_command("run db")
+    write_file("db/log", unnumbered_log)
+    listed = """
+      abandoned by bob in transaction 1: page 0 slot 0 v1 "one"
+      abandoned by bob in transaction 2: page 0 slot 1 v1 "two"
+      abandoned by ann in transaction 3: page 0 slot 2 v1 "three"
+      abandoned by ann in transaction 3: page 0 slot 3 v1 "four"
+
+      """
+    expect run_command("abandoned db") == CommandResult { stdout: listed }
+    expect run_command("run db").exit_code == 0
+    expect run_command("abandoned db") == CommandResult { stdout: listed }
   })
 }

@@ -1,6 +1,7 @@
 // A slow and plain model of the rules, with no pages' layouts, no log and no files. It shares only
 // data types with the real code.
-import ./history { Address, Edit, Entry }
+import ./abandoned_list { Transaction }
+import ./history { Address, Edit }
 import ./page { PageNumber, Record, Value }
 import ./script { Action, Step }
 
@@ -15,7 +16,8 @@ pub data Model {
   attempted: Map<(Text, Address), Value?> = Map(),
   granted: Map<(Text, PageNumber), Int> = Map(),
   fetched: Set<(Text, PageNumber)> = Set(),
-  abandoned: List<Entry> = [],
+  abandoned: List<Transaction> = [],
+  numbers_given: Int = 0,
 }
 
 pub fn lookup(records: Map<Address, Record>, address: Address) -> Record {
@@ -134,8 +136,11 @@ fn Model.edits_of(self, name: Text, edits: Map<Address, Record>) -> Map<Address,
 }
 
 fn Model.abandon(edit self, name: Text) {
-  for address in @edits_of(name, @sent).keys().sorted() {
-    @abandoned.push(Entry { client: name, change: Edit { address, record: @sent[address] } })
+  addresses = @edits_of(name, @sent).keys().sorted()
+  edits = addresses.map(address => Edit { address, record: @sent[address] })
+  if not edits.is_empty() {
+    @numbers_given += 1
+    @abandoned.push(Transaction { number: @numbers_given, client: name, edits })
   }
 
   _ = @finish(name)

@@ -1,10 +1,11 @@
 // The page server. Each request changes copies of its pages, writes to the disk, and only then
 // keeps the copies, so a refused request changes nothing. After a failure of the disk, restart it.
+import ./abandoned_list { AbandonedList, Transaction, TransactionNumber }
 import ./active_pages { ActivePages, Pages, stands_for }
 import ./event_log { EventLog }
 import ./history {
-  Address, Edit, Entry, Event, abandoned_in, carry_over, abandoning_only_lists, committed_in,
-  last_edit, open_in, sending_only_opens,
+  Address, Edit, Entry, Event, carry_over, committed_in, last_edit, lists, open_in,
+  sending_only_opens,
 }
 import ./log_file { LogFile }
 import ./page { Image, Page, PageNumber, Record, Slot, capacity }
@@ -17,7 +18,7 @@ pub unique type Server {
   files: Store,
   log: EventLog,
   min_bytes_between_checkpoints: Size,
-  pub readonly abandoned: List<Entry>,
+  pub readonly abandoned: AbandonedList,
   pub readonly active: ActivePages = ActivePages.new(),
 }
   // Every request leaves the log in step with memory, even if it made a checkpoint.
@@ -46,7 +47,7 @@ pub unique type Server {
 // Recovery from this log would find every commit that isn't merged, and would abandon just the
 // edits that are abandoned already and the drafts.
 spec fn Server.is_logged_in(self, log: [Event]) -> Bool {
-  abandoned_in(log) == @abandoned
+  lists(log, @abandoned)
     and (every address: Address {
       if @active.unmerged(address) is some(record) { committed_in(log, address) == record }
     })
@@ -256,22 +257,39 @@ pub fn Server.recover_client(edit self, client: Str) -> Recovery {
     every address: Address { @active.draft_of(client, address) is none }
   }
 
-  claim if succeeds {
-    @abandoned == old @abandoned + result.abandoned and every entry: Entry {
-      result.abandoned.has(entry) == (entry.client == client and (old @active).has_draft(entry))
-    }
-  }
-
+  claim if succeeds { @has_listed_drafts(old self, client, result.abandoned) }
   claim @active.keeps_promises_to_others(old @active, client)
   claim @active.keeps_drafts(old @active, client)
 
-  abandoned = @active.drafts(client)
-  @write(abandoned.map(entry => Event.abandoned(entry)) + [Event.released(client)])
-  spec listed = abandoned.map(entry => Event.abandoned(entry))
-  proof abandoning_only_lists(@log_before(listed + [Event.released(client)]), listed, abandoned)
-  @abandoned.extend(abandoned)
-  @active.end_transaction(client, :release)
+  abandoned = @abandon(client)
   Recovery { rebuilt: @rebuild_waiting_pages(), abandoned }
+}
+
+// The client's drafts, if it had any, are now one transaction that's listed under the next number.
+spec fn Server.has_listed_drafts(self, before: Server, client: Str, added: [Transaction]) -> Bool {
+  added.size <= 1
+    and @abandoned.last_number == before.abandoned.last_number + added.size
+    and (every listed in added {
+      listed.client == client and @abandoned.transactions.get(@abandoned.last_number) == listed
+    })
+    and every change: Edit {
+      (any listed in added { listed.edits.has(change) })
+        == (before.active.draft_of(client, change.address) == change.record)
+    }
+}
+
+fn Server.abandon(edit self, client: Str) -> List<Transaction> {
+  edits = @active.drafts(client).map(entry => entry.change)
+  if edits.is_empty() {
+    @abort(client)
+    return []
+  }
+
+  listed = Transaction { number: @abandoned.last_number + 1, client, edits }
+  @write([:listed(listed), :released(client)])
+  @abandoned.add(listed)
+  @active.end_transaction(client, :release)
+  [listed]
 }
 
 fn Server.rebuild_waiting_pages(edit self) -> List<RebuiltPage> {

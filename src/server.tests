@@ -17,6 +17,11 @@ fn Server.send_text(edit self, client: Str, number: u32, text: Str) -> Entry {
   Entry { client, change }
 }
 
+// A transaction that has just one edit.
+fn alone(number: TransactionNumber, sent: Entry) -> Transaction {
+  Transaction { number, client: sent.client, edits: [sent.change] }
+}
+
 fn Server.saved(self, number: u32) -> Record { @files.read_page(PageNumber(number)).get(0) }
 
 test "a page's file changes when a copy with a committed record comes back" {
@@ -48,10 +53,14 @@ test "a killed client's commits are rebuilt, and its other entries abandoned" {
   server.commit("ann")
   lost = server.send_text("ann", 0, "lost")
 
-  expect server.recover_client("ann")
-    == Recovery { rebuilt: [RebuiltPage { number: PageNumber(0), slots: [0] }], abandoned: [lost] }
+  expect server.recover_client("ann") == Recovery {
+    rebuilt: [RebuiltPage { number: PageNumber(0), slots: [0] }],
+    abandoned: [alone(1, lost)],
+  }
+
   expect server.saved(0) == kept.change.record and server.active.pages.is_empty()
-  expect server.restart() == Recovery { rebuilt: [], abandoned: [] } and server.abandoned == [lost]
+  expect server.restart() == Recovery { rebuilt: [], abandoned: [] }
+  expect server.abandoned.in_order() == [alone(1, lost)]
 }
 
 test "a checkpoint carries over unmerged commits, open entries and abandoned ones" {
@@ -65,7 +74,8 @@ test "a checkpoint carries over unmerged commits, open entries and abandoned one
 
   server.checkpoint()
   server.commit("bob")
-  expect server.restart().abandoned == [open] and server.abandoned == [earlier, open]
+  expect server.restart().abandoned == [alone(2, open)]
+  expect server.abandoned.in_order() == [alone(1, earlier), alone(2, open)]
   expect server.saved(0) == unmerged.change.record and server.saved(1) == late.change.record
 }
 
@@ -125,7 +135,8 @@ fn Server.ask_as_ann(edit self, request: Request) {
 fn recovered_values() -> Text {
   (server, _) = Server.start("db")
   kept = List.filled_by(5, number => server.saved(u32(number)))
-  "{values(kept)} | {values(server.abandoned.map(entry => entry.change.record))}"
+  abandoned = server.abandoned.in_order().flat_map(listed => listed.edits)
+  "{values(kept)} | {values(abandoned.map(change => change.record))}"
 }
 
 fn values(records: [Record]) -> Text {

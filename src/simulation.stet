@@ -63,8 +63,8 @@ fn Simulation.attempt(edit self, step: Step) -> Text {
       say("server", ["{page_name(number)} has {free}"]) + indent(wording.server_view(shared))
     }
     :abandoned => {
-      count = @host.abandoned.size.with_noun("abandoned edit", "abandoned edits")
-      say("server", [count]) + indent(@host.abandoned.map(wording.abandoned))
+      lines = @host.abandoned.in_order().flat_map(wording.abandoned)
+      say("server", [lines.size.with_noun("abandoned edit", "abandoned edits")]) + indent(lines)
     }
     :checkpoint => {
       @host.checkpoint()

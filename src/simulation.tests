@@ -110,7 +110,7 @@ test "a kill rebuilds what was committed, and abandons the rest" {
     > kill {victim}
     {aftermath.0}
     server: rebuilt page 7 slot 0 from the log
-    server: abandoned by ann: page 7 slot 0 v2 "lost"{aftermath.1}
+    server: abandoned by ann in transaction 1: page 7 slot 0 v2 "lost"{aftermath.1}
     > ann: commit
     ann: refused: {refusal}
     > deliver late
@@ -120,7 +120,7 @@ test "a kill rebuilds what was committed, and abandons the rest" {
       slot 0 v1 "kept"
     > abandoned
     server: 1 abandoned edit
-      abandoned by ann: page 7 slot 0 v2 "lost"
+      abandoned by ann in transaction 1: page 7 slot 0 v2 "lost"
     """)
 }
 
@@ -206,7 +206,7 @@ test "a transfer isn't committed once a killed server has taken half of it away"
       ann: sent 1 log entry
       > kill server
       server: killed and restarted
-      server: abandoned by ann: page 0 slot 0 v2 "90"
+      server: abandoned by ann in transaction 1: page 0 slot 0 v2 "90"
       ann: lost its claims and grants
       > ann: claim 0 1
       ann: claimed page 0 slot 1 v1 "95"
@@ -222,7 +222,7 @@ test "a transfer isn't committed once a killed server has taken half of it away"
         slot 1 v1 "95"
       > abandoned
       server: 1 abandoned edit
-        abandoned by ann: page 0 slot 0 v2 "90"
+        abandoned by ann in transaction 1: page 0 slot 0 v2 "90"
       """,
     setup: two_balances,
   )
@@ -325,7 +325,7 @@ test "after a killed server, a client can redo its edits or abort" {
     bob: sent 1 log entry
     > kill server
     server: killed and restarted
-    server: abandoned by bob: page 0 slot 1 v1 "b"
+    server: abandoned by bob in transaction 1: page 0 slot 1 v1 "b"
     ann: lost its claims and grants, with 1 edit never sent
     bob: lost its claims and grants
     > ann: claim 0 0
@@ -348,7 +348,7 @@ test "after a killed server, a client can redo its edits or abort" {
     bob: committed 1 record
     > abandoned
     server: 1 abandoned edit
-      abandoned by bob: page 0 slot 1 v1 "b"
+      abandoned by bob in transaction 1: page 0 slot 1 v1 "b"
     """)
 }
 
@@ -478,7 +478,7 @@ fn step_both(edit world: Simulation, edit expected: Model, step: Step) {
 }
 
 fn expect_agreement(world: Simulation, expected: Model) {
-  expect world.host.abandoned == expected.abandoned
+  expect world.host.abandoned.in_order() == expected.abandoned
   for index in 0..page_count {
     number = PageNumber(u32(index))
     shared = world.host.page(number)
@@ -516,7 +516,8 @@ fn expect_recoverable(expected: Model) {
 
   var after_kill = copy expected
   _ = after_kill.apply(:kill_server)
-  expect found == after_kill.committed and files.abandoned_edits() == after_kill.abandoned
+  expect found == after_kill.committed
+    and files.abandoned_edits().in_order() == after_kill.abandoned
 }
 
 // The server makes a checkpoint whenever its log has doubled, so they fall on all kinds of request.

@@ -3,10 +3,11 @@
 //     log      a checkpoint, and the events since
 //     pages/N  the merged page N. A page that has no file is empty.
 import io
+import ./abandoned_list { AbandonedList, Transaction, TransactionNumber }
 import ./event_log { EventLog }
 import ./history {
-  Address, Edit, Entry, Event, History, abandoned_in, are_open_in, carry_over, committed_in,
-  open_in,
+  Address, Edit, Event, History, are_open_in, carry_over, committed_in, last_number_in, listed_in,
+  lists,
 }
 import ./page { Page, PageNumber, Record, Slot, capacity, slot_count }
 
@@ -79,18 +80,33 @@ pub fn Store.replace_log(self, take events: List<Event>) -> EventLog {
   EventLog.replace(@folder, log_name, events)
 }
 
-// What the log says, once everything that it left unfinished is abandoned.
+// What the log says, once everything that it left unfinished is abandoned. `abandoned` is the whole
+// list, which ends with `abandoned_now`.
 type Findings {
   committed: Map<PageNumber, List<Edit>>,
-  abandoned_earlier: List<Entry>,
-  abandoned_now: List<Entry>,
+  abandoned: AbandonedList,
+  abandoned_now: List<Transaction>,
   has_torn_end: Bool,
   log: ProofOnly<List<Event>>,
 }
   claim every number: PageNumber {
     are_committed_on(@log, number, @committed.get(number) else [])
   }
-  claim @abandoned_earlier == abandoned_in(@log) and are_open_in(@log, @abandoned_now)
+  claim are_open_in(@log, @abandoned_now) and extends_list(@abandoned, @log, @abandoned_now)
+
+// The list has what the log lists, under the same numbers, and then the transactions that are
+// added.
+spec fn extends_list(abandoned: AbandonedList, log: [Event], added: [Transaction]) -> Bool {
+  given = last_number_in(log)
+  abandoned.last_number == given + added.size and every number: TransactionNumber {
+    abandoned.transactions.get(number)
+      == if given < number <= given + added.size {
+        some(added[number - given - 1])
+      } else {
+        listed_in(log, number)
+      }
+  }
+}
 
 // The edits are just those that the log last committed on the page.
 spec fn are_committed_on(log: [Event], number: PageNumber, edits: [Edit]) -> Bool {
@@ -113,18 +129,22 @@ fn Findings.of(replayed: History, has_torn_end: Bool) -> Findings {
     sorted.has(change) == (replayed.committed.get(change.address) == change.record)
   }
 
+  abandoned_now = replayed.unfinished()
+  var abandoned = replayed.abandoned
+  for open in abandoned_now { abandoned.add(open) }
+
   Findings {
     committed: sorted.group_by(change => change.address.page),
-    abandoned_earlier: replayed.abandoned,
-    abandoned_now: replayed.unfinished(),
+    abandoned,
+    abandoned_now,
     has_torn_end,
     log: replayed.log,
   }
 }
 
 // Returns a log that commits what this one did, and has nothing open.
-fn Findings.carry_over(self, abandoned: [Entry]) -> List<Event> {
-  claim abandoned_in(result) == abandoned
+fn Findings.carry_over(self) -> List<Event> {
+  claim lists(result, @abandoned)
   claim every address: Address { committed_in(result, address) == committed_in(@log, address) }
 
   var unmerged = List<Edit>()
@@ -142,7 +162,7 @@ fn Findings.carry_over(self, abandoned: [Entry]) -> List<Event> {
     if committed_in(@log, address) is some(record) { unmerged.has(Edit { address, record }) }
   }
 
-  carry_over(abandoned, unmerged, [])
+  carry_over(@abandoned, unmerged, [])
 }
 
 fn Store.read_log(self) -> Findings {
@@ -154,7 +174,9 @@ fn Store.read_log(self) -> Findings {
 
   // An edit that has reached its page is never taken for abandoned.
   claim if succeeds {
-    every entry in result.abandoned_now { file_lacks(entry.change) }
+    every open in result.abandoned_now {
+      every change in open.edits { file_lacks(change) }
+    }
   }
 
   log = @folder.read(log_name) catch io.Error { reason: :missing, .. } {
@@ -166,10 +188,12 @@ fn Store.read_log(self) -> Findings {
   findings = Findings.of(found.replayed, found.has_torn_end)
 
   // A page is only saved once its commit is synced, so no crash explains a log that lacks one.
-  for entry in findings.abandoned_now {
-    Edit { address, record } = entry.change
-    if @read_page(address.page).get(address.slot).version >= record.version {
-      fail StoreError.damaged_log
+  for open in findings.abandoned_now {
+    for change in open.edits {
+      Edit { address, record } = change
+      if @read_page(address.page).get(address.slot).version >= record.version {
+        fail StoreError.damaged_log
+      }
     }
   }
 
@@ -249,10 +273,14 @@ fn Findings.redo(self, number: PageNumber, stored: Page) -> (Page, List<Slot>) {
 pub data RebuiltPage { number: PageNumber, slots: List<Slot> }
 
 // What had to be done after a kill.
-pub data Recovery { rebuilt: List<RebuiltPage>, abandoned: List<Entry>, has_torn_end: Bool = false }
+pub data Recovery {
+  rebuilt: List<RebuiltPage>,
+  abandoned: List<Transaction>,
+  has_torn_end: Bool = false,
+}
 
-// `abandoned` has every edit that was ever abandoned in this store.
-pub data Recovered { log: EventLog, abandoned: List<Entry>, recovery: Recovery }
+// `abandoned` is the whole list, and not just what this recovery added.
+pub data Recovered { log: EventLog, abandoned: AbandonedList, recovery: Recovery }
 
 // Brings every page up to its last commit, and starts a new log. It's safe to kill at any point.
 pub fn Store.recover(self) -> Recovered {
@@ -267,14 +295,14 @@ pub fn Store.recover(self) -> Recovered {
   claim if succeeds {
     last Store.read_log returned found
       and are_open_in(found.log, result.recovery.abandoned)
-      and result.abandoned == abandoned_in(found.log) + result.recovery.abandoned
+      and extends_list(result.abandoned, found.log, result.recovery.abandoned)
   }
 
   // Any log that it writes has the whole abandoned list. It has the same commits too, until each is
   // in its page's file and the pages' folder has been synced.
   claim before Store.replace_log(_, events) {
     last Store.read_log returned found
-      and abandoned_in(events) == abandoned_in(found.log) + found.abandoned_now
+      and lists(events, found.abandoned)
       and ((every address: Address {
         committed_in(events, address) == committed_in(found.log, address)
       })
@@ -288,11 +316,10 @@ pub fn Store.recover(self) -> Recovered {
   claim if succeeds { history.carries(result.log.events, result.abandoned, [], []) }
 
   findings = @read_log()
-  abandoned = findings.abandoned_earlier + findings.abandoned_now
 
   // The last commit may be readable without being synced. If one of its pages were saved and the
   // power then failed, half of it would remain. So the log is made durable first.
-  if not findings.committed.is_empty() { _ = @replace_log(findings.carry_over(abandoned)) }
+  if not findings.committed.is_empty() { _ = @replace_log(findings.carry_over()) }
 
   var rebuilt = List<RebuiltPage>()
   for number, _ in findings.committed {
@@ -311,8 +338,8 @@ pub fn Store.recover(self) -> Recovered {
   @folder.sync(pages_folder)
 
   Recovered {
-    log: @replace_log(carry_over(abandoned, [], [])),
-    abandoned,
+    log: @replace_log(carry_over(findings.abandoned, [], [])),
+    abandoned: findings.abandoned,
     recovery: Recovery {
       rebuilt,
       abandoned: findings.abandoned_now,
@@ -341,14 +368,13 @@ pub fn Store.each_page<E>(self, visit: fn(PageNumber, Page) fails E | StoreError
   for number in numbers { visit(number, findings.redo(number, @read_page(number)).0) }
 }
 
-// Returns the edits that recovery would list, oldest first, and changes no file.
-pub fn Store.abandoned_edits(self) -> List<Entry> {
+// Returns the list as recovery would leave it, and changes no file.
+pub fn Store.abandoned_edits(self) -> AbandonedList {
   claim if succeeds {
     last Store.read_log returned found
-      and result == abandoned_in(found.log) + found.abandoned_now
+      and extends_list(result, found.log, found.abandoned_now)
       and are_open_in(found.log, found.abandoned_now)
   }
 
-  findings = @read_log()
-  findings.abandoned_earlier + findings.abandoned_now
+  @read_log().abandoned
 }

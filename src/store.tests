@@ -1,6 +1,6 @@
 import system { FakeDisk }
 import ./log_file { LogFile }
-import ./history { Address }
+import ./history { Address, Entry }
 
 with Fs, Disk, FileInfo, FileControl = FakeDisk.new()
 
@@ -9,6 +9,11 @@ fn record(version: Int, text: Str) -> Record { Record { version, value: copy tex
 fn entry(client: Str, number: u32, slot: Slot, take value: Record) -> Entry {
   address = Address { page: PageNumber(number), slot }
   Entry { client, change: Edit { address, record: value } }
+}
+
+// A transaction that has just one edit.
+fn alone(number: TransactionNumber, sent: Entry) -> Transaction {
+  Transaction { number, client: sent.client, edits: [sent.change] }
 }
 
 fn save_record(store: Store, number: u32, slot: Slot, value: Record) {
@@ -27,11 +32,11 @@ test "recovery redoes what the pages lack, and abandons what wasn't committed" {
     :committed("ann"),
   ])
   save_record(store, 0, 0, record(1, "merged"))
-  expect store.abandoned_edits() == [unfinished]
+  expect store.abandoned_edits().in_order() == [alone(1, unfinished)]
 
   expect store.recover().recovery == Recovery {
     rebuilt: [RebuiltPage { number: PageNumber(1), slots: [2] }],
-    abandoned: [unfinished],
+    abandoned: [alone(1, unfinished)],
   }
 
   expect store.read_page(PageNumber(1)).get(2) == record(1, "logged")
@@ -39,7 +44,7 @@ test "recovery redoes what the pages lack, and abandons what wasn't committed" {
 
   again = store.recover()
   expect again.recovery == Recovery { rebuilt: [], abandoned: [] }
-    and again.abandoned == [unfinished]
+    and again.abandoned.in_order() == [alone(1, unfinished)]
 }
 
 test "a log that's older than a page doesn't undo it" {
@@ -156,7 +161,8 @@ test "a torn commit is reported, and its entries are abandoned" {
 
   whole = io.read("db/log")
   io.save("db/log", whole[..whole.size - 1])
-  expect store.recover().recovery == Recovery { rebuilt: [], abandoned: [sent], has_torn_end: true }
+  expect store.recover().recovery
+    == Recovery { rebuilt: [], abandoned: [alone(1, sent)], has_torn_end: true }
 }
 
 test "the last page is found by its file, and a killed save's leftover is skipped" {

@@ -1,6 +1,7 @@
 // How records, pages, merges and recoveries are put into words.
 import json
-import ./history { Address, Entry }
+import ./abandoned_list { Transaction }
+import ./history { Address }
 import ./page { Page, PageNumber, Record, Slot }
 import ./shared_page { Refusal, SharedPage, Verdict }
 import ./store { Recovery }
@@ -31,8 +32,10 @@ fn quote(text: Str) -> Text {
 
 expect record(Record { version: 2, value: copy "a\t\"b\"".bytes }) == `v2 "a\t\"b\""`
 
-pub fn abandoned(entry: Entry) -> Text {
-  "abandoned by {entry.client}: {place(entry.change.address)} {record(entry.change.record)}"
+// Returns a line for each edit.
+pub fn abandoned(listed: Transaction) -> List<Text> {
+  heading = "abandoned by {listed.client} in transaction {listed.number}"
+  listed.edits.map(change => "{heading}: {place(change.address)} {record(change.record)}")
 }
 
 pub fn refusal(reason: Refusal) -> Text {
@@ -105,7 +108,7 @@ pub fn recovery(done: Recovery) -> List<Text> {
     lines.push("rebuilt {page_name(rebuilt.number)} {slots(rebuilt.slots)} from the log")
   }
 
-  lines + done.abandoned.map(abandoned)
+  lines + done.abandoned.flat_map(abandoned)
 }
 
 fn slots(numbers: [Slot]) -> Text {

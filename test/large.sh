@@ -25,7 +25,7 @@ BEGIN {
     print "c0: claim", page, slot
     print "c0: delete", page, slot
     print "page", page, "slot", slot, "v3 \"" text(slot, 3) "\"" > "records"
-    print "abandoned by c0: page", page, "slot", slot, "v4 deleted" > "abandoned"
+    print "abandoned by c0 in transaction 1: page", page, "slot", slot, "v4 deleted" > "abandoned"
   }
   print "c0: send"
   print "kill server"

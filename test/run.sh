@@ -30,10 +30,10 @@ echo 'show 0' > script
 "$PROGRAM" run db script > second
 diff - second <<'END'
 server: rebuilt page 0 slot 0 from the log
-server: abandoned by ann: page 0 slot 0 v2 "lost"
+server: abandoned by ann in transaction 1: page 0 slot 0 v2 "lost"
 server: page 0 has 3,308 free bytes
   slot 0 v1 "kept"
 END
 
 [ "$("$PROGRAM" show db)" = 'page 0 slot 0 v1 "kept"' ]
-[ "$("$PROGRAM" abandoned db)" = 'abandoned by ann: page 0 slot 0 v2 "lost"' ]
+[ "$("$PROGRAM" abandoned db)" = 'abandoned by ann in transaction 1: page 0 slot 0 v2 "lost"' ]
