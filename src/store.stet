@@ -376,5 +376,19 @@ pub fn Store.abandoned_edits(self) -> AbandonedList {
       and are_open_in(found.log, found.abandoned_now)
   }
 
-  @read_log().abandoned
+  findings = @read_log()
+
+  // A killed run may not have synced its last write. If a power cut then took that away, the next
+  // run could give these numbers to other transactions.
+  if not findings.abandoned.transactions.is_empty() { @sync_log() }
+
+  findings.abandoned
+}
+
+// A disk that can't be written may refuse a sync, but then it has nothing to lose.
+fn Store.sync_log(self) {
+  {
+    @folder.sync(log_name)
+    @folder.sync()
+  } catch io.Error { reason: :read_only | :unsupported | :invalid, .. } {}
 }

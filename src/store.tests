@@ -1,3 +1,4 @@
+import file_details
 import system { FakeDisk }
 import ./log_file { LogFile }
 import ./history { Address, Entry }
@@ -108,6 +109,13 @@ test "a store has one server at a time" {
   expect Store.open_to_read("db") fails StoreError.in_use
 }
 
+// Leaves the disk as a kill between the log's last write and its sync would.
+fn unsync_log_from(synced_size: Size) {
+  whole = io.read("db/log")
+  io.save("db/log", whole[..synced_size])
+  io.open_to_write("db/log").add(whole[synced_size..])
+}
+
 test "a commit that was never synced isn't half kept if the power fails during recovery" {
   {
     store = Store.open("db")
@@ -116,11 +124,7 @@ test "a commit that was never synced isn't half kept if the power fails during r
     )
     synced_size = log.file.size
     log.append([:committed("ann")])
-
-    // This leaves the disk as a kill between the commit's write and its sync would.
-    whole = io.read("db/log")
-    io.save("db/log", whole[..synced_size])
-    io.open_to_write("db/log").add(whole[synced_size..])
+    unsync_log_from(synced_size)
 
     Disk.power_loss_after = each(0..25)
     _ = store.recover() catch io.Error { .. } {}
@@ -130,6 +134,41 @@ test "a commit that was never synced isn't half kept if the power fails during r
   store = Store.open("db")
   _ = store.recover()
   expect store.read_page(PageNumber(0)).get(0) == store.read_page(PageNumber(1)).get(0)
+}
+
+// Ann's entry isn't durable. If it were lost, Bob's would take its number.
+test "the numbers that are read from a killed store outlast a power cut" {
+  (from_ann, from_bob) = (entry("ann", 0, 0, record(1, "a")), entry("bob", 0, 1, record(1, "b")))
+  {
+    store = Store.open("db")
+    var log = store.replace_log([:sent(from_bob)])
+    synced_size = log.file.size
+    log.append([:sent(from_ann)])
+    unsync_log_from(synced_size)
+
+    // The next recovery may be killed too, before it has synced its new log's name.
+    if each(false, true) {
+      _ = EventLog.replace(store.folder, "saving", store.read_log().carry_over())
+      io.rename("db/saving", "db/log", durable: false)
+    }
+  }
+
+  shown = Store.open_to_read("db").abandoned_edits()
+  expect shown.in_order() == [alone(1, from_ann), alone(2, from_bob)]
+
+  Disk.restart(each(0..10))
+  expect Store.open("db").recover().abandoned == shown
+}
+
+test "the list can be read from a disk that can't be written" {
+  lost = entry("ann", 0, 0, record(1, "lost"))
+  _ = Store.open("db").replace_log([:sent(lost)])
+  file_details.chmod("db/log", 0x124)  // r--r--r--
+  if each(false, true) {
+    Disk.sync.answer_next(:failed(each(:read_only, :unsupported, :invalid)))
+  }
+
+  expect Store.open_to_read("db").abandoned_edits().in_order() == [alone(1, lost)]
 }
 
 test "a page whose save was killed before its name was synced survives recovery and a power cut" {
