@@ -1,5 +1,6 @@
-// The transactions that kills have taken from their clients.
+// The transactions that kills have taken from their clients, until they're redone or dismissed.
 import ./history { Edit }
+import ./numeral { Numeral }
 import ./shared_page { ClientName }
 
 pub type TransactionNumber = Int where it >= 0
@@ -7,12 +8,26 @@ pub type TransactionNumber = Int where it >= 0
 // The edits that one kill took from one client, in the order of their addresses.
 pub data Transaction { number: TransactionNumber, client: ClientName, edits: List<Edit> }
 
-// `last_number` is the highest that has been given in this store.
+pub data NotListed { named: Numeral }
+
+// `last_number` is the highest that has been given in this store, even if it has left the list.
 pub type AbandonedList {
   pub readonly transactions: Map<TransactionNumber, Transaction> = Map(),
   pub readonly last_number: TransactionNumber = 0,
 }
   claim every number, listed in @transactions { listed.number == number <= @last_number }
+
+// Just these transactions have left the list, and their numbers aren't free again.
+pub spec fn AbandonedList.is_without(
+  self,
+  before: AbandonedList,
+  removed: [TransactionNumber],
+) -> Bool {
+  @last_number == before.last_number and every number: TransactionNumber {
+    @transactions.get(number)
+      == if removed.has(number) { none } else { before.transactions.get(number) }
+  }
+}
 
 pub fn AbandonedList.new() -> AbandonedList { AbandonedList {} }
 
@@ -25,6 +40,22 @@ pub fn AbandonedList.add(edit self, listed: Transaction) {
 
   @last_number = max(@last_number, listed.number)
   @transactions[listed.number] = listed
+}
+
+pub fn AbandonedList.remove(edit self, removed: TransactionNumber) {
+  claim @is_without(old self, [removed])
+
+  @transactions.swap_remove(removed)
+}
+
+// Counts every number up to this one as given.
+pub fn AbandonedList.skip_to(edit self, number: TransactionNumber) {
+  @last_number = max(@last_number, number)
+}
+
+pub fn AbandonedList.find(self, named: Numeral) -> read Transaction {
+  number = named.to_int() else fail NotListed { named }
+  @transactions.get(number) else fail NotListed { named }
 }
 
 pub fn AbandonedList.in_order(self) -> List<Transaction> {

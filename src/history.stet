@@ -18,6 +18,8 @@ pub type Event =
   | abandoned(Entry)  // Only older versions wrote this. Each counts as a transaction of its own.
   | unmerged(Edit)  // A checkpoint carries over a committed edit that isn't in its page's file.
   | listed(Transaction)
+  | unlisted(TransactionNumber)  // It was dismissed, or this frame commits its redo.
+  | numbered(TransactionNumber)  // A checkpoint carries over the last number that was given.
 
 // The events of one frame of the log, which are kept or lost together.
 pub data Batch { events: List<Event> }
@@ -54,6 +56,7 @@ pub spec fn last_number_in(log: [Event]) -> Int {
   match last {
     :abandoned(_) => earlier + 1
     :listed(listed) => max(earlier, listed.number)
+    :numbered(number) => max(earlier, number)
     else => earlier
   }
 }
@@ -68,6 +71,7 @@ pub spec fn listed_in(log: [Event], number: TransactionNumber) -> Transaction? {
       edits: [entry.change],
     }
     :listed(listed) if listed.number == number => listed
+    :unlisted(removed) if removed == number => none
     else => listed_in(log[..log.size - 1], number)
   }
 }
@@ -119,7 +123,7 @@ pub fn carry_over(abandoned: AbandonedList, unmerged: [Edit], open: [Entry]) -> 
 fn listing(abandoned: AbandonedList) -> List<Event> {
   claim carries(result, abandoned, [], [])
 
-  var events = List<Event>()
+  var events: List<Event> = [:numbered(abandoned.last_number)]
   for _, listed in abandoned.transactions { events.push(:listed(listed)) }
 
   events
@@ -195,6 +199,8 @@ pub fn History.apply(edit self, event: Event) {
       @abandoned.add(Transaction { number: @abandoned.last_number + 1, client, edits: [change] })
     :unmerged(change) => @committed[change.address] = change.record
     :listed(listed) => @abandoned.add(listed)
+    :unlisted(number) => @abandoned.remove(number)
+    :numbered(number) => @abandoned.skip_to(number)
   }
 }
 

@@ -2,6 +2,7 @@
 // data types with the real code.
 import ./abandoned_list { Transaction }
 import ./history { Address, Edit }
+import ./numeral { Numeral }
 import ./page { PageNumber, Record, Value }
 import ./script { Action, Step }
 
@@ -73,6 +74,10 @@ pub fn Model.apply(edit self, step: Step) -> Bool {
       @granted.clear()
       @merged = @committed
     }
+    :dismiss(named) => {
+      number = (@listed(named) else return false).number
+      @abandoned.retain(listed => listed.number != number)
+    }
     :deliver(_) | :show(_) | :abandoned | :checkpoint => {}
   }
 
@@ -129,6 +134,10 @@ fn Model.write(edit self, name: Text, address: Address, value: Value?) -> Bool {
 
   @edited[address] = edits[address]
   true
+}
+
+fn Model.listed(self, named: Numeral) -> Transaction? {
+  @abandoned.first_where(listed => "{listed.number}" == named.digits)
 }
 
 fn Model.edits_of(self, name: Text, edits: Map<Address, Record>) -> Map<Address, Record> {

@@ -1,6 +1,7 @@
 // Reads the lines of a script, such as "ann: put 0 3 hello" and "kill server".
 import json
 import ./history { Address }
+import ./numeral { Numeral }
 import ./page { PageNumber, Slot, Value }
 import ./shared_page { ClientName }
 
@@ -9,6 +10,7 @@ pub type Step =
   | deliver(label: Text)
   | show(PageNumber)
   | abandoned
+  | dismiss(Numeral)
   | checkpoint
   | kill_client(ClientName)
   | kill_server
@@ -29,13 +31,14 @@ pub type Action =
 
 pub table BadLine | message: Str {
   not_utf8        | "the line isn't UTF-8"
-  unknown_step    | "expected NAME: ACTION, deliver LABEL, show PAGE, abandoned, checkpoint or kill NAME"
+  unknown_step    | "expected NAME: ACTION, deliver LABEL, show PAGE, abandoned, dismiss NUMBER, checkpoint or kill NAME"
   unknown_action  | "expected fetch PAGE, look PAGE, claim PAGE SLOT, reserve PAGE BYTES, put PAGE SLOT TEXT, put-quoted PAGE SLOT \"TEXT\", delete PAGE SLOT, rearrange PAGE SLOT..., send, commit, abort, return PAGE or post PAGE LABEL"
   bad_name        | "a name or a label is made of ASCII letters, digits, - and _"
   reserved_name   | "a client can't be called server"
   bad_page        | "a page is a number from 0 to 4294967295"
   bad_slot        | "a slot is a number from 0 to 63"
   bad_count       | "expected a number of bytes"
+  bad_number      | "expected a transaction's number"
   bad_string      | "expected one JSON string"
   half_pair       | "the string has half of a surrogate pair"
   too_long        | "a record has at most 3312 bytes"
@@ -54,6 +57,7 @@ pub fn parse_line(line: [u8]) -> Step? {
     ["deliver", label] => Step.deliver(parse_name(label))
     ["show", number] => Step.show(parse_page(number))
     ["abandoned"] => Step.abandoned
+    ["dismiss", number] => Step.dismiss(parse_number(number))
     ["checkpoint"] => Step.checkpoint
     ["kill", "server"] => Step.kill_server
     ["kill", name] => Step.kill_client(parse_client(name))
@@ -126,3 +130,5 @@ fn parse_count(word: Str) -> Size {
   number = word.to_u64() else fail BadLine.bad_count
   Size.of(number) else fail BadLine.bad_count
 }
+
+fn parse_number(word: Str) -> Numeral { Numeral.parse(word) else fail BadLine.bad_number }

@@ -57,6 +57,13 @@ test "a quoted record's limit counts its bytes, and not its escapes" {
   expect parse_line("ann: put-quoted 0 0 \"{escapes}x\"") fails BadLine.too_long
 }
 
+test "anything but one whole number is a bad line" {
+  verb = "dismiss"
+  word = each("-1", "-0", "+1", "1.0", "1,000", "1_000", "1e3", "0x1", "one", "\u{663}")
+  expect parse_line("{verb} {word}") fails BadLine.bad_number
+  expect parse_line("{verb} {each("", "1 2")}") fails BadLine.unknown_step
+}
+
 expect parse_line("ann: rearrange 1 5 2") == Step.client("ann", :rearrange(PageNumber(1), [5, 2]))
 expect parse_line("kill ann") == Step.kill_client("ann")
 expect parse_line("kill server") == Step.kill_server

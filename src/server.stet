@@ -8,6 +8,7 @@ import ./history {
   sending_only_opens,
 }
 import ./log_file { LogFile }
+import ./numeral { Numeral }
 import ./page { Image, Page, PageNumber, Record, Slot, capacity }
 import ./shared_page { ClientName, SharedPage, Verdict }
 import ./store { RebuiltPage, Recovered, Recovery, Store }
@@ -232,6 +233,21 @@ pub fn Server.abort(edit self, client: Str) {
 
   @write([:released(client)])
   @active.end_transaction(client, :release)
+}
+
+pub fn Server.dismiss(edit self, named: Numeral) {
+  claim if succeeds {
+    (old @abandoned).find(named) returns listed
+      and @abandoned.is_without(old @abandoned, [listed.number])
+  } else {
+    identical(@abandoned, old @abandoned)
+  }
+
+  claim identical(@active, old @active)
+
+  number = @abandoned.find(named).number
+  @write([:unlisted(number)])
+  @abandoned.remove(number)
 }
 
 pub fn Server.merge(edit self, number: PageNumber, image: [u8]) -> List<(Slot, Verdict)> {

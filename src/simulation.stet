@@ -1,4 +1,5 @@
 // Runs a script's steps on one server and its simulated clients, and says what each step did.
+import ./abandoned_list { NotListed }
 import ./client { Client, Mistake }
 import ./page { Image, PageNumber }
 import ./script { Action, Step }
@@ -36,6 +37,7 @@ pub fn Simulation.run(edit self, step: Step) -> Text {
       Mistake(:no_transaction) => "nothing is claimed or reserved"
       Mistake(:missing_edit(address)) =>
         "the edit of {place(address)} is missing, so the transaction is aborted"
+      NotListed(missing) => "transaction {missing.named.digits} isn't listed"
       Unknown(:client(name)) => "no client is called {name}"
       Unknown(:label(label)) => "no copy was posted as {label}"
       DamagedCopy(_) => panic("a simulated client's images are whole")
@@ -65,6 +67,10 @@ fn Simulation.attempt(edit self, step: Step) -> Text {
     :abandoned => {
       lines = @host.abandoned.in_order().flat_map(wording.abandoned)
       say("server", [lines.size.with_noun("abandoned edit", "abandoned edits")]) + indent(lines)
+    }
+    :dismiss(named) => {
+      @host.dismiss(named)
+      say("server", ["dismissed transaction {named.digits}"])
     }
     :checkpoint => {
       @host.checkpoint()

@@ -3,6 +3,7 @@ import random
 import system { FakeDisk }
 import ./history { Address }
 import ./model { Model, lookup }
+import ./numeral { Numeral }
 import ./page { Page, Record, Slot }
 
 with Fs, Disk, FileInfo, FileControl = FakeDisk.new()
@@ -352,6 +353,63 @@ test "after a killed server, a client can redo its edits or abort" {
     """)
 }
 
+// Bob sends a transfer, and doesn't commit it.
+const open_transfer = """
+  {two_balances}
+  bob: fetch 0
+  bob: claim 0 0
+  bob: claim 0 1
+  bob: reserve 0 1
+  bob: put 0 0 90
+  bob: put 0 1 105
+  bob: send
+  """
+
+test "a dismissed transaction changes no record, and its number isn't given again" {
+  expect_session(
+    """
+      > dismiss 01
+      server: dismissed transaction 1
+      > dismiss 1
+      server: refused: transaction 1 isn't listed
+      > dismiss 100000000000000000000
+      server: refused: transaction 100000000000000000000 isn't listed
+      > checkpoint
+      server: wrote a checkpoint
+      > kill server
+      server: killed and restarted
+      > abandoned
+      server: 0 abandoned edits
+      > ann: claim 0 0
+      ann: claimed page 0 slot 0 v1 "100"
+      > ann: delete 0 0
+      ann: deleted page 0 slot 0
+      > ann: send
+      ann: sent 1 log entry
+      > kill ann
+      ann: killed
+      server: abandoned by ann in transaction 2: page 0 slot 0 v2 deleted
+      """,
+    setup: "{open_transfer}\nkill bob",
+  )
+}
+
+// Looks only in the store, since the fake disk also keeps replaced files that no longer have a
+// name.
+fn files_with(text: Str) -> List<Text> {
+  Fs.files.filter((path, contents) => path.starts_with("db/") and contents.contains(text)).keys()
+}
+
+test "after a checkpoint, edits that have left the list take no room" {
+  var world = Simulation.start("db").0
+  world.play("{open_transfer}\nbob: reserve 0 3\nbob: put 0 0 plums\nbob: send\nkill bob")
+  world.play("dismiss 1")
+  expect files_with("plums") == ["db/log"]
+
+  world.play("checkpoint")
+  expect files_with("plums") == []
+}
+
 fn Simulation.play(edit self, lines: Str) {
   for line in lines.lines() { _ = @run(script.parse_line(line) else panic("a blank step")) }
 
@@ -418,7 +476,7 @@ fn random_steps(edit rng: random.Rng, expected: Model) -> List<Step> {
   size = [0, 1, 6, 828, 1656, 3312][rng.below(6)]
   text = List.filled(size, 'a' + u8(rng.below(3)))
   label = "copy{rng.below(4)}"
-  actions: List<Action> = match rng.below(54) {
+  actions: List<Action> = match rng.below(55) {
     0 => return [:kill_server]
     1 => return [:kill_client(name)]
     2 => return [:checkpoint]
@@ -434,10 +492,17 @@ fn random_steps(edit rng: random.Rng, expected: Model) -> List<Step> {
     42 => [:abort]
     43..=45 => [:return_copy(number)]
     46..=49 => expected.missing(name).flat_map(redo) + [Action.commit]
+    50 => return [:dismiss(recent_number(edit rng, expected))]
     else => [:post(number, label)]
   }
 
   actions.map(action => Step.client(name, action))
+}
+
+// One of the last few numbers that were given, or the next.
+fn recent_number(edit rng: random.Rng, expected: Model) -> Numeral {
+  number = max(expected.numbers_given + [1, 0, 0, 0, -1, -1, -2][rng.below(7)], 0)
+  Numeral.parse("{number}") else panic("a negative number")
 }
 
 // So many edits are refused that few commits would succeed if clients never tried again.
