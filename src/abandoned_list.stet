@@ -42,10 +42,10 @@ pub fn AbandonedList.add(edit self, listed: Transaction) {
   @transactions[listed.number] = listed
 }
 
-pub fn AbandonedList.remove(edit self, removed: TransactionNumber) {
-  claim @is_without(old self, [removed])
+pub fn AbandonedList.remove(edit self, removed: [TransactionNumber]) {
+  claim @is_without(old self, removed)
 
-  @transactions.swap_remove(removed)
+  for number in removed { @transactions.swap_remove(number) }
 }
 
 // Counts every number up to this one as given.

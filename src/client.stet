@@ -1,20 +1,27 @@
 // A simulated client. It edits its own copies of pages, and keeps a log entry for each edit until
 // it sends them. All that it has is in memory, so killing it is dropping it.
-part client_room
+part client_redo, client_room
 
+import ./abandoned_list { NotListed, TransactionNumber }
+import ./active_pages { Pages }
 import ./history { Address, Edit, last_edit }
+import ./numeral { Numeral }
 import ./page { Image, NoRoom, Page, PageNumber, Record, Slot, Value, capacity }
 import ./server { Server }
-import ./shared_page { ClientName, Refusal, growth }
+import ./shared_page { ClientName, Refusal, SlotState, growth }
 
-pub type Mistake = not_fetched(PageNumber) | no_transaction | missing_edit(Address)
+pub type Mistake =
+  | not_fetched(PageNumber)
+  | no_transaction
+  | missing_edit(Address)
+  | missing_redo(Numeral)
 
 // What the open transaction holds on one page. A claim has the committed record that came with it.
 data Holding { claims: Map<Slot, Record> = Map(), granted: Int = 0 }
 
 // `edited` has the records that it has written under its claims. `missing` has those whose last
-// edit was refused, or lost with a killed server. `attempts` has every edit that it has tried since
-// its last commit or abort.
+// edit was refused, or lost with a killed server, and `missing_redos` has the numbers whose last
+// redo was refused. `attempts` has every edit that it has tried since its last commit or abort.
 pub type Client {
   pub readonly name: ClientName,
   copies: Map<PageNumber, Page> = Map(),
@@ -22,12 +29,15 @@ pub type Client {
   pub readonly unsent: List<Edit> = [],
   edited: Set<Address> = Set(),
   missing: Set<Address> = Set(),
+  missing_redos: Set<Numeral> = Set(),
   attempts: ProofOnly<List<Edit>> = proof_only([]),
 }
-  claim every method except [write, commit, abort] { @attempts == old @attempts }
-  claim every method except [write, commit, abort, lose_transaction] {
+  claim every method except [write, redo, take_over, commit, abort] { @attempts == old @attempts }
+  claim every method except [write, redo, take_over, commit, abort, lose_transaction] {
     identical(@missing, old @missing)
   }
+
+  claim every method except [redo, commit, abort] { identical(@missing_redos, old @missing_redos) }
 
   // No attempt at an edit is forgotten.
   claim every address: Address {
@@ -66,7 +76,9 @@ pub fn Client.new(name: Str) -> Client { Client { name } }
 
 pub fn Client.has_transaction(self) -> Bool { not @holdings.is_empty() }
 
-spec fn Client.is_clean(self) -> Bool { not @has_transaction() and @missing.is_empty() }
+spec fn Client.is_clean(self) -> Bool { not @has_transaction() and @is_whole() }
+
+spec fn Client.is_whole(self) -> Bool { @missing.is_empty() and @missing_redos.is_empty() }
 
 pub fn Client.copy_of(self, number: PageNumber) -> read Page {
   @copies.get(number) else fail Mistake.not_fetched(number)
@@ -170,8 +182,11 @@ pub fn Client.send(edit self, edit host: Server) -> Int {
   replace(edit @unsent, []).size
 }
 
-// Returns how many records were committed. If an edit is missing, it aborts and fails.
-pub fn Client.commit(edit self, edit host: Server) -> Int {
+// `redone` has the transactions that it took off the abandoned list, lowest first.
+pub data Commit { records: Int, redone: List<TransactionNumber> }
+
+// If an edit or a redo is missing, it aborts and fails.
+pub fn Client.commit(edit self, edit host: Server) -> Commit {
   proved require @is_backed_by(host)
   claim @is_backed_by(host) and host.active.keeps_promises_to_others(old host.active, @name)
   claim host.active.keeps_drafts(old host.active, @name)
@@ -186,7 +201,8 @@ pub fn Client.commit(edit self, edit host: Server) -> Int {
   }
 
   claim if fails Mistake { Server.commit never called }
-  claim if old @missing.is_empty() and (old self).has_transaction() { never (fails Mistake) }
+  claim if succeeds { (old self).is_whole() }
+  claim if (old self).is_whole() and (old self).has_transaction() { never (fails Mistake) }
   claim if succeeds or fails Mistake { @is_clean() }
 
   if @missing.keys().min() is some(lowest) {
@@ -194,13 +210,18 @@ pub fn Client.commit(edit self, edit host: Server) -> Int {
     fail Mistake.missing_edit(lowest)
   }
 
+  if @missing_redos.keys().min() is some(lowest) {
+    @abort(edit host)
+    fail Mistake.missing_redo(lowest)
+  }
+
   if not @has_transaction() { fail Mistake.no_transaction }
 
   _ = @send(edit host)
-  host.commit(@name)
+  redone = host.commit(@name)
   @holdings.clear()
   @attempts = proof_only([])
-  replace(edit @edited, Set()).size
+  Commit { records: replace(edit @edited, Set()).size, redone }
 }
 
 pub fn Client.abort(edit self, edit host: Server) {
@@ -210,11 +231,14 @@ pub fn Client.abort(edit self, edit host: Server) {
   claim (fails Mistake) == (old self).is_clean()
   claim if succeeds { @is_clean() }
 
-  if not @has_transaction() and @missing.is_empty() { fail Mistake.no_transaction }
+  if not @has_transaction() and @missing.is_empty() and @missing_redos.is_empty() {
+    fail Mistake.no_transaction
+  }
 
   host.abort(@name)
   @lose_transaction(host)
   @missing.clear()
+  @missing_redos.clear()
   @attempts = proof_only([])
 }
 

@@ -27,7 +27,7 @@ test "a claim brings its record up to date, and a fetch keeps the client's own e
   var ann = connect(host, "ann"), bob = connect(host, "bob")
   ann.put_text(edit host, 0, "zero")
   ann.put_text(edit host, 1, "one")
-  expect ann.commit(edit host) == 2
+  expect ann.commit(edit host).records == 2
 
   _ = bob.claim_record(edit host, at(0))
   expect bob.text(0) == "zero" and bob.text(1) is none
@@ -64,7 +64,7 @@ test "granted bytes can be used even if the copy is full of old records" {
   ann.put_text(edit host, 0, "")
   _ = ann.commit(edit host)
   bob.put_text(edit host, 1, "b".repeat(3312))
-  expect bob.commit(edit host) == 1 and bob.text(0) == ""
+  expect bob.commit(edit host).records == 1 and bob.text(0) == ""
 }
 
 test "a claimed record fits in a copy that's full of old records, and the client's edits stay" {

@@ -199,7 +199,7 @@ pub fn History.apply(edit self, event: Event) {
       @abandoned.add(Transaction { number: @abandoned.last_number + 1, client, edits: [change] })
     :unmerged(change) => @committed[change.address] = change.record
     :listed(listed) => @abandoned.add(listed)
-    :unlisted(number) => @abandoned.remove(number)
+    :unlisted(number) => @abandoned.remove([number])
     :numbered(number) => @abandoned.skip_to(number)
   }
 }
@@ -272,4 +272,27 @@ pub proof fn sending_only_opens(log: [Event], events: [Event], client: ClientNam
   if last >= 0 {
     sending_only_opens(log, events[..last], client, edits[..last])
   }
+}
+
+pub proof fn unlisting_only_removes(log: [Event], events: [Event], removed: [TransactionNumber]) {
+  require events.size == removed.size
+  require every at, number in removed { events[at] == Event.unlisted(number) }
+  claim last_number_in(log + events) == last_number_in(log)
+  claim every number: TransactionNumber {
+    listed_in(log + events, number)
+      == if removed.has(number) { none } else { listed_in(log, number) }
+  }
+
+  claim every address: Address {
+    committed_in(log + events, address) == committed_in(log, address)
+  }
+
+  claim every name: ClientName {
+    every address: Address {
+      open_in(log + events, name, address) == open_in(log, name, address)
+    }
+  }
+
+  last = removed.size - 1
+  if last >= 0 { unlisting_only_removes(log, events[..last], removed[..last]) }
 }

@@ -16,8 +16,9 @@ claim never uses Store.save_page except [Server.merge, Server.rebuild, Store.rec
 claim never uses LogFile.replace except [Server.checkpoint, Store.recover]
 claim never uses LogFile.append except [Server.write]
 
-// Only this checks that a transaction has all of its edits.
+// Only these check that a transaction has all of its edits.
 claim never uses Server.commit except [Client.commit]
+claim never uses Server.note_redo except [Client.redo]
 
 claim never uses files except [
   files.read,

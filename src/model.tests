@@ -7,7 +7,8 @@ import ./page { PageNumber, Record, Value }
 import ./script { Action, Step }
 
 // `attempted` has each client's last edit of each record, whatever came of it, since its last
-// commit, abort or kill.
+// commit, abort or kill. `refused_redos` has the numbers whose last redo was refused in that time.
+// `overtaken` has the records that were committed while each transaction was listed.
 pub data Model {
   committed: Map<Address, Record> = Map(),
   merged: Map<Address, Record> = Map(),
@@ -19,6 +20,9 @@ pub data Model {
   fetched: Set<(Text, PageNumber)> = Set(),
   abandoned: List<Transaction> = [],
   numbers_given: Int = 0,
+  redoers: Map<Int, Text> = Map(),
+  overtaken: Set<(Int, Address)> = Set(),
+  refused_redos: Set<(Text, Numeral)> = Set(),
 }
 
 pub fn lookup(records: Map<Address, Record>, address: Address) -> Record {
@@ -53,6 +57,41 @@ pub fn Model.missing(self, name: Text) -> List<Address> {
   missing.sorted_by(address => (u32(address.page), address.slot))
 }
 
+pub fn Model.missing_redos(self, name: Text) -> List<Int> {
+  @refused_redos.keys()
+    .filter_map(((owner, named)) => if owner == name { named.to_int() } else { none })
+    .sorted()
+}
+
+// Returns the reason why a redo would be refused.
+pub fn Model.why_not_redo(self, name: Text, named: Numeral) -> Text? {
+  listed = @listed(named) else return "transaction {named.digits} isn't listed"
+  var reasons = List<(Int, Address, Text)>()
+  for change in listed.edits {
+    address = change.address
+    place = "page {u32(address.page)} slot {address.slot}"
+    if @overtaken.has((listed.number, address)) {
+      reasons.push((2, address, "{place} has changed since it was abandoned"))
+    }
+
+    if @holders.get(address) is some(holder) and holder != name {
+      reasons.push((3, address, "{holder} has claimed {place}"))
+    }
+
+    if @edits_of(name, @edited).has(address) {
+      reasons.push((4, address, "{name} has already edited {place}"))
+    }
+
+    free = @free_bytes(address.page)
+    if @bytes_lacking(name, address.page, listed.edits) > free {
+      bytes = free.with_noun("free byte", "free bytes")
+      reasons.push((5, address, "page {u32(address.page)} has only {bytes}"))
+    }
+  }
+
+  reasons.min().map(((_, _, reason)) => reason)
+}
+
 // A copy has arrived with these records.
 pub fn Model.arrive(edit self, number: PageNumber, records: [Record]) {
   for address, record in @committed {
@@ -76,6 +115,7 @@ pub fn Model.apply(edit self, step: Step) -> Bool {
     }
     :dismiss(named) => {
       number = (@listed(named) else return false).number
+      if @redoers.has(number) { return false }
       @abandoned.retain(listed => listed.number != number)
     }
     :deliver(_) | :show(_) | :abandoned | :checkpoint => {}
@@ -99,11 +139,25 @@ fn Model.act(edit self, name: Text, action: Action) -> Bool {
     }
     :put(address, value) => return @write(name, address, value)
     :delete(address) => return @write(name, address, none)
+    :redo(named) => {
+      if @why_not_redo(name, named) is not none {
+        @refused_redos.add((name, named))
+        return false
+      }
+
+      @refused_redos.swap_remove((name, named))
+      @redo(name, @listed(named) else panic("it's listed"))
+    }
     :send => for address, record in @edits_of(name, @edited) { @sent[address] = record }
     :commit => {
-      is_whole = @missing(name).is_empty()
+      is_whole = @missing(name).is_empty() and @missing_redos(name).is_empty()
       if is_whole {
-        for address, record in @edits_of(name, @edited) { @committed[address] = record }
+        for address, record in @edits_of(name, @edited) {
+          @committed[address] = record
+          for listed in @abandoned { @overtaken.add((listed.number, address)) }
+        }
+
+        @abandoned.retain(listed => @redoers.get(listed.number) != name)
       }
 
       _ = @forget_attempts(name)
@@ -122,18 +176,37 @@ fn Model.write(edit self, name: Text, address: Address, value: Value?) -> Bool {
   @attempted[(name, address)] = value
   if @holders.get(address) != name { return false }
 
+  record = Record { version: lookup(@committed, address).version + 1, value }
+  if @bytes_lacking(name, address.page, [Edit { address, record }]) > 0 { return false }
+
+  @edited[address] = record
+  true
+}
+
+fn Model.redo(edit self, name: Text, listed: Transaction) {
+  @redoers[listed.number] = name
+  for change in listed.edits {
+    number = change.address.page
+    lacking = @bytes_lacking(name, number, [change])
+    if lacking > 0 { @granted.get_or_insert((name, number), 0) += lacking }
+    @fetched.add((name, number))
+    @holders[change.address] = name
+    expect @write(name, change.address, change.record.value)
+  }
+}
+
+// Returns how much more the client would have to be granted on a page to make these edits too.
+fn Model.bytes_lacking(self, name: Text, number: PageNumber, more: [Edit]) -> Int {
   var edits = @edits_of(name, @edited), needed = 0
-  edits[address] = Record { version: lookup(@committed, address).version + 1, value }
-  for other, record in edits {
-    if other.page == address.page {
-      needed += max(length(record) - length(lookup(@committed, other)), 0)
+  for change in more { edits[change.address] = change.record }
+
+  for address, record in edits {
+    if address.page == number {
+      needed += max(length(record) - length(lookup(@committed, address)), 0)
     }
   }
 
-  if needed > (@granted.get((name, address.page)) else 0) { return false }
-
-  @edited[address] = edits[address]
-  true
+  needed - (@granted.get((name, number)) else 0)
 }
 
 fn Model.listed(self, named: Numeral) -> Transaction? {
@@ -156,17 +229,19 @@ fn Model.abandon(edit self, name: Text) {
   @merged = @committed
 }
 
-// Returns whether the client had attempted any edit.
+// Returns whether the client had attempted any edit or redo.
 fn Model.forget_attempts(edit self, name: Text) -> Bool {
-  count = @attempted.size
+  count = @attempted.size + @refused_redos.size
   @attempted.retain(((owner, _), _) => owner != name)
-  @attempted.size < count
+  @refused_redos.retain(((owner, _)) => owner != name)
+  @attempted.size + @refused_redos.size < count
 }
 
 // Returns whether the client held anything.
 fn Model.finish(edit self, name: Text) -> Bool {
   held = @holders.size + @granted.size
   @holders.retain((_, holder) => holder != name)
+  @redoers.retain((_, redoer) => redoer != name)
   @granted.retain(((owner, _), _) => owner != name)
   @edited.retain((address, _) => @holders.has(address))
   @sent.retain((address, _) => @holders.has(address))

@@ -58,10 +58,10 @@ test "a quoted record's limit counts its bytes, and not its escapes" {
 }
 
 test "anything but one whole number is a bad line" {
-  verb = "dismiss"
+  (verb, unknown) = each(("dismiss", BadLine.unknown_step), ("ann: redo", BadLine.unknown_action))
   word = each("-1", "-0", "+1", "1.0", "1,000", "1_000", "1e3", "0x1", "one", "\u{663}")
   expect parse_line("{verb} {word}") fails BadLine.bad_number
-  expect parse_line("{verb} {each("", "1 2")}") fails BadLine.unknown_step
+  expect parse_line("{verb} {each("", "1 2")}") fails problem and problem == unknown
 }
 
 expect parse_line("ann: rearrange 1 5 2") == Step.client("ann", :rearrange(PageNumber(1), [5, 2]))

@@ -5,7 +5,7 @@ import ./active_pages { ActivePages, Pages, stands_for }
 import ./event_log { EventLog }
 import ./history {
   Address, Edit, Entry, Event, carry_over, committed_in, last_edit, lists, open_in,
-  sending_only_opens,
+  sending_only_opens, unlisting_only_removes,
 }
 import ./log_file { LogFile }
 import ./numeral { Numeral }
@@ -14,13 +14,16 @@ import ./shared_page { ClientName, SharedPage, Verdict }
 import ./store { RebuiltPage, Recovered, Recovery, Store }
 
 pub type DamagedCopy {}
+pub data BeingRedone { client: ClientName, number: TransactionNumber }
 
+// `redoing` has the abandoned transactions that each client's open transaction has taken in.
 pub unique type Server {
   files: Store,
   log: EventLog,
   min_bytes_between_checkpoints: Size,
   pub readonly abandoned: AbandonedList,
   pub readonly active: ActivePages = ActivePages.new(),
+  pub readonly redoing: Map<ClientName, List<TransactionNumber>> = Map(),
 }
   // Every request leaves the log in step with memory, even if it made a checkpoint.
   claim every method except [write, restart] {
@@ -107,6 +110,7 @@ pub fn Server.restart(edit self) -> Recovery {
   claim if succeeds { @is_logged() }
 
   @active = ActivePages.new()
+  @redoing.clear()
   Recovered { log, abandoned, recovery } = take @files.recover()
   (@log, @abandoned) = (log, abandoned)
   recovery
@@ -198,8 +202,14 @@ fn Server.accept_entries(self, client: Str, edits: [Edit]) -> Pages {
   changed
 }
 
+// The client has made all of this transaction's edits its own.
+pub fn Server.note_redo(edit self, client: Str, number: TransactionNumber) {
+  @redoing.get_or_insert(client, []).push(number)
+}
+
 // One event commits the client's entries on every page. No page is written until a copy comes back.
-pub fn Server.commit(edit self, client: Str) {
+// The same frame takes the transactions that it redid off the list. Returns those, lowest first.
+pub fn Server.commit(edit self, client: Str) -> List<TransactionNumber> {
   claim if succeeds { LogFile.append returned _ }
   claim before SharedPage.commit(_, _) { LogFile.append returned _ }
 
@@ -218,8 +228,14 @@ pub fn Server.commit(edit self, client: Str) {
   claim @active.keeps_drafts(old @active, client)
   claim if fails { identical(@active, old @active) }
 
-  @write([:committed(client)])
+  redone = (@redoing.get(client) else []).sorted()
+  @write(redone.map(number => Event.unlisted(number)) + [Event.committed(client)])
+  spec unlisted = redone.map(number => Event.unlisted(number))
+  proof unlisting_only_removes(@log_before(unlisted + [Event.committed(client)]), unlisted, redone)
+  @abandoned.remove(redone)
+  @redoing.swap_remove(client)
   @active.end_transaction(client, :commit)
+  redone
 }
 
 pub fn Server.abort(edit self, client: Str) {
@@ -232,6 +248,7 @@ pub fn Server.abort(edit self, client: Str) {
   claim if fails { identical(@active, old @active) }
 
   @write([:released(client)])
+  @redoing.swap_remove(client)
   @active.end_transaction(client, :release)
 }
 
@@ -246,8 +263,12 @@ pub fn Server.dismiss(edit self, named: Numeral) {
   claim identical(@active, old @active)
 
   number = @abandoned.find(named).number
+  for client, numbers in @redoing {
+    if numbers.has(number) { fail BeingRedone { client, number } }
+  }
+
   @write([:unlisted(number)])
-  @abandoned.remove(number)
+  @abandoned.remove([number])
 }
 
 pub fn Server.merge(edit self, number: PageNumber, image: [u8]) -> List<(Slot, Verdict)> {
@@ -304,6 +325,7 @@ fn Server.abandon(edit self, client: Str) -> List<Transaction> {
   listed = Transaction { number: @abandoned.last_number + 1, client, edits }
   @write([:listed(listed), :released(client)])
   @abandoned.add(listed)
+  @redoing.swap_remove(client)
   @active.end_transaction(client, :release)
   [listed]
 }

@@ -27,7 +27,7 @@ fn Server.saved(self, number: u32) -> Record { @files.read_page(PageNumber(numbe
 test "a page's file changes when a copy with a committed record comes back" {
   var server = Server.start("db").0
   sent = server.send_text("ann", 0, "one")
-  server.commit("ann")
+  _ = server.commit("ann")
   expect server.saved(0) == Record {}
 
   image = server.fetch(PageNumber(0))
@@ -43,14 +43,14 @@ test "if one entry is refused, none is taken" {
     [0, 1].map(number => Edit { address: first_slot(u32(number)), record: Record { version: 1 } })
   expect server.receive("ann", edits) fails Refusal.not_claimed
 
-  server.commit("ann")
+  _ = server.commit("ann")
   expect server.active.pages.is_empty() and server.restart().rebuilt.is_empty()
 }
 
 test "a killed client's commits are rebuilt, and its other entries abandoned" {
   var server = Server.start("db").0
   kept = server.send_text("ann", 0, "kept")
-  server.commit("ann")
+  _ = server.commit("ann")
   lost = server.send_text("ann", 0, "lost")
 
   expect server.recover_client("ann") == Recovery {
@@ -68,12 +68,12 @@ test "a checkpoint carries over unmerged commits, open entries and abandoned one
   earlier = server.send_text("dan", 3, "abandoned earlier")
   _ = server.recover_client("dan")
   unmerged = server.send_text("ann", 0, "unmerged")
-  server.commit("ann")
+  _ = server.commit("ann")
   late = server.send_text("bob", 1, "committed later")
   open = server.send_text("cat", 2, "never committed")
 
   server.checkpoint()
-  server.commit("bob")
+  _ = server.commit("bob")
   expect server.restart().abandoned == [alone(2, open)]
   expect server.abandoned.in_order() == [alone(1, earlier), alone(2, open)]
   expect server.saved(0) == unmerged.change.record and server.saved(1) == late.change.record
@@ -83,7 +83,7 @@ test "checkpoints keep the log short" {
   var server = Server.start("db").0
   for _ in 0..400 {
     _ = server.send_text("ann", 0, "x".repeat(3000))
-    server.commit("ann")
+    _ = server.commit("ann")
   }
 
   expect server.log.file.size < 1 << 18
@@ -111,7 +111,7 @@ fn server_before_checkpoint() -> Server {
   _ = server.send_text("dan", 4, "dan's")
   _ = server.recover_client("dan")
   _ = server.send_text("bob", 2, "bob's")
-  server.commit("bob")
+  _ = server.commit("bob")
   _ = server.send_text("cat", 3, "cat's")
   _ = server.send_text("ann", 0, "one")
   _ = server.send_text("ann", 1, "two")
@@ -125,7 +125,7 @@ fn server_before_checkpoint() -> Server {
 fn Server.ask_as_ann(edit self, request: Request) {
   match request {
     :send => _ = @send_text("ann", 1, "new")
-    :commit => @commit("ann")
+    :commit => _ = @commit("ann")
     :abort => @abort("ann")
     :kill => _ = @recover_client("ann")
   }
@@ -171,7 +171,7 @@ test "entries that were dropped at a checkpoint aren't revived by their client's
     var server = server_before_checkpoint()
     server.ask_as_ann(request)
     _ = server.send_text("ann", 0, "later")
-    server.commit("ann")
+    _ = server.commit("ann")
   }
 
   abandoned = if request is :kill { "dan's one two cat's" } else { "dan's cat's" }
@@ -204,7 +204,7 @@ fn commit_two_pages(returned: [u32]) -> Size {
   _ = server.send_text("ann", 0, "debit")
   _ = server.send_text("ann", 1, "credit")
   start = server.log.file.size
-  server.commit("ann")
+  _ = server.commit("ann")
   for number in returned {
     _ = server.merge(PageNumber(number), server.fetch(PageNumber(number)))
   }

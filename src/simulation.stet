@@ -1,9 +1,9 @@
 // Runs a script's steps on one server and its simulated clients, and says what each step did.
 import ./abandoned_list { NotListed }
-import ./client { Client, Mistake }
+import ./client { Client, Mistake, Obstacle }
 import ./page { Image, PageNumber }
 import ./script { Action, Step }
-import ./server { DamagedCopy, Server }
+import ./server { BeingRedone, DamagedCopy, Server }
 import ./shared_page { ClientName, Refusal }
 import ./store { Recovery }
 import ./wording { page_name, place }
@@ -28,7 +28,7 @@ pub fn Simulation.start(folder: Path) -> (Simulation, Text) {
 }
 
 // Returns the lines to print. A step that's refused says why. It changes nothing, except that an
-// edit is then missing, and that a commit which lacks one aborts.
+// edit or a redo is then missing, and that a commit which lacks one aborts.
 pub fn Simulation.run(edit self, step: Step) -> Text {
   @attempt(step) catch problem {
     reason = match problem {
@@ -37,6 +37,10 @@ pub fn Simulation.run(edit self, step: Step) -> Text {
       Mistake(:no_transaction) => "nothing is claimed or reserved"
       Mistake(:missing_edit(address)) =>
         "the edit of {place(address)} is missing, so the transaction is aborted"
+      Mistake(:missing_redo(named)) =>
+        "redo {named.digits} is missing, so the transaction is aborted"
+      Obstacle(obstacle) => wording.obstacle(obstacle)
+      BeingRedone(redo) => "{redo.client} is redoing transaction {redo.number}"
       NotListed(missing) => "transaction {missing.named.digits} isn't listed"
       Unknown(:client(name)) => "no client is called {name}"
       Unknown(:label(label)) => "no copy was posted as {label}"
@@ -132,8 +136,13 @@ fn Simulation.act(edit self, name: Str, action: Action) -> Text {
       user.rearrange(number, leading)
       "rearranged {page_name(number)}"
     }
+    :redo(named) => "redid {user.redo(edit @host, named).with_noun("edit", "edits")} of transaction {named.digits}"
     :send => "sent {user.send(edit @host).with_noun("log entry", "log entries")}"
-    :commit => "committed {user.commit(edit @host).with_noun("record", "records")}"
+    :commit => {
+      commit = user.commit(edit @host)
+      return say(name, ["committed {commit.records.with_noun("record", "records")}"])
+        + say("server", commit.redone.map(number => "transaction {number} is redone"))
+    }
     :abort => {
       user.abort(edit @host)
       "aborted"

@@ -476,7 +476,7 @@ fn random_steps(edit rng: random.Rng, expected: Model) -> List<Step> {
   size = [0, 1, 6, 828, 1656, 3312][rng.below(6)]
   text = List.filled(size, 'a' + u8(rng.below(3)))
   label = "copy{rng.below(4)}"
-  actions: List<Action> = match rng.below(55) {
+  actions: List<Action> = match rng.below(56) {
     0 => return [:kill_server]
     1 => return [:kill_client(name)]
     2 => return [:checkpoint]
@@ -491,11 +491,48 @@ fn random_steps(edit rng: random.Rng, expected: Model) -> List<Step> {
     36..=41 => [:commit]
     42 => [:abort]
     43..=45 => [:return_copy(number)]
-    46..=49 => expected.missing(name).flat_map(redo) + [Action.commit]
+    46..=49 => expected.missing(name).flat_map(retype) + [Action.commit]
     50 => return [:dismiss(recent_number(edit rng, expected))]
+    51 => [:redo(recent_number(edit rng, expected))]
     else => [:post(number, label)]
   }
 
+  steps_of(name, actions)
+}
+
+// Mostly kills and redos, of transactions that share records and compete for bytes.
+fn recovery_steps(edit rng: random.Rng, expected: Model) -> List<Step> {
+  name = names[rng.below(names.size)]
+  named = recent_number(edit rng, expected)
+  var writes = List<Action>()
+  for _ in 0..=rng.below(4) {
+    number = PageNumber(u32(rng.below(page_count)))
+    address = Address { page: number, slot: rng.below(slots_in_use) }
+    size = [0, 1, 828, 1656][rng.below(4)]
+    writes.extend([:fetch(number), :claim_record(address), :reserve(number, size)])
+    writes.push(
+      if rng.below(4) == 0 { :delete(address) } else { :put(address, List.filled(size, u8('r'))) }
+    )
+  }
+
+  match rng.below(22) {
+    0..=2 => steps_of(name, writes + [Action.send]) + [Step.kill_client(name)]
+    3 => steps_of(name, [:send]) + [Step.kill_server]
+    4..=6 => steps_of(name, writes)
+    7..=11 => steps_of(name, [:redo(named)])
+    12..=13 => steps_of(name, [:abort, :redo(named), :commit])
+    14..=15 => steps_of(name, [:commit])
+    16 => [:dismiss(named)]
+    17..=18 => {
+      number = PageNumber(u32(rng.below(page_count)))
+      nearly_all = max(expected.free_bytes(number) - rng.below(2), 0)
+      steps_of(name, [:fetch(number), :reserve(number, nearly_all)])
+    }
+    else => random_steps(edit rng, expected)
+  }
+}
+
+fn steps_of(name: Str, actions: [Action]) -> List<Step> {
   actions.map(action => Step.client(name, action))
 }
 
@@ -506,7 +543,7 @@ fn recent_number(edit rng: random.Rng, expected: Model) -> Numeral {
 }
 
 // So many edits are refused that few commits would succeed if clients never tried again.
-fn redo(address: Address) -> List<Action> {
+fn retype(address: Address) -> List<Action> {
   [
     :fetch(address.page),
     :claim_record(address),
@@ -527,6 +564,12 @@ fn step_both(edit world: Simulation, edit expected: Model, step: Step) {
   answer = world.run(step)
   if step is :client(name, :commit) and expected.missing(name).first() is some(lowest) {
     expect answer.contains("the edit of page {u32(lowest.page)} slot {lowest.slot} is missing")
+  } else if step is :client(name, :commit)
+      and expected.missing_redos(name).first() is some(lowest) {
+    expect answer.contains("redo {lowest} is missing")
+  } else if step is :client(name, :redo(named))
+      and expected.why_not_redo(name, named) is some(reason) {
+    expect answer == "{name}: refused: {reason}\n"
   }
 
   is_allowed = is_known and expected.apply(step)
@@ -554,6 +597,7 @@ fn expect_agreement(world: Simulation, expected: Model) {
       address = Address { page: number, slot }
       committed = lookup(expected.committed, address)
       expect shared.slots[slot].committed == committed
+      expect shared.slots[slot].holder == expected.holders.get(address)
       expect saved?.get(slot) == lookup(expected.merged, address)
       if expected.holders.get(address) is some(name) {
         own = expected.edited.get(address) else committed
@@ -586,12 +630,11 @@ fn expect_recoverable(expected: Model) {
 }
 
 // The server makes a checkpoint whenever its log has doubled, so they fall on all kinds of request.
-test "three clients' interleaved steps agree with the model" (seed: u64) {
-  set_time_limit(120s)
+fn expect_model_agrees(seed: u64, rounds: Int, draw: fn(edit random.Rng, Model) -> List<Step>) {
   var world = Simulation { host: Server.start("db", min_bytes_between_checkpoints: 0).0 }
   var expected = Model {}, rng = random.new(seed)
-  for _ in 0..200 {
-    for step in random_steps(edit rng, expected) {
+  for _ in 0..rounds {
+    for step in draw(edit rng, expected) {
       changes = Disk.changes_tried
       step_both(edit world, edit expected, step)
       expect_agreement(world, expected)
@@ -601,4 +644,14 @@ test "three clients' interleaved steps agree with the model" (seed: u64) {
 
   step_both(edit world, edit expected, :kill_server)
   expect_agreement(world, expected)
+}
+
+test "three clients' interleaved steps agree with the model" (seed: u64) {
+  set_time_limit(120s)
+  expect_model_agrees(seed, 200, random_steps)
+}
+
+test "three clients' interleaved kills, redos and dismissals agree with the model" (seed: u64) {
+  set_time_limit(120s)
+  expect_model_agrees(seed, 60, recovery_steps)
 }

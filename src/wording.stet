@@ -1,6 +1,7 @@
 // How records, pages, merges and recoveries are put into words.
 import json
 import ./abandoned_list { Transaction }
+import ./client { Obstacle }
 import ./history { Address }
 import ./page { Page, PageNumber, Record, Slot }
 import ./shared_page { Refusal, SharedPage, Verdict }
@@ -45,6 +46,16 @@ pub fn refusal(reason: Refusal) -> Text {
     :wrong_version => "the edit isn't based on the committed record"
     :not_enough_free(free) => "the page has only {free.with_noun("free byte", "free bytes")}"
     :grant_too_small(missing) => "reserve {missing.with_noun("more byte", "more bytes")} first"
+  }
+}
+
+pub fn obstacle(reason: Obstacle) -> Text {
+  match reason {
+    :changed(address) => "{place(address)} has changed since it was abandoned"
+    :claimed_by(holder, address) => "{holder} has claimed {place(address)}"
+    :edited_by(name, address) => "{name} has already edited {place(address)}"
+    :not_enough_free(number, free) =>
+      "{page_name(number)} has only {free.with_noun("free byte", "free bytes")}"
   }
 }
 

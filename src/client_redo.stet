@@ -1,0 +1,138 @@
+// How a client takes an abandoned transaction's edits into its own.
+part of client
+
+pub type Obstacle =
+  | changed(Address)
+  | claimed_by(ClientName, Address)
+  | edited_by(ClientName, Address)
+  | not_enough_free(PageNumber, free: Int)
+
+// The bytes that the client's grant lacks, for each page of a redo.
+type Shortfalls = Map<PageNumber, Size>
+
+// Returns how many edits were redone.
+pub fn Client.redo(edit self, edit host: Server, named: Numeral) -> Int {
+  proved require @is_backed_by(host)
+  claim @is_backed_by(host) and host.active.keeps_promises_to_others(old host.active, @name)
+  claim host.active.keeps_drafts(old host.active, @name)
+
+  // A refused redo changes nothing, except that it's then missing.
+  claim if (fails NotListed) or (fails Obstacle) {
+    identical(host.active, old host.active)
+      and identical(host.redoing, old host.redoing)
+      and identical(self, Client { ..old self, missing_redos: @missing_redos })
+  }
+
+  claim every other: Numeral {
+    @missing_redos.has(other)
+      == if other == named { fails } else { (old @missing_redos).has(other) }
+  }
+
+  claim if succeeds {
+    (old host.abandoned).find(named) returns listed
+      and result == listed.edits.size
+      and @has_redone(old self, host, listed.edits)
+  }
+
+  @missing_redos.add(named)
+  listed = copy host.abandoned.find(named)
+  shortfalls = @check_redo(listed.edits, pages_of(host, listed.edits))
+  @take_over(edit host, listed.edits, shortfalls) catch problem {
+    match problem {
+      Refusal(_) | Mistake(_) => panic("nothing was in the redo's way")
+      else => fail problem
+    }
+  }
+
+  host.note_redo(@name, listed.number)
+  @missing_redos.swap_remove(named)
+  listed.edits.size
+}
+
+// The client has attempted just these edits since, and none is missing. It holds each record, which
+// nobody has committed since its edit was made.
+spec fn Client.has_redone(self, before: Client, host: Server, edits: [Edit]) -> Bool {
+  @attempts
+      == before.attempts
+        + edits.map(change => Edit { ..change, record: Record { value: change.record.value } })
+    and every change in edits {
+      not @missing.has(change.address)
+        and host.active.claimed_by(@name, change.address) is some(committed)
+        and committed.version + 1 == change.record.version
+    }
+}
+
+fn pages_of(host: Server, edits: [Edit]) -> Pages {
+  claim if succeeds {
+    every change in edits { result.has(change.address.page) }
+  }
+
+  var pages: Pages = Map()
+  for change in edits {
+    number = change.address.page
+    if not pages.has(number) { pages[number] = host.page(number) }
+  }
+
+  pages
+}
+
+// Fails with the first kind of obstacle that applies, at the first edit that has it.
+fn Client.check_redo(self, edits: [Edit], pages: Pages) -> Shortfalls {
+  for change in edits {
+    if has_changed_since(change, state_at(pages, change.address).committed) {
+      fail Obstacle.changed(change.address)
+    }
+  }
+
+  for change in edits {
+    if state_at(pages, change.address).holder is some(holder) and holder != @name {
+      fail Obstacle.claimed_by(holder, change.address)
+    }
+  }
+
+  for change in edits {
+    if @edited.has(change.address) { fail Obstacle.edited_by(@name, change.address) }
+  }
+
+  var shortfalls: Shortfalls = Map()
+  for number, on_page in edits.group_by(change => change.address.page) {
+    needed =
+      on_page.sum(change => Int(growth(state_at(pages, change.address).committed, change.record)))
+    spare = if @holdings.has(number) { @bytes_left_for(on_page[0].address) } else { 0 }
+    free = pages[number].free_bytes()
+    if needed - spare > free { fail Obstacle.not_enough_free(number, free) }
+
+    shortfalls[number] = max(needed - spare, 0)
+  }
+
+  shortfalls
+}
+
+fn state_at(pages: Pages, address: Address) -> read SlotState {
+  pages[address.page].slots[address.slot]
+}
+
+// An edit has the version after the record that it was made from, and every commit takes the next.
+fn has_changed_since(change: Edit, committed: Record) -> Bool {
+  committed.version != change.record.version - 1
+}
+
+fn Client.take_over(edit self, edit host: Server, edits: [Edit], shortfalls: Shortfalls) {
+  proved require @is_backed_by(host)
+  claim @is_backed_by(host) and host.active.keeps_promises_to_others(old host.active, @name)
+  claim host.active.keeps_drafts(old host.active, @name)
+  claim if succeeds { @has_redone(old self, host, edits) }
+
+  for number, shortfall in shortfalls {
+    @fetch(host, number)
+    if shortfall > 0 { _ = @reserve(edit host, number, shortfall) }
+  }
+
+  for change in edits {
+    _ = @claim_record(edit host, change.address)
+    committed = @committed_record(change.address) else panic("a claim comes with its record")
+    if has_changed_since(change, committed) { panic("a record has changed during a redo") }
+
+    @write(host, change.address, change.record.value)
+  }
+}
