@@ -394,6 +394,351 @@ test "a dismissed transaction changes no record, and its number isn't given agai
   )
 }
 
+test "each kill's transactions are numbered, and leave the list once they're redone or dismissed" {
+  expect_session(
+    """
+      > kill bob
+      bob: killed
+      server: abandoned by bob in transaction 1: page 0 slot 0 v2 "90"
+      server: abandoned by bob in transaction 1: page 0 slot 1 v2 "105"
+      > bob: fetch 7
+      bob: fetched page 7
+      > bob: claim 7 2
+      bob: claimed page 7 slot 2 empty
+      > bob: reserve 7 4
+      bob: holds a grant of 4 bytes on page 7
+      > bob: put 7 2 note
+      bob: wrote page 7 slot 2
+      > bob: send
+      bob: sent 1 log entry
+      > ann: fetch 1
+      ann: fetched page 1
+      > ann: claim 1 0
+      ann: claimed page 1 slot 0 empty
+      > ann: reserve 1 1
+      ann: holds a grant of 1 byte on page 1
+      > ann: put 1 0 x
+      ann: wrote page 1 slot 0
+      > ann: claim 0 5
+      ann: claimed page 0 slot 5 empty
+      > ann: reserve 0 1
+      ann: holds a grant of 1 byte on page 0
+      > ann: put 0 5 y
+      ann: wrote page 0 slot 5
+      > ann: send
+      ann: sent 2 log entries
+      > kill server
+      server: killed and restarted
+      server: abandoned by ann in transaction 2: page 0 slot 5 v1 "y"
+      server: abandoned by ann in transaction 2: page 1 slot 0 v1 "x"
+      server: abandoned by bob in transaction 3: page 7 slot 2 v1 "note"
+      ann: lost its claims and grants
+      bob: lost its claims and grants
+      > cat: redo 3
+      cat: redid 1 edit of transaction 3
+      > cat: redo 1
+      cat: redid 2 edits of transaction 1
+      > show 0
+      server: page 0 has 3,306 free bytes
+        slot 0 v1 "100", claimed by cat
+        slot 1 v1 "95", claimed by cat
+        cat has 1 granted byte left
+      > dismiss 1
+      server: refused: cat is redoing transaction 1
+      > cat: put 7 2 memo
+      cat: wrote page 7 slot 2
+      > cat: commit
+      cat: committed 3 records
+      server: transaction 1 is redone
+      server: transaction 3 is redone
+      > cat: return 0
+      server: page 0: merged slots 0, 1
+      > kill server
+      server: killed and restarted
+      server: rebuilt page 7 slot 2 from the log
+      > abandoned
+      server: 2 abandoned edits
+        abandoned by ann in transaction 2: page 0 slot 5 v1 "y"
+        abandoned by ann in transaction 2: page 1 slot 0 v1 "x"
+      > cat: redo 1
+      cat: refused: transaction 1 isn't listed
+      > cat: commit
+      cat: refused: redo 1 is missing, so the transaction is aborted
+      > dismiss 2
+      server: dismissed transaction 2
+      > dismiss 2
+      server: refused: transaction 2 isn't listed
+      > checkpoint
+      server: wrote a checkpoint
+      > kill server
+      server: killed and restarted
+      > abandoned
+      server: 0 abandoned edits
+      > cat: claim 0 0
+      cat: claimed page 0 slot 0 v2 "90"
+      > cat: delete 0 0
+      cat: deleted page 0 slot 0
+      > cat: send
+      cat: sent 1 log entry
+      > kill cat
+      cat: killed
+      server: abandoned by cat in transaction 4: page 0 slot 0 v3 deleted
+      """,
+    setup: open_transfer,
+  )
+}
+
+test "a redo is refused after any later commit, and is then missing" {
+  expect_session(
+    """
+      > kill bob
+      bob: killed
+      server: abandoned by bob in transaction 1: page 0 slot 0 v2 "90"
+      server: abandoned by bob in transaction 1: page 0 slot 1 v2 "105"
+      > cat: fetch 0
+      cat: fetched page 0
+      > cat: claim 0 0
+      cat: claimed page 0 slot 0 v1 "100"
+      > ann: redo 1
+      ann: refused: cat has claimed page 0 slot 0
+      > cat: claim 0 1
+      cat: claimed page 0 slot 1 v1 "95"
+      > cat: put 0 1 95
+      cat: wrote page 0 slot 1
+      > cat: commit
+      cat: committed 1 record
+      > cat: claim 0 0
+      cat: claimed page 0 slot 0 v1 "100"
+      > ann: redo 1
+      ann: refused: page 0 slot 1 has changed since it was abandoned
+      > ann: redo 9
+      ann: refused: transaction 9 isn't listed
+      > show 0
+      server: page 0 has 3,307 free bytes
+        slot 0 v1 "100", claimed by cat
+        slot 1 v1 "95", awaiting v2 "95"
+      > ann: claim 0 2
+      ann: claimed page 0 slot 2 empty
+      > ann: reserve 0 4
+      ann: holds a grant of 4 bytes on page 0
+      > ann: put 0 2 done
+      ann: wrote page 0 slot 2
+      > ann: commit
+      ann: refused: redo 1 is missing, so the transaction is aborted
+      > ann: redo 1
+      ann: refused: page 0 slot 1 has changed since it was abandoned
+      > ann: put 0 3 x
+      ann: refused: claim that record first
+      > ann: commit
+      ann: refused: the edit of page 0 slot 3 is missing, so the transaction is aborted
+      > ann: redo 9
+      ann: refused: transaction 9 isn't listed
+      > ann: abort
+      ann: aborted
+      > ann: abort
+      ann: refused: nothing is claimed or reserved
+      > abandoned
+      server: 2 abandoned edits
+        abandoned by bob in transaction 1: page 0 slot 0 v2 "90"
+        abandoned by bob in transaction 1: page 0 slot 1 v2 "105"
+      > kill server
+      server: killed and restarted
+      server: rebuilt page 0 slot 1 from the log
+      cat: lost its claims and grants
+      """,
+    setup: open_transfer,
+  )
+}
+
+test "a redo reserves just what its grants lack, and takes nothing if one page is too full" {
+  expect_session("""
+    > bob: fetch 0
+    bob: fetched page 0
+    > bob: fetch 1
+    bob: fetched page 1
+    > bob: claim 0 0
+    bob: claimed page 0 slot 0 empty
+    > bob: claim 1 0
+    bob: claimed page 1 slot 0 empty
+    > bob: reserve 0 50
+    bob: holds a grant of 50 bytes on page 0
+    > bob: reserve 1 50
+    bob: holds a grant of 50 bytes on page 1
+    > bob: put 0 0 apples
+    bob: wrote page 0 slot 0
+    > bob: put-quoted 1 0 " pears\\n"
+    bob: wrote page 1 slot 0
+    > bob: send
+    bob: sent 2 log entries
+    > kill bob
+    bob: killed
+    server: abandoned by bob in transaction 1: page 0 slot 0 v1 "apples"
+    server: abandoned by bob in transaction 1: page 1 slot 0 v1 " pears\\n"
+    > cat: fetch 1
+    cat: fetched page 1
+    > cat: reserve 1 3307
+    cat: holds a grant of 3,307 bytes on page 1
+    > ann: redo 1
+    ann: refused: page 1 has only 5 free bytes
+    > show 0
+    server: page 0 has 3,312 free bytes
+    > ann: return 0
+    ann: refused: fetch page 0 first
+    > ann: fetch 1
+    ann: fetched page 1
+    > ann: reserve 1 4
+    ann: holds a grant of 4 bytes on page 1
+    > ann: redo 1
+    ann: refused: page 1 has only 1 free byte
+    > cat: abort
+    cat: aborted
+    > ann: redo 1
+    ann: redid 2 edits of transaction 1
+    > ann: send
+    ann: sent 2 log entries
+    > show 0
+    server: page 0 has 3,306 free bytes
+      slot 0 empty, claimed by ann, uncommitted v1 "apples"
+      ann has 0 granted bytes left
+    > show 1
+    server: page 1 has 3,305 free bytes
+      slot 0 empty, claimed by ann, uncommitted v1 " pears\\n"
+      ann has 0 granted bytes left
+    > ann: commit
+    ann: committed 2 records
+    server: transaction 1 is redone
+    > abandoned
+    server: 0 abandoned edits
+    > kill server
+    server: killed and restarted
+    server: rebuilt page 0 slot 0 from the log
+    server: rebuilt page 1 slot 0 from the log
+    """)
+}
+
+test "a killed redo is listed under a new number, and only one of the two can be committed" {
+  expect_session(
+    """
+      > kill server
+      server: killed and restarted
+      server: abandoned by bob in transaction 1: page 0 slot 0 v2 "90"
+      server: abandoned by bob in transaction 1: page 0 slot 1 v2 "105"
+      bob: lost its claims and grants
+      > bob: redo 1
+      bob: redid 2 edits of transaction 1
+      > bob: send
+      bob: sent 2 log entries
+      > kill server
+      server: killed and restarted
+      server: abandoned by bob in transaction 2: page 0 slot 0 v2 "90"
+      server: abandoned by bob in transaction 2: page 0 slot 1 v2 "105"
+      bob: lost its claims and grants
+      > bob: redo 1
+      bob: redid 2 edits of transaction 1
+      > bob: redo 2
+      bob: refused: bob has already edited page 0 slot 0
+      > bob: commit
+      bob: refused: redo 2 is missing, so the transaction is aborted
+      > abandoned
+      server: 4 abandoned edits
+        abandoned by bob in transaction 1: page 0 slot 0 v2 "90"
+        abandoned by bob in transaction 1: page 0 slot 1 v2 "105"
+        abandoned by bob in transaction 2: page 0 slot 0 v2 "90"
+        abandoned by bob in transaction 2: page 0 slot 1 v2 "105"
+      > bob: redo 2
+      bob: redid 2 edits of transaction 2
+      > bob: commit
+      bob: committed 2 records
+      server: transaction 2 is redone
+      > bob: redo 1
+      bob: refused: page 0 slot 0 has changed since it was abandoned
+      > bob: abort
+      bob: aborted
+      > dismiss 1
+      server: dismissed transaction 1
+      > abandoned
+      server: 0 abandoned edits
+      > show 0
+      server: page 0 has 3,306 free bytes
+        slot 0 v1 "100", awaiting v2 "90"
+        slot 1 v1 "95", awaiting v2 "105"
+      > kill server
+      server: killed and restarted
+      server: rebuilt page 0 slots 0, 1 from the log
+      """,
+    setup: open_transfer,
+  )
+}
+
+test "a redo doesn't make good an edit that was never sent" {
+  expect_session(
+    """
+      > bob: fetch 0
+      bob: fetched page 0
+      > bob: claim 0 0
+      bob: claimed page 0 slot 0 v1 "100"
+      > bob: claim 0 1
+      bob: claimed page 0 slot 1 v1 "95"
+      > bob: reserve 0 1
+      bob: holds a grant of 1 byte on page 0
+      > bob: delete 0 0
+      bob: deleted page 0 slot 0
+      > bob: send
+      bob: sent 1 log entry
+      > bob: put 0 1 195
+      bob: wrote page 0 slot 1
+      > kill server
+      server: killed and restarted
+      server: abandoned by bob in transaction 1: page 0 slot 0 v2 deleted
+      bob: lost its claims and grants, with 1 edit never sent
+      > bob: redo 1
+      bob: redid 1 edit of transaction 1
+      > bob: commit
+      bob: refused: the edit of page 0 slot 1 is missing, so the transaction is aborted
+      > ann: redo 1
+      ann: redid 1 edit of transaction 1
+      > kill ann
+      ann: killed, with 1 edit never sent
+      > abandoned
+      server: 1 abandoned edit
+        abandoned by bob in transaction 1: page 0 slot 0 v2 deleted
+      > bob: redo 1
+      bob: redid 1 edit of transaction 1
+      > bob: claim 0 1
+      bob: claimed page 0 slot 1 v1 "95"
+      > bob: reserve 0 1
+      bob: holds a grant of 1 byte on page 0
+      > bob: put 0 1 195
+      bob: wrote page 0 slot 1
+      > bob: commit
+      bob: committed 2 records
+      server: transaction 1 is redone
+      > bob: return 0
+      server: page 0: merged slots 0, 1
+      > show 0
+      server: page 0 has 3,309 free bytes
+        slot 0 v2 deleted
+        slot 1 v2 "195"
+      > abandoned
+      server: 0 abandoned edits
+      """,
+    setup: two_balances,
+  )
+}
+
+test "a missing redo outlasts a killed server, and the lowest number is named" {
+  expect_session("""
+    > ann: redo 100000000000000000000
+    ann: refused: transaction 100000000000000000000 isn't listed
+    > ann: redo 9000
+    ann: refused: transaction 9000 isn't listed
+    > kill server
+    server: killed and restarted
+    > ann: commit
+    ann: refused: redo 9000 is missing, so the transaction is aborted
+    """)
+}
+
 // Looks only in the store, since the fake disk also keeps replaced files that no longer have a
 // name.
 fn files_with(text: Str) -> List<Text> {
@@ -403,7 +748,7 @@ fn files_with(text: Str) -> List<Text> {
 test "after a checkpoint, edits that have left the list take no room" {
   var world = Simulation.start("db").0
   world.play("{open_transfer}\nbob: reserve 0 3\nbob: put 0 0 plums\nbob: send\nkill bob")
-  world.play("dismiss 1")
+  world.play(each("dismiss 1", "ann: redo 1\nann: put 0 0 pears\nann: commit"))
   expect files_with("plums") == ["db/log"]
 
   world.play("checkpoint")
@@ -436,6 +781,39 @@ fn committed_values(folder: Path) -> List<Text> {
   })
 
   values
+}
+
+test "wherever the power fails, a redo is committed and off the list, or neither" {
+  set_time_limit(120s)
+  (last_line, values_after) = each(("ann: commit", "90 105"), ("ann: abort\ndismiss 1", "100 95"))
+  changes = each(0..=48)
+  var is_confirmed = false, is_stopped = false
+  {
+    var world = Simulation { host: Server.start("db", min_bytes_between_checkpoints: 2000).0 }
+    world.play("{open_transfer}\nkill bob\nann: redo 1\nann: send")
+
+    // A long name pads the log, so that a checkpoint is due.
+    if each(false, true) { world.host.abort("eve".repeat(700)) }
+
+    Disk.power_loss_after = changes
+    {
+      world.play(last_line)
+      is_confirmed = true
+      _ = world.stop()
+      is_stopped = true
+    } catch io.Error { .. } {}
+  }
+
+  Disk.restart(each(0..3))
+  listed = Server.start("db").0.abandoned.transactions.get(1).map(found => found.edits.size)
+  values = committed_values("db").join(" ")
+  expect (listed is none and values == values_after)
+    or (not is_confirmed and listed == 2 and values == "100 95")
+
+  // The cuts reach from before the first change to after the last.
+  if changes is 0 | 48 {
+    expect is_stopped == (changes == 48) and is_confirmed == is_stopped
+  }
 }
 
 test "a copy that's returned after its store was moved erases nothing in the store now there" {

@@ -1,6 +1,7 @@
 #!/bin/sh
 # Eight clients fill every byte of 100 pages, and rewrite them until the log has had checkpoints.
 # Half of their copies come back, and then a transaction over all 6,400 records is abandoned.
+# The next run redoes it.
 set -eu
 
 awk -v pages="${PAGES:-100}" '
@@ -34,3 +35,10 @@ BEGIN {
 "$PROGRAM" run db script > output
 "$PROGRAM" show db | cmp - records
 "$PROGRAM" abandoned db | cmp - abandoned
+
+printf 'ann: redo 1\nann: commit\n' | "$PROGRAM" run db > output
+grep -qx 'server: transaction 1 is redone' output
+"$PROGRAM" show db > left
+"$PROGRAM" abandoned db >> left
+[ ! -s left ]
+[ "$(wc -c < db/log)" -lt 1000 ]
