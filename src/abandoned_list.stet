@@ -29,6 +29,13 @@ pub spec fn AbandonedList.is_without(
   }
 }
 
+// Each transaction either had its number before, or has one that hadn't been given.
+pub spec fn AbandonedList.reuses_no_number(self, before: AbandonedList) -> Bool {
+  @last_number >= before.last_number and every number, listed in @transactions {
+    number > before.last_number or before.transactions.get(number) == listed
+  }
+}
+
 pub fn AbandonedList.new() -> AbandonedList { AbandonedList {} }
 
 pub fn AbandonedList.add(edit self, listed: Transaction) {

@@ -104,7 +104,7 @@ pub fn Client.fetch(edit self, host: Server, number: PageNumber) {
 // Claims a record, and brings it up to date in the copy, so that no edit starts from an old value.
 pub fn Client.claim_record(edit self, edit host: Server, address: Address) -> Record {
   proved require @is_backed_by(host)
-  claim @is_backed_by(host) and host.active.keeps_promises_to_others(old host.active, @name)
+  claim @is_backed_by(host) and host.active.keeps_all_promises(old host.active)
   claim host.active.keeps_drafts(old host.active, @name)
 
   local = @copy_of(address.page).get(address.slot)

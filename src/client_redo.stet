@@ -31,6 +31,7 @@ pub fn Client.redo(edit self, edit host: Server, named: Numeral) -> Int {
   claim if succeeds {
     (old host.abandoned).find(named) returns listed
       and result == listed.edits.size
+      and host.is_redoing(@name, listed.number)
       and @has_redone(old self, host, listed.edits)
   }
 
@@ -128,7 +129,9 @@ fn Client.take_over(edit self, edit host: Server, edits: [Edit], shortfalls: Sho
     if shortfall > 0 { _ = @reserve(edit host, number, shortfall) }
   }
 
-  for change in edits {
+  for at, change in edits {
+    invariant @has_redone(old self, host, edits[..at])
+
     _ = @claim_record(edit host, change.address)
     committed = @committed_record(change.address) else panic("a claim comes with its record")
     if has_changed_since(change, committed) { panic("a record has changed during a redo") }

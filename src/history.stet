@@ -210,9 +210,23 @@ pub fn History.unfinished(self) -> List<Transaction> {
   claim are_open_in(@log, result)
 
   var transactions = List<Transaction>()
-  for at, client in @open.keys().sorted() {
+  clients = @open.keys().sorted()
+  for at, client in clients {
+    invariant transactions.size == at
+    invariant every done, open in transactions {
+      open.number == @abandoned.last_number + 1 + done
+        and open.client == clients[done]
+        and has_open_entries(@log, open)
+    }
+
     number = @abandoned.last_number + 1 + at
     transactions.push(Transaction { number, client, edits: by_address(@open[client]) })
+  }
+
+  prove every at, client in clients { transactions[at].client == client }
+  prove every client, _ in @open { clients.has(client) }
+  prove every at in 0..clients.size {
+    every earlier in 0..at { clients[earlier] != clients[at] }
   }
 
   transactions

@@ -39,14 +39,38 @@ pub unique type Server {
   }
 
   // An entry stays open until its own client replaces it or ends its transaction.
-  claim every method except [receive, commit, abort, recover_client, restart] {
+  claim every method except [receive, commit, abort, recover_client, abandon, restart] {
     @active.keeps_drafts(old @active, none)
   }
 
   // A client's claims and grants last until its own transaction ends, or the server is killed.
-  claim every method except [commit, abort, recover_client, restart] {
+  claim every method except [commit, abort, recover_client, abandon, restart] {
     @active.keeps_all_promises(old @active)
   }
+
+  // An abandoned transaction stays listed, whole, until it's dismissed or its redo is committed.
+  claim every method except [commit, dismiss, restart] {
+    every number, listed in old @abandoned.transactions {
+      @abandoned.transactions.get(number) == listed
+    }
+  }
+
+  claim every method except [restart] { @abandoned.reuses_no_number(old @abandoned) }
+
+  // A redo lasts until its client's transaction ends.
+  claim every method except [note_redo, commit, abort, recover_client, abandon, restart] {
+    identical(@redoing, old @redoing)
+  }
+
+pub spec fn Server.is_redoing(self, client: Str, number: TransactionNumber) -> Bool {
+  @redoing.get(client) is some(numbers) and numbers.has(number)
+}
+
+spec fn Server.has_ended_redos(self, before: Server, client: Str) -> Bool {
+  every name: ClientName {
+    @redoing.get(name) == if name == client { none } else { before.redoing.get(name) }
+  }
+}
 
 // Recovery from this log would find every commit that isn't merged, and would abandon just the
 // edits that are abandoned already and the drafts.
@@ -108,6 +132,7 @@ pub fn Server.start(
 // Forgets everything that isn't on the disk, as a kill would, and starts again.
 pub fn Server.restart(edit self) -> Recovery {
   claim if succeeds { @is_logged() }
+  claim @redoing.is_empty()
 
   @active = ActivePages.new()
   @redoing.clear()
@@ -204,6 +229,13 @@ fn Server.accept_entries(self, client: Str, edits: [Edit]) -> Pages {
 
 // The client has made all of this transaction's edits its own.
 pub fn Server.note_redo(edit self, client: Str, number: TransactionNumber) {
+  claim every name: ClientName {
+    every other: TransactionNumber {
+      @is_redoing(name, other)
+        == ((old self).is_redoing(name, other) or (name == client and other == number))
+    }
+  }
+
   @redoing.get_or_insert(client, []).push(number)
 }
 
@@ -212,6 +244,18 @@ pub fn Server.note_redo(edit self, client: Str, number: TransactionNumber) {
 pub fn Server.commit(edit self, client: Str) -> List<TransactionNumber> {
   claim if succeeds { LogFile.append returned _ }
   claim before SharedPage.commit(_, _) { LogFile.append returned _ }
+
+  // The same single write takes just the transactions that the client redid off the list.
+  claim LogFile.append.calls.size <= 1
+  claim if succeeds {
+    @abandoned.is_without(old @abandoned, result)
+      and @has_ended_redos(old self, client)
+      and every number: TransactionNumber {
+        result.has(number) == (old self).is_redoing(client, number)
+      }
+  } else {
+    identical(@abandoned, old @abandoned)
+  }
 
   // Once this returns, the log commits every entry that the client had sent.
   claim if (old self).is_logged() and succeeds {
@@ -239,6 +283,7 @@ pub fn Server.commit(edit self, client: Str) -> List<TransactionNumber> {
 }
 
 pub fn Server.abort(edit self, client: Str) {
+  claim if succeeds { @has_ended_redos(old self, client) }
   claim if succeeds {
     every address: Address { @active.draft_of(client, address) is none }
   }
@@ -256,6 +301,7 @@ pub fn Server.dismiss(edit self, named: Numeral) {
   claim if succeeds {
     (old @abandoned).find(named) returns listed
       and @abandoned.is_without(old @abandoned, [listed.number])
+      and every client: ClientName { not @is_redoing(client, listed.number) }
   } else {
     identical(@abandoned, old @abandoned)
   }
@@ -295,6 +341,7 @@ pub fn Server.recover_client(edit self, client: Str) -> Recovery {
   }
 
   claim if succeeds { @has_listed_drafts(old self, client, result.abandoned) }
+  claim if succeeds { @has_ended_redos(old self, client) }
   claim @active.keeps_promises_to_others(old @active, client)
   claim @active.keeps_drafts(old @active, client)
 
@@ -316,7 +363,12 @@ spec fn Server.has_listed_drafts(self, before: Server, client: Str, added: [Tran
 }
 
 fn Server.abandon(edit self, client: Str) -> List<Transaction> {
-  edits = @active.drafts(client).map(entry => entry.change)
+  claim if succeeds { @has_listed_drafts(old self, client, result) }
+
+  drafts = @active.drafts(client)
+  edits = drafts.map(entry => entry.change)
+  prove every change: Edit { edits.has(change) == drafts.has(Entry { client, change }) }
+
   if edits.is_empty() {
     @abort(client)
     return []
