@@ -62,6 +62,7 @@ None.
   the next `run` has recovered the store, a power cut can still take that commit back, whole.
 - A damaged page or log is refused, and not repaired. But damage to the log's last write looks like a
   crash during it, so that write is dropped and reported, unless it's a commit that a page already
-  has.
+  has. A dismissal or a number that was only in that write is lost with it.
+- The `abandoned` command syncs the log before it prints, so that a power cut can't change its numbers.
 - While a run has the store, other commands on it are refused. A command keeps to the folder that it
   opened, even if that's moved. STORE may be a link, but a link inside it is refused.

@@ -2,7 +2,8 @@
 
 A page server whose clients edit different records on their own copies of a page. The server merges
 the copies slot by slot, and after a kill it rebuilds pages from the clients' log entries and lists
-the edits that were abandoned. The store is a folder of files, and a script plays the clients.
+the edits that were abandoned, so that they can be redone or dismissed. The store is a folder of
+files, and a script plays the clients.
 
 Build it with `stet build`, which writes tmp/main. Then try this:
 
@@ -33,14 +34,14 @@ last two commands print:
 
     page 0 slot 0 v1 "apples"
     page 0 slot 1 v1 "pears"
-    abandoned by bob: page 0 slot 1 v2 "plums"
+    abandoned by bob in transaction 1: page 0 slot 1 v2 "plums"
 
 ## Commands
 | Command | What it does |
 |-|-|
 | `run STORE [SCRIPT]` | Creates or recovers the store, and runs the script, or standard input |
 | `show STORE` | Prints every committed record |
-| `abandoned STORE` | Prints every edit that was sent, but never committed or aborted |
+| `abandoned STORE` | Prints every abandoned edit that hasn't been redone or dismissed |
 
 The exit code is 1 if a step was refused, which doesn't stop the run, and 2 for a line or an argument
 that can't be read, which does. It's 3 if the store is missing, damaged or in use, or a write failed.
@@ -59,14 +60,16 @@ bytes. A client begins when it's first named. A line that starts with # is a com
 | `ann: delete PAGE SLOT` | She deletes the record in the same way |
 | `ann: rearrange PAGE SLOT...` | She packs her copy, with any slots that are named first |
 | `ann: look PAGE` | Prints her copy, with each record's offset |
+| `ann: redo NUMBER` | She takes all of that abandoned transaction's edits into her own, or none |
 | `ann: send` | Her new log entries are saved in the server's log |
-| `ann: commit` | She sends any that remain, and her edits on all pages are committed together, unless one is missing |
+| `ann: commit` | She sends any that remain, and her edits on all pages are committed together, unless an edit or a redo is missing |
 | `ann: abort` | Her edits are dropped |
 | `ann: return PAGE` | The server merges her copy, which she keeps |
 | `ann: post PAGE LABEL` | Her copy, as it is now, is held up on its way to the server |
 | `deliver LABEL` | That copy arrives. It can do so many times, and after any kill |
 | `show PAGE` | Prints the merged page, the commits that await a copy, the claims and the grants |
 | `abandoned` | Prints the abandoned edits |
+| `dismiss NUMBER` | That transaction leaves the abandoned list for good, unless a client is redoing it |
 | `checkpoint` | The server shortens its log, as it also does by itself |
 | `kill ann`, `kill server` | It loses all that it had in memory, and the server recovers |
 
@@ -78,12 +81,57 @@ client makes it good, once it succeeds. Until then her `commit` is refused, and 
 
 After that, an `abort` or `kill ann`, nothing of hers is missing.
 
+## Recovering abandoned work
+The edits that one kill takes from one client are an *abandoned transaction*. These are numbered from
+1, and stay listed until they're dismissed or their redo is committed.
+
+**A listed transaction has only what its client sent, which may be part of what it meant to do.** The
+store can't know, so look before you commit. Here Bob is moving 10 from a balance of 100 to one of 95,
+and has sent only the first half when he's killed. Ann redoes that, and adds the rest. The lines that
+start with > are the script's.
+
+    > kill bob
+    bob: killed, with 1 edit never sent
+    server: abandoned by bob in transaction 1: page 0 slot 0 v2 "90"
+    > ann: redo 1
+    ann: redid 1 edit of transaction 1
+    > ann: look 0
+    ann: copy of page 0
+      slot 0 v2 "90" at offset 5
+      slot 1 v1 "95" at offset 3
+    > ann: claim 0 1
+    ann: claimed page 0 slot 1 v1 "95"
+    > ann: reserve 0 1
+    ann: holds a grant of 1 byte on page 0
+    > ann: put 0 1 105
+    ann: wrote page 0 slot 1
+    > ann: commit
+    ann: committed 2 records
+    server: transaction 1 is redone
+
+A redo fetches the pages, claims the records, reserves the bytes that her grants lack, and writes each
+edit as her own. It's refused for the first of these that applies, at the lowest page and then slot:
+
+1. `transaction 3 isn't listed`
+2. `page 0 slot 1 has changed since it was abandoned`, after any commit to it, even of the same text
+3. `bob has claimed page 0 slot 1`
+4. `ann has already edited page 0 slot 1`, in her open transaction, even by a redo
+5. `page 0 has only 5 free bytes`
+
+A refused redo does none of that work, and is *missing* until she redoes that number. Like a missing
+edit, it makes her `commit` act as an `abort`. If an abort or a kill ends her transaction, what she
+redid stays listed, and the edits that she sent before a kill are listed under a new number too.
+
+A store from before there were numbers still opens. Each edit that it has already listed becomes a
+transaction of its own, so check which belong together. Once this version has run on a store, older
+ones refuse its log as damaged.
+
 ## Copying a store
 **The store may not notice if something else cuts or removes its files,** since nothing records how
-long the log is or which pages have files. A log that has lost its end loses the commits there, and
-can keep half of one. That's reported as one unfinished write, or not at all if the cut falls between
-writes. A page whose file was removed is empty, and so is a store that has lost its log and has no
-page's file.
+long the log is or which pages have files. A log that has lost its end loses the commits, dismissals and
+numbers there, and can keep half of a commit. That's reported as one unfinished write, or not at all
+if the cut falls between writes. A page whose file was removed is empty, and so is a store that has
+lost its log and has no page's file.
 
 So copy the whole folder, to a path that doesn't exist yet, while no run has the store. A copy made
 during a run can pair older pages with a newer log, and silently lack commits. On Linux, this fails if
@@ -101,8 +149,9 @@ back a record whose version and value are the ones that were last committed. If 
 recovery redoes the edit from the log. Nothing uncommitted is saved in a page, so nothing is undone.
 
 To read the code, start with the rules in src/shared_page.stet. src/page.stet has the slotted page,
-src/server.stet and src/client.stet the two sides, src/history.stet what a log means, and
-src/store.stet the recovery. `stet doc FILE --code` prints a file without its proofs.
+src/server.stet and src/client.stet the two sides, src/history.stet what a log means, src/store.stet
+the recovery, and src/client_redo.stet the redo. `stet doc FILE --code` prints a file without its
+proofs.
 
 ## What's proved
 The proofs cover what's in memory, the bytes that are written, and what's made of the bytes that are
@@ -121,7 +170,10 @@ read. They don't cover what the disk does in between, or a crash.
 - After each request, the log has every commit that isn't merged, and exactly the open and abandoned
   entries. A commit stays there until it's saved in its page, or a later one replaces it.
 - Only a commit makes the log commit a record. An abort or a client's kill ends its open entries.
-- Killing a client lists all of its open entries as abandoned, and nobody else's.
+- Killing a client lists all of its open entries, and nobody else's, under the next number.
+- A transaction stays listed, whole and under its number, until it's dismissed or a client who is
+  redoing it commits. No number is given twice, and nothing is dismissed while it's being redone.
+- A commit takes just the transactions that its client is redoing off the list, in the same write.
 - A page's file is only written by a merge, by the rebuild after a client's kill, and by recovery. The
   first two only change a slot to its committed record, which is newer.
 
@@ -130,8 +182,9 @@ read. They don't cover what the disk does in between, or a crash.
   slots alone.
 - It drops the log's commits only once it has read or saved each in its page, at that version or a
   later one, and has synced the pages' folder.
-- Each entry that the log left open is added to the abandoned list once, and none is dropped from it.
-  No edit that it adds is already in its page.
+- Each entry that the log left open is added to the abandoned list once, in one transaction for each
+  client, under the next numbers. Those that were listed stay as they are. No edit that it adds is
+  already in its page.
 
 **A client:** its copy has room for what it was granted, after fetching the page again if need be.
 An edit is refused just if its record isn't claimed or the grant doesn't cover it. Rearranging a page
@@ -140,9 +193,15 @@ keeps every record, and writing one record to a page leaves the others alone.
 **A client's commit,** whatever was refused, whatever other clients did, and however often the server
 was killed:
 - If it succeeds, the log commits her last attempted edit of every record since her previous commit,
-  abort or kill. If it's refused for a missing edit, the server isn't asked to commit anything.
+  abort or kill. It can't succeed while an edit or a redo is missing, and if it's refused for that,
+  the server isn't asked to commit anything.
 - A refused edit makes just its own record missing, and one that succeeds makes it good. A claim or a
   grant makes nothing missing, and nothing is missing after a commit or an abort.
+
+**A redo:** one that's refused changes no copy, claim, grant or edit, and is then missing. One that
+succeeds has made each of the transaction's edits as her own, so they count as attempted edits above.
+That it overwrites no later commit is checked on every call: it only returns if she has claimed each
+record at the version that its edit was made from.
 
 **The formats:**
 - A page's image decodes to the page that was encoded, and can't pass for another page's.
@@ -161,7 +220,11 @@ was killed:
   entries at the server, and that a killed client's entries are listed just once. Random interleavings
   of three clients, late copies, kills and checkpoints are compared with a plain model, and so is the
   store after each step that writes to it.
+- That a redo is refused just for the reasons above, which one it names, the bytes that it reserves,
+  and the order of the numbers. These are compared with the model too. Tests cut the power at each
+  step of a redo's commit and of a dismissal, and after `abandoned` has shown a killed store's numbers.
+- That a checkpoint frees the room of edits that have left the list.
 - That `put-quoted` reads back whatever `show` prints, and that any text is the same after a kill.
 - What `show` and `abandoned` print, that other commands are refused while a run has the store,
   that a run keeps to its store if that's moved, and the way to copy a store that's given above.
-- That the checksums notice damage, and that the first version's files, in src/golden/, still read.
+- That the checksums notice damage, and that earlier versions' files, in src/golden/, still read.

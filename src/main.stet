@@ -53,7 +53,7 @@ data Options { command: Command }
 type Command =
   | run(store: cli.File, Run)   // recover the store, and run a script or standard input on it
   | show(store: cli.File)       // print every committed record
-  | abandoned(store: cli.File)  // print the edits that were sent but never committed or aborted
+  | abandoned(store: cli.File)  // print the abandoned edits that haven't been redone or dismissed
 
 data Run { script: cli.File? }
 
