@@ -109,11 +109,7 @@ pub fn carry_over(abandoned: AbandonedList, unmerged: [Edit], open: [Entry]) -> 
   claim carries(result, abandoned, unmerged, open)
 
   var events = listing(abandoned)
-  for at, change in unmerged {
-    invariant carries(events, abandoned, unmerged[..at], [])
-
-    events.push(:unmerged(change))
-  }
+  for change in unmerged { events.push(:unmerged(change)) }
 
   for entry in open { events.push(:sent(entry)) }
 

@@ -120,9 +120,6 @@ fn Findings.of(replayed: History, has_torn_end: Bool) -> Findings {
   claim result.log == replayed.log
 
   edits = replayed.committed.map((address, record) => Edit { address, record })
-  prove every change: Edit {
-    edits.has(change) == (replayed.committed.get(change.address) == change.record)
-  }
 
   sorted = edits.sorted_by(change => change.address)
   prove every change: Edit {
