@@ -61,6 +61,11 @@ pub fn AbandonedList.skip_to(edit self, number: TransactionNumber) {
 }
 
 pub fn AbandonedList.find(self, named: Numeral) -> read Transaction {
+  claim succeeds == (named.to_int() is some(wanted) and @transactions.has(wanted))
+  claim if succeeds {
+    named.to_int() == result.number and @transactions.get(result.number) == result
+  }
+
   number = named.to_int() else fail NotListed { named }
   @transactions.get(number) else fail NotListed { named }
 }

@@ -31,7 +31,7 @@ pub fn Client.redo(edit self, edit host: Server, named: Numeral) -> Int {
   claim if succeeds {
     (old host.abandoned).find(named) returns listed
       and result == listed.edits.size
-      and host.is_redoing(@name, listed.number)
+      and host.has_added_redo(old host, @name, listed.number)
       and @has_redone(old self, host, listed.edits)
   }
 
@@ -122,6 +122,7 @@ fn Client.take_over(edit self, edit host: Server, edits: [Edit], shortfalls: Sho
   proved require @is_backed_by(host)
   claim @is_backed_by(host) and host.active.keeps_promises_to_others(old host.active, @name)
   claim host.active.keeps_drafts(old host.active, @name)
+  claim identical(host.redoing, old host.redoing)
   claim if succeeds { @has_redone(old self, host, edits) }
 
   for number, shortfall in shortfalls {

@@ -66,6 +66,20 @@ pub spec fn Server.is_redoing(self, client: Str, number: TransactionNumber) -> B
   @redoing.get(client) is some(numbers) and numbers.has(number)
 }
 
+pub spec fn Server.has_added_redo(
+  self,
+  before: Server,
+  client: Str,
+  added: TransactionNumber,
+) -> Bool {
+  every name: ClientName {
+    every number: TransactionNumber {
+      @is_redoing(name, number)
+        == (before.is_redoing(name, number) or (name == client and number == added))
+    }
+  }
+}
+
 spec fn Server.has_ended_redos(self, before: Server, client: Str) -> Bool {
   every name: ClientName {
     @redoing.get(name) == if name == client { none } else { before.redoing.get(name) }
@@ -229,12 +243,7 @@ fn Server.accept_entries(self, client: Str, edits: [Edit]) -> Pages {
 
 // The client has made all of this transaction's edits its own.
 pub fn Server.note_redo(edit self, client: Str, number: TransactionNumber) {
-  claim every name: ClientName {
-    every other: TransactionNumber {
-      @is_redoing(name, other)
-        == ((old self).is_redoing(name, other) or (name == client and other == number))
-    }
-  }
+  claim @has_added_redo(old self, client, number)
 
   @redoing.get_or_insert(client, []).push(number)
 }
