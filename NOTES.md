@@ -1,7 +1,11 @@
 # Notes
 
 ## Open questions
-None.
+- Should a client be able to release a record that she has edited in her open transaction, even by a
+  redo? The ticket doesn't say what becomes of the edit. Committing it without the claim would break
+  rule 4, and committing without it would break rule 8. For now that release is refused, with `ann has
+  already edited page 0 slot 1`, and she can still commit. The other way is to drop the edit and count
+  it as missing, which frees the record at once, but stops her commit until she has written it again.
 
 ## Rules that must always hold
 1. Returning an old copy of a page never erases another client's committed edit.
@@ -19,6 +23,8 @@ None.
 11. A redo never overwrites a commit that was made after its edits were abandoned, so none is
     committed twice.
 12. In one store, a transaction's number never changes and is never given to another.
+13. A release ends only the claim that it names, and only if that's my own.
+14. A release changes no committed record and no grant.
 
 ## Other rules
 - A killed server ends open transactions. Claims and grants are only in its memory, so every edit
@@ -35,6 +41,8 @@ None.
   no edit missing, it names the lowest missing redo. Like an abort, it neither adds to the abandoned
   list nor takes from it.
 - After a killed server, `lost its claims and grants` is only said of a client that held some.
+- A refused edit doesn't keep her from releasing its record, unless an earlier edit of it succeeded.
+  The edit stays missing after the release.
 - A claim or a grant that can't be given is refused at once. Nobody waits.
 - Only a slot's latest commit is merged. A copy with an earlier one is reported as outdated, unless
   the merged page has that one too.
