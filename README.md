@@ -205,10 +205,12 @@ record at the version that its edit was made from.
 
 **The formats:**
 - A page's image decodes to the page that was encoded, and can't pass for another page's.
-- A log replays as just the events that were written. Whatever a crash leaves after its last whole
-  frame, the log is either refused or split into frames with none of the earlier ones lost.
-  If what's left is zeros, it isn't refused.
-- Decoding a damaged page's image, or splitting a damaged log into frames, can't crash the program.
+- A log replays as just the events that were written, unless they need a transaction's number above
+  2^63 - 1. Then it's refused.
+- Whatever a crash leaves after a log's last whole frame, the log is either refused or split into
+  frames with none of the earlier ones lost. If what's left is zeros, it isn't refused.
+- Replaying a log always returns, whatever its bytes. Nor can decoding a damaged page's image crash
+  the program.
 
 ## What's only tested
 - Kills, power cuts and disk failures: a confirmed commit survives, no commit is half kept, and

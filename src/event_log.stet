@@ -1,7 +1,7 @@
 // The server's log, which has a batch of events in each frame of its file.
 import bytes
 import io
-import ./history { Batch, Event, History }
+import ./history { Batch, Event, History, last_number_in, numbers_only_rise }
 import ./log_file { LogFile }
 
 // `events` is all that has been written to this log and synced.
@@ -37,10 +37,17 @@ pub data Replay { replayed: History, has_torn_end: Bool }
 
 // Returns none if the log has damage that a crash can't explain.
 pub fn replay(log: [u8]) -> Replay? {
-  // It replays just the events that were written, in their order.
+  claim never panics
+  claim terminates
+
+  // It replays just the events that were written, in their order, unless they run out of numbers.
   claim every written: EventLog {
     if log == written.file.contents {
-      result is some(found) and found.replayed.log == written.events
+      if result is some(found) {
+        found.replayed.log == written.events
+      } else {
+        runs_out_of_numbers(written.events)
+      }
     }
   }
 
@@ -50,7 +57,13 @@ pub fn replay(log: [u8]) -> Replay? {
 
 fn replay_batches(payloads: [[u8]]) -> History? {
   claim every batches: List<Batch> {
-    if spell(payloads, batches) { result is some(found) and found.log == events_of(batches) }
+    if spell(payloads, batches) {
+      if result is some(found) {
+        found.log == events_of(batches)
+      } else {
+        runs_out_of_numbers(events_of(batches))
+      }
+    }
   }
 
   var replayed = History.new()
@@ -64,12 +77,27 @@ fn replay_batches(payloads: [[u8]]) -> History? {
     for done, event in batch.events {
       invariant replayed.log == earlier + batch.events[..done]
 
+      // No store gives that many numbers, so only damage can have used them up.
+      if event is :abandoned(_) and replayed.abandoned.last_number == Int.max_value() {
+        prove every batches: List<Batch> {
+          if spell(payloads, batches) { runs_out_of_numbers(events_of(batches)) }
+        } by {
+          prove events_of(batches)
+            == events_of(batches[..at]) + batch.events + events_of(batches[at + 1..])
+          numbers_only_rise(replayed.log + [event], events_of(batches))
+        }
+
+        return none
+      }
+
       replayed.apply(event)
     }
   }
 
   replayed
 }
+
+spec fn runs_out_of_numbers(log: [Event]) -> Bool { last_number_in(log) > Int.max_value() }
 
 spec fn spell(payloads: [[u8]], batches: [Batch]) -> Bool {
   payloads.size == batches.size and every at, batch in batches { bytes.spells(payloads[at], batch) }

@@ -306,3 +306,10 @@ pub proof fn unlisting_only_removes(log: [Event], events: [Event], removed: [Tra
   last = removed.size - 1
   if last >= 0 { unlisting_only_removes(log, events[..last], removed[..last]) }
 }
+
+pub proof fn numbers_only_rise(earlier: [Event], log: [Event]) {
+  require earlier.is_prefix_of(log)
+  claim last_number_in(earlier) <= last_number_in(log)
+
+  if earlier.size < log.size { numbers_only_rise(earlier, log[..log.size - 1]) }
+}

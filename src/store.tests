@@ -102,6 +102,17 @@ test "damage is refused, and not taken for an empty store" {
   expect store.recover() fails StoreError.damaged_log
 }
 
+test "a log that needs a number past the highest is refused as damaged" {
+  store = Store.open("db")
+  lost = entry("ann", 0, 0, record(1, "lost"))
+  _ = store.replace_log([:numbered(Int.max_value() - 1), :abandoned(lost)])
+  expect store.recover().abandoned.in_order() == [alone(Int.max_value(), lost)]
+
+  highest = each(Event.numbered(Int.max_value()), :listed(alone(Int.max_value(), lost)))
+  _ = store.replace_log([highest, :abandoned(lost)])
+  expect store.recover() fails StoreError.damaged_log
+}
+
 test "a store has one server at a time" {
   expect Store.open_to_read("db") fails StoreError.no_store
   _store = Store.open("db")
