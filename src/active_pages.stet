@@ -95,6 +95,22 @@ pub spec fn ActivePages.keeps_promises_to_others(self, before: ActivePages, clie
   every name: ClientName { name == client or @keeps_promises(before, name) }
 }
 
+// The client's claim on this record has ended, and every other claim and every grant is as it was.
+pub spec fn ActivePages.has_ended_one_claim(
+  self,
+  before: ActivePages,
+  client: Str,
+  ended: Address,
+) -> Bool {
+  before.claimed_by(client, ended) is not none and every name: ClientName {
+    (every number: PageNumber { @granted(name, number) == before.granted(name, number) })
+      and every address: Address {
+        @claimed_by(name, address)
+          == if address == ended { none } else { before.claimed_by(name, address) }
+      }
+  }
+}
+
 // The page gives each client the same claims and grant as the one that's kept.
 pub spec fn ActivePages.has_same_promises(self, number: PageNumber, shared: SharedPage) -> Bool {
   every name: ClientName {
@@ -120,6 +136,29 @@ pub fn ActivePages.keep_for(edit self, client: Str, number: PageNumber, take sha
   claim is_replaced(@pages, old @pages, number, old shared)
 
   @transactions.get_or_insert(client, Set()).add(number)
+  put(edit @pages, edit @awaited, number, shared)
+}
+
+// Keeps a page on which the client has just given up a claim, which may be all that it held there.
+pub fn ActivePages.keep_released(
+  edit self,
+  client: Str,
+  number: PageNumber,
+  take shared: SharedPage,
+) {
+  proved require @is_used_by(client, number)
+  proved require every name: ClientName {
+    name == client or shared.is_used_by(name) == @is_used_by(name, number)
+  }
+
+  claim is_replaced(@pages, old @pages, number, old shared)
+
+  if not shared.has_claim_or_grant(client) {
+    edit numbers = @transactions[client]
+    numbers.swap_remove(number)
+    if numbers.is_empty() { @transactions.swap_remove(client) }
+  }
+
   put(edit @pages, edit @awaited, number, shared)
 }
 

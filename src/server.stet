@@ -43,8 +43,8 @@ pub unique type Server {
     @active.keeps_drafts(old @active, none)
   }
 
-  // A client's claims and grants last until its own transaction ends, or the server is killed.
-  claim every method except [commit, abort, recover_client, abandon, restart] {
+  // A client's claims and grants last until it gives them up, or it or the server is killed.
+  claim every method except [release_record, commit, abort, recover_client, abandon, restart] {
     @active.keeps_all_promises(old @active)
   }
 
@@ -191,6 +191,27 @@ pub fn Server.claim_record(edit self, client: Str, address: Address) -> Record {
   record = shared.claim_record(client, address.slot)
   @active.keep_for(client, address.page, shared)
   record
+}
+
+// Claims are only in memory, and this one has no entry in the log, so nothing is written.
+pub fn Server.release_record(edit self, client: Str, address: Address) {
+  claim if succeeds {
+    @active.has_ended_one_claim(old @active, client, address)
+  } else {
+    identical(@active, old @active)
+  }
+
+  claim if (old @active).claimed_by(client, address) is not none {
+    succeeds == ((old @active).draft_of(client, address) is none)
+  }
+
+  // It changes no committed record, in memory or on the disk.
+  claim every other: Address { @active.unmerged(other) == (old @active).unmerged(other) }
+  claim never uses files except [files.read]
+
+  var shared = @page(address.page)
+  shared.release_record(client, address.slot)
+  @active.keep_released(client, address.page, shared)
 }
 
 pub fn Server.grant(edit self, client: Str, number: PageNumber, count: Size) {

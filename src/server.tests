@@ -47,6 +47,20 @@ test "if one entry is refused, none is taken" {
   expect server.active.pages.is_empty() and server.restart().rebuilt.is_empty()
 }
 
+test "a page leaves memory with its last claim, and the transaction goes on without it" {
+  var server = Server.start("db").0
+  sent = server.send_text("ann", 0, "kept")
+  _ = server.claim_record("ann", first_slot(1))
+  server.release_record("ann", first_slot(1))
+  expect server.active.pages.keys() == [PageNumber(0)]
+
+  _ = server.commit("ann")
+  _ = server.claim_record("bob", first_slot(0))
+  server.release_record("bob", first_slot(0))
+  expect server.recover_client("bob").rebuilt == [RebuiltPage { number: PageNumber(0), slots: [0] }]
+  expect server.saved(0) == sent.change.record and server.active.pages.is_empty()
+}
+
 test "a killed client's commits are rebuilt, and its other entries abandoned" {
   var server = Server.start("db").0
   kept = server.send_text("ann", 0, "kept")

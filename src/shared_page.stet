@@ -7,6 +7,7 @@ pub type ClientName = Text
 pub type Refusal =
   | claimed_by(ClientName)
   | not_claimed
+  | has_draft
   | wrong_version
   | not_enough_free(free: Int)
   | grant_too_small(missing: Int)
@@ -126,6 +127,12 @@ pub spec fn SharedPage.is_used_by(self, client: Str) -> Bool {
   @grants.has(client) or any slot in 0..slot_count { @slots[slot].holder == client }
 }
 
+pub fn SharedPage.has_claim_or_grant(self, client: Str) -> Bool {
+  claim result == @is_used_by(client)
+
+  @grants.has(client) or @slots.any(state => state.holder == client)
+}
+
 pub fn SharedPage.is_merged(self) -> Bool { @slots.all(state => state.merged == state.committed) }
 
 // Returns whether the merged page alone is enough to make this one again.
@@ -159,6 +166,25 @@ pub fn SharedPage.claim_record(edit self, client: Str, slot: Slot) -> Record {
 
   state.holder = client
   state.committed
+}
+
+// Ends one of the client's claims. A draft can't outlast its claim, so it has to have none.
+pub fn SharedPage.release_record(edit self, client: Str, slot: Slot) {
+  spec before = old @slots[slot]
+  claim succeeds == (before.holder == client and before.draft is none)
+  claim if fails { identical(self, old self) }
+  claim if succeeds {
+    @slots == (old @slots).with_item_at(slot, SlotState { ..before, holder: none })
+  }
+
+  claim @only_changed_for(old self, client) and identical(@grants, old @grants)
+  claim every name: ClientName { @granted(name) == (old self).granted(name) }
+
+  edit state = @slots[slot]
+  if state.holder != client { fail Refusal.not_claimed }
+  if state.draft is not none { fail Refusal.has_draft }
+
+  state.holder = none
 }
 
 // Adds to the client's grant.

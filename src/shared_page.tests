@@ -19,6 +19,23 @@ test "a record has one holder, until that client commits or lets go" {
   expect shared.claim_record("ann", 0) == record(1, "one")
 }
 
+test "only its holder can release a record, and only if it has no draft" {
+  var shared = empty()
+  expect shared.release_record("ann", 0) fails Refusal.not_claimed
+
+  _ = shared.claim_record("ann", 0)
+  _ = shared.claim_record("ann", 1)
+  shared.grant("ann", 5)
+  shared.accept_entry("ann", 1, record(1, "one"))
+  expect shared.release_record("bob", 0) fails Refusal.not_claimed
+  expect shared.release_record("ann", 1) fails Refusal.has_draft
+
+  shared.release_record("ann", 0)
+  expect shared.claim_record("bob", 0) == Record {}
+  expect shared.claim_record("bob", 1) fails Refusal.claimed_by("ann")
+  expect shared.unused_grant("ann") == 2
+}
+
 test "grants add up to the free bytes at most, and what's unused comes back" {
   var shared = empty()
   shared.grant("ann", 3000)

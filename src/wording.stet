@@ -43,6 +43,7 @@ pub fn refusal(reason: Refusal) -> Text {
   match reason {
     :claimed_by(holder) => "{holder} has claimed that record"
     :not_claimed => "claim that record first"
+    :has_draft => "that record has an edit that isn't committed"
     :wrong_version => "the edit isn't based on the committed record"
     :not_enough_free(free) => "the page has only {free.with_noun("free byte", "free bytes")}"
     :grant_too_small(missing) => "reserve {missing.with_noun("more byte", "more bytes")} first"
