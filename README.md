@@ -53,7 +53,8 @@ bytes. A client begins when it's first named. A line that starts with # is a com
 | Line | What happens |
 |-|-|
 | `ann: fetch PAGE` | Ann gets a copy of the page's committed records, and keeps her own edits |
-| `ann: claim PAGE SLOT` | The record is hers until she commits or aborts, and is updated in her copy |
+| `ann: claim PAGE SLOT` | The record is hers until she releases it, commits or aborts, and is updated in her copy |
+| `ann: release PAGE SLOT` | She gives up that claim, unless she has edited the record. She keeps her copy, her other claims and her grants |
 | `ann: reserve PAGE BYTES` | She's granted that many more free bytes, which she needs to grow records |
 | `ann: put PAGE SLOT TEXT` | She writes the rest of the line, trimmed, to her copy, and makes a log entry |
 | `ann: put-quoted PAGE SLOT "TEXT"` | The same, but the text is one JSON string, as `show` prints it. So it can be any text |

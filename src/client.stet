@@ -12,12 +12,14 @@ import ./shared_page { ClientName, Refusal, SlotState, growth }
 
 pub type Mistake =
   | not_fetched(PageNumber)
+  | not_claimed_by(ClientName, Address)
   | no_transaction
   | missing_edit(Address)
   | missing_redo(Numeral)
 
 // What the open transaction holds on one page. A claim has the committed record that came with it.
-data Holding { claims: Map<Slot, Record> = Map(), granted: Int = 0 }
+// `has_grant` tells a grant of 0 bytes from none.
+data Holding { claims: Map<Slot, Record> = Map(), granted: Int = 0, has_grant: Bool = false }
 
 // `edited` has the records that it has written under its claims. `missing` has those whose last
 // edit was refused, or lost with a killed server, and `missing_redos` has the numbers whose last
@@ -44,8 +46,13 @@ pub type Client {
     (last_edit(@attempts, address) is not none) == (@edited.has(address) or @missing.has(address))
   }
 
-  // A client that holds nothing has no edit left for a killed server to take away.
-  claim every address in @edited { @holdings.has(address.page) }
+  // An edit never outlasts its claim, so a client that holds nothing has none left to lose.
+  claim every address in @edited { @has_claimed(address) }
+
+  // It only has a holding where it has a claim or a grant.
+  claim every _, holding in @holdings {
+    holding.has_grant or (holding.granted == 0 and not holding.claims.is_empty())
+  }
 
   // Its edits to a page never need more than it was granted there.
   claim every number, holding in @holdings {
@@ -75,6 +82,14 @@ spec fn Client.has_last_attempts(self, host: Server) -> Bool {
 pub fn Client.new(name: Str) -> Client { Client { name } }
 
 pub fn Client.has_transaction(self) -> Bool { not @holdings.is_empty() }
+
+spec fn Client.has_claimed(self, address: Address) -> Bool {
+  @holdings.get(address.page) is some(holding) and holding.claims.has(address.slot)
+}
+
+spec fn Client.grant_on(self, number: PageNumber) -> Int? {
+  if @holdings.get(number) is some(holding) and holding.has_grant { holding.granted } else { none }
+}
 
 spec fn Client.is_clean(self) -> Bool { not @has_transaction() and @is_whole() }
 
@@ -117,15 +132,47 @@ pub fn Client.claim_record(edit self, edit host: Server, address: Address) -> Re
   committed
 }
 
+// Gives up one claim. An edited record stays claimed, since the commit has to have that edit.
+pub fn Client.release_record(edit self, edit host: Server, address: Address) {
+  proved require @is_backed_by(host)
+  claim @is_backed_by(host) and host.active.keeps_promises_to_others(old host.active, @name)
+  claim host.active.keeps_drafts(old host.active, @name)
+
+  claim (fails Mistake) == not (old self).has_claimed(address)
+  claim (fails Obstacle) == (old @edited).has(address)
+  claim if fails {
+    identical(self, old self) and identical(host.active, old host.active)
+  }
+
+  // Just that claim ends. The client keeps its copies, its edits and its grants.
+  claim identical(self, Client { ..old self, holdings: @holdings })
+  claim every number: PageNumber { @grant_on(number) == (old self).grant_on(number) }
+  claim if succeeds {
+    host.active.has_ended_one_claim(old host.active, @name, address) and every other: Address {
+      @has_claimed(other) == (other != address and (old self).has_claimed(other))
+    }
+  }
+
+  if @committed_record(address) is none { fail Mistake.not_claimed_by(@name, address) }
+  if @edited.has(address) { fail Obstacle.edited_by(@name, address) }
+
+  host.release_record(@name, address)
+  edit holding = @holdings[address.page]
+  holding.claims.swap_remove(address.slot)
+  if holding.claims.is_empty() and not holding.has_grant { @holdings.swap_remove(address.page) }
+}
+
 // Asks for more of a page's free bytes, and returns how many this transaction has been granted.
 pub fn Client.reserve(edit self, edit host: Server, number: PageNumber, count: Size) -> Int {
   proved require @is_backed_by(host)
   claim @is_backed_by(host) and host.active.keeps_promises_to_others(old host.active, @name)
   claim host.active.keeps_drafts(old host.active, @name)
+  claim if succeeds { @grant_on(number) == result }
 
   _ = @copy_of(number)
   host.grant(@name, number, count)
   edit holding = @holdings.get_or_insert(number, Holding {})
+  holding.has_grant = true
   holding.granted += count
   holding.granted
 }

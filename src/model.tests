@@ -92,6 +92,15 @@ pub fn Model.why_not_redo(self, name: Text, named: Numeral) -> Text? {
   reasons.min().map(((_, _, reason)) => reason)
 }
 
+// Returns the reason why a release would be refused.
+pub fn Model.why_not_release(self, name: Text, address: Address) -> Text? {
+  place = "page {u32(address.page)} slot {address.slot}"
+  if @holders.get(address) != name { return "{name} hasn't claimed {place}" }
+  if @edited.has(address) { return "{name} has already edited {place}" }
+
+  none
+}
+
 // A copy has arrived with these records.
 pub fn Model.arrive(edit self, number: PageNumber, records: [Record]) {
   for address, record in @committed {
@@ -132,6 +141,10 @@ fn Model.act(edit self, name: Text, action: Action) -> Bool {
     :claim_record(address) => {
       if not @fetched.has((name, address.page)) { return false }
       if @holders.get_or_insert(address, name) != name { return false }
+    }
+    :release_record(address) => {
+      if @why_not_release(name, address) is not none { return false }
+      @holders.swap_remove(address)
     }
     :reserve(number, count) => {
       if not @fetched.has((name, number)) or count > @free_bytes(number) { return false }

@@ -19,6 +19,7 @@ pub type Action =
   | fetch(PageNumber)
   | look(PageNumber)
   | claim_record(Address)
+  | release_record(Address)
   | reserve(PageNumber, Size)
   | put(Address, Value)
   | delete(Address)
@@ -33,7 +34,7 @@ pub type Action =
 pub table BadLine | message: Str {
   not_utf8        | "the line isn't UTF-8"
   unknown_step    | "expected NAME: ACTION, deliver LABEL, show PAGE, abandoned, dismiss NUMBER, checkpoint or kill NAME"
-  unknown_action  | "expected fetch PAGE, look PAGE, claim PAGE SLOT, reserve PAGE BYTES, put PAGE SLOT TEXT, put-quoted PAGE SLOT \"TEXT\", delete PAGE SLOT, rearrange PAGE SLOT..., redo NUMBER, send, commit, abort, return PAGE or post PAGE LABEL"
+  unknown_action  | "expected fetch PAGE, look PAGE, claim PAGE SLOT, release PAGE SLOT, reserve PAGE BYTES, put PAGE SLOT TEXT, put-quoted PAGE SLOT \"TEXT\", delete PAGE SLOT, rearrange PAGE SLOT..., redo NUMBER, send, commit, abort, return PAGE or post PAGE LABEL"
   bad_name        | "a name or a label is made of ASCII letters, digits, - and _"
   reserved_name   | "a client can't be called server"
   bad_page        | "a page is a number from 0 to 4294967295"
@@ -77,6 +78,7 @@ fn parse_action(text: Str) -> Action {
     ["fetch", number] => :fetch(parse_page(number))
     ["look", number] => :look(parse_page(number))
     ["claim", number, slot] => :claim_record(parse_address(number, slot))
+    ["release", number, slot] => :release_record(parse_address(number, slot))
     ["reserve", number, count] => :reserve(parse_page(number), parse_count(count))
     ["delete", number, slot] => :delete(parse_address(number, slot))
     ["rearrange", number, ..] => :rearrange(parse_page(number), words[2..].map(parse_slot))

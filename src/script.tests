@@ -64,6 +64,14 @@ test "anything but one whole number is a bad line" {
   expect parse_line("{verb} {each("", "1 2")}") fails problem and problem == unknown
 }
 
+test "release takes a page and a slot, as claim does" {
+  expect parse_line("ann: release 4294967295 63")
+    == Step.client("ann", :release_record(Address { page: PageNumber(4294967295), slot: 63 }))
+  expect parse_line("ann: release {each("", "0", "0 1 2")}") fails BadLine.unknown_action
+  expect parse_line("ann: release {each("-1", "4294967296", "x")} 0") fails BadLine.bad_page
+  expect parse_line("ann: release 0 {each("-1", "64", "x")}") fails BadLine.bad_slot
+}
+
 expect parse_line("ann: rearrange 1 5 2") == Step.client("ann", :rearrange(PageNumber(1), [5, 2]))
 expect parse_line("kill ann") == Step.kill_client("ann")
 expect parse_line("kill server") == Step.kill_server

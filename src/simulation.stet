@@ -34,6 +34,7 @@ pub fn Simulation.run(edit self, step: Step) -> Text {
     reason = match problem {
       Refusal(refusal) => wording.refusal(refusal)
       Mistake(:not_fetched(number)) => "fetch {page_name(number)} first"
+      Mistake(:not_claimed_by(name, address)) => "{name} hasn't claimed {place(address)}"
       Mistake(:no_transaction) => "nothing is claimed or reserved"
       Mistake(:missing_edit(address)) =>
         "the edit of {place(address)} is missing, so the transaction is aborted"
@@ -120,6 +121,10 @@ fn Simulation.act(edit self, name: Str, action: Action) -> Text {
       + indent(wording.layout(user.copy_of(number)))
     :claim_record(address) =>
       "claimed {place(address)} {wording.record(user.claim_record(edit @host, address))}"
+    :release_record(address) => {
+      user.release_record(edit @host, address)
+      "released {place(address)}"
+    }
     :reserve(number, count) => {
       total = user.reserve(edit @host, number, count)
       "holds a grant of {total.with_noun("byte", "bytes")} on {page_name(number)}"

@@ -910,6 +910,26 @@ fn recovery_steps(edit rng: random.Rng, expected: Model) -> List<Step> {
   }
 }
 
+// Mostly claims that are given up, with or without a grant or an edit beside them.
+fn release_steps(edit rng: random.Rng, expected: Model) -> List<Step> {
+  name = names[rng.below(names.size)]
+  number = PageNumber(u32(rng.below(page_count)))
+  address = Address { page: number, slot: rng.below(slots_in_use) }
+  held = expected.holders.filter((_, holder) => holder == name).keys()
+  actions: List<Action> = match rng.below(16) {
+    0..=2 => [:fetch(number), :claim_record(address)]
+    3 => [:claim_record(address), :release_record(address), :commit]
+    4 => [:reserve(number, rng.below(2))]
+    5..=6 => [:release_record(address)]
+    7..=8 => [:release_record(rng.choice(held) else address)]
+    9 => held.map(own => Action.release_record(own)) + [Action.commit]
+    10..=12 => return recovery_steps(edit rng, expected)
+    else => return random_steps(edit rng, expected)
+  }
+
+  steps_of(name, actions)
+}
+
 fn steps_of(name: Str, actions: [Action]) -> List<Step> {
   actions.map(action => Step.client(name, action))
 }
@@ -948,6 +968,9 @@ fn step_both(edit world: Simulation, edit expected: Model, step: Step) {
   } else if step is :client(name, :redo(named))
       and expected.why_not_redo(name, named) is some(reason) {
     expect answer == "{name}: refused: {reason}\n"
+  } else if step is :client(name, :release_record(address))
+      and expected.why_not_release(name, address) is some(reason) {
+    expect answer == "{name}: refused: {reason}\n"
   }
 
   is_allowed = is_known and expected.apply(step)
@@ -965,6 +988,11 @@ fn step_both(edit world: Simulation, edit expected: Model, step: Step) {
 
 fn expect_agreement(world: Simulation, expected: Model) {
   expect world.host.abandoned.in_order() == expected.abandoned
+  for name, user in world.clients {
+    has_grant = expected.granted.any(((owner, _), _) => owner == name)
+    expect user.has_transaction() == (has_grant or expected.holders.values().has(name))
+  }
+
   for index in 0..page_count {
     number = PageNumber(u32(index))
     shared = world.host.page(number)
@@ -1032,4 +1060,9 @@ test "three clients' interleaved steps agree with the model" (seed: u64) {
 test "three clients' interleaved kills, redos and dismissals agree with the model" (seed: u64) {
   set_time_limit(120s)
   expect_model_agrees(seed, 60, recovery_steps)
+}
+
+test "three clients' interleaved claims and releases agree with the model" (seed: u64) {
+  set_time_limit(120s)
+  expect_model_agrees(seed, 120, release_steps)
 }
