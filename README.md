@@ -82,6 +82,12 @@ client makes it good, once it succeeds. Until then her `commit` is refused, and 
 
 After that, an `abort` or `kill ann`, nothing of hers is missing.
 
+A `release` is refused if she doesn't hold the claim, or if she has edited the record in her open
+transaction, even by a redo, since her commit has to have that edit. Neither stops her commit:
+
+    ann: refused: ann hasn't claimed page 0 slot 1
+    ann: refused: ann has already edited page 0 slot 2
+
 ## Recovering abandoned work
 The edits that one kill takes from one client are an *abandoned transaction*. These are numbered from
 1, and stay listed until they're dismissed or their redo is committed.
@@ -196,8 +202,11 @@ was killed:
 - If it succeeds, the log commits her last attempted edit of every record since her previous commit,
   abort or kill. It can't succeed while an edit or a redo is missing, and if it's refused for that,
   the server isn't asked to commit anything.
-- A refused edit makes just its own record missing, and one that succeeds makes it good. A claim or a
-  grant makes nothing missing, and nothing is missing after a commit or an abort.
+- A refused edit makes just its own record missing, and one that succeeds makes it good. A claim, a
+  release or a grant makes nothing missing, and nothing is missing after a commit or an abort.
+
+**A release** ends just the claim that it names, and only if that's her own and she hasn't edited the
+record. It changes no committed record, grant, copy or edit, and one that's refused changes nothing.
 
 **A redo:** one that's refused changes no copy, claim, grant or edit, and is then missing. One that
 succeeds has made each of the transaction's edits as her own, so they count as attempted edits above.
@@ -226,6 +235,8 @@ record at the version that its edit was made from.
 - That a redo is refused just for the reasons above, which one it names, the bytes that it reserves,
   and the order of the numbers. These are compared with the model too. Tests cut the power at each
   step of a redo's commit and of a dismissal, and after `abandoned` has shown a killed store's numbers.
+- That a release is refused for no other reason, and that a client who has released all that she held
+  has no open transaction. These are compared with the model too.
 - That a checkpoint frees the room of edits that have left the list.
 - That `put-quoted` reads back whatever `show` prints, and that any text is the same after a kill.
 - What `show` and `abandoned` print, that other commands are refused while a run has the store,
