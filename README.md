@@ -162,7 +162,8 @@ proofs.
 
 ## What's proved
 The proofs cover what's in memory, the bytes that are written, and what's made of the bytes that are
-read. They don't cover what the disk does in between, or a crash.
+read. They don't cover what the disk does in between, or a crash. The server, recovery and the
+clients are proved one by one, and much of how they call each other is only tested.
 
 **A page in the server's memory,** whatever a client sends:
 - No returned copy changes what's committed, or puts an older record over a newer one.
@@ -172,11 +173,13 @@ read. They don't cover what the disk does in between, or a crash.
 - Nobody can claim or change a record that another client has claimed, and a commit commits only
   that client's own entries.
 
-**The server,** wherever a checkpoint falls:
+**The server,** from its start until it's killed, and wherever a checkpoint falls:
 - When a commit returns, the log commits the client's last sent entry for each record, on every page.
-- After each request, the log has every commit that isn't merged, and exactly the open and abandoned
-  entries. A commit stays there until it's saved in its page, or a later one replaces it.
-- Only a commit makes the log commit a record. An abort or a client's kill ends its open entries.
+- After each request, the log has every commit that isn't merged. It also has exactly the abandoned
+  edits and the *open entries*, which are the edits that were sent in transactions still open.
+- A commit stays in the log until it's saved in its page, or a later one replaces it.
+- Only a commit makes the log commit a record. When the server is told of a client's abort or kill, it
+  ends that client's open entries.
 - Killing a client lists all of its open entries, and nobody else's, under the next number.
 - A transaction stays listed, whole and under its number, until it's dismissed or a client who is
   redoing it commits. No number is given twice, and nothing is dismissed while it's being redone.
@@ -184,7 +187,8 @@ read. They don't cover what the disk does in between, or a crash.
 - A page's file is only written by a merge, by the rebuild after a client's kill, and by recovery. The
   first two only change a slot to its committed record, which is newer.
 
-**Recovery,** for any log and pages that it accepts:
+**Recovery,** for any log and pages that it accepts. It goes by the part of the log that it can read,
+so this doesn't show that a damaged log has lost no commit, or half of one:
 - It writes only records that the log committed, never one over a newer one, and leaves the other
   slots alone.
 - It drops the log's commits only once it has read or saved each in its page, at that version or a
@@ -193,9 +197,12 @@ read. They don't cover what the disk does in between, or a crash.
   client, under the next numbers. Those that were listed stay as they are. No edit that it adds is
   already in its page.
 
-**A client:** its copy has room for what it was granted, after fetching the page again if need be.
-An edit is refused just if its record isn't claimed or the grant doesn't cover it. Rearranging a page
-keeps every record, and writing one record to a page leaves the others alone.
+**A client's copy:**
+- It has room for what she was granted. To make that room, a claim or an edit may fetch the page
+  again, which updates the records that she hasn't claimed.
+- An edit is refused just if its record isn't claimed or her grant doesn't cover it.
+- Packing a page keeps every record, and storing one record in it leaves the others alone. That her
+  `rearrange` does nothing more to her copy is only tested.
 
 **A client's commit,** whatever was refused, whatever other clients did, and however often the server
 was killed:
@@ -208,17 +215,21 @@ was killed:
 **A release** ends just the claim that it names, and only if that's her own and she hasn't edited the
 record. It changes no committed record, grant, copy or edit, and one that's refused changes nothing.
 
-**A redo:** one that's refused changes no copy, claim, grant or edit, and is then missing. One that
-succeeds has made each of the transaction's edits as her own, so they count as attempted edits above.
-That it overwrites no later commit is checked on every call: it only returns if she has claimed each
-record at the version that its edit was made from.
+**A redo:**
+- One that's refused for any of the five reasons above changes no copy, claim, grant or edit, and is
+  then missing.
+- One that succeeds has made each of the transaction's edits as her own. They count as her last
+  attempted edits, even in place of a later edit that a kill took before she had sent it.
+- Two rules are checked on every call, and the program stops if either fails: a redo overwrites no
+  later commit, and it's never refused once it has begun to make its edits.
 
 **The formats:**
 - A page's image decodes to the page that was encoded, and can't pass for another page's.
-- A log replays as just the events that were written, unless they need a transaction's number above
-  2^63 - 1. Then it's refused.
-- Whatever a crash leaves after a log's last whole frame, the log is either refused or split into
-  frames with none of the earlier ones lost. If what's left is zeros, it isn't refused.
+- A log that's just as it was written replays as exactly what was written, unless it needs a
+  transaction's number above 2^63 - 1. Then it's refused.
+- Whatever a crash leaves after a log's last whole write, reading the log either finds every whole
+  write or refuses it. If the crash left zeros, it finds them all. That recovery then replays those
+  writes is only tested.
 - Replaying a log always returns, whatever its bytes. Nor can decoding a damaged page's image crash
   the program.
 
@@ -226,12 +237,17 @@ record at the version that its edit was made from.
 - Kills, power cuts and disk failures: a confirmed commit survives, no commit is half kept, and
   recovery accepts what's left. Tests try them at each file operation, and a real `kill -9`. They also
   cut the power during the server's own checkpoint, on a send, a commit, an abort and a client's kill.
-- The rest of the way from a script's line to its answer: that each line reaches its client, who
-  outlives a killed server and sends only the edits that she made, that the server accepts them and
-  saves a copy that has news, which edit a refused commit names, that it ends her claims and open
-  entries at the server, and that a killed client's entries are listed just once. Random interleavings
-  of three clients, late copies, kills and checkpoints are compared with a plain model, and so is the
-  store after each step that writes to it.
+- That a restarted server carries on from what recovery found. So it's only tested that the abandoned
+  list and its numbers last across `kill server`, and from one run to the next.
+- The rest of the way from a script's line to its answer. Random interleavings of three clients, late
+  copies, kills and checkpoints are compared with a plain model, and so is the store after each step
+  that writes to it. That covers these rules:
+  - Each line reaches its client, who outlives a killed server and sends only the edits that she made.
+  - A claim brings its record's latest commit into her copy.
+  - The server accepts her edits, and saves a returned copy's new commits.
+  - Her abort, or a commit that's refused for something missing, reaches the server. So her claims
+    end, and a later commit doesn't take in the edits that she dropped.
+  - A refused commit names the right edit, and a killed client's entries are listed just once.
 - That a redo is refused just for the reasons above, which one it names, the bytes that it reserves,
   and the order of the numbers. These are compared with the model too. Tests cut the power at each
   step of a redo's commit and of a dismissal, and after `abandoned` has shown a killed store's numbers.
@@ -242,3 +258,4 @@ record at the version that its edit was made from.
 - What `show` and `abandoned` print, that other commands are refused while a run has the store,
   that a run keeps to its store if that's moved, and the way to copy a store that's given above.
 - That the checksums notice damage, and that earlier versions' files, in src/golden/, still read.
+  Damage that reaches the log's last two writes can pass for a crash, as REVIEWS.md shows.
