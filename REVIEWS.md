@@ -75,3 +75,48 @@ README.md or NOTES.md names or allows each of these. I tried each, and it could 
   of 100,000 full pages (333 MB) was redone in 7 s. These stores were on a RAM disk.
 
 I didn't try real power cuts.
+
+## 2027-01-09, at 75c3dd8
+No new bug. The code is the same as above, and that review's bug still happens as it's written there.
+
+### For the owner to decide
+README.md or NOTES.md names or allows each of these. I tried each, and it could hurt a user.
+- **One damaged page can shut the whole store.** Commit and return a record on each of pages 0, 1 and
+  2, kill the run, and change one byte of db/pages/1. Every later `run` exits with 3, even one that
+  only wants page 2, and `show` stops after page 0. So no command prints page 2, which is whole. If the
+  run had ended by itself, a later one can use page 2, but `show` still stops short of it.
+- **A command that only reads the store can keep a run out.** `abandoned db | sed … | run db` is the
+  plain way to dismiss or redo everything, and it failed 98 times in 200 with `the store is in use`.
+  In 74 of those the run was refused. In the other 24 `abandoned` was, so the run got an empty script,
+  and the pipeline exited with 0. Saving the list in a file first avoids it.
+- **Saying `redo 1` twice loses her whole transaction.** The first succeeds, and the second is refused
+  and is then missing. She can't make it good, since she has already edited those records, so her
+  `commit` aborts. Each refusal is reported.
+
+### What I tried
+- A fault at each system call of the built program, but for those that set up its memory and signals:
+  EIO once and from then on, ENOSPC, EINTR, SIGKILL and SIGTERM. That's 6,558 runs of a script that
+  recovers a killed store, and then commits, returns, redoes, dismisses, aborts, checkpoints and kills.
+  Each store had every step that had been answered, had no commit in part, and recovered. No run
+  exited with 0 without giving all of its answers. The only panics were the runtime's own, when
+  `getrandom` or `fcntl` was made to fail.
+- The order of the real writes, renames and syncs, from making a store three new folders deep. No
+  answer was printed, and no file renamed, while anything earlier was unsynced.
+- 600 stores written and killed by builds of 1fedba5 and 4dea7b4, which gave no numbers. Each opened
+  with the same records and abandoned edits, and the old build then refused it, as README.md says.
+  I tried a redo of each of their 16,521 transactions, in random order. 4,338 were committed, and none
+  overwrote a later commit. The rest were refused for a changed record or a full page.
+- Every Unicode character through `put-quoted`, `show` and back again. Also 20,000 strings made of
+  pieces of escapes, such as `\\ud800`, which were taken or refused just as Python's reading of them
+  says that they should be.
+- Scripts from a FIFO, a link, a pipe that doesn't block, a partly read file and the store's own
+  folder. The program piped into itself, and its output added to its own script. Stores at odd paths,
+  and in folders that have someone else's `log` or `pages`. 600 checkpoints and restarts with a limit
+  of 24 open files.
+- Ten kinds of script on a real disk, at sizes of 2,000 and 8,000. Each took under 9 s, but for 8,000
+  `kill server`s that each abandon an edit. Those took 34 s, since each one rewrites the list.
+- A log of 2.3 GB, with 700,000 abandoned edits. It was listed in 16 s, and a run that redid one of
+  its transactions took 34 s and 11 GB of memory. On a RAM disk, commits to 200,000 pages took 13 s,
+  and 1.8 GB if no copy came back.
+
+I didn't try real power cuts either, or a store that its user may only read.
