@@ -85,11 +85,11 @@ test "missing and damaged files are reported" with scenarios {
 
 const torn_end_warning = "pagemerge: ignored an unfinished write at the end of the log\n"
 
-// Kills a run once it has sent its second edit, and returns its log.
-fn log_of_killed_run() -> List<u8> {
+// Kills a run once it has given its last answer, and returns its log.
+fn log_of_killed_run(input: Str = two_edits, last_answer: Str = "ann: sent") -> List<u8> {
   process = start_command("run db")
-  process.type_text(two_edits)
-  expect becomes_true(1m, () => process.stdout().contains("ann: sent"))
+  process.type_text(input)
+  expect becomes_true(1m, () => process.stdout().contains(last_answer))
   process.signal(:kill)
   _ = process.wait_for_exit(1m)
   read_file_bytes("db/log") else panic("a run makes a log")
@@ -112,6 +112,46 @@ test "every command reports a damaged last write, and none reports a whole one" 
     outcome = run_command("{command} db")
     reports = (outcome.stdout + outcome.stderr).count("an unfinished write")
     expect outcome.exit_code == 0 and reports == min(cut, 1)
+  })
+}
+
+// Ann moves 10 from page 0 to page 1, and returns only page 0.
+const half_returned_transfer = """
+  ann: fetch 0
+  ann: fetch 1
+  ann: claim 0 0
+  ann: claim 1 0
+  ann: reserve 0 3
+  ann: reserve 1 3
+  ann: put 0 0 100
+  ann: put 1 0 100
+  ann: commit
+  ann: claim 0 0
+  ann: claim 1 0
+  ann: put 0 0 90
+  ann: put 1 0 110
+  ann: commit
+  ann: return 0
+
+  """
+
+fn store_files() -> List<List<u8>?> {
+  ["log", "pages/0", "pages/1"].map(name => read_file_bytes("db/{name}"))
+}
+
+test "every command refuses a log that has lost a commit of which a page has half" with scenarios {
+  (start, end, byte) = each((232, 236, u8('X')), (229, 261, 0), (161, 261, 0), (61, 261, 0))
+  with_tool(() => {
+    var log = log_of_killed_run(half_returned_transfer, "merged slot 0")
+    expect log.size == 261
+    for at in start..end { log[at] = byte }
+    write_file("db/log", log)
+
+    before = store_files()
+    for command in ["run", "show", "abandoned"] {
+      expect run_command("{command} db") == failure(3, "the store's log is damaged")
+      expect store_files() == before
+    }
   })
 }
 
