@@ -1253,14 +1253,16 @@ fn expect_agreement(world: Simulation, expected: Model) {
   }
 }
 
-// Reads a copy of the store, to see what a kill of the server would leave if it came just now.
-fn expect_recoverable(expected: Model) {
+// The copy is what a kill of the server would leave if it came just now.
+fn copy_store() {
+  Fs.files.retain((path, _) => not path.starts_with("copy/"))
   Fs.folders["copy/pages"] = true
   for path in Fs.files.keys() {
     if path.strip_prefix("db/") is some(name) { Fs.write_file("copy/{name}", Fs.files[path]) }
   }
+}
 
-  files = store.Store.open_to_read("copy")
+fn records_in(files: store.Store) -> Map<Address, Record> {
   var found = Map<Address, Record>()
   files.each_page(
     (number, recovered) => for slot in 0..slots_in_use {
@@ -1269,9 +1271,15 @@ fn expect_recoverable(expected: Model) {
     }
   )
 
+  found
+}
+
+fn expect_recoverable(expected: Model) {
+  copy_store()
+  files = store.Store.open_to_read("copy")
   var after_kill = copy expected
   _ = after_kill.apply(:kill_server)
-  expect found == after_kill.committed
+  expect records_in(files) == after_kill.committed
     and files.abandoned_edits().in_order() == after_kill.abandoned
 }
 
@@ -1305,4 +1313,75 @@ test "three clients' interleaved kills, redos and dismissals agree with the mode
 test "three clients' interleaved claims and releases agree with the model" (seed: u64) {
   set_time_limit(120s)
   expect_model_agrees(seed, 120, release_steps)
+}
+
+// Mostly small commits over both pages, whose copies come back late or never.
+fn commit_steps(edit rng: random.Rng, expected: Model) -> List<Step> {
+  name = names[rng.below(names.size)]
+  number = PageNumber(u32(rng.below(page_count)))
+  writes = List.filled_by(1 + rng.below(3), at => {
+    retype(Address { page: PageNumber(u32(at % page_count)), slot: rng.below(slots_in_use) })
+  })
+
+  match rng.below(12) {
+    0..=3 => steps_of(name, writes.flat_map(actions => actions) + [Action.commit])
+    4 => steps_of(name, writes.flat_map(actions => actions) + [Action.send])
+    5..=7 => steps_of(name, [:return_copy(number)])
+    8 => [[Step.checkpoint, :kill_server, :kill_client(name)][rng.below(3)]]
+    else => random_steps(edit rng, expected)
+  }
+}
+
+// What had been committed when the log had this size.
+data LogState { size: Int, committed: Map<Address, Record> }
+
+// Overwrites the end of a copy's log. The copy has to be as it was before the first write that
+// changed, or be refused if a page has anything newer.
+fn expect_whole_commits(edit rng: random.Rng, states: [LogState], expected: Model) {
+  var log = io.read("db/log"), intact = log.size
+  start = max(states[rng.below(states.size)].size - rng.below(40), 0)
+  has_zeros = rng.below(2) == 0
+  for at in start..log.size {
+    byte = if has_zeros { u8(0) } else { u8(rng.below(256)) }
+    if replace(edit log[at], byte) != byte { intact = min(intact, at) }
+  }
+
+  copy_store()
+  Fs.write_file("copy/log", log)
+  files = store.Store.open_to_read("copy")
+  if states.last_where(state => state.size <= intact) is some(kept)
+      and expected.merged.all(
+        (address, saved) => saved.version <= lookup(kept.committed, address).version
+      ) {
+    expect records_in(files) == kept.committed and files.has_torn_end() == (intact < log.size)
+  } else {
+    expect records_in(files) fails store.StoreError.damaged_log
+  }
+}
+
+test "however the log's end is overwritten, just the commits that no page has any of can be lost" (
+  seed: u64,
+) {
+  set_time_limit(120s)
+  var rng = random.new(seed), expected = Model {}
+  var world = Simulation { host: Server.start("db", [0, 1000, 1 << 20][rng.below(3)]).0 }
+  var log = io.read("db/log")
+  var states: List<LogState> = [LogState { size: log.size, committed: Map() }]
+  for _ in 0..30 {
+    for step in commit_steps(edit rng, expected) {
+      before = copy expected.committed
+      step_both(edit world, edit expected, step)
+      earlier = replace(edit log, io.read("db/log"))
+      if not log.starts_with(earlier) {
+        // The log was replaced. Its first write has 24 bytes of headers, which give its size.
+        states = [LogState { size: 24 + Int(log.load_le64(8)), committed: before }]
+      }
+
+      if log != earlier {
+        states.push(LogState { size: log.size, committed: expected.committed })
+      }
+    }
+
+    expect_whole_commits(edit rng, states, expected)
+  }
 }
