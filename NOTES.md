@@ -1,12 +1,5 @@
 # Notes
 
-## Open questions
-- Should a client be able to release a record that she has edited in her open transaction, even by a
-  redo? The ticket doesn't say what becomes of the edit. Committing it without the claim would break
-  rule 4, and committing without it would break rule 8. For now that release is refused, with `ann has
-  already edited page 0 slot 1`, and she can still commit. The other way is to drop the edit and count
-  it as missing, which frees the record at once, but stops her commit until she has written it again.
-
 ## Rules that must always hold
 1. Returning an old copy of a page never erases another client's committed edit.
 2. Free bytes are granted only while all outstanding grants could fit together.
@@ -25,6 +18,8 @@
 12. In one store, a transaction's number never changes and is never given to another.
 13. A release ends only the claim that it names, and only if that's my own.
 14. A release changes no committed record and no grant.
+15. However the log's end is overwritten, the store is refused or keeps each commit whole or not at
+    all. Kills and power cuts alone never get it refused.
 
 ## Other rules
 - A killed server ends open transactions. Claims and grants are only in its memory, so every edit
@@ -68,9 +63,11 @@
 - Once a checkpoint is written, edits that have left the abandoned list take no room in the store.
 - A commit that a kill kept from being confirmed may have been saved. `show` says which, though until
   the next `run` has recovered the store, a power cut can still take that commit back, whole.
-- A damaged page or log is refused, and not repaired. But damage to the log's last write looks like a
-  crash during it, so that write is dropped and reported, unless it's a commit that a page already
-  has. A dismissal or a number that was only in that write is lost with it.
+- A damaged page or log is refused, and not repaired. An unreadable end of the log is dropped and
+  reported only if no page has any part of a commit in it. README.md must give the limit that whole
+  commits can be lost that way.
+- A page counts as having a commit from just before it's saved. If log.mark is damaged, any unreadable
+  end of the log is refused, but a log that's whole still opens.
 - The `abandoned` command syncs the log before it prints, so that a power cut can't change its numbers.
 - While a run has the store, other commands on it are refused. A command keeps to the folder that it
   opened, even if that's moved. STORE may be a link, but a link inside it is refused.

@@ -133,12 +133,22 @@ A store from before there were numbers still opens. Each edit that it has alread
 transaction of its own, so check which belong together. Once this version has run on a store, older
 ones refuse its log as damaged.
 
+## Damage
+A crash can leave the end of the log unreadable, and damage there looks just the same. That end is
+dropped, and reported as an unfinished write, only if no page has any part of a commit in it.
+Otherwise every command says `the store's log is damaged`, exits with 3 and changes no file. They do
+the same for damage to the log's first write, or to one that a readable write follows.
+
+**So damage to the log's end can lose whole commits, even confirmed ones,** as long as no page has any
+of them yet. The entries, dismissals and numbers there are lost too. A store that an older version
+left can keep half of a commit, until a `run` of this version has recovered it.
+
 ## Copying a store
-**The store may not notice if something else cuts or removes its files,** since nothing records how
-long the log is or which pages have files. A log that has lost its end loses the commits, dismissals and
-numbers there, and can keep half of a commit. That's reported as one unfinished write, or not at all
-if the cut falls between writes. A page whose file was removed is empty, and so is a store that has
-lost its log and has no page's file.
+**The store may not notice if something else cuts or removes its files,** since nothing records the
+log's full length or which pages have files. A cut log is treated like one with a damaged end, except
+that nothing is reported if the cut falls between writes and no page has a commit from beyond it. If
+STORE/log.mark is gone too, half of a commit can be kept. A page whose file was removed is empty, and
+so is a store that has lost its log and has no page's file.
 
 So copy the whole folder, to a path that doesn't exist yet, while no run has the store. A copy made
 during a run can pair older pages with a newer log, and silently lack commits. On Linux, this fails if
@@ -154,6 +164,9 @@ that no page has yet.
 A commit only writes to the log, STORE/log. A page's file, STORE/pages/N, changes when a copy brings
 back a record whose version and value are the ones that were last committed. If no copy does,
 recovery redoes the edit from the log. Nothing uncommitted is saved in a page, so nothing is undone.
+
+Before a page is saved with a commit, STORE/log.mark is moved up to where that commit ends in the log,
+and a log that can't be read that far is refused. A checkpoint or a recovery removes the mark.
 
 To read the code, start with the rules in src/shared_page.stet. src/page.stet has the slotted page,
 src/server.stet and src/client.stet the two sides, src/history.stet what a log means, src/store.stet
@@ -224,7 +237,8 @@ record. It changes no committed record, grant, copy or edit, and one that's refu
   later commit, and it's never refused once it has begun to make its edits.
 
 **The formats:**
-- A page's image decodes to the page that was encoded, and can't pass for another page's.
+- A page's image decodes to the page that was encoded, and can't pass for another page's. The log's
+  mark decodes to the one that was encoded.
 - A log that's just as it was written replays as exactly what was written, unless it needs a
   transaction's number above 2^63 - 1. Then it's refused.
 - Whatever a crash leaves after a log's last whole write, reading the log either finds every whole
@@ -258,4 +272,6 @@ record. It changes no committed record, grant, copy or edit, and one that's refu
 - What `show` and `abandoned` print, that other commands are refused while a run has the store,
   that a run keeps to its store if that's moved, and the way to copy a store that's given above.
 - That the checksums notice damage, and that earlier versions' files, in src/golden/, still read.
-  Damage that reaches the log's last two writes can pass for a crash, as REVIEWS.md shows.
+- That a log with an overwritten end is refused just if a page has part of a commit there, and
+  otherwise keeps each commit whole or not at all. Random runs' logs are overwritten from random
+  offsets, and compared with the model.

@@ -1,24 +1,33 @@
 // The server's log, which has a batch of events in each frame of its file.
 import bytes
 import io
-import ./history { Batch, Event, History, last_number_in, numbers_only_rise }
+import ./history { Address, Batch, Event, History, last_number_in, numbers_only_rise }
 import ./log_file { LogFile }
+import ./log_mark { Mark }
 
-// `events` is all that has been written to this log and synced.
+// `events` is all that has been written to this log and synced. `commit_ends` says where the frame
+// that last committed each record ends. It leaves out the first frame, which is never dropped.
 pub unique type EventLog {
   pub readonly file: LogFile,
+  commit_ends: Map<Address, Size> = Map(),
+  marked_size: Size = 0,
   batches: ProofOnly<List<Batch>>,
   pub readonly events: ProofOnly<List<Event>>,
 }
   claim spell(@file.payloads, @batches) and @events == events_of(@batches)
 
 // Replaces the log with one that has just these events. A crash leaves the old log or the new one.
-pub fn EventLog.replace(folder: io.Folder, name: Str, take events: List<Event>) -> EventLog {
+pub fn EventLog.replace(
+  folder: io.Folder,
+  name: Str,
+  take events: List<Event>,
+  used_salt: u32? = none,
+) -> EventLog {
   claim if succeeds { result.events == old events }
 
   batch = Batch { events }
   EventLog {
-    file: LogFile.replace(folder, name, bytes.encode(batch)),
+    file: LogFile.replace(folder, name, bytes.encode(batch), used_salt),
     batches: proof_only([batch]),
     events: proof_only(batch.events),
   }
@@ -33,7 +42,32 @@ pub fn EventLog.append(edit self, take events: List<Event>) {
   (@batches, @events) = (proof_only(@batches + [batch]), proof_only(@events + batch.events))
 }
 
-pub data Replay { replayed: History, has_torn_end: Bool }
+// The last frame has committed these records.
+pub fn EventLog.note_commit(edit self, addresses: [Address]) {
+  for address in addresses { @commit_ends[address] = @file.size }
+}
+
+// Moves the mark just far enough to cover these records' last commits.
+pub fn EventLog.mark(edit self, folder: io.Folder, name: Str, addresses: [Address]) {
+  claim @marked_size >= old @marked_size
+  claim if succeeds {
+    every address in addresses { (@commit_ends.get(address) else 0) <= @marked_size }
+  }
+
+  claim @marked_size == old @marked_size
+    or any io.Folder.save(_, to, saved, _, is_durable) returned _ {
+      is_durable and to == name and saved == Mark { salt: @file.salt, size: @marked_size }.encode()
+    }
+
+  size = addresses.map(address => @commit_ends.get(address) else 0).max() else 0
+  if size <= @marked_size { return }
+
+  folder.save(name, Mark { salt: @file.salt, size }.encode())
+  @marked_size = size
+}
+
+// `end` is where the last whole frame ends.
+pub data Replay { replayed: History, salt: u32, end: Size, has_torn_end: Bool }
 
 // Returns none if the log has damage that a crash can't explain.
 pub fn replay(log: [u8]) -> Replay? {
@@ -51,8 +85,8 @@ pub fn replay(log: [u8]) -> Replay? {
     }
   }
 
-  contents = try log_file.parse(log)
-  Replay { replayed: try replay_batches(contents.payloads), has_torn_end: contents.has_torn_end }
+  log_file.Contents { payloads, salt, end, has_torn_end } = try log_file.parse(log)
+  Replay { replayed: try replay_batches(payloads), salt, end, has_torn_end }
 }
 
 fn replay_batches(payloads: [[u8]]) -> History? {

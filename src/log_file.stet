@@ -16,7 +16,7 @@ const frame_header_size = 16
 // `contents` is all that has been written to the file, and `payloads` is what it was written for.
 pub unique type LogFile {
   appender: io.Appender,
-  salt: u32,
+  pub readonly salt: u32,
   pub readonly first_size: Size,
   pub readonly size: Size,
   pub readonly contents: ProofOnly<List<u8>>,
@@ -28,15 +28,22 @@ pub unique type LogFile {
   }
 
 // Replaces the log with one that has a single frame. A crash leaves the old log or the new one.
-pub fn LogFile.replace(folder: io.Folder, name: Str, payload: [u8]) -> LogFile {
+pub fn LogFile.replace(
+  folder: io.Folder,
+  name: Str,
+  payload: [u8],
+  used_salt: u32? = none,
+) -> LogFile {
   require not payload.is_empty()
+  claim if succeeds { used_salt != result.salt }
   claim if succeeds {
     result.payloads == [payload] and any io.Folder.save(_, to, saved, _, is_durable) returned _ {
       is_durable and to == name and saved == result.contents
     }
   }
 
-  salt = u32(Random.below(1 << 32))
+  drawn = u32(Random.below(1 << 32))
+  salt = if used_salt == drawn { drawn +% 1 } else { drawn }
   contents = beginning(salt, payload)
   folder.save(name, contents)
   LogFile {
@@ -73,7 +80,8 @@ pub fn LogFile.append(edit self, payload: [u8]) {
   (@contents, @payloads) = (proof_only(@contents + framed), proof_only(@payloads + [payload]))
 }
 
-pub data Contents { payloads: List<[u8]>, has_torn_end: Bool }
+// `end` is where the last whole frame ends.
+pub data Contents { payloads: List<[u8]>, salt: u32, end: Size, has_torn_end: Bool }
 
 // Returns none if the log has damage that a crash can't explain.
 pub fn parse(log: [u8]) -> Contents? {
@@ -140,7 +148,7 @@ pub fn parse(log: [u8]) -> Contents? {
     if payload_at(log, salt, later) is not none { return none }
   }
 
-  Contents { payloads, has_torn_end: end < log.size }
+  Contents { payloads, salt, end, has_torn_end: end < log.size }
 }
 
 fn beginning(salt: u32, payload: [u8]) -> List<u8> {

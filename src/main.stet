@@ -15,6 +15,7 @@ import ./wording
 claim never uses Store.save_page except [Server.merge, Server.rebuild, Store.recover]
 claim never uses LogFile.replace except [Server.checkpoint, Store.recover]
 claim never uses LogFile.append except [Server.write]
+claim never uses Store.mark_log except [Server.merge, Server.rebuild]
 
 // Only these check that a transaction has all of its edits.
 claim never uses Server.commit except [Client.commit]
@@ -27,7 +28,8 @@ claim never uses files except [
   io.Folder.lock,
   io.Folder.sync,
   Store.save_page,
-  LogFile.replace,
+  Store.replace_log,
+  Store.mark_log,
   LogFile.append,
 ]
 
@@ -41,6 +43,7 @@ claim never uses files except [
   io.Folder.read,
   io.Folder.list_names,
   io.Folder.save,
+  io.Folder.remove,
   io.Folder.sync,
   io.Folder.open_appender,
   io.Appender.add,

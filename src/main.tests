@@ -136,7 +136,7 @@ const half_returned_transfer = """
   """
 
 fn store_files() -> List<List<u8>?> {
-  ["log", "pages/0", "pages/1"].map(name => read_file_bytes("db/{name}"))
+  ["log", "log.mark", "pages/0", "pages/1"].map(name => read_file_bytes("db/{name}"))
 }
 
 test "every command refuses a log that has lost a commit of which a page has half" with scenarios {

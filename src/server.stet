@@ -306,6 +306,7 @@ pub fn Server.commit(edit self, client: Str) -> List<TransactionNumber> {
   @write(redone.map(number => Event.unlisted(number)) + [Event.committed(client)])
   spec unlisted = redone.map(number => Event.unlisted(number))
   proof unlisting_only_removes(@log_before(unlisted + [Event.committed(client)]), unlisted, redone)
+  @log.note_commit(@active.drafts(client).map(entry => entry.change.address))
   @abandoned.remove(redone)
   @redoing.swap_remove(client)
   @active.end_transaction(client, :commit)
@@ -352,10 +353,14 @@ pub fn Server.merge(edit self, number: PageNumber, image: [u8]) -> List<(Slot, V
     last Server.page(number: to) returned found and only_gains_commits(saved, found)
   }
 
+  claim before Store.save_page(_, to, _) { Store.mark_log(number: to) returned _ }
+
   returned = Page.decode(image, number) else fail DamagedCopy {}
   var shared = @page(number)
   verdicts = shared.merge(returned)
-  if verdicts.any(((_, verdict)) => verdict is :merged) {
+  slots = verdicts.filter(((_, verdict)) => verdict is :merged).map(((slot, _)) => slot)
+  if not slots.is_empty() {
+    @files.mark_log(edit @log, number, slots)
     @files.save_page(number, shared.merged_page())
     @active.keep(number, shared)
   }
@@ -424,8 +429,11 @@ fn Server.rebuild(edit self, number: PageNumber) -> RebuiltPage {
     last Server.page(number: to) returned found and only_gains_commits(saved, found)
   }
 
+  claim before Store.save_page(_, to, _) { Store.mark_log(number: to) returned _ }
+
   var shared = @page(number)
   slots = shared.rebuild()
+  @files.mark_log(edit @log, number, slots)
   @files.save_page(number, shared.merged_page())
   @active.keep(number, shared)
 

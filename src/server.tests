@@ -250,3 +250,36 @@ test "wherever the last commit is cut or changed, it's dropped whole or the stor
     expect recovered_values() fails StoreError.damaged_log
   }
 }
+
+test "wherever the power fails as a commit's pages are saved, its log is accepted, and is marked" {
+  set_time_limit(120s)
+  changes = each(0..=36)
+  var is_done = true
+  {
+    var server = Server.start("db").0
+    _ = server.send_text("ann", 0, "debit")
+    _ = server.send_text("ann", 1, "credit")
+    _ = server.commit("ann")
+    Disk.power_loss_after = changes
+    {
+      _ = server.merge(PageNumber(0), server.fetch(PageNumber(0)))
+      server.checkpoint()
+      _ = server.recover_client("ann")
+    } catch io.Error { .. } {
+      is_done = false
+    }
+  }
+
+  Disk.restart(each(0..5))
+  if each(false, true) and io.exists("db/pages/0") {
+    var log = io.read("db/log")
+    log[log.size - 60..].fill(0)
+    io.save("db/log", log)
+    expect recovered_values() fails StoreError.damaged_log
+  } else {
+    expect recovered_values() == "debit credit | "
+  }
+
+  // The cuts reach from before the first change to after the last.
+  if changes is 0 | 36 { expect is_done == (changes == 36) }
+}

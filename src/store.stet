@@ -1,19 +1,22 @@
 // A store's folder, and how it's recovered.
 //
-//     log      a checkpoint, and the events since
-//     pages/N  the merged page N. A page that has no file is empty.
+//     log       a checkpoint, and the events since
+//     log.mark  how much of the log the pages rely on, if that's more than its checkpoint
+//     pages/N   the merged page N. A page that has no file is empty.
 import io
 import ./abandoned_list { AbandonedList, Transaction, TransactionNumber }
-import ./event_log { EventLog }
+import ./event_log { EventLog, Replay }
 import ./history {
   Address, Edit, Event, History, are_open_in, carry_over, committed_in, last_number_in, listed_in,
   lists,
 }
+import ./log_mark { Mark }
 import ./page { Page, PageNumber, Record, Slot, capacity, slot_count }
 
 pub type StoreError = no_store | in_use | missing_log | damaged_log | damaged_page(PageNumber)
 
 const log_name = "log"
+const mark_name = "log.mark"
 const pages_folder = "pages"
 
 // The folder stays open, so that it's still the one that was locked if its path comes to name
@@ -77,7 +80,32 @@ fn Store.stored_pages(self) -> List<PageNumber> {
 pub fn Store.replace_log(self, take events: List<Event>) -> EventLog {
   claim if succeeds { result.events == old events }
 
-  EventLog.replace(@folder, log_name, events)
+  // The old log needs its mark until it's gone.
+  claim before io.Folder.remove(_, _, _) { EventLog.replace returned _ }
+
+  // A crash may leave that mark beside the new log, so their salts have to differ.
+  saved = @read_mark() else return EventLog.replace(@folder, log_name, events)
+  log = EventLog.replace(@folder, log_name, events, used_salt: Mark.decode(saved)?.salt)
+  @folder.remove(mark_name)
+  log
+}
+
+// Call this before a page is saved with these slots' last commits.
+pub fn Store.mark_log(self, edit log: EventLog, number: PageNumber, slots: [Slot]) {
+  log.mark(@folder, mark_name, slots.map(slot => Address { page: number, slot }))
+}
+
+fn Store.read_mark(self) -> List<u8>? {
+  @folder.read(mark_name) catch io.Error { reason: :missing, .. } { return none }
+}
+
+// Returns whether a page may have part of a commit that can't be read from the log.
+fn Store.relies_on_lost_end(self, found: Replay) -> Bool {
+  saved = @read_mark() else return false
+
+  // A damaged mark could have been anywhere.
+  mark = Mark.decode(saved) else return found.has_torn_end
+  mark.salt == found.salt and mark.size > found.end
 }
 
 // What the log says, once everything that it left unfinished is abandoned. `abandoned` is the whole
@@ -166,7 +194,7 @@ fn Store.read_log(self) -> Findings {
   claim if succeeds {
     (any io.Folder.read(_, _, _) returned contents {
       event_log.replay(contents) is some(whole) and result.log == whole.replayed.log
-    }) or io.Folder.read failed io.Error { reason: :missing, .. }
+    }) or io.Folder.read(path: log_name) failed io.Error { reason: :missing, .. }
   }
 
   // An edit that has reached its page is never taken for abandoned.
@@ -182,9 +210,12 @@ fn Store.read_log(self) -> Findings {
   }
 
   found = event_log.replay(log) else fail StoreError.damaged_log
-  findings = Findings.of(found.replayed, found.has_torn_end)
 
   // A page is only saved once its commit is synced, so no crash explains a log that lacks one.
+  if @relies_on_lost_end(found) { fail StoreError.damaged_log }
+
+  // An older version's store has no mark, but its lost commit may have left its entries open.
+  findings = Findings.of(found.replayed, found.has_torn_end)
   for open in findings.abandoned_now {
     for change in open.edits {
       Edit { address, record } = change

@@ -231,3 +231,53 @@ test "readers share a store, and keep a server out" {
   _readers = (Store.open_to_read("db"), Store.open_to_read("db"))
   expect Store.open("db") fails StoreError.in_use
 }
+
+// Leaves a log whose last write is a commit of two pages, of which page 0 has its part.
+fn save_half_of_commit(store: Store) {
+  sent = [0, 1].map(number => entry("ann", u32(number), 0, record(1, "new")))
+  var log = store.replace_log([])
+  log.append(sent.map(own => Event.sent(own)))
+  log.append([:committed("ann")])
+  log.note_commit(sent.map(own => own.change.address))
+  store.mark_log(edit log, PageNumber(0), [0])
+  save_record(store, 0, 0, record(1, "new"))
+}
+
+test "a damaged mark only gets a store refused if the log's end can't be read either" {
+  store = Store.open("db")
+  save_half_of_commit(store)
+  var mark = io.read("db/log.mark")
+  at = each(0..mark.size)
+  if each(true, false) { mark.truncate(at) } else { mark[at] ^= 1 }
+  io.save("db/log.mark", mark)
+
+  whole = io.read("db/log")
+  io.save("db/log", whole[..whole.size - 40])
+  expect store.recover() fails StoreError.damaged_log
+
+  io.save("db/log", whole)
+  expect store.recover().recovery.rebuilt == [RebuiltPage { number: PageNumber(1), slots: [0] }]
+  expect not io.exists("db/log.mark")
+}
+
+test "a mark that outlasts its log isn't taken for the next one's, even if it draws the same salt" {
+  store = Store.open("db")
+  Random.below.answer_next(7)
+  save_half_of_commit(store)
+  mark = io.read("db/log.mark")
+  expect Mark.decode(mark)?.salt == 7
+
+  Random.below.answer_next(7)
+  _ = store.replace_log([])
+  io.save("db/log.mark", mark)
+  expect store.recover().recovery == Recovery { rebuilt: [], abandoned: [] }
+}
+
+test "without a mark, a damaged commit is still noticed by its entries" {
+  store = Store.open("db")
+  save_half_of_commit(store)
+  io.remove("db/log.mark")
+  whole = io.read("db/log")
+  io.save("db/log", whole[..whole.size - 1])
+  expect store.recover() fails StoreError.damaged_log
+}
