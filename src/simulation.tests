@@ -726,6 +726,97 @@ test "a redo doesn't make good an edit that was never sent" {
   )
 }
 
+// Ann sends a draft, which is all that the server will have of her record.
+const sent_draft = """
+  ann: fetch 0
+  ann: claim 0 0
+  ann: reserve 0 9
+  ann: put 0 0 draft
+  ann: send
+  """
+
+test "a redo of an older text doesn't make good her last edit of that record" {
+  last_edit = each("ann: put 0 0 final", "ann: delete 0 0", `ann: put-quoted 0 0 ""`)
+  expect_session(
+    """
+      > kill server
+      server: killed and restarted
+      server: abandoned by ann in transaction 1: page 0 slot 0 v1 "draft"
+      ann: lost its claims and grants, with 1 edit never sent
+      > ann: redo 1
+      ann: redid 1 edit of transaction 1
+      > ann: commit
+      ann: refused: the edit of page 0 slot 0 is missing, so the transaction is aborted
+      > show 0
+      server: page 0 has 3,312 free bytes
+      > abandoned
+      server: 1 abandoned edit
+        abandoned by ann in transaction 1: page 0 slot 0 v1 "draft"
+      """,
+    setup: "{sent_draft}\n{last_edit}",
+  )
+}
+
+test "a redo makes good the edits that it matches, and a put makes good the rest" {
+  expect_session(
+    """
+      > ann: redo 1
+      ann: redid 3 edits of transaction 1
+      > ann: put 0 0 final
+      ann: wrote page 0 slot 0
+      > ann: commit
+      ann: committed 3 records
+      server: transaction 1 is redone
+      > abandoned
+      server: 0 abandoned edits
+      """,
+    setup: """
+      {sent_draft}
+      ann: claim 0 1
+      ann: put 0 1 same
+      ann: claim 0 2
+      ann: delete 0 2
+      ann: send
+      ann: put 0 0 final
+      kill server
+      """,
+  )
+}
+
+test "a refused edit stays missing through redos and kills, until her commit aborts" {
+  expect_session(
+    """
+      > ann: put 0 0 much too long
+      ann: refused: reserve 4 more bytes first
+      > kill server
+      server: killed and restarted
+      server: abandoned by ann in transaction 1: page 0 slot 0 v1 "draft"
+      ann: lost its claims and grants
+      > ann: redo 1
+      ann: redid 1 edit of transaction 1
+      > ann: send
+      ann: sent 1 log entry
+      > kill server
+      server: killed and restarted
+      server: abandoned by ann in transaction 2: page 0 slot 0 v1 "draft"
+      ann: lost its claims and grants
+      > ann: redo 2
+      ann: redid 1 edit of transaction 2
+      > ann: commit
+      ann: refused: the edit of page 0 slot 0 is missing, so the transaction is aborted
+      > ann: redo 2
+      ann: redid 1 edit of transaction 2
+      > ann: commit
+      ann: committed 1 record
+      server: transaction 2 is redone
+      > abandoned
+      server: 1 abandoned edit
+        abandoned by ann in transaction 1: page 0 slot 0 v1 "draft"
+      """,
+    setup: sent_draft,
+  )
+}
+
 test "a missing redo outlasts a killed server, and the lowest number is named" {
   expect_session("""
     > ann: redo 100000000000000000000
