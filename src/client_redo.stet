@@ -28,6 +28,11 @@ pub fn Client.redo(edit self, edit host: Server, named: Numeral) -> Int {
       == if other == named { fails } else { (old @missing_redos).has(other) }
   }
 
+  // It never takes the place of an edit that she has attempted, so her commit still has to have that.
+  claim every address: Address {
+    if last_edit(old @attempts, address) is some(attempt) { last_edit(@attempts, address) == attempt }
+  }
+
   claim if succeeds {
     (old host.abandoned).find(named) returns listed
       and result == listed.edits.size

@@ -7,7 +7,8 @@ import ./page { PageNumber, Record, Value }
 import ./script { Action, Step }
 
 // `attempted` has each client's last edit of each record, whatever came of it, since its last
-// commit, abort or kill. `refused_redos` has the numbers whose last redo was refused in that time.
+// commit, abort or kill. A redo's edit only counts as that if none was missing there.
+// `refused_redos` has the numbers whose last redo was refused in that time.
 // `overtaken` has the records that were committed while each transaction was listed.
 pub data Model {
   committed: Map<Address, Record> = Map(),
@@ -204,7 +205,9 @@ fn Model.redo(edit self, name: Text, listed: Transaction) {
     if lacking > 0 { @granted.get_or_insert((name, number), 0) += lacking }
     @fetched.add((name, number))
     @holders[change.address] = name
+    (was_missing, attempted) = (@missing(name).has(change.address), copy @attempted)
     expect @write(name, change.address, change.record.value)
+    if was_missing { @attempted = attempted }
   }
 }
 

@@ -1261,6 +1261,36 @@ fn release_steps(edit rng: random.Rng, expected: Model) -> List<Step> {
   steps_of(name, actions)
 }
 
+// Edits of one record that are sent, refused or lost with the server, and redos of what's listed.
+fn lost_edit_steps(edit rng: random.Rng, expected: Model) -> List<Step> {
+  name = names[rng.below(2)]
+  address = Address { page: PageNumber(0), slot: 0 }
+  write: Action = if rng.below(3) == 0 {
+    :delete(address)
+  } else {
+    :put(address, List.filled(rng.below(2), u8('a')))
+  }
+
+  granted: List<Action> = [
+    :fetch(address.page),
+    :claim_record(address),
+    :reserve(address.page, 1),
+    write,
+  ]
+  named =
+    Numeral.parse("{max(expected.numbers_given - rng.below(2), 1)}") else panic("a negative number")
+  match rng.below(9) {
+    0..=1 => steps_of(name, granted + [Action.send]) + [Step.kill_server]
+    2 => steps_of(name, granted) + [Step.kill_server]
+    3 => steps_of(name, [write])
+    4 => steps_of(name, [:redo(named), :send]) + [Step.kill_server]
+    5 => steps_of(name, [:redo(named), write, :commit])
+    6 => steps_of(name, [:redo(named), :commit])
+    7 => steps_of(name, [:redo(named)])
+    else => steps_of(name, [:commit])
+  }
+}
+
 fn steps_of(name: Str, actions: [Action]) -> List<Step> {
   actions.map(action => Step.client(name, action))
 }
@@ -1404,6 +1434,11 @@ test "three clients' interleaved kills, redos and dismissals agree with the mode
 test "three clients' interleaved claims and releases agree with the model" (seed: u64) {
   set_time_limit(120s)
   expect_model_agrees(seed, 120, release_steps)
+}
+
+test "redos of a record whose edit is missing agree with the model" (seed: u64) {
+  set_time_limit(120s)
+  expect_model_agrees(seed, 25, lost_edit_steps)
 }
 
 // Mostly small commits over both pages, whose copies come back late or never.
