@@ -20,6 +20,7 @@
 14. A release changes no committed record and no grant.
 15. However the log's end is overwritten, the store is refused or keeps each commit whole or not at
     all. Kills and power cuts alone never get it refused.
+16. A commit that succeeds never has a redo's text in place of a different edit that I had missing.
 
 ## Other rules
 - A killed server ends open transactions. Claims and grants are only in its memory, so every edit

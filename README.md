@@ -75,8 +75,10 @@ bytes. A client begins when it's first named. A line that starts with # is a com
 | `kill ann`, `kill server` | It loses all that it had in memory, and the server recovers |
 
 An edit is *missing* if it was refused, for any reason, or if `kill server` took it away before it was
-committed, sent or not. No other step makes one missing. A later edit of the same record by that
-client makes it good, once it succeeds. Until then her `commit` is refused, and acts as an `abort`:
+committed, sent or not. No other step makes one missing. A later put or delete of the same record by
+that client makes it good, once it succeeds. A redo only does if it writes just what the missing edit
+would have: the same text, or a deletion. Otherwise the redo succeeds, but that edit stays missing,
+even if the server is killed again. While one is missing, her `commit` is refused, and acts as an `abort`:
 
     ann: refused: the edit of page 0 slot 1 is missing, so the transaction is aborted
 
@@ -222,8 +224,8 @@ was killed:
 - If it succeeds, the log commits her last attempted edit of every record since her previous commit,
   abort or kill. It can't succeed while an edit or a redo is missing, and if it's refused for that,
   the server isn't asked to commit anything.
-- A refused edit makes just its own record missing, and one that succeeds makes it good. A claim, a
-  release or a grant makes nothing missing, and nothing is missing after a commit or an abort.
+- A refused put or delete makes just its own record missing, and one that succeeds makes it good. A
+  claim, a release or a grant makes nothing missing, and nothing is missing after a commit or an abort.
 
 **A release** ends just the claim that it names, and only if that's her own and she hasn't edited the
 record. It changes no committed record, grant, copy or edit, and one that's refused changes nothing.
@@ -232,7 +234,8 @@ record. It changes no committed record, grant, copy or edit, and one that's refu
 - One that's refused for any of the five reasons above changes no copy, claim, grant or edit, and is
   then missing.
 - One that succeeds has made each of the transaction's edits as her own. They count as her last
-  attempted edits, even in place of a later edit that a kill took before she had sent it.
+  attempted edits only where she had none. An edit that she had attempted is never replaced, and is
+  made good just if the redo writes the same. So her commit never has a redo's text in its place.
 - Two rules are checked on every call, and the program stops if either fails: a redo overwrites no
   later commit, and it's never refused once it has begun to make its edits.
 

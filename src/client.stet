@@ -21,21 +21,24 @@ pub type Mistake =
 // `has_grant` tells a grant of 0 bytes from none.
 data Holding { claims: Map<Slot, Record> = Map(), granted: Int = 0, has_grant: Bool = false }
 
-// `edited` has the records that it has written under its claims. `missing` has those whose last
-// edit was refused, or lost with a killed server, and `missing_redos` has the numbers whose last
-// redo was refused. `attempts` has every edit that it has tried since its last commit or abort.
+// `edited` has the records that it has written under its claims. `attempts` has what its commit has
+// to write: the last edit that it has tried of each record since its last commit or abort.
+// `missing` has the records where that was refused, or lost with a killed server, and
+// `missing_redos` has the numbers whose last redo was refused.
 pub type Client {
   pub readonly name: ClientName,
   copies: Map<PageNumber, Page> = Map(),
   holdings: Map<PageNumber, Holding> = Map(),
   pub readonly unsent: List<Edit> = [],
   edited: Set<Address> = Set(),
+  attempts: Map<Address, Value?> = Map(),
   missing: Set<Address> = Set(),
   missing_redos: Set<Numeral> = Set(),
-  attempts: ProofOnly<List<Edit>> = proof_only([]),
 }
-  claim every method except [write, redo, take_over, commit, abort] { @attempts == old @attempts }
-  claim every method except [write, redo, take_over, commit, abort, lose_transaction] {
+  claim every method except [write, write_as, redo, take_over, commit, abort] {
+    identical(@attempts, old @attempts)
+  }
+  claim every method except [write, write_as, redo, take_over, commit, abort, lose_transaction] {
     identical(@missing, old @missing)
   }
 
@@ -43,7 +46,7 @@ pub type Client {
 
   // No attempt at an edit is forgotten.
   claim every address: Address {
-    (last_edit(@attempts, address) is not none) == (@edited.has(address) or @missing.has(address))
+    @attempts.has(address) == (@edited.has(address) or @missing.has(address))
   }
 
   // An edit never outlasts its claim, so a client that holds nothing has none left to lose.
@@ -72,9 +75,9 @@ pub spec fn Client.is_backed_by(self, host: Server) -> Bool {
 
 spec fn Client.has_last_attempts(self, host: Server) -> Bool {
   every address: Address {
-    if last_edit(@attempts, address) is some(attempt) and not @missing.has(address) {
+    if @attempts.get(address) is some(attempt) and not @missing.has(address) {
       (last_edit(@unsent, address) else host.active.draft_of(@name, address)) is some(record)
-        and record.value == attempt.value
+        and record.value == attempt
     }
   }
 }
@@ -188,12 +191,33 @@ pub fn Client.write(edit self, host: Server, address: Address, value: Value?) {
     @copies.get(address.page) is some(local) and local.get(address.slot).value == value
   }
 
-  claim @attempts == old @attempts + [Edit { address, record: Record { value } }]
-  claim every other: Address {
-    @missing.has(other) == if other == address { fails } else { (old @missing).has(other) }
+  claim @has_attempted(old self, address, value) and @missing.has(address) == fails
+
+  @write_as(host, address, value, attempt: value)
+}
+
+spec fn Client.has_attempted(self, before: Client, address: Address, attempt: Value?) -> Bool {
+  @attempts.has(address) and @attempts[address] == attempt and every other: Address {
+    other == address
+      or (@attempts.get(other) == before.attempts.get(other)
+        and @missing.has(other) == before.missing.has(other))
+  }
+}
+
+// Writes the value, and counts `attempt` as the record's last edit. That's missing if they differ.
+fn Client.write_as(edit self, host: Server, address: Address, value: Value?, attempt: Value?) {
+  proved require @is_backed_by(host)
+  claim @is_backed_by(host)
+  claim @has_attempted(old self, address, attempt)
+  claim @missing.has(address) == (fails or value != attempt)
+  claim if succeeds {
+    (old self).committed_record(address) is some(committed)
+      and @unsent
+        == old @unsent
+          + [Edit { address, record: Record { version: committed.version + 1, value } }]
   }
 
-  @attempts = proof_only(@attempts + [Edit { address, record: Record { value } }])
+  @attempts[address] = attempt
 
   // The edit is missing until it has been made, so that no way of refusing it can be overlooked.
   @missing.add(address)
@@ -205,7 +229,7 @@ pub fn Client.write(edit self, host: Server, address: Address, value: Value?) {
   @place(host, address, record)
   @unsent.push(Edit { address, record })
   @edited.add(address)
-  @missing.swap_remove(address)
+  if value == attempt { @missing.swap_remove(address) }
 }
 
 pub fn Client.rearrange(edit self, number: PageNumber, leading: [Slot]) {
@@ -241,8 +265,8 @@ pub fn Client.commit(edit self, edit host: Server) -> Commit {
   // A commit has the last edit that was attempted of every record, or else it commits nothing.
   claim if (old host).is_logged() and succeeds {
     every address: Address {
-      if last_edit(old @attempts, address) is some(attempt) {
-        host.committed(address) is some(record) and record.value == attempt.value
+      if (old @attempts).get(address) is some(attempt) {
+        host.committed(address) is some(record) and record.value == attempt
       }
     }
   }
@@ -267,7 +291,7 @@ pub fn Client.commit(edit self, edit host: Server) -> Commit {
   _ = @send(edit host)
   redone = host.commit(@name)
   @holdings.clear()
-  @attempts = proof_only([])
+  @attempts.clear()
   Commit { records: replace(edit @edited, Set()).size, redone }
 }
 
@@ -286,16 +310,14 @@ pub fn Client.abort(edit self, edit host: Server) {
   @lose_transaction(host)
   @missing.clear()
   @missing_redos.clear()
-  @attempts = proof_only([])
+  @attempts.clear()
 }
 
 // Undoes a transaction that the server no longer has, by fetching its pages again. Its edits are
 // then missing.
 pub fn Client.lose_transaction(edit self, host: Server) {
   claim not @has_transaction() and @is_backed_by(host)
-  claim every address: Address {
-    @missing.has(address) == (last_edit(@attempts, address) is not none)
-  }
+  claim every address: Address { @missing.has(address) == @attempts.has(address) }
 
   @missing.add_all(replace(edit @edited, Set()))
   @unsent.clear()

@@ -28,10 +28,8 @@ pub fn Client.redo(edit self, edit host: Server, named: Numeral) -> Int {
       == if other == named { fails } else { (old @missing_redos).has(other) }
   }
 
-  // It never takes the place of an edit that she has attempted, so her commit still has to have that.
-  claim every address: Address {
-    if last_edit(old @attempts, address) is some(attempt) { last_edit(@attempts, address) == attempt }
-  }
+  // It never replaces an edit that the client has attempted, so the commit still has to have that.
+  claim @keeps_attempts(old self)
 
   claim if succeeds {
     (old host.abandoned).find(named) returns listed
@@ -55,16 +53,30 @@ pub fn Client.redo(edit self, edit host: Server, named: Numeral) -> Int {
   listed.edits.size
 }
 
-// The client has attempted just these edits since, and none is missing. It holds each record, which
-// nobody has committed since its edit was made.
+spec fn Client.keeps_attempts(self, before: Client) -> Bool {
+  every address: Address {
+    if before.attempts.has(address) { @attempts.get(address) == before.attempts.get(address) }
+  }
+}
+
+// The client has made just these edits since, and holds each record, which nobody has committed
+// since its edit was made. An attempt there is missing just if the edit differs from it.
 spec fn Client.has_redone(self, before: Client, host: Server, edits: [Edit]) -> Bool {
-  @attempts
-      == before.attempts
-        + edits.map(change => Edit { ..change, record: Record { value: change.record.value } })
-    and every change in edits {
-      not @missing.has(change.address)
-        and host.active.claimed_by(@name, change.address) is some(committed)
+  @unsent == before.unsent + edits
+    and (every change in edits {
+      host.active.claimed_by(@name, change.address) is some(committed)
         and committed.version + 1 == change.record.version
+    })
+    and every address: Address {
+      if last_edit(edits, address) is some(record) {
+        @attempts.get(address) is some(attempt)
+          and @missing.has(address) == (attempt != record.value)
+          and (before.attempts.has(address)
+            or any change in edits { change.address == address and change.record.value == attempt })
+      } else {
+        @attempts.get(address) == before.attempts.get(address)
+          and @missing.has(address) == before.missing.has(address)
+      }
     }
 }
 
@@ -128,6 +140,7 @@ fn Client.take_over(edit self, edit host: Server, edits: [Edit], shortfalls: Sho
   claim @is_backed_by(host) and host.active.keeps_promises_to_others(old host.active, @name)
   claim host.active.keeps_drafts(old host.active, @name)
   claim identical(host.redoing, old host.redoing)
+  claim @keeps_attempts(old self)
   claim if succeeds { @has_redone(old self, host, edits) }
 
   for number, shortfall in shortfalls {
@@ -142,6 +155,9 @@ fn Client.take_over(edit self, edit host: Server, edits: [Edit], shortfalls: Sho
     committed = @committed_record(change.address) else panic("a claim comes with its record")
     if has_changed_since(change, committed) { panic("a record has changed during a redo") }
 
-    @write(host, change.address, change.record.value)
+    // The client hasn't edited this record, so any attempt at it is missing.
+    value = change.record.value
+    attempt = if @attempts.has(change.address) { @attempts[change.address] } else { value }
+    @write_as(host, change.address, value, attempt)
   }
 }
