@@ -183,6 +183,41 @@ fn write_lines(name: Str, number: Int, slot: Int, text: Str) -> Text {
     """
 }
 
+const fruits: List<Text> = ["apples", "pears", "plums", "figs", "limes"]
+
+// Commits one fruit on each page, from page 0.
+fn store_fruits() {
+  writes = List.filled_by(fruits.size, number => write_lines("ann", number, 0, fruits[number]))
+  expect run_command("run db", input: "{writes.join("")}ann: commit\n").exit_code == 0
+}
+
+test "show prints every whole page, and names each damaged one" with scenarios {
+  has_open_edit = each(false, true)
+  with_tool(() => {
+    store_fruits()
+    if has_open_edit {
+      _ = log_of_killed_run("{write_lines("ann", 1, 1, "open")}ann: send\n")
+    }
+
+    write_file("db/pages/1", "not a page\n")
+    write_file("db/pages/3", "")
+    expect run_command("show db") == CommandResult {
+      exit_code: 3,
+      stdout: """
+        page 0 slot 0 v1 "apples"
+        page 2 slot 0 v1 "plums"
+        page 4 slot 0 v1 "limes"
+
+        """,
+      stderr: """
+        pagemerge: the store's page 1 is damaged
+        pagemerge: the store's page 3 is damaged
+
+        """,
+    }
+  })
+}
+
 test "a record with a right-to-left mark is shown as it was written" with scenarios {
   with_tool(() => {
     _ = run_command("run db", input: "{write_lines("ann", 0, 0, "a\u{200f}b")}ann: commit\n")
