@@ -1,8 +1,8 @@
 // These tests run the real main on a simulated machine.
 import json
 import server/scenarios {
-  CommandResult, becomes_true, check_all_or_nothing, check_concurrent, read_file_bytes, run_command,
-  start_command, write_file,
+  CommandResult, becomes_true, check_all_or_nothing, check_concurrent, read_file_bytes, remove_file,
+  run_command, start_command, write_file,
 }
 import ./page
 
@@ -215,6 +215,69 @@ test "show prints every whole page, and names each damaged one" with scenarios {
 
         """,
     }
+  })
+}
+
+// What a killed run had done to a page, and what then became of its file.
+data PageFate { has_commit: Bool, has_open_edit: Bool, damage: PageDamage? }
+type PageDamage = changed(at: u16) | cut(size: u16) | grown | another_page | folder
+
+// Returns what show has to say of the page.
+fn damage_page(number: Int, damage: PageDamage) -> Text {
+  path = "db/pages/{number}"
+  var image = read_file_bytes(path) else panic("each fruit is saved")
+  match damage {
+    :changed(at) => image[Int(at) % image.size] ^= 1
+    :cut(size) => image.truncate(Int(size) % image.size)
+    :grown => image.push(0)
+    :another_page => image = page.Page.empty().encode(page.PageNumber(9))
+    :folder => {
+      remove_file(path)
+      write_file("{path}/file", image)
+      return "pagemerge: \"{path}\": it's a folder\n"
+    }
+  }
+
+  write_file(path, image)
+  "pagemerge: the store's page {number} is damaged\n"
+}
+
+test "whichever pages are damaged, and however, show prints just the others" (
+  fates: [PageFate; 5],
+  has_torn_end: Bool,
+) with scenarios {
+  with_tool(() => {
+    store_fruits()
+    var input = ""
+    for number, fate in fates {
+      if fate.has_commit {
+        input.add("{write_lines("ann", number, 1, "logged")}ann: commit\n")
+      }
+
+      if fate.has_open_edit {
+        input.add("{write_lines("bob", number, 2, "open")}bob: send\n")
+      }
+    }
+
+    log = log_of_killed_run("{input}cat: fetch 0\n", "cat: fetched")
+    var expected = CommandResult {}
+    if has_torn_end {
+      write_file("db/log", concat([log, "torn"]))
+      expected.stderr = torn_end_warning
+    }
+
+    for number, fate in fates {
+      if fate.damage is some(damage) {
+        expected.stderr.add(damage_page(number, damage))
+        expected.exit_code = 3
+        continue
+      }
+
+      expected.stdout.add("page {number} slot 0 v1 \"{fruits[number]}\"\n")
+      if fate.has_commit { expected.stdout.add("page {number} slot 1 v1 \"logged\"\n") }
+    }
+
+    expect run_command("show db") == expected
   })
 }
 
