@@ -21,6 +21,7 @@
 15. However the log's end is overwritten, the store is refused or keeps each commit whole or not at
     all. Kills and power cuts alone never get it refused.
 16. A commit that succeeds never has a redo's text in place of a different edit that I had missing.
+17. A damaged page never keeps `show` from printing another page.
 
 ## Other rules
 - A killed server ends open transactions. Claims and grants are only in its memory, so every edit
@@ -69,6 +70,8 @@
   commits can be lost that way.
 - A page counts as having a commit from just before it's saved. If log.mark is damaged, any unreadable
   end of the log is refused, but a log that's whole still opens.
+- `show` treats a page whose file can't be read as it does a damaged one, but gives the system's reason.
+  It names such pages in order, after the records.
 - The `abandoned` command syncs the log before it prints, so that a power cut can't change its numbers.
 - While a run has the store, other commands on it are refused. A command keeps to the folder that it
   opened, even if that's moved. STORE may be a link, but a link inside it is refused.

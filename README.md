@@ -40,7 +40,7 @@ last two commands print:
 | Command | What it does |
 |-|-|
 | `run STORE [SCRIPT]` | Creates or recovers the store, and runs the script, or standard input |
-| `show STORE` | Prints every committed record |
+| `show STORE` | Prints every committed record, except those of a damaged page |
 | `abandoned STORE` | Prints every abandoned edit that hasn't been redone or dismissed |
 
 The exit code is 1 if a step was refused, which doesn't stop the run, and 2 for a line or an argument
@@ -144,6 +144,11 @@ the same for damage to the log's first write, or to one that a readable write fo
 **So damage to the log's end can lose whole commits, even confirmed ones,** as long as no page has any
 of them yet. The entries, dismissals and numbers there are lost too. A store that an older version
 left can keep half of a commit, until a `run` of this version has recovered it.
+
+If a page's file is damaged, `show` prints the committed records of all the other pages, and none of
+that one. It names each such page on standard error, as in `the store's page 1 is damaged`, and exits
+with 3. If the log is damaged, it prints no record. `run` and `abandoned` stop at the first damaged
+page that they need.
 
 ## Copying a store
 **The store may not notice if something else cuts or removes its files,** since nothing records the
@@ -272,6 +277,7 @@ record. It changes no committed record, grant, copy or edit, and one that's refu
   has no open transaction. These are compared with the model too.
 - That a checkpoint frees the room of edits that have left the list.
 - That `put-quoted` reads back whatever `show` prints, and that any text is the same after a kill.
+- That `show` prints just the pages that aren't damaged, whichever those are, and names the rest.
 - What `show` and `abandoned` print, that other commands are refused while a run has the store,
   that a run keeps to its store if that's moved, and the way to copy a store that's given above.
 - That the checksums notice damage, and that earlier versions' files, in src/golden/, still read.

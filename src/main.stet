@@ -99,18 +99,17 @@ fn run_lines(edit world: Simulation, edit input: io.Reader) {
   }
 }
 
-// Opens a store for a command that doesn't recover it, and so has no recovery to report.
-fn inspect(folder: Path) -> Store {
-  files = Store.open_to_read(folder)
+// This is for the commands that don't recover the store, and so have no recovery to report.
+fn warn_of_torn_end(files: Store) {
   if files.has_torn_end() {
     io.print_error("pagemerge: ignored an unfinished write at the end of the log")
   }
-
-  files
 }
 
 fn show(folder: Path) -> u8 {
-  inspect(folder).each_page((number, found) => {
+  files = Store.open_to_read(folder)
+  warn_of_torn_end(files)
+  left_out = files.each_page((number, found) => {
     var lines = ""
     for slot, record in found.records() {
       if record.value is none { continue }
@@ -121,11 +120,20 @@ fn show(folder: Path) -> u8 {
     io.write_stdout(lines)
   })
 
-  0
+  for page in left_out {
+    _ = match page {
+      :damaged(problem) => report_error(failed, describe(problem))
+      :unreadable(problem) => report_error(failed, "{problem}")
+    }
+  }
+
+  if left_out.is_empty() { 0 } else { failed }
 }
 
 fn list_abandoned(folder: Path) -> u8 {
-  lines = inspect(folder).abandoned_edits().in_order().flat_map(wording.abandoned)
+  files = Store.open_to_read(folder)
+  lines = files.abandoned_edits().in_order().flat_map(wording.abandoned)
+  warn_of_torn_end(files)
   io.write_stdout(lines.map(line => "{line}\n").join(""))
   0
 }

@@ -215,6 +215,13 @@ test "show prints every whole page, and names each damaged one" with scenarios {
 
         """,
     }
+
+    // The others still need the pages that have open edits.
+    if has_open_edit {
+      for command in ["abandoned", "run"] {
+        expect run_command("{command} db") == failure(3, "the store's page 1 is damaged")
+      }
+    }
   })
 }
 

@@ -7,7 +7,7 @@ part of page
 
 import crc
 
-const image_size = 4096
+pub const image_size = 4096
 const magic = "PGM1"
 const header_size = 16
 const entry_size = 12

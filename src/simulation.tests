@@ -1107,10 +1107,11 @@ fn run_with_commit(folder: Path, name: Str, slot: Slot) -> Simulation {
 
 fn committed_values(folder: Path) -> List<Text> {
   var values = List<Text>()
-  store.Store.open_to_read(folder).each_page((_, found) => {
+  left_out = store.Store.open_to_read(folder).each_page((_, found) => {
     values.extend(found.records().filter_map(record => record.value?.utf8_lossy()))
   })
 
+  expect left_out.is_empty()
   values
 }
 
@@ -1385,13 +1386,14 @@ fn copy_store() {
 
 fn records_in(files: store.Store) -> Map<Address, Record> {
   var found = Map<Address, Record>()
-  files.each_page(
+  left_out = files.each_page(
     (number, recovered) => for slot in 0..slots_in_use {
       record = recovered.get(slot)
       if record != Record {} { found[Address { page: number, slot }] = record }
     }
   )
 
+  expect left_out.is_empty()
   found
 }
 

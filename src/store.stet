@@ -11,7 +11,7 @@ import ./history {
   lists,
 }
 import ./log_mark { Mark }
-import ./page { Page, PageNumber, Record, Slot, capacity, slot_count }
+import ./page { Page, PageNumber, Record, Slot, capacity, image_size, slot_count }
 
 pub type StoreError = no_store | in_use | missing_log | damaged_log | damaged_page(PageNumber)
 
@@ -55,8 +55,12 @@ pub fn Store.read_page(self, number: PageNumber) -> Page {
     }) or (io.Folder.read failed io.Error { reason: :missing, .. } and result == Page.empty())
   }
 
-  image = @folder.read(page_path(number)) catch io.Error { reason: :missing, .. } {
-    return Page.empty()
+  image = @folder.read(page_path(number), max_bytes: image_size) catch problem {
+    match problem.reason {
+      :missing => return Page.empty()
+      :too_large => fail StoreError.damaged_page(number)
+      else => fail problem
+    }
   }
 
   Page.decode(image, number) else fail StoreError.damaged_page(number)
@@ -190,18 +194,11 @@ fn Findings.carry_over(self) -> List<Event> {
   carry_over(@abandoned, unmerged, [])
 }
 
-fn Store.read_log(self) -> Findings {
+fn Store.replay_log(self) -> Findings {
   claim if succeeds {
     (any io.Folder.read(_, _, _) returned contents {
       event_log.replay(contents) is some(whole) and result.log == whole.replayed.log
     }) or io.Folder.read(path: log_name) failed io.Error { reason: :missing, .. }
-  }
-
-  // An edit that has reached its page is never taken for abandoned.
-  claim if succeeds {
-    every open in result.abandoned_now {
-      every change in open.edits { file_lacks(change) }
-    }
   }
 
   log = @folder.read(log_name) catch io.Error { reason: :missing, .. } {
@@ -214,18 +211,50 @@ fn Store.read_log(self) -> Findings {
   // A page is only saved once its commit is synced, so no crash explains a log that lacks one.
   if @relies_on_lost_end(found) { fail StoreError.damaged_log }
 
-  // An older version's store has no mark, but its lost commit may have left its entries open.
-  findings = Findings.of(found.replayed, found.has_torn_end)
+  Findings.of(found.replayed, found.has_torn_end)
+}
+
+fn Store.read_log(self) -> Findings {
+  claim if succeeds {
+    last Store.replay_log returned found and result.log == found.log
+  }
+
+  // An edit that has reached its page is never taken for abandoned.
+  claim if succeeds {
+    every open in result.abandoned_now {
+      every change in open.edits { file_lacks(change) }
+    }
+  }
+
+  findings = @replay_log()
+  for open in findings.abandoned_now {
+    for change in open.edits { @check_unsaved(change) }
+  }
+
+  findings
+}
+
+// The same, except that a page which can't be read isn't checked.
+fn Store.read_log_despite_pages(self) -> Findings {
+  findings = @replay_log()
   for open in findings.abandoned_now {
     for change in open.edits {
-      Edit { address, record } = change
-      if @read_page(address.page).get(address.slot).version >= record.version {
-        fail StoreError.damaged_log
+      @check_unsaved(change) catch problem {
+        if problem is StoreError(:damaged_log) { fail problem }
       }
     }
   }
 
   findings
+}
+
+// An older version's store has no mark, but a commit that it has lost may have left its entries
+// open.
+fn Store.check_unsaved(self, change: Edit) {
+  Edit { address, record } = change
+  if @read_page(address.page).get(address.slot).version >= record.version {
+    fail StoreError.damaged_log
+  }
 }
 
 spec fn file_lacks(change: Edit) -> Bool {
@@ -385,15 +414,34 @@ spec fn file_has_commits(log: [Event], number: PageNumber) -> Bool {
     }
 }
 
-pub fn Store.has_torn_end(self) -> Bool { @read_log().has_torn_end }
+pub fn Store.has_torn_end(self) -> Bool { @read_log_despite_pages().has_torn_end }
 
-// Visits the pages in order, as recovery would leave them, and changes no file.
-pub fn Store.each_page<E>(self, visit: fn(PageNumber, Page) fails E | StoreError | io.Error) {
-  findings = @read_log()
-  var numbers = @stored_pages() + findings.committed.keys()
+pub type PageProblem = damaged(StoreError) | unreadable(io.Error)
+
+// Visits the pages in order, as recovery would leave them, and changes no file. Returns what's
+// wrong with each one that it had to leave out.
+pub fn Store.each_page<E>(
+  self,
+  visit: fn(PageNumber, Page) fails E | StoreError | io.Error,
+) -> List<PageProblem> {
+  findings = @read_log_despite_pages()
+  var numbers = @stored_pages() + findings.committed.keys(), problems = List<PageProblem>()
   numbers.sort()
   numbers.dedup()
-  for number in numbers { visit(number, findings.redo(number, @read_page(number)).0) }
+  for number in numbers {
+    (found, _) = findings.redo(number, @read_page(number)) catch failure {
+      problems.push(match failure {
+        StoreError(problem) => :damaged(problem)
+        io.Error(problem) => :unreadable(problem)
+      })
+
+      continue
+    }
+
+    visit(number, found)
+  }
+
+  problems
 }
 
 // Returns the list as recovery would leave it, and changes no file.

@@ -80,7 +80,7 @@ test "pages are visited in order, whether they're in a file or only in the log" 
   save_record(store, 10, 0, record(1, "saved"))
 
   var seen = List<(u32, Record)>()
-  store.each_page((number, found) => seen.push((u32(number), found.get(0))))
+  expect store.each_page((number, found) => seen.push((u32(number), found.get(0)))).is_empty()
   expect seen == [(u32(9), record(1, "logged")), (u32(10), record(1, "saved"))]
 }
 
@@ -222,7 +222,7 @@ test "the last page is found by its file, and a killed save's leftover is skippe
   io.save("db/pages/.0.saving~", "part of a page")
 
   var seen = List<u32>()
-  store.each_page((number, _) => seen.push(u32(number)))
+  expect store.each_page((number, _) => seen.push(u32(number))).is_empty()
   expect seen == [u32.max_value()]
 }
 
@@ -280,4 +280,29 @@ test "without a mark, a damaged commit is still noticed by its entries" {
   whole = io.read("db/log")
   io.save("db/log", whole[..whole.size - 1])
   expect store.recover() fails StoreError.damaged_log
+}
+
+test "a page that its commits don't fit in is left out, and the next is still visited" {
+  store = Store.open("db")
+  _ = store.replace_log([:unmerged(entry("ann", 0, 1, record(1, "y".repeat(3000))).change)])
+  save_record(store, 0, 0, record(1, "x".repeat(3000)))
+  save_record(store, 1, 0, record(1, "whole"))
+
+  var seen = List<u32>()
+  expect store.each_page((number, _) => seen.push(u32(number)))
+      is [:damaged(:damaged_page(left_out))]
+    and left_out == PageNumber(0)
+  expect seen == [1]
+}
+
+test "a damaged page doesn't hide that the log is damaged too" {
+  store = Store.open("db")
+  save_half_of_commit(store)
+  whole = io.read("db/log")
+  io.save("db/log", whole[..whole.size - 1])
+  (has_mark, damaged) = each((true, "pages/0"), (true, "pages/1"), (false, "pages/1"))
+  if not has_mark { io.remove("db/log.mark") }
+
+  store.folder.save(damaged, "not a page")
+  expect store.each_page((_, _) => panic("a page was visited")) fails StoreError.damaged_log
 }
