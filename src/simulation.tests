@@ -817,6 +817,68 @@ test "a refused edit stays missing through redos and kills, until her commit abo
   )
 }
 
+const abandoned_transfer = """
+  bob: fetch 0
+  bob: claim 0 0
+  bob: claim 0 1
+  bob: reserve 0 9
+  bob: put 0 0 90
+  bob: put 0 1 110
+  bob: send
+  kill bob
+  """
+
+test "repeating a redo is refused, and doesn't stop her commit" {
+  expect_session(
+    """
+      > ann: redo 1
+      ann: redid 2 edits of transaction 1
+      > ann: redo 1
+      ann: refused: ann has already redone transaction 1
+      > ann: commit
+      ann: committed 3 records
+      server: transaction 1 is redone
+      > abandoned
+      server: 0 abandoned edits
+      """,
+    setup: "{abandoned_transfer}\nann: fetch 1\nann: claim 1 0\nann: reserve 1 4\nann: put 1 0 mine",
+  )
+}
+
+test "a redo only counts as repeated while her transaction is open" {
+  expect_session(
+    """
+      > ann: redo 1
+      ann: redid 2 edits of transaction 1
+      > ann: abort
+      ann: aborted
+      > ann: redo 1
+      ann: redid 2 edits of transaction 1
+      > kill server
+      server: killed and restarted
+      ann: lost its claims and grants, with 2 edits never sent
+      > ann: redo 1
+      ann: redid 2 edits of transaction 1
+      > ann: put 0 0 85
+      ann: wrote page 0 slot 0
+      > ann: redo 01
+      ann: refused: ann has already redone transaction 1
+      > ann: commit
+      ann: committed 2 records
+      server: transaction 1 is redone
+      > show 0
+      server: page 0 has 3,307 free bytes
+        slot 0 empty, awaiting v1 "85"
+        slot 1 empty, awaiting v1 "110"
+      > ann: redo 1
+      ann: refused: transaction 1 isn't listed
+      > ann: commit
+      ann: refused: redo 1 is missing, so the transaction is aborted
+      """,
+    setup: abandoned_transfer,
+  )
+}
+
 test "a missing redo outlasts a killed server, and the lowest number is named" {
   expect_session("""
     > ann: redo 100000000000000000000
