@@ -28,6 +28,13 @@ pub fn Client.redo(edit self, edit host: Server, named: Numeral) -> Int {
       == if other == named { fails } else { (old @missing_redos).has(other) }
   }
 
+  // Once the open transaction has a redo, no redo can make that one missing.
+  claim every other: Numeral {
+    if other.to_int() is some(number) and number >= 0 and (old host).is_redoing(@name, number) {
+      @missing_redos.has(other) == (old @missing_redos).has(other)
+    }
+  }
+
   // It never replaces an edit that the client has attempted, so the commit still has to have that.
   claim @keeps_attempts(old self)
 

@@ -8,7 +8,7 @@ import ./script { Action, Step }
 
 // `attempted` has each client's last edit of each record, whatever came of it, since its last
 // commit, abort or kill. A redo's edit only counts as that if none was missing there.
-// `refused_redos` has the numbers whose last redo was refused in that time.
+// `refused_redos` has the numbers whose last redo was refused in that time, except as a repeat.
 // `overtaken` has the records that were committed while each transaction was listed.
 pub data Model {
   committed: Map<Address, Record> = Map(),
@@ -66,6 +66,8 @@ pub fn Model.missing_redos(self, name: Text) -> List<Int> {
 
 // Returns the reason why a redo would be refused.
 pub fn Model.why_not_redo(self, name: Text, named: Numeral) -> Text? {
+  if @has_redone(name, named) { return "{name} has already redone transaction {named.digits}" }
+
   listed = @listed(named) else return "transaction {named.digits} isn't listed"
   var reasons = List<(Int, Address, Text)>()
   for change in listed.edits {
@@ -155,7 +157,7 @@ fn Model.act(edit self, name: Text, action: Action) -> Bool {
     :delete(address) => return @write(name, address, none)
     :redo(named) => {
       if @why_not_redo(name, named) is not none {
-        @refused_redos.add((name, named))
+        if not @has_redone(name, named) { @refused_redos.add((name, named)) }
         return false
       }
 
@@ -223,6 +225,10 @@ fn Model.bytes_lacking(self, name: Text, number: PageNumber, more: [Edit]) -> In
   }
 
   needed - (@granted.get((name, number)) else 0)
+}
+
+fn Model.has_redone(self, name: Text, named: Numeral) -> Bool {
+  @redoers.any((number, redoer) => redoer == name and "{number}" == named.digits)
 }
 
 fn Model.listed(self, named: Numeral) -> Transaction? {
