@@ -58,9 +58,8 @@
   left open are one transaction for each client, as after any kill.
 - A transaction's number is printed without commas. After `redo` or `dismiss`, it's any run of digits,
   however long, with no sign. Leading zeros are ignored.
-- A refused redo stays missing across `kill server` and `dismiss`. So does one that's refused because
-  she has redone that number already. A killed server makes a successful redo's edits missing, and not
-  the redo itself.
+- A missing redo stays missing across `kill server` and `dismiss`. A killed server makes a successful
+  redo's edits missing, and not the redo itself.
 - A redo asks for no grant on a page where her grant, less what her other edits there use, is enough.
 - Once a checkpoint is written, edits that have left the abandoned list take no room in the store.
 - A commit that a kill kept from being confirmed may have been saved. `show` says which, though until

@@ -119,7 +119,9 @@ start with > are the script's.
     server: transaction 1 is redone
 
 A redo fetches the pages, claims the records, reserves the bytes that her grants lack, and writes each
-edit as her own. It's refused for the first of these that applies, at the lowest page and then slot:
+edit as her own. If her open transaction has redone that number, it's refused with `ann has already
+redone transaction 1`, which changes nothing and doesn't stop her commit. Otherwise it's refused for the
+first of these that applies, at the lowest page and then slot:
 
 1. `transaction 3 isn't listed`
 2. `page 0 slot 1 has changed since it was abandoned`, after any commit to it, even of the same text
@@ -127,9 +129,10 @@ edit as her own. It's refused for the first of these that applies, at the lowest
 4. `ann has already edited page 0 slot 1`, in her open transaction, even by a redo
 5. `page 0 has only 5 free bytes`
 
-A refused redo does none of that work, and is *missing* until she redoes that number. Like a missing
-edit, it makes her `commit` act as an `abort`. If an abort or a kill ends her transaction, what she
-redid stays listed, and the edits that she sent before a kill are listed under a new number too.
+A redo that's refused for one of these does none of that work, and is *missing* until she redoes that
+number. Like a missing edit, it makes her `commit` act as an `abort`. If an abort or a kill ends her
+transaction, what she redid stays listed, and the edits that she sent before a kill are listed under a
+new number too.
 
 A store from before there were numbers still opens. Each edit that it has already listed becomes a
 transaction of its own, so check which belong together. Once this version has run on a store, older
@@ -236,6 +239,8 @@ was killed:
 record. It changes no committed record, grant, copy or edit, and one that's refused changes nothing.
 
 **A redo:**
+- One is refused as a repeat just if the server has her down as redoing that number. That changes
+  nothing of hers, and makes nothing missing.
 - One that's refused for any of the five reasons above changes no copy, claim, grant or edit, and is
   then missing.
 - One that succeeds has made each of the transaction's edits as her own. They count as her last

@@ -24,7 +24,7 @@ data Holding { claims: Map<Slot, Record> = Map(), granted: Int = 0, has_grant: B
 // `edited` has the records that it has written under its claims. `attempts` has what its commit has
 // to write: the last edit that it has tried of each record since its last commit or abort.
 // `missing` has the records where that was refused, or lost with a killed server, and
-// `missing_redos` has the numbers whose last redo was refused.
+// `missing_redos` has the numbers whose last redo was refused, other than as a repeat.
 pub type Client {
   pub readonly name: ClientName,
   copies: Map<PageNumber, Page> = Map(),

@@ -7,6 +7,8 @@ pub type Obstacle =
   | edited_by(ClientName, Address)
   | not_enough_free(PageNumber, free: Int)
 
+pub data AlreadyRedone { client: ClientName, number: TransactionNumber }
+
 // The bytes that the client's grant lacks, for each page of a redo.
 type Shortfalls = Map<PageNumber, Size>
 
@@ -16,8 +18,13 @@ pub fn Client.redo(edit self, edit host: Server, named: Numeral) -> Int {
   claim @is_backed_by(host) and host.active.keeps_promises_to_others(old host.active, @name)
   claim host.active.keeps_drafts(old host.active, @name)
 
-  // A refused redo changes nothing, except that it's then missing.
-  claim if (fails NotListed) or (fails Obstacle) {
+  // A repeat is refused before any other reason, and changes nothing at all.
+  claim (fails AlreadyRedone)
+    == (named.to_int() is some(number) and number >= 0 and (old host).is_redoing(@name, number))
+  claim if fails AlreadyRedone(_) { identical(self, old self) }
+
+  // Any other refused redo changes nothing, except that it's then missing.
+  claim if (fails AlreadyRedone) or (fails NotListed) or (fails Obstacle) {
     identical(host.active, old host.active)
       and identical(host.redoing, old host.redoing)
       and identical(self, Client { ..old self, missing_redos: @missing_redos })
@@ -25,7 +32,11 @@ pub fn Client.redo(edit self, edit host: Server, named: Numeral) -> Int {
 
   claim every other: Numeral {
     @missing_redos.has(other)
-      == if other == named { fails } else { (old @missing_redos).has(other) }
+      == if other == named and not (fails AlreadyRedone) {
+        fails
+      } else {
+        (old @missing_redos).has(other)
+      }
   }
 
   // Once the open transaction has a redo, no redo can make that one missing.
@@ -43,6 +54,12 @@ pub fn Client.redo(edit self, edit host: Server, named: Numeral) -> Int {
       and result == listed.edits.size
       and host.has_added_redo(old host, @name, listed.number)
       and @has_redone(old self, host, listed.edits)
+  }
+
+  if named.to_int() is some(number)
+      and host.redoing.get(@name) is some(redone)
+      and redone.has(number) {
+    fail AlreadyRedone { client: @name, number }
   }
 
   @missing_redos.add(named)

@@ -66,7 +66,9 @@ pub fn Model.missing_redos(self, name: Text) -> List<Int> {
 
 // Returns the reason why a redo would be refused.
 pub fn Model.why_not_redo(self, name: Text, named: Numeral) -> Text? {
-  if @has_redone(name, named) { return "{name} has already redone transaction {named.digits}" }
+  if @has_redone(name, named) {
+    return "{name} has already redone transaction {named.digits}"
+  }
 
   listed = @listed(named) else return "transaction {named.digits} isn't listed"
   var reasons = List<(Int, Address, Text)>()

@@ -23,7 +23,7 @@ pub unique type Server {
   min_bytes_between_checkpoints: Size,
   pub readonly abandoned: AbandonedList,
   pub readonly active: ActivePages = ActivePages.new(),
-  pub readonly redoing: Map<ClientName, List<TransactionNumber>> = Map(),
+  pub readonly redoing: Map<ClientName, Set<TransactionNumber>> = Map(),
 }
   // Every request leaves the log in step with memory, even if it made a checkpoint.
   claim every method except [write, restart] {
@@ -266,7 +266,7 @@ fn Server.accept_entries(self, client: Str, edits: [Edit]) -> Pages {
 pub fn Server.note_redo(edit self, client: Str, number: TransactionNumber) {
   claim @has_added_redo(old self, client, number)
 
-  @redoing.get_or_insert(client, []).push(number)
+  @redoing.get_or_insert(client, Set()).add(number)
 }
 
 // One event commits the client's entries on every page. No page is written until a copy comes back.
@@ -302,7 +302,7 @@ pub fn Server.commit(edit self, client: Str) -> List<TransactionNumber> {
   claim @active.keeps_drafts(old @active, client)
   claim if fails { identical(@active, old @active) }
 
-  redone = (@redoing.get(client) else []).sorted()
+  redone = (@redoing.get(client) else Set()).keys().sorted()
   @write(redone.map(number => Event.unlisted(number)) + [Event.committed(client)])
   spec unlisted = redone.map(number => Event.unlisted(number))
   proof unlisting_only_removes(@log_before(unlisted + [Event.committed(client)]), unlisted, redone)

@@ -1,6 +1,6 @@
 // Runs a script's steps on one server and its simulated clients, and says what each step did.
 import ./abandoned_list { NotListed }
-import ./client { Client, Mistake, Obstacle }
+import ./client { AlreadyRedone, Client, Mistake, Obstacle }
 import ./page { Image, PageNumber }
 import ./script { Action, Step }
 import ./server { BeingRedone, DamagedCopy, Server }
@@ -28,7 +28,7 @@ pub fn Simulation.start(folder: Path) -> (Simulation, Text) {
 }
 
 // Returns the lines to print. A step that's refused says why. It changes nothing, except that an
-// edit or a redo is then missing, and that a commit which lacks one aborts.
+// edit or a redo may then be missing, and that a commit which lacks one aborts.
 pub fn Simulation.run(edit self, step: Step) -> Text {
   @attempt(step) catch problem {
     reason = match problem {
@@ -41,6 +41,7 @@ pub fn Simulation.run(edit self, step: Step) -> Text {
       Mistake(:missing_redo(named)) =>
         "redo {named.digits} is missing, so the transaction is aborted"
       Obstacle(obstacle) => wording.obstacle(obstacle)
+      AlreadyRedone(redo) => "{redo.client} has already redone transaction {redo.number}"
       BeingRedone(redo) => "{redo.client} is redoing transaction {redo.number}"
       NotListed(missing) => "transaction {missing.named.digits} isn't listed"
       Unknown(:client(name)) => "no client is called {name}"
