@@ -72,5 +72,7 @@
 - `show` treats a page whose file can't be read as it does a damaged one, but gives the system's reason.
   It names such pages in order, after the records.
 - The `abandoned` command syncs the log before it prints, so that a power cut can't change its numbers.
-- While a run has the store, other commands on it are refused. A command keeps to the folder that it
-  opened, even if that's moved. STORE may be a link, but a link inside it is refused.
+- While a run has the store, other commands on it are refused, and so is a run while another command
+  has it. README.md must give that limit for pipelines, and a way to dismiss everything that always works.
+- A command keeps to the folder that it opened, even if that's moved. STORE may be a link, but a link
+  inside it is refused.

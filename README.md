@@ -134,6 +134,15 @@ number. Like a missing edit, it makes her `commit` act as an `abort`. If an abor
 transaction, what she redid stays listed, and the edits that she sent before a kill are listed under a
 new number too.
 
+**Don't pipe `abandoned` or `show` into a `run` on the same store.** A pipeline's commands start
+together, and a run shares its store with no other command, so either one may be refused with `the store
+is in use`. If it's the first, the run gets an empty script, and the pipeline still exits with 0. Let
+the first command finish instead. This dismisses everything, and fails if either command does:
+
+    list=$(tmp/main abandoned /tmp/shop) &&
+      printf '%s' "$list" | cut -d ' ' -f 6 | uniq | sed 's/\(.*\):/dismiss \1/' |
+      tmp/main run /tmp/shop
+
 A store from before there were numbers still opens. Each edit that it has already listed becomes a
 transaction of its own, so check which belong together. Once this version has run on a store, older
 ones refuse its log as damaged.
@@ -284,7 +293,8 @@ record. It changes no committed record, grant, copy or edit, and one that's refu
 - That `put-quoted` reads back whatever `show` prints, and that any text is the same after a kill.
 - That `show` prints just the pages that aren't damaged, whichever those are, and names the rest.
 - What `show` and `abandoned` print, that other commands are refused while a run has the store,
-  that a run keeps to its store if that's moved, and the way to copy a store that's given above.
+  that a run keeps to its store if that's moved, and the ways to copy a store and to dismiss
+  everything that are given above.
 - That the checksums notice damage, and that earlier versions' files, in src/golden/, still read.
 - That a log with an overwritten end is refused just if a page has part of a commit there, and
   otherwise keeps each commit whole or not at all. Random runs' logs are overwritten from random
