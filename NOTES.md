@@ -73,6 +73,7 @@
   It names such pages in order, after the records.
 - The `abandoned` command syncs the log before it prints, so that a power cut can't change its numbers.
 - While a run has the store, other commands on it are refused, and so is a run while another command
-  has it. README.md must give that limit for pipelines, and a way to dismiss everything that always works.
+  has it. README.md must give that limit for pipelines, and a way to dismiss everything that always
+  works.
 - A command keeps to the folder that it opened, even if that's moved. STORE may be a link, but a link
   inside it is refused.

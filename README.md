@@ -78,7 +78,8 @@ An edit is *missing* if it was refused, for any reason, or if `kill server` took
 committed, sent or not. No other step makes one missing. A later put or delete of the same record by
 that client makes it good, once it succeeds. A redo only does if it writes just what the missing edit
 would have: the same text, or a deletion. Otherwise the redo succeeds, but that edit stays missing,
-even if the server is killed again. While one is missing, her `commit` is refused, and acts as an `abort`:
+even if the server is killed again. While one is missing, her `commit` is refused, and acts as an
+`abort`:
 
     ann: refused: the edit of page 0 slot 1 is missing, so the transaction is aborted
 
@@ -144,8 +145,8 @@ the first command finish instead. This dismisses everything, and fails if either
       tmp/main run /tmp/shop
 
 A store from before there were numbers still opens. Each edit that it has already listed becomes a
-transaction of its own, so check which belong together. Once this version has run on a store, older
-ones refuse its log as damaged.
+transaction of its own, so check which belong together. Once this version has run on a store, those
+without numbers refuse its log as damaged.
 
 ## Damage
 A crash can leave the end of the log unreadable, and damage there looks just the same. That end is
@@ -254,7 +255,8 @@ record. It changes no committed record, grant, copy or edit, and one that's refu
   then missing.
 - One that succeeds has made each of the transaction's edits as her own. They count as her last
   attempted edits only where she had none. An edit that she had attempted is never replaced, and is
-  made good just if the redo writes the same. So her commit never has a redo's text in its place.
+  made good just if the redo writes the same. So her commit never has a redo's text in place of a
+  different edit that was missing.
 - Two rules are checked on every call, and the program stops if either fails: a redo overwrites no
   later commit, and it's never refused once it has begun to make its edits.
 
@@ -296,6 +298,6 @@ record. It changes no committed record, grant, copy or edit, and one that's refu
   that a run keeps to its store if that's moved, and the ways to copy a store and to dismiss
   everything that are given above.
 - That the checksums notice damage, and that earlier versions' files, in src/golden/, still read.
-- That a log with an overwritten end is refused just if a page has part of a commit there, and
-  otherwise keeps each commit whole or not at all. Random runs' logs are overwritten from random
-  offsets, and compared with the model.
+- That a log with an overwritten end is refused just if that reaches its first write or a page has
+  part of a commit there, and otherwise keeps each commit whole or not at all. Random runs' logs are
+  overwritten from random offsets, and compared with the model.

@@ -196,8 +196,10 @@ fn Findings.carry_over(self) -> List<Event> {
 
 fn Store.replay_log(self) -> Findings {
   claim if succeeds {
-    (any io.Folder.read(_, _, _) returned contents {
-      event_log.replay(contents) is some(whole) and result.log == whole.replayed.log
+    (any io.Folder.read(_, path, _) returned contents {
+      path == log_name
+        and event_log.replay(contents) is some(whole)
+        and result.log == whole.replayed.log
     }) or io.Folder.read(path: log_name) failed io.Error { reason: :missing, .. }
   }
 
