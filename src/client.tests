@@ -1,10 +1,9 @@
 import system { FakeDisk }
+import ./tests/helpers/samples { at }
 
 with Fs, Disk, FileInfo, FileControl = FakeDisk.new()
 
 const first_page = PageNumber(0)
-
-fn at(slot: Slot) -> Address { Address { page: first_page, slot } }
 
 fn connect(host: Server, name: Str) -> Client {
   var client = Client.new(name)
@@ -13,9 +12,9 @@ fn connect(host: Server, name: Str) -> Client {
 }
 
 fn Client.put_text(edit self, edit host: Server, slot: Slot, text: Str) {
-  before = @claim_record(edit host, at(slot))
+  before = @claim_record(edit host, at(0, slot))
   _ = @reserve(edit host, first_page, max(text.size - before.size(), 0))
-  @write(host, at(slot), copy text.bytes)
+  @write(host, at(0, slot), copy text.bytes)
 }
 
 fn Client.text(self, slot: Slot) -> Text? {
@@ -29,7 +28,7 @@ test "a claim brings its record up to date, and a fetch keeps the client's own e
   ann.put_text(edit host, 1, "one")
   expect ann.commit(edit host).records == 2
 
-  _ = bob.claim_record(edit host, at(0))
+  _ = bob.claim_record(edit host, at(0, 0))
   expect bob.text(0) == "zero" and bob.text(1) is none
 
   bob.put_text(edit host, 0, "mine")
@@ -43,14 +42,14 @@ test "a claim brings its record up to date, and a fetch keeps the client's own e
 test "an edit needs a claim, and a page's edits share its grant" {
   var host = Server.start("db").0
   var ann = connect(host, "ann")
-  expect ann.write(host, at(0), none) fails Refusal.not_claimed
+  expect ann.write(host, at(0, 0), none) fails Refusal.not_claimed
 
   ann.put_text(edit host, 0, "abcd")
-  _ = ann.claim_record(edit host, at(1))
-  expect ann.write(host, at(1), copy "xy".bytes) fails Refusal.grant_too_small(2)
+  _ = ann.claim_record(edit host, at(0, 1))
+  expect ann.write(host, at(0, 1), copy "xy".bytes) fails Refusal.grant_too_small(2)
 
-  ann.write(host, at(0), copy "ab".bytes)
-  ann.write(host, at(1), copy "xy".bytes)
+  ann.write(host, at(0, 0), copy "ab".bytes)
+  ann.write(host, at(0, 1), copy "xy".bytes)
   expect ann.send(edit host) == 3
 }
 
@@ -80,6 +79,6 @@ test "a claimed record fits in a copy that's full of old records, and the client
   ann.put_text(edit host, 1, "b".repeat(3308))
   _ = ann.commit(edit host)
 
-  _ = bob.claim_record(edit host, at(1))
+  _ = bob.claim_record(edit host, at(0, 1))
   expect bob.text(0) == "" and bob.text(1) == "b".repeat(3308) and bob.text(2) == "mine"
 }

@@ -1,4 +1,4 @@
-fn record(version: Version, text: Str) -> Record { Record { version, value: copy text.bytes } }
+import ./tests/helpers/samples { record }
 
 test "rearranging moves records, and closes the holes between them" {
   var page = Page.empty()

@@ -2,24 +2,18 @@ import io
 import system { FakeDisk }
 import ./shared_page { Refusal }
 import ./store { StoreError }
+import ./tests/helpers/samples { at, record, transaction }
 
 with Fs, Disk, FileInfo, FileControl = FakeDisk.new()
 
-fn first_slot(number: u32) -> Address { Address { page: PageNumber(number), slot: 0 } }
-
 // Claims a page's first record and sends an entry for it.
 fn Server.send_text(edit self, client: Str, number: u32, text: Str) -> Entry {
-  address = first_slot(number)
+  address = at(number, 0)
   base = @claim_record(client, address)
-  change = Edit { address, record: Record { version: base.version + 1, value: copy text.bytes } }
+  change = Edit { address, record: record(base.version + 1, text) }
   @grant(client, address.page, shared_page.growth(base, change.record))
   @receive(client, [change])
   Entry { client, change }
-}
-
-// A transaction that has just one edit.
-fn alone(number: TransactionNumber, sent: Entry) -> Transaction {
-  Transaction { number, client: sent.client, edits: [sent.change] }
 }
 
 fn Server.saved(self, number: u32) -> Record { @files.read_page(PageNumber(number)).get(0) }
@@ -38,9 +32,8 @@ test "a page's file changes when a copy with a committed record comes back" {
 
 test "if one entry is refused, none is taken" {
   var server = Server.start("db").0
-  _ = server.claim_record("ann", first_slot(0))
-  edits =
-    [0, 1].map(number => Edit { address: first_slot(u32(number)), record: Record { version: 1 } })
+  _ = server.claim_record("ann", at(0, 0))
+  edits = [0, 1].map(number => Edit { address: at(u32(number), 0), record: Record { version: 1 } })
   expect server.receive("ann", edits) fails Refusal.not_claimed
 
   _ = server.commit("ann")
@@ -50,13 +43,13 @@ test "if one entry is refused, none is taken" {
 test "a page leaves memory with its last claim, and the transaction goes on without it" {
   var server = Server.start("db").0
   sent = server.send_text("ann", 0, "kept")
-  _ = server.claim_record("ann", first_slot(1))
-  server.release_record("ann", first_slot(1))
+  _ = server.claim_record("ann", at(1, 0))
+  server.release_record("ann", at(1, 0))
   expect server.active.pages.keys() == [PageNumber(0)]
 
   _ = server.commit("ann")
-  _ = server.claim_record("bob", first_slot(0))
-  server.release_record("bob", first_slot(0))
+  _ = server.claim_record("bob", at(0, 0))
+  server.release_record("bob", at(0, 0))
   expect server.recover_client("bob").rebuilt == [RebuiltPage { number: PageNumber(0), slots: [0] }]
   expect server.saved(0) == sent.change.record and server.active.pages.is_empty()
 }
@@ -69,12 +62,12 @@ test "a killed client's commits are rebuilt, and its other entries abandoned" {
 
   expect server.recover_client("ann") == Recovery {
     rebuilt: [RebuiltPage { number: PageNumber(0), slots: [0] }],
-    abandoned: [alone(1, lost)],
+    abandoned: [transaction(1, [lost])],
   }
 
   expect server.saved(0) == kept.change.record and server.active.pages.is_empty()
   expect server.restart() == Recovery { rebuilt: [], abandoned: [] }
-  expect server.abandoned.in_order() == [alone(1, lost)]
+  expect server.abandoned.in_order() == [transaction(1, [lost])]
 }
 
 test "a checkpoint carries over unmerged commits, open entries and abandoned ones" {
@@ -88,8 +81,8 @@ test "a checkpoint carries over unmerged commits, open entries and abandoned one
 
   server.checkpoint()
   _ = server.commit("bob")
-  expect server.restart().abandoned == [alone(2, open)]
-  expect server.abandoned.in_order() == [alone(1, earlier), alone(2, open)]
+  expect server.restart().abandoned == [transaction(2, [open])]
+  expect server.abandoned.in_order() == [transaction(1, [earlier]), transaction(2, [open])]
   expect server.saved(0) == unmerged.change.record and server.saved(1) == late.change.record
 }
 
@@ -154,7 +147,7 @@ fn recovered_values() -> Text {
 }
 
 fn values(records: [Record]) -> Text {
-  records.filter_map(record => record.value?.utf8_lossy()).join(" ")
+  records.filter_map(found => found.value?.utf8_lossy()).join(" ")
 }
 
 const values_before = "bob's | dan's one two cat's"
@@ -238,8 +231,8 @@ test "wherever the last commit is cut or changed, it's dropped whole or the stor
   returned: List<u32> = each([], [0], [1], [0, 1])
   start = commit_two_pages(returned)
   var log = io.read("db/log")
-  at = each(start..log.size)
-  if each(true, false) { log.truncate(at) } else { log[at] ^= 1 }
+  offset = each(start..log.size)
+  if each(true, false) { log.truncate(offset) } else { log[offset] ^= 1 }
   io.save("db/log", log)
 
   if returned.is_empty() {

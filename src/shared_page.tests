@@ -1,4 +1,4 @@
-fn record(version: Int, text: Str) -> Record { Record { version, value: copy text.bytes } }
+import ./tests/helpers/samples { record }
 
 fn empty() -> SharedPage { SharedPage.new(Page.empty()) }
 

@@ -1,21 +1,9 @@
 import file_details
 import system { FakeDisk }
 import ./log_file { LogFile }
-import ./history { Address, Entry }
+import ./tests/helpers/samples { entry, record, transaction }
 
 with Fs, Disk, FileInfo, FileControl = FakeDisk.new()
-
-fn record(version: Int, text: Str) -> Record { Record { version, value: copy text.bytes } }
-
-fn entry(client: Str, number: u32, slot: Slot, take value: Record) -> Entry {
-  address = Address { page: PageNumber(number), slot }
-  Entry { client, change: Edit { address, record: value } }
-}
-
-// A transaction that has just one edit.
-fn alone(number: TransactionNumber, sent: Entry) -> Transaction {
-  Transaction { number, client: sent.client, edits: [sent.change] }
-}
 
 fn save_record(store: Store, number: u32, slot: Slot, value: Record) {
   var stored = Page.empty()
@@ -33,11 +21,11 @@ test "recovery redoes what the pages lack, and abandons what wasn't committed" {
     :committed("ann"),
   ])
   save_record(store, 0, 0, record(1, "merged"))
-  expect store.abandoned_edits().in_order() == [alone(1, unfinished)]
+  expect store.abandoned_edits().in_order() == [transaction(1, [unfinished])]
 
   expect store.recover().recovery == Recovery {
     rebuilt: [RebuiltPage { number: PageNumber(1), slots: [2] }],
-    abandoned: [alone(1, unfinished)],
+    abandoned: [transaction(1, [unfinished])],
   }
 
   expect store.read_page(PageNumber(1)).get(2) == record(1, "logged")
@@ -45,7 +33,7 @@ test "recovery redoes what the pages lack, and abandons what wasn't committed" {
 
   again = store.recover()
   expect again.recovery == Recovery { rebuilt: [], abandoned: [] }
-    and again.abandoned.in_order() == [alone(1, unfinished)]
+    and again.abandoned.in_order() == [transaction(1, [unfinished])]
 }
 
 test "a log that's older than a page doesn't undo it" {
@@ -106,9 +94,9 @@ test "a log that needs a number past the highest is refused as damaged" {
   store = Store.open("db")
   lost = entry("ann", 0, 0, record(1, "lost"))
   _ = store.replace_log([:numbered(Int.max_value() - 1), :abandoned(lost)])
-  expect store.recover().abandoned.in_order() == [alone(Int.max_value(), lost)]
+  expect store.recover().abandoned.in_order() == [transaction(Int.max_value(), [lost])]
 
-  highest = each(Event.numbered(Int.max_value()), :listed(alone(Int.max_value(), lost)))
+  highest = each(Event.numbered(Int.max_value()), :listed(transaction(Int.max_value(), [lost])))
   _ = store.replace_log([highest, :abandoned(lost)])
   expect store.recover() fails StoreError.damaged_log
 }
@@ -165,7 +153,7 @@ test "the numbers that are read from a killed store outlast a power cut" {
   }
 
   shown = Store.open_to_read("db").abandoned_edits()
-  expect shown.in_order() == [alone(1, from_ann), alone(2, from_bob)]
+  expect shown.in_order() == [transaction(1, [from_ann]), transaction(2, [from_bob])]
 
   Disk.restart(each(0..10))
   expect Store.open("db").recover().abandoned == shown
@@ -179,7 +167,7 @@ test "the list can be read from a disk that can't be written" {
     Disk.sync.answer_next(:failed(each(:read_only, :unsupported, :invalid)))
   }
 
-  expect Store.open_to_read("db").abandoned_edits().in_order() == [alone(1, lost)]
+  expect Store.open_to_read("db").abandoned_edits().in_order() == [transaction(1, [lost])]
 }
 
 test "a page whose save was killed before its name was synced survives recovery and a power cut" {
@@ -212,7 +200,7 @@ test "a torn commit is reported, and its entries are abandoned" {
   whole = io.read("db/log")
   io.save("db/log", whole[..whole.size - 1])
   expect store.recover().recovery
-    == Recovery { rebuilt: [], abandoned: [alone(1, sent)], has_torn_end: true }
+    == Recovery { rebuilt: [], abandoned: [transaction(1, [sent])], has_torn_end: true }
 }
 
 test "the last page is found by its file, and a killed save's leftover is skipped" {
