@@ -1,34 +1,18 @@
 // These tests run the real main on a simulated machine.
 import json
 import server/scenarios {
-  CommandResult, becomes_true, check_all_or_nothing, check_concurrent, read_file_bytes, remove_file,
-  run_command, start_command, write_file,
+  CommandResult, check_all_or_nothing, check_concurrent, read_file_bytes, remove_file, run_command,
+  write_file,
 }
 import ./page
-
-// Commits "kept", and then sends "lost" without committing it.
-const two_edits = """
-  ann: fetch 0
-  ann: claim 0 0
-  ann: reserve 0 4
-  ann: put 0 0 kept
-  ann: commit
-  ann: claim 0 0
-  ann: put 0 0 lost
-  ann: send
-
-  """
-
-const kept_record = "page 0 slot 0 v1 \"kept\"\n"
-const lost_edit = "abandoned by ann in transaction 1: page 0 slot 0 v2 \"lost\"\n"
-const recovery_report = "server: rebuilt page 0 slot 0 from the log\nserver: {lost_edit}"
-
-fn with_tool(scene: fn()) {
-  scenarios.run(main, autostart: false, files: [("script", two_edits)], scene)
+import ./tests/helpers/commands {
+  failure, kept_record, kill_run, log_of_killed_run, lost_edit, recovery_report, start_run,
+  torn_end_warning, two_edits, with_tool, write_lines,
 }
 
-fn failure(exit_code: u8, message: Str) -> CommandResult {
-  CommandResult { exit_code, stderr: "pagemerge: {message}\n" }
+// Only this file can name main.
+pub fn run_scene(files: [(Str, [u8])], scene: fn()) {
+  scenarios.run(main, autostart: false, files: files, scene)
 }
 
 test "a run's commits and abandoned edits outlast it" with scenarios {
@@ -43,13 +27,10 @@ test "a run's commits and abandoned edits outlast it" with scenarios {
 
 test "a killed run is recovered by the next one" with scenarios {
   with_tool(() => {
-    process = start_command("run db")
-    process.type_text(two_edits)
-    expect becomes_true(1m, () => process.stdout().contains("ann: sent"))
+    process = start_run(two_edits, "ann: sent")
     expect run_command("show db") == failure(3, "the store is in use")
 
-    process.signal(:kill)
-    _ = process.wait_for_exit(1m)
+    kill_run(process)
     expect run_command("show db") == CommandResult { stdout: kept_record }
     expect run_command("abandoned db") == CommandResult { stdout: lost_edit }
     expect run_command("run db") == CommandResult { stdout: recovery_report }
@@ -81,18 +62,6 @@ test "missing and damaged files are reported" with scenarios {
     write_file("db/log", "junk")
     expect run_command("run db") == failure(3, "the store's log is damaged")
   })
-}
-
-const torn_end_warning = "pagemerge: ignored an unfinished write at the end of the log\n"
-
-// Kills a run once it has given its last answer, and returns its log.
-fn log_of_killed_run(input: Str = two_edits, last_answer: Str = "ann: sent") -> List<u8> {
-  process = start_command("run db")
-  process.type_text(input)
-  expect becomes_true(1m, () => process.stdout().contains(last_answer))
-  process.signal(:kill)
-  _ = process.wait_for_exit(1m)
-  read_file_bytes("db/log") else panic("a run makes a log")
 }
 
 test "abandoned says so when it leaves out the log's last write" with scenarios {
@@ -170,17 +139,6 @@ test "two commands at once act as if one ran after the other" (
     reads: List<Text> = ["show db", "abandoned db"]
     check_concurrent(first.arguments, second.arguments, reads, busy: ["in use"])
   })
-}
-
-// Returns the lines with which a client claims a record and writes it.
-fn write_lines(name: Str, number: Int, slot: Int, text: Str) -> Text {
-  """
-    {name}: fetch {number}
-    {name}: claim {number} {slot}
-    {name}: reserve {number} {text.size}
-    {name}: put {number} {slot} {text}
-
-    """
 }
 
 const fruits: List<Text> = ["apples", "pears", "plums", "figs", "limes"]
@@ -454,8 +412,7 @@ table BeforeKill | line: Str {
 // Commits the text, kills the run, and reads the record both before and after its recovery.
 fn expect_read_back(text: Str, before_kill: BeforeKill) {
   with_tool(() => {
-    process = start_command("run db")
-    process.type_text("""
+    input = """
       ann: fetch 0
       ann: claim 0 0
       ann: reserve 0 {text.size}
@@ -464,10 +421,8 @@ fn expect_read_back(text: Str, before_kill: BeforeKill) {
       {before_kill.line}
       bob: fetch 0
 
-      """)
-    expect becomes_true(1m, () => process.stdout().contains("bob: fetched"))
-    process.signal(:kill)
-    _ = process.wait_for_exit(1m)
+      """
+    kill_run(start_run(input, "bob: fetched"))
 
     shown = run_command("show db").stdout
     expect json.unquote(shown.trim_prefix("page 0 slot 0 v1 ").trim_suffix("\n")) == text
