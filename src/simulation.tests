@@ -5,20 +5,11 @@ import ./history { Address }
 import ./model { Model, lookup }
 import ./numeral { Numeral }
 import ./page { Page, Record, Slot }
+import ./tests/helpers/sessions {
+  abandoned_transfer, expect_session, open_transfer, play, two_balances,
+}
 
 with Fs, Disk, FileInfo, FileControl = FakeDisk.new()
-
-// Runs the lines that begin with ">", and expects the others as their output.
-fn expect_session(transcript: Str, setup: Str = "") {
-  var world = Simulation.start("db").0, actual = ""
-  world.play(setup)
-  for line in transcript.lines() {
-    command = line.strip_prefix(">") else continue
-    actual.add("{line}\n{world.run(script.parse_line(command) else panic("a blank step"))}")
-  }
-
-  expect actual.trim_end() == transcript
-}
 
 test "differently arranged copies are merged, and an old one erases nothing" {
   expect_session("""
@@ -155,18 +146,6 @@ test "a refusal says what's in the way" {
     server: refused: no client is called cat
     """)
 }
-
-// Ann's transfers move 10 from the first of these to the second.
-const two_balances = """
-  ann: fetch 0
-  ann: claim 0 0
-  ann: claim 0 1
-  ann: reserve 0 5
-  ann: put 0 0 100
-  ann: put 0 1 95
-  ann: commit
-  ann: return 0
-  """
 
 test "a transfer isn't committed once half of it has been refused" {
   expect_session(
@@ -353,18 +332,6 @@ test "after a killed server, a client can redo its edits or abort" {
     """)
 }
 
-// Bob sends a transfer, and doesn't commit it.
-const open_transfer = """
-  {two_balances}
-  bob: fetch 0
-  bob: claim 0 0
-  bob: claim 0 1
-  bob: reserve 0 1
-  bob: put 0 0 90
-  bob: put 0 1 105
-  bob: send
-  """
-
 test "a dismissed transaction changes no record, and its number isn't given again" {
   expect_session(
     """
@@ -390,7 +357,7 @@ test "a dismissed transaction changes no record, and its number isn't given agai
       ann: killed
       server: abandoned by ann in transaction 2: page 0 slot 0 v2 deleted
       """,
-    setup: "{open_transfer}\nkill bob",
+    setup: abandoned_transfer,
   )
 }
 
@@ -817,17 +784,6 @@ test "a refused edit stays missing through redos and kills, until her commit abo
   )
 }
 
-const abandoned_transfer = """
-  bob: fetch 0
-  bob: claim 0 0
-  bob: claim 0 1
-  bob: reserve 0 9
-  bob: put 0 0 90
-  bob: put 0 1 110
-  bob: send
-  kill bob
-  """
-
 test "repeating a redo is refused, and doesn't stop her commit" {
   expect_session(
     """
@@ -867,9 +823,9 @@ test "a redo only counts as repeated while her transaction is open" {
       ann: committed 2 records
       server: transaction 1 is redone
       > show 0
-      server: page 0 has 3,307 free bytes
-        slot 0 empty, awaiting v1 "85"
-        slot 1 empty, awaiting v1 "110"
+      server: page 0 has 3,306 free bytes
+        slot 0 v1 "100", awaiting v2 "85"
+        slot 1 v1 "95", awaiting v2 "105"
       > ann: redo 1
       ann: refused: transaction 1 isn't listed
       > ann: commit
@@ -1087,7 +1043,7 @@ test "a release can't take a redo apart" {
       ann: committed 2 records
       server: transaction 1 is redone
       """,
-    setup: "{open_transfer}\nkill bob\nann: redo 1",
+    setup: "{abandoned_transfer}\nann: redo 1",
   )
 }
 
@@ -1140,24 +1096,18 @@ fn files_with(text: Str) -> List<Text> {
 
 test "after a checkpoint, edits that have left the list take no room" {
   var world = Simulation.start("db").0
-  world.play("{open_transfer}\nbob: reserve 0 3\nbob: put 0 0 plums\nbob: send\nkill bob")
-  world.play(each("dismiss 1", "ann: redo 1\nann: put 0 0 pears\nann: commit"))
+  play(edit world, "{open_transfer}\nbob: reserve 0 3\nbob: put 0 0 plums\nbob: send\nkill bob")
+  play(edit world, each("dismiss 1", "ann: redo 1\nann: put 0 0 pears\nann: commit"))
   expect files_with("plums") == ["db/log"]
 
-  world.play("checkpoint")
+  play(edit world, "checkpoint")
   expect files_with("plums") == []
-}
-
-fn Simulation.play(edit self, lines: Str) {
-  for line in lines.lines() { _ = @run(script.parse_line(line) else panic("a blank step")) }
-
-  expect @refusals == 0
 }
 
 // Starts a run in which a client has committed its own name to a slot of page 0.
 fn run_with_commit(folder: Path, name: Str, slot: Slot) -> Simulation {
   var world = Simulation.start(folder).0
-  world.play("""
+  play(edit world, """
     {name}: fetch 0
     {name}: claim 0 {slot}
     {name}: reserve 0 {name.size}
@@ -1184,14 +1134,14 @@ test "wherever the power fails, a redo is committed and off the list, or neither
   var is_confirmed = false, is_stopped = false
   {
     var world = Simulation { host: Server.start("db", min_bytes_between_checkpoints: 2000).0 }
-    world.play("{open_transfer}\nkill bob\nann: redo 1\nann: send")
+    play(edit world, "{abandoned_transfer}\nann: redo 1\nann: send")
 
     // A long name pads the log, so that a checkpoint is due.
     if each(false, true) { world.host.abort("eve".repeat(700)) }
 
     Disk.power_loss_after = changes
     {
-      world.play(last_line)
+      play(edit world, last_line)
       is_confirmed = true
       _ = world.stop()
       is_stopped = true
@@ -1216,7 +1166,7 @@ test "a copy that's returned after its store was moved erases nothing in the sto
     io.rename("db", "moved")
     var second = run_with_commit("db", "bob", 1)
     _ = second.stop()
-    first.play("ann: return 0")
+    play(edit first, "ann: return 0")
   }
 
   expect committed_values("db") == ["bob"] and committed_values("moved") == ["ann"]
@@ -1229,7 +1179,7 @@ test "whatever a run does after its store is moved, it keeps to that store" {
     var first = run_with_commit("db", "ann", 0)
     io.rename("db", "moved")
     _second = run_with_commit("db", "bob", 1)
-    first.play(line)
+    play(edit first, line)
     _ = first.stop()
   }
 
