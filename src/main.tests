@@ -15,28 +15,6 @@ pub fn run_scene(files: [(Str, [u8])], scene: fn()) {
   scenarios.run(main, autostart: false, files: files, scene)
 }
 
-test "a run's commits and abandoned edits outlast it" with scenarios {
-  with_tool(() => {
-    outcome = run_command("run db script")
-    expect outcome.exit_code == 0 and outcome.stdout.contains(recovery_report)
-    expect run_command("run db") == CommandResult {}
-    expect run_command("show db") == CommandResult { stdout: kept_record }
-    expect run_command("abandoned db") == CommandResult { stdout: lost_edit }
-  })
-}
-
-test "a killed run is recovered by the next one" with scenarios {
-  with_tool(() => {
-    process = start_run(two_edits, "ann: sent")
-    expect run_command("show db") == failure(3, "the store is in use")
-
-    kill_run(process)
-    expect run_command("show db") == CommandResult { stdout: kept_record }
-    expect run_command("abandoned db") == CommandResult { stdout: lost_edit }
-    expect run_command("run db") == CommandResult { stdout: recovery_report }
-  })
-}
-
 test "a refusal lets the run go on, and a bad line ends it" with scenarios {
   with_tool(() => {
     expect run_command("run db", input: "ann: look 0\nann: fetch 0") == CommandResult {

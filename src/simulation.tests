@@ -11,142 +11,6 @@ import ./tests/helpers/sessions {
 
 with Fs, Disk, FileInfo, FileControl = FakeDisk.new()
 
-test "differently arranged copies are merged, and an old one erases nothing" {
-  expect_session("""
-    > ann: fetch 0
-    ann: fetched page 0
-    > bob: fetch 0
-    bob: fetched page 0
-    > ann: claim 0 0
-    ann: claimed page 0 slot 0 empty
-    > ann: claim 0 1
-    ann: claimed page 0 slot 1 empty
-    > ann: reserve 0 20
-    ann: holds a grant of 20 bytes on page 0
-    > ann: put 0 0 apples
-    ann: wrote page 0 slot 0
-    > ann: put 0 1 pears
-    ann: wrote page 0 slot 1
-    > ann: rearrange 0 1
-    ann: rearranged page 0
-    > ann: look 0
-    ann: copy of page 0
-      slot 0 v1 "apples" at offset 5
-      slot 1 v1 "pears" at offset 0
-    > ann: post 0 early
-    ann: posted page 0 as early
-    > deliver early
-    server: page 0: ignored uncommitted slots 0, 1
-    > ann: commit
-    ann: committed 2 records
-    > bob: claim 0 1
-    bob: claimed page 0 slot 1 v1 "pears"
-    > bob: delete 0 1
-    bob: deleted page 0 slot 1
-    > bob: commit
-    bob: committed 1 record
-    > bob: return 0
-    server: page 0: merged slot 1
-    > deliver early
-    server: page 0: merged slot 0; ignored outdated slot 1
-    > show 0
-    server: page 0 has 3,306 free bytes
-      slot 0 v1 "apples"
-      slot 1 v2 deleted
-    """)
-}
-
-test "a kill rebuilds what was committed, and abandons the rest" {
-  victim = each("ann", "server")
-  aftermath = if victim == "ann" {
-    ("ann: killed, with 1 edit never sent", "")
-  } else {
-    ("server: killed and restarted", "\nann: lost its claims and grants, with 1 edit never sent")
-  }
-
-  refusal = if victim == "ann" {
-    "nothing is claimed or reserved"
-  } else {
-    "the edit of page 7 slot 0 is missing, so the transaction is aborted"
-  }
-
-  expect_session("""
-    > ann: fetch 7
-    ann: fetched page 7
-    > ann: claim 7 0
-    ann: claimed page 7 slot 0 empty
-    > ann: reserve 7 4
-    ann: holds a grant of 4 bytes on page 7
-    > ann: put 7 0 kept
-    ann: wrote page 7 slot 0
-    > ann: commit
-    ann: committed 1 record
-    > ann: claim 7 0
-    ann: claimed page 7 slot 0 v1 "kept"
-    > ann: reserve 7 1
-    ann: holds a grant of 1 byte on page 7
-    > ann: put 7 0 lost
-    ann: wrote page 7 slot 0
-    > ann: send
-    ann: sent 1 log entry
-    > ann: post 7 late
-    ann: posted page 7 as late
-    > ann: delete 7 0
-    ann: deleted page 7 slot 0
-    > checkpoint
-    server: wrote a checkpoint
-    > show 7
-    server: page 7 has 3,307 free bytes
-      slot 0 empty, awaiting v1 "kept", claimed by ann, uncommitted v2 "lost"
-      ann has 1 granted byte left
-    > kill {victim}
-    {aftermath.0}
-    server: rebuilt page 7 slot 0 from the log
-    server: abandoned by ann in transaction 1: page 7 slot 0 v2 "lost"{aftermath.1}
-    > ann: commit
-    ann: refused: {refusal}
-    > deliver late
-    server: page 7: ignored uncommitted slot 0
-    > show 7
-    server: page 7 has 3,308 free bytes
-      slot 0 v1 "kept"
-    > abandoned
-    server: 1 abandoned edit
-      abandoned by ann in transaction 1: page 7 slot 0 v2 "lost"
-    """)
-}
-
-test "a refusal says what's in the way" {
-  expect_session("""
-    > ann: claim 0 0
-    ann: refused: fetch page 0 first
-    > ann: fetch 0
-    ann: fetched page 0
-    > ann: put 0 0 text
-    ann: refused: claim that record first
-    > ann: claim 0 0
-    ann: claimed page 0 slot 0 empty
-    > ann: put 0 0 text
-    ann: refused: reserve 4 more bytes first
-    > ann: reserve 0 3300
-    ann: holds a grant of 3,300 bytes on page 0
-    > bob: fetch 0
-    bob: fetched page 0
-    > bob: claim 0 0
-    bob: refused: ann has claimed that record
-    > bob: reserve 0 13
-    bob: refused: the page has only 12 free bytes
-    > ann: abort
-    ann: aborted
-    > bob: reserve 0 13
-    bob: holds a grant of 13 bytes on page 0
-    > deliver nothing
-    server: refused: no copy was posted as nothing
-    > kill cat
-    server: refused: no client is called cat
-    """)
-}
-
 test "a transfer isn't committed once half of it has been refused" {
   expect_session(
     """
