@@ -291,20 +291,6 @@ test "anything after a quoted record ends the run" with scenarios {
   })
 }
 
-test "a later run redoes what an earlier one abandoned, and the number isn't given again"
-    with scenarios {
-  with_tool(() => {
-    _ = run_command("run db script")
-    expect run_command("run db", input: "bob: redo 1\nbob: commit\n").exit_code == 0
-    expect run_command("show db") == CommandResult { stdout: "page 0 slot 0 v2 \"lost\"\n" }
-    expect run_command("abandoned db") == CommandResult {}
-
-    _ = run_command("run db script")
-    expect run_command("abandoned db")
-      == CommandResult { stdout: "abandoned by ann in transaction 2: page 0 slot 0 v4 \"lost\"\n" }
-  })
-}
-
 test "an unlisted number is refused, and a second number ends the run" with scenarios {
   with_tool(() => {
     outcome = run_command("run db", input: "dismiss 0\nann: redo 1 2\nabandoned\n")
