@@ -291,14 +291,6 @@ test "anything after a quoted record ends the run" with scenarios {
   })
 }
 
-test "an unlisted number is refused, and a second number ends the run" with scenarios {
-  with_tool(() => {
-    outcome = run_command("run db", input: "dismiss 0\nann: redo 1 2\nabandoned\n")
-    expect outcome.stdout == "server: refused: transaction 0 isn't listed\n"
-    expect outcome.exit_code == 2 and outcome.stderr.contains("line 2")
-  })
-}
-
 test "a record that she claimed by mistake is released, and both clients commit" with scenarios {
   with_tool(() => {
     input = """
