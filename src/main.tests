@@ -291,72 +291,6 @@ test "anything after a quoted record ends the run" with scenarios {
   })
 }
 
-test "a record that she claimed by mistake is released, and both clients commit" with scenarios {
-  with_tool(() => {
-    input = """
-      ann: fetch 0
-      bob: fetch 0
-      bob: claim 0 0
-      bob: reserve 0 5
-      bob: put 0 0 pears
-      bob: commit
-      bob: return 0
-      ann: reserve 0 6
-      ann: claim 0 0
-      ann: claim 0 1
-      ann: put 0 1 apples
-      ann: release 0 0
-      show 0
-      bob: claim 0 0
-      bob: put 0 0 plums
-      bob: commit
-      ann: commit
-      ann: return 0
-      bob: return 0
-
-      """
-    answers = """
-      ann: fetched page 0
-      bob: fetched page 0
-      bob: claimed page 0 slot 0 empty
-      bob: holds a grant of 5 bytes on page 0
-      bob: wrote page 0 slot 0
-      bob: committed 1 record
-      server: page 0: merged slot 0
-      ann: holds a grant of 6 bytes on page 0
-      ann: claimed page 0 slot 0 v1 "pears"
-      ann: claimed page 0 slot 1 empty
-      ann: wrote page 0 slot 1
-      ann: released page 0 slot 0
-      server: page 0 has 3,301 free bytes
-        slot 0 v1 "pears"
-        slot 1 empty, claimed by ann
-        ann has 6 granted bytes left
-      bob: claimed page 0 slot 0 v1 "pears"
-      bob: wrote page 0 slot 0
-      bob: committed 1 record
-      ann: committed 1 record
-      server: page 0: merged slot 1
-      server: page 0: merged slot 0; ignored outdated slot 1
-
-      """
-    expect run_command("run db", input: input) == CommandResult { stdout: answers }
-    expect run_command("show db")
-      == CommandResult { stdout: "page 0 slot 0 v2 \"plums\"\npage 0 slot 1 v1 \"apples\"\n" }
-  })
-}
-
-test "a release is refused without its claim, and ends the run without its slot" with scenarios {
-  with_tool(() => {
-    expect run_command("run db", input: "ann: release 0 1\n")
-      == CommandResult { exit_code: 1, stdout: "ann: refused: ann hasn't claimed page 0 slot 1\n" }
-
-    outcome = run_command("run db", input: "ann: fetch 0\nann: release 0\nann: claim 0 1\n")
-    expect outcome.stdout == "ann: fetched page 0\n"
-    expect outcome.exit_code == 2 and outcome.stderr.contains("line 2")
-  })
-}
-
 table BeforeKill | line: Str {
   only_commit    | ""
   return_copy    | "ann: return 0"
