@@ -1,9 +1,6 @@
 // These tests run the real main on a simulated machine.
 import json
-import server/scenarios {
-  CommandResult, check_all_or_nothing, check_concurrent, read_file_bytes, remove_file, run_command,
-  write_file,
-}
+import server/scenarios { CommandResult, read_file_bytes, remove_file, run_command, write_file }
 import ./page
 import ./tests/helpers/commands {
   failure, kept_record, kill_run, log_of_killed_run, lost_edit, recovery_report, start_run,
@@ -99,23 +96,6 @@ test "every command refuses a log that has lost a commit of which a page has hal
       expect run_command("{command} db") == failure(3, "the store's log is damaged")
       expect store_files() == before
     }
-  })
-}
-
-table Concurrent | arguments: Str {
-  run            | "run db script"
-  show           | "show db"
-  abandoned      | "abandoned db"
-}
-
-test "two commands at once act as if one ran after the other" (
-  first: Concurrent,
-  second: Concurrent,
-) with scenarios {
-  with_tool(() => {
-    _ = run_command("run db")
-    reads: List<Text> = ["show db", "abandoned db"]
-    check_concurrent(first.arguments, second.arguments, reads, busy: ["in use"])
   })
 }
 
@@ -328,78 +308,6 @@ test "any text reads back the same after any kill" (text: Text, before_kill: Bef
 test "empty, blank and page-filling texts read back the same after any kill" with scenarios {
   text = each("", " ", "\r\n", "\u{feff}a", "\u{0}".repeat(3312), "\u{1f600}".repeat(828))
   expect_read_back(text, each(BeforeKill.all))
-}
-
-fn write_two_pages(text: Str) -> Text {
-  "{write_lines("ann", 0, 0, text)}{write_lines("ann", 1, 0, text)}ann: send\nann: commit\n"
-}
-
-// A deleted record isn't shown, so the state is the same if this is run twice.
-const delete_two_pages = """
-  ann: fetch 0
-  ann: fetch 1
-  ann: claim 0 0
-  ann: claim 1 0
-  ann: delete 0 0
-  ann: delete 1 0
-  ann: commit
-  ann: return 0
-  """
-
-test "a commit of two pages is whole or absent, even if its recovery fails too" with scenarios {
-  with_tool(() => {
-    expect run_command("run db", input: write_two_pages("first")).exit_code == 0
-
-    // The log's bytes differ by its random salt, and by what an interrupted run abandoned.
-    check_all_or_nothing("run db", input: delete_two_pages, reads: ["show db"], ignored_files: [
-      "db/log",
-    ])
-  })
-}
-
-// What `show` prints after each of ann's commits.
-const states: List<Text> = [
-  "",
-  "page 0 slot 0 v1 \"first\"\npage 1 slot 0 v1 \"first\"\n",
-  "page 0 slot 0 v2 \"second\"\npage 1 slot 0 v2 \"second\"\n",
-]
-
-test "whatever fails, each edit that was sent is committed or listed as abandoned" with scenarios {
-  set_time_limit(120s)
-  input = [
-    write_two_pages("first"),
-    "ann: return 0\n",
-    write_lines("bob", 0, 1, "bob's"),
-    "bob: send\ncheckpoint\n",
-    write_lines("cat", 1, 1, "cat's"),
-    "cat: send\nkill cat\n",
-    write_two_pages("second"),
-    "ann: return 1\n",
-  ].join("")
-
-  with_tool(() => {
-    told = simulate(() => run_command("run db", input: input)).stdout
-    expect run_command("run db").exit_code == 0
-    shown = run_command("show db").stdout
-    abandoned = run_command("abandoned db").stdout
-
-    // A commit may have been saved just before the failure kept it from being confirmed.
-    commits = states.find(shown) else panic("half a commit: {shown}")
-    expect told.count("ann: committed") <= commits <= told.count("ann: sent")
-
-    for index, text in ["first", "second"] {
-      listed = abandoned.count(text)
-      if index < commits {
-        expect listed == 0
-      } else if index < told.count("ann: sent") {
-        expect listed == 2
-      }
-    }
-
-    for name in ["bob", "cat"] {
-      if told.contains("{name}: sent") { expect abandoned.count("{name}'s") == 1 }
-    }
-  })
 }
 
 // A killed run of the first version left these files. A round trip wouldn't notice a change of

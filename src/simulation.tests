@@ -4,93 +4,18 @@ import system { FakeDisk }
 import ./history { Address }
 import ./model { Model, lookup }
 import ./numeral { Numeral }
-import ./page { Page, Record, Slot }
-import ./tests/helpers/sessions {
-  abandoned_transfer, expect_session, open_transfer, play, two_balances,
-}
+import ./page { Page, Record }
+import ./tests/helpers/sessions { records_in }
 
 with Fs, Disk, FileInfo, FileControl = FakeDisk.new()
 
-// Starts a run in which a client has committed its own name to a slot of page 0.
-fn run_with_commit(folder: Path, name: Str, slot: Slot) -> Simulation {
-  var world = Simulation.start(folder).0
-  play(edit world, """
-    {name}: fetch 0
-    {name}: claim 0 {slot}
-    {name}: reserve 0 {name.size}
-    {name}: put 0 {slot} {name}
-    {name}: commit
-    """)
-  world
+pub fn start_with_checkpoints(min_bytes_between: Size) -> Simulation {
+  Simulation { host: Server.start("db", min_bytes_between).0 }
 }
 
-fn committed_values(folder: Path) -> List<Text> {
-  var values = List<Text>()
-  left_out = store.Store.open_to_read(folder).each_page((_, found) => {
-    values.extend(found.records().filter_map(record => record.value?.utf8_lossy()))
-  })
-
-  expect left_out.is_empty()
-  values
-}
-
-test "wherever the power fails, a redo is committed and off the list, or neither" {
-  set_time_limit(120s)
-  (last_line, values_after) = each(("ann: commit", "90 105"), ("ann: abort\ndismiss 1", "100 95"))
-  changes = each(0..=48)
-  var is_confirmed = false, is_stopped = false
-  {
-    var world = Simulation { host: Server.start("db", min_bytes_between_checkpoints: 2000).0 }
-    play(edit world, "{abandoned_transfer}\nann: redo 1\nann: send")
-
-    // A long name pads the log, so that a checkpoint is due.
-    if each(false, true) { world.host.abort("eve".repeat(700)) }
-
-    Disk.power_loss_after = changes
-    {
-      play(edit world, last_line)
-      is_confirmed = true
-      _ = world.stop()
-      is_stopped = true
-    } catch io.Error { .. } {}
-  }
-
-  Disk.restart(each(0..3))
-  listed = Server.start("db").0.abandoned.transactions.get(1).map(found => found.edits.size)
-  values = committed_values("db").join(" ")
-  expect (listed is none and values == values_after)
-    or (not is_confirmed and listed == 2 and values == "100 95")
-
-  // The cuts reach from before the first change to after the last.
-  if changes is 0 | 48 {
-    expect is_stopped == (changes == 48) and is_confirmed == is_stopped
-  }
-}
-
-test "a copy that's returned after its store was moved erases nothing in the store now there" {
-  {
-    var first = run_with_commit("db", "ann", 0)
-    io.rename("db", "moved")
-    var second = run_with_commit("db", "bob", 1)
-    _ = second.stop()
-    play(edit first, "ann: return 0")
-  }
-
-  expect committed_values("db") == ["bob"] and committed_values("moved") == ["ann"]
-}
-
-test "whatever a run does after its store is moved, it keeps to that store" {
-  line =
-    each("ann: return 0", "checkpoint", "kill ann", "kill server", "ann: reserve 0 1\nann: commit")
-  {
-    var first = run_with_commit("db", "ann", 0)
-    io.rename("db", "moved")
-    _second = run_with_commit("db", "bob", 1)
-    play(edit first, line)
-    _ = first.stop()
-  }
-
-  expect committed_values("db") == ["bob"] and committed_values("moved") == ["ann"]
+// Logs an abort by a client who has a long name and nothing else.
+pub fn pad_log(edit world: Simulation, byte_count: Size) {
+  world.host.abort("e".repeat(byte_count))
 }
 
 const names: List<Text> = ["ann", "bob", "cat"]
@@ -303,19 +228,6 @@ fn copy_store() {
   }
 }
 
-fn records_in(files: store.Store) -> Map<Address, Record> {
-  var found = Map<Address, Record>()
-  left_out = files.each_page(
-    (number, recovered) => for slot in 0..slots_in_use {
-      record = recovered.get(slot)
-      if record != Record {} { found[Address { page: number, slot }] = record }
-    }
-  )
-
-  expect left_out.is_empty()
-  found
-}
-
 fn expect_recoverable(expected: Model) {
   copy_store()
   files = store.Store.open_to_read("copy")
@@ -327,7 +239,7 @@ fn expect_recoverable(expected: Model) {
 
 // The server makes a checkpoint whenever its log has doubled, so they fall on all kinds of request.
 fn expect_model_agrees(seed: u64, rounds: Int, draw: fn(edit random.Rng, Model) -> List<Step>) {
-  var world = Simulation { host: Server.start("db", min_bytes_between_checkpoints: 0).0 }
+  var world = start_with_checkpoints(0)
   var expected = Model {}, rng = random.new(seed)
   for _ in 0..rounds {
     for step in draw(edit rng, expected) {
@@ -411,7 +323,7 @@ test "however the log's end is overwritten, just the commits that no page has an
 ) {
   set_time_limit(120s)
   var rng = random.new(seed), expected = Model {}
-  var world = Simulation { host: Server.start("db", [0, 1000, 1 << 20][rng.below(3)]).0 }
+  var world = start_with_checkpoints([0, 1000, 1 << 20][rng.below(3)])
   var log = io.read("db/log")
   var states: List<LogState> = [LogState { size: log.size, committed: Map() }]
   for _ in 0..30 {

@@ -1,8 +1,11 @@
-// Helpers that play a script's lines on a server with a fake disk, and the scripts that several
-// subjects start from.
+// Helpers that play a script's lines on a fake disk and read the store afterwards, and the scripts
+// that several subjects start from.
 import system { FakeDisk }
+import /src/history { Address }
+import /src/page { Record }
 import /src/script
 import /src/simulation { Simulation }
+import /src/store { Store }
 
 // Runs lines of which none may be refused.
 pub fn play(edit world: Simulation, lines: Str) {
@@ -56,3 +59,20 @@ pub const open_transfer = """
 
 // Bob's transfer is listed as transaction 1.
 pub const abandoned_transfer = "{open_transfer}\nkill bob"
+
+// Returns the records that `show` would find, in order. No page may be damaged.
+pub fn records_in(files: Store) -> Map<Address, Record> {
+  var found = Map<Address, Record>()
+  left_out = files.each_page(
+    (number, rebuilt) => for slot, record in rebuilt.records() {
+      if record != Record {} { found[Address { page: number, slot }] = record }
+    }
+  )
+
+  expect left_out.is_empty()
+  found
+}
+
+pub fn committed_values(folder: Path) -> List<Text> {
+  records_in(Store.open_to_read(folder)).values().filter_map(record => record.value?.utf8_lossy())
+}
