@@ -3,8 +3,11 @@ import random
 import system { FakeDisk }
 import ./history { Address }
 import ./model { Model, lookup }
-import ./numeral { Numeral }
 import ./page { Page, Record }
+import ./tests/helpers/random_steps {
+  commit_steps, lost_edit_steps, mixed_steps, page_count, recovery_steps, release_steps,
+  slots_in_use,
+}
 import ./tests/helpers/sessions { records_in }
 
 with Fs, Disk, FileInfo, FileControl = FakeDisk.new()
@@ -16,144 +19,6 @@ pub fn start_with_checkpoints(min_bytes_between: Size) -> Simulation {
 // Logs an abort by a client who has a long name and nothing else.
 pub fn pad_log(edit world: Simulation, byte_count: Size) {
   world.host.abort("e".repeat(byte_count))
-}
-
-const names: List<Text> = ["ann", "bob", "cat"]
-const page_count = 2
-const slots_in_use = 4
-
-// Few records, of sizes that soon fill a page, so that clients keep getting in each other's way.
-fn random_steps(edit rng: random.Rng, expected: Model) -> List<Step> {
-  name = names[rng.below(names.size)]
-  number = PageNumber(u32(rng.below(page_count)))
-  address = Address { page: number, slot: rng.below(slots_in_use) }
-  size = [0, 1, 6, 828, 1656, 3312][rng.below(6)]
-  text = List.filled(size, 'a' + u8(rng.below(3)))
-  label = "copy{rng.below(4)}"
-  actions: List<Action> = match rng.below(56) {
-    0 => return [:kill_server]
-    1 => return [:kill_client(name)]
-    2 => return [:checkpoint]
-    3..=7 => return [:deliver(label)]
-    8..=12 => [:fetch(number)]
-    13..=22 => [:claim_record(address), :reserve(number, size), :put(address, text)]
-    23..=26 => [:claim_record(address), :put(address, text)]
-    27..=28 => [:claim_record(address), :delete(address)]
-    29 => [:put(address, text)]
-    30..=31 => [:rearrange(number, [address.slot])]
-    32..=35 => [:send]
-    36..=41 => [:commit]
-    42 => [:abort]
-    43..=45 => [:return_copy(number)]
-    46..=49 => expected.missing(name).flat_map(retype) + [Action.commit]
-    50 => return [:dismiss(recent_number(edit rng, expected))]
-    51 => [:redo(recent_number(edit rng, expected))]
-    else => [:post(number, label)]
-  }
-
-  steps_of(name, actions)
-}
-
-// Mostly kills and redos, of transactions that share records and compete for bytes.
-fn recovery_steps(edit rng: random.Rng, expected: Model) -> List<Step> {
-  name = names[rng.below(names.size)]
-  named = recent_number(edit rng, expected)
-  var writes = List<Action>()
-  for _ in 0..=rng.below(4) {
-    number = PageNumber(u32(rng.below(page_count)))
-    address = Address { page: number, slot: rng.below(slots_in_use) }
-    size = [0, 1, 828, 1656][rng.below(4)]
-    writes.extend([:fetch(number), :claim_record(address), :reserve(number, size)])
-    writes.push(
-      if rng.below(4) == 0 { :delete(address) } else { :put(address, List.filled(size, u8('r'))) }
-    )
-  }
-
-  match rng.below(22) {
-    0..=2 => steps_of(name, writes + [Action.send]) + [Step.kill_client(name)]
-    3 => steps_of(name, [:send]) + [Step.kill_server]
-    4..=6 => steps_of(name, writes)
-    7..=11 => steps_of(name, [:redo(named)])
-    12..=13 => steps_of(name, [:abort, :redo(named), :commit])
-    14..=15 => steps_of(name, [:commit])
-    16 => [:dismiss(named)]
-    17..=18 => {
-      number = PageNumber(u32(rng.below(page_count)))
-      nearly_all = max(expected.free_bytes(number) - rng.below(2), 0)
-      steps_of(name, [:fetch(number), :reserve(number, nearly_all)])
-    }
-    else => random_steps(edit rng, expected)
-  }
-}
-
-// Mostly claims that are given up, with or without a grant or an edit beside them.
-fn release_steps(edit rng: random.Rng, expected: Model) -> List<Step> {
-  name = names[rng.below(names.size)]
-  number = PageNumber(u32(rng.below(page_count)))
-  address = Address { page: number, slot: rng.below(slots_in_use) }
-  held = expected.holders.filter((_, holder) => holder == name).keys()
-  actions: List<Action> = match rng.below(16) {
-    0..=2 => [:fetch(number), :claim_record(address)]
-    3 => [:claim_record(address), :release_record(address), :commit]
-    4 => [:reserve(number, rng.below(2))]
-    5..=6 => [:release_record(address)]
-    7..=8 => [:release_record(rng.choice(held) else address)]
-    9 => held.map(own => Action.release_record(own)) + [Action.commit]
-    10..=12 => return recovery_steps(edit rng, expected)
-    else => return random_steps(edit rng, expected)
-  }
-
-  steps_of(name, actions)
-}
-
-// Edits of one record that are sent, refused or lost with the server, and redos of what's listed.
-fn lost_edit_steps(edit rng: random.Rng, expected: Model) -> List<Step> {
-  name = names[rng.below(2)]
-  address = Address { page: PageNumber(0), slot: 0 }
-  write: Action = if rng.below(3) == 0 {
-    :delete(address)
-  } else {
-    :put(address, List.filled(rng.below(2), u8('a')))
-  }
-
-  granted: List<Action> = [
-    :fetch(address.page),
-    :claim_record(address),
-    :reserve(address.page, 1),
-    write,
-  ]
-  named =
-    Numeral.parse("{max(expected.numbers_given - rng.below(2), 1)}") else panic("a negative number")
-  match rng.below(9) {
-    0..=1 => steps_of(name, granted + [Action.send]) + [Step.kill_server]
-    2 => steps_of(name, granted) + [Step.kill_server]
-    3 => steps_of(name, [write])
-    4 => steps_of(name, [:redo(named), :send]) + [Step.kill_server]
-    5 => steps_of(name, [:redo(named), write, :commit])
-    6 => steps_of(name, [:redo(named), :commit])
-    7 => steps_of(name, [:redo(named)])
-    else => steps_of(name, [:commit])
-  }
-}
-
-fn steps_of(name: Str, actions: [Action]) -> List<Step> {
-  actions.map(action => Step.client(name, action))
-}
-
-// One of the last few numbers that were given, or the next.
-fn recent_number(edit rng: random.Rng, expected: Model) -> Numeral {
-  number = max(expected.numbers_given + [1, 0, 0, 0, -1, -1, -2][rng.below(7)], 0)
-  Numeral.parse("{number}") else panic("a negative number")
-}
-
-// So many edits are refused that few commits would succeed if clients never tried again.
-fn retype(address: Address) -> List<Action> {
-  [
-    :fetch(address.page),
-    :claim_record(address),
-    :reserve(address.page, 4),
-    :put(address, copy "redo".bytes),
-  ]
 }
 
 // Takes a step in both, and expects them to agree on whether it's allowed.
@@ -256,7 +121,7 @@ fn expect_model_agrees(seed: u64, rounds: Int, draw: fn(edit random.Rng, Model) 
 
 test "three clients' interleaved steps agree with the model" (seed: u64) {
   set_time_limit(120s)
-  expect_model_agrees(seed, 200, random_steps)
+  expect_model_agrees(seed, 200, mixed_steps)
 }
 
 test "three clients' interleaved kills, redos and dismissals agree with the model" (seed: u64) {
@@ -272,23 +137,6 @@ test "three clients' interleaved claims and releases agree with the model" (seed
 test "redos of a record whose edit is missing agree with the model" (seed: u64) {
   set_time_limit(120s)
   expect_model_agrees(seed, 25, lost_edit_steps)
-}
-
-// Mostly small commits over both pages, whose copies come back late or never.
-fn commit_steps(edit rng: random.Rng, expected: Model) -> List<Step> {
-  name = names[rng.below(names.size)]
-  number = PageNumber(u32(rng.below(page_count)))
-  writes = List.filled_by(1 + rng.below(3), at => {
-    retype(Address { page: PageNumber(u32(at % page_count)), slot: rng.below(slots_in_use) })
-  })
-
-  match rng.below(12) {
-    0..=3 => steps_of(name, writes.flat_map(actions => actions) + [Action.commit])
-    4 => steps_of(name, writes.flat_map(actions => actions) + [Action.send])
-    5..=7 => steps_of(name, [:return_copy(number)])
-    8 => [[Step.checkpoint, :kill_server, :kill_client(name)][rng.below(3)]]
-    else => random_steps(edit rng, expected)
-  }
 }
 
 // What had been committed when the log had this size.
