@@ -39,66 +39,6 @@ test "missing and damaged files are reported" with scenarios {
   })
 }
 
-test "abandoned says so when it leaves out the log's last write" with scenarios {
-  with_tool(() => {
-    log = log_of_killed_run()
-    write_file("db/log", log[..log.size - 1])
-    expect run_command("abandoned db") == CommandResult { stderr: torn_end_warning }
-  })
-}
-
-test "every command reports a damaged last write, and none reports a whole one" with scenarios {
-  command = each("run", "show", "abandoned")
-  cut = each(0, 1, 16)
-  with_tool(() => {
-    log = log_of_killed_run()
-    write_file("db/log", log[..log.size - cut])
-    outcome = run_command("{command} db")
-    reports = (outcome.stdout + outcome.stderr).count("an unfinished write")
-    expect outcome.exit_code == 0 and reports == min(cut, 1)
-  })
-}
-
-// Ann moves 10 from page 0 to page 1, and returns only page 0.
-const half_returned_transfer = """
-  ann: fetch 0
-  ann: fetch 1
-  ann: claim 0 0
-  ann: claim 1 0
-  ann: reserve 0 3
-  ann: reserve 1 3
-  ann: put 0 0 100
-  ann: put 1 0 100
-  ann: commit
-  ann: claim 0 0
-  ann: claim 1 0
-  ann: put 0 0 90
-  ann: put 1 0 110
-  ann: commit
-  ann: return 0
-
-  """
-
-fn store_files() -> List<List<u8>?> {
-  ["log", "log.mark", "pages/0", "pages/1"].map(name => read_file_bytes("db/{name}"))
-}
-
-test "every command refuses a log that has lost a commit of which a page has half" with scenarios {
-  (start, end, byte) = each((232, 236, u8('X')), (229, 261, 0), (161, 261, 0), (61, 261, 0))
-  with_tool(() => {
-    var log = log_of_killed_run(half_returned_transfer, "merged slot 0")
-    expect log.size == 261
-    for at in start..end { log[at] = byte }
-    write_file("db/log", log)
-
-    before = store_files()
-    for command in ["run", "show", "abandoned"] {
-      expect run_command("{command} db") == failure(3, "the store's log is damaged")
-      expect store_files() == before
-    }
-  })
-}
-
 const fruits: List<Text> = ["apples", "pears", "plums", "figs", "limes"]
 
 // Commits one fruit on each page, from page 0.

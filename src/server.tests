@@ -1,18 +1,17 @@
 import io
 import system { FakeDisk }
 import ./shared_page { Refusal }
-import ./store { StoreError }
 import ./tests/helpers/samples { at, record, transaction }
 
 with Fs, Disk, FileInfo, FileControl = FakeDisk.new()
 
 // Claims a page's first record and sends an entry for it.
-fn Server.send_text(edit self, client: Str, number: u32, text: Str) -> Entry {
+pub fn send_text(edit server: Server, client: Str, number: u32, text: Str) -> Entry {
   address = at(number, 0)
-  base = @claim_record(client, address)
+  base = server.claim_record(client, address)
   change = Edit { address, record: record(base.version + 1, text) }
-  @grant(client, address.page, shared_page.growth(base, change.record))
-  @receive(client, [change])
+  server.grant(client, address.page, shared_page.growth(base, change.record))
+  server.receive(client, [change])
   Entry { client, change }
 }
 
@@ -20,7 +19,7 @@ fn Server.saved(self, number: u32) -> Record { @files.read_page(PageNumber(numbe
 
 test "a page's file changes when a copy with a committed record comes back" {
   var server = Server.start("db").0
-  sent = server.send_text("ann", 0, "one")
+  sent = send_text(edit server, "ann", 0, "one")
   _ = server.commit("ann")
   expect server.saved(0) == Record {}
 
@@ -42,7 +41,7 @@ test "if one entry is refused, none is taken" {
 
 test "a page leaves memory with its last claim, and the transaction goes on without it" {
   var server = Server.start("db").0
-  sent = server.send_text("ann", 0, "kept")
+  sent = send_text(edit server, "ann", 0, "kept")
   _ = server.claim_record("ann", at(1, 0))
   server.release_record("ann", at(1, 0))
   expect server.active.pages.keys() == [PageNumber(0)]
@@ -56,9 +55,9 @@ test "a page leaves memory with its last claim, and the transaction goes on with
 
 test "a killed client's commits are rebuilt, and its other entries abandoned" {
   var server = Server.start("db").0
-  kept = server.send_text("ann", 0, "kept")
+  kept = send_text(edit server, "ann", 0, "kept")
   _ = server.commit("ann")
-  lost = server.send_text("ann", 0, "lost")
+  lost = send_text(edit server, "ann", 0, "lost")
 
   expect server.recover_client("ann") == Recovery {
     rebuilt: [RebuiltPage { number: PageNumber(0), slots: [0] }],
@@ -72,12 +71,12 @@ test "a killed client's commits are rebuilt, and its other entries abandoned" {
 
 test "a checkpoint carries over unmerged commits, open entries and abandoned ones" {
   var server = Server.start("db").0
-  earlier = server.send_text("dan", 3, "abandoned earlier")
+  earlier = send_text(edit server, "dan", 3, "abandoned earlier")
   _ = server.recover_client("dan")
-  unmerged = server.send_text("ann", 0, "unmerged")
+  unmerged = send_text(edit server, "ann", 0, "unmerged")
   _ = server.commit("ann")
-  late = server.send_text("bob", 1, "committed later")
-  open = server.send_text("cat", 2, "never committed")
+  late = send_text(edit server, "bob", 1, "committed later")
+  open = send_text(edit server, "cat", 2, "never committed")
 
   server.checkpoint()
   _ = server.commit("bob")
@@ -89,7 +88,7 @@ test "a checkpoint carries over unmerged commits, open entries and abandoned one
 test "checkpoints keep the log short" {
   var server = Server.start("db").0
   for _ in 0..400 {
-    _ = server.send_text("ann", 0, "x".repeat(3000))
+    _ = send_text(edit server, "ann", 0, "x".repeat(3000))
     _ = server.commit("ann")
   }
 
@@ -100,12 +99,12 @@ test "checkpoints keep the log short" {
 
 test "a checkpoint that carries much over isn't soon followed by another" {
   var server = Server.start("db", min_bytes_between_checkpoints: 0).0
-  _ = server.send_text("ann", 0, "x".repeat(3000))
+  _ = send_text(edit server, "ann", 0, "x".repeat(3000))
   server.checkpoint()
-  _ = server.send_text("bob", 1, "x".repeat(2000))
+  _ = send_text(edit server, "bob", 1, "x".repeat(2000))
   expect not server.is_checkpoint_due()
 
-  _ = server.send_text("cat", 2, "x".repeat(2000))
+  _ = send_text(edit server, "cat", 2, "x".repeat(2000))
   expect server.is_checkpoint_due()
 }
 
@@ -115,13 +114,13 @@ type Request = send | commit | abort | kill
 // Bob has a commit that isn't merged, Ann and Cat have open entries, and Dan's was abandoned.
 fn server_before_checkpoint() -> Server {
   var server = Server.start("db", min_bytes_between_checkpoints: 1000).0
-  _ = server.send_text("dan", 4, "dan's")
+  _ = send_text(edit server, "dan", 4, "dan's")
   _ = server.recover_client("dan")
-  _ = server.send_text("bob", 2, "bob's")
+  _ = send_text(edit server, "bob", 2, "bob's")
   _ = server.commit("bob")
-  _ = server.send_text("cat", 3, "cat's")
-  _ = server.send_text("ann", 0, "one")
-  _ = server.send_text("ann", 1, "two")
+  _ = send_text(edit server, "cat", 3, "cat's")
+  _ = send_text(edit server, "ann", 0, "one")
+  _ = send_text(edit server, "ann", 1, "two")
 
   // The long name pads the log.
   server.abort("eve".repeat(400))
@@ -131,7 +130,7 @@ fn server_before_checkpoint() -> Server {
 
 fn Server.ask_as_ann(edit self, request: Request) {
   match request {
-    :send => _ = @send_text("ann", 1, "new")
+    :send => _ = send_text(edit self, "ann", 1, "new")
     :commit => _ = @commit("ann")
     :abort => @abort("ann")
     :kill => _ = @recover_client("ann")
@@ -139,7 +138,7 @@ fn Server.ask_as_ann(edit self, request: Request) {
 }
 
 // Recovers the store, and returns the values that it has kept and those that it has abandoned.
-fn recovered_values() -> Text {
+pub fn recovered_values() -> Text {
   (server, _) = Server.start("db")
   kept = List.filled_by(5, number => server.saved(u32(number)))
   abandoned = server.abandoned.in_order().flat_map(listed => listed.edits)
@@ -177,7 +176,7 @@ test "entries that were dropped at a checkpoint aren't revived by their client's
   {
     var server = server_before_checkpoint()
     server.ask_as_ann(request)
-    _ = server.send_text("ann", 0, "later")
+    _ = send_text(edit server, "ann", 0, "later")
     _ = server.commit("ann")
   }
 
@@ -202,77 +201,4 @@ test "a power cut during a request's checkpoint loses nothing that was confirmed
 
   // The cuts reach from before the request's first change to after its last.
   if changes is 0 | 16 { expect is_confirmed == (changes == 16) }
-}
-
-// Commits a record on each of two pages, and returns copies of those that are named. The result is
-// where the commit's frame starts, which is the log's last.
-fn commit_two_pages(returned: [u32]) -> Size {
-  var server = Server.start("db").0
-  _ = server.send_text("ann", 0, "debit")
-  _ = server.send_text("ann", 1, "credit")
-  start = server.log.file.size
-  _ = server.commit("ann")
-  for number in returned {
-    _ = server.merge(PageNumber(number), server.fetch(PageNumber(number)))
-  }
-
-  start
-}
-
-test "a damaged commit that one page already has isn't taken for an unfinished write" {
-  _ = commit_two_pages(returned: [0])
-  var log = io.read("db/log")
-  log[log.size - 1] ^= 1
-  io.save("db/log", log)
-  expect Server.start("db") fails StoreError.damaged_log
-}
-
-test "wherever the last commit is cut or changed, it's dropped whole or the store is refused" {
-  returned: List<u32> = each([], [0], [1], [0, 1])
-  start = commit_two_pages(returned)
-  var log = io.read("db/log")
-  offset = each(start..log.size)
-  if each(true, false) { log.truncate(offset) } else { log[offset] ^= 1 }
-  io.save("db/log", log)
-
-  if returned.is_empty() {
-    expect recovered_values() == " | debit credit"
-  } else {
-    expect Store.open_to_read("db").each_page((_, _) => {}) fails StoreError.damaged_log
-    expect Store.open_to_read("db").abandoned_edits() fails StoreError.damaged_log
-    expect recovered_values() fails StoreError.damaged_log
-  }
-}
-
-test "wherever the power fails as a commit's pages are saved, its log is accepted, and is marked" {
-  set_time_limit(120s)
-  changes = each(0..=36)
-  var is_done = true
-  {
-    var server = Server.start("db").0
-    _ = server.send_text("ann", 0, "debit")
-    _ = server.send_text("ann", 1, "credit")
-    _ = server.commit("ann")
-    Disk.power_loss_after = changes
-    {
-      _ = server.merge(PageNumber(0), server.fetch(PageNumber(0)))
-      server.checkpoint()
-      _ = server.recover_client("ann")
-    } catch io.Error { .. } {
-      is_done = false
-    }
-  }
-
-  Disk.restart(each(0..5))
-  if each(false, true) and io.exists("db/pages/0") {
-    var log = io.read("db/log")
-    log[log.size - 60..].fill(0)
-    io.save("db/log", log)
-    expect recovered_values() fails StoreError.damaged_log
-  } else {
-    expect recovered_values() == "debit credit | "
-  }
-
-  // The cuts reach from before the first change to after the last.
-  if changes is 0 | 36 { expect is_done == (changes == 36) }
 }

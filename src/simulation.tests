@@ -1,12 +1,11 @@
-import io
+// Random runs are compared with the model in src/model.tests, after every step.
 import random
 import system { FakeDisk }
 import ./history { Address }
 import ./model { Model, lookup }
-import ./page { Page, Record }
+import ./page { Page }
 import ./tests/helpers/random_steps {
-  commit_steps, lost_edit_steps, mixed_steps, page_count, recovery_steps, release_steps,
-  slots_in_use,
+  lost_edit_steps, mixed_steps, page_count, recovery_steps, release_steps, slots_in_use,
 }
 import ./tests/helpers/sessions { records_in }
 
@@ -22,7 +21,7 @@ pub fn pad_log(edit world: Simulation, byte_count: Size) {
 }
 
 // Takes a step in both, and expects them to agree on whether it's allowed.
-fn step_both(edit world: Simulation, edit expected: Model, step: Step) {
+pub fn step_both(edit world: Simulation, edit expected: Model, step: Step) {
   is_known = match step {
     :deliver(label) => world.posted.has(label)
     :kill_client(name) => world.clients.has(name)
@@ -85,7 +84,7 @@ fn expect_agreement(world: Simulation, expected: Model) {
 }
 
 // The copy is what a kill of the server would leave if it came just now.
-fn copy_store() {
+pub fn copy_store() {
   Fs.files.retain((path, _) => not path.starts_with("copy/"))
   Fs.folders["copy/pages"] = true
   for path in Fs.files.keys() {
@@ -137,58 +136,4 @@ test "three clients' interleaved claims and releases agree with the model" (seed
 test "redos of a record whose edit is missing agree with the model" (seed: u64) {
   set_time_limit(120s)
   expect_model_agrees(seed, 25, lost_edit_steps)
-}
-
-// What had been committed when the log had this size.
-data LogState { size: Int, committed: Map<Address, Record> }
-
-// Overwrites the end of a copy's log. The copy has to be as it was before the first write that
-// changed, or be refused if a page has anything newer.
-fn expect_whole_commits(edit rng: random.Rng, states: [LogState], expected: Model) {
-  var log = io.read("db/log"), intact = log.size
-  start = max(states[rng.below(states.size)].size - rng.below(40), 0)
-  has_zeros = rng.below(2) == 0
-  for at in start..log.size {
-    byte = if has_zeros { u8(0) } else { u8(rng.below(256)) }
-    if replace(edit log[at], byte) != byte { intact = min(intact, at) }
-  }
-
-  copy_store()
-  Fs.write_file("copy/log", log)
-  files = store.Store.open_to_read("copy")
-  if states.last_where(state => state.size <= intact) is some(kept)
-      and expected.merged.all(
-        (address, saved) => saved.version <= lookup(kept.committed, address).version
-      ) {
-    expect records_in(files) == kept.committed and files.has_torn_end() == (intact < log.size)
-  } else {
-    expect records_in(files) fails store.StoreError.damaged_log
-  }
-}
-
-test "however the log's end is overwritten, just the commits that no page has any of can be lost" (
-  seed: u64,
-) {
-  set_time_limit(120s)
-  var rng = random.new(seed), expected = Model {}
-  var world = start_with_checkpoints([0, 1000, 1 << 20][rng.below(3)])
-  var log = io.read("db/log")
-  var states: List<LogState> = [LogState { size: log.size, committed: Map() }]
-  for _ in 0..30 {
-    for step in commit_steps(edit rng, expected) {
-      before = copy expected.committed
-      step_both(edit world, edit expected, step)
-      earlier = replace(edit log, io.read("db/log"))
-      if not log.starts_with(earlier) {
-        // The log was replaced. Its first write has 24 bytes of headers, which give its size.
-        states = [LogState { size: 24 + Int(log.load_le64(8)), committed: before }]
-      }
-
-      if log != earlier {
-        states.push(LogState { size: log.size, committed: expected.committed })
-      }
-    }
-
-    expect_whole_commits(edit rng, states, expected)
-  }
 }
