@@ -33,3 +33,11 @@ test "missing and damaged files are reported" with scenarios {
     expect run_command("run db") == failure(3, "the store's log is damaged")
   })
 }
+
+test "a store that has a page and no log is refused" with scenarios {
+  with_tool(() => {
+    write_file("db/pages/0", "a page\n")
+    expect run_command("run db", input: "ann: fetch 1\n")
+      == failure(3, "the store has pages, but its log is missing")
+  })
+}

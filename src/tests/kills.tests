@@ -1,7 +1,8 @@
 // A kill loses no commit, and lists what was sent and not committed as abandoned.
-import server/scenarios { CommandResult, run_command }
+import server/scenarios { CommandResult, run_command, write_file }
 import ./helpers/commands {
-  failure, kept_record, kill_run, lost_edit, recovery_report, start_run, two_edits, with_tool,
+  answers_of, failure, kept_record, kill_run, lost_edit, recovery_report, script_of, start_run,
+  two_edits, with_tool,
 }
 import ./helpers/sessions { expect_session }
 
@@ -84,5 +85,46 @@ test "a killed run is recovered by the next one" with scenarios {
     expect run_command("show db") == CommandResult { stdout: kept_record }
     expect run_command("abandoned db") == CommandResult { stdout: lost_edit }
     expect run_command("run db") == CommandResult { stdout: recovery_report }
+  })
+}
+
+test "a line that can't be read ends the run as a kill would" with scenarios {
+  with_tool(() => {
+    transcript = """
+      > ann: fetch 0
+      ann: fetched page 0
+      > ann: claim 0 0
+      ann: claimed page 0 slot 0 empty
+      > ann: reserve 0 4
+      ann: holds a grant of 4 bytes on page 0
+      > ann: put 0 0 kept
+      ann: wrote page 0 slot 0
+      > ann: commit
+      ann: committed 1 record
+      > ann: claim 0 0
+      ann: claimed page 0 slot 0 v1 "kept"
+      > ann: put 0 0 lost
+      ann: wrote page 0 slot 0
+      > ann: send
+      ann: sent 1 log entry
+      > ann: delete 0 0
+      ann: deleted page 0 slot 0
+      > ann: claim 0 64
+      > ann: commit
+      server: rebuilt page 0 slot 0 from the log
+      server: abandoned by ann in transaction 1: page 0 slot 0 v2 "lost"
+      ann: lost its claims and grants, with 1 edit never sent
+      """
+    expect run_command("run db", input: script_of(transcript)) == CommandResult {
+      ..failure(2, "line 10: a slot is a number from 0 to 63"),
+      stdout: answers_of(transcript),
+    }
+
+    // The log is whole, so it doesn't need its mark.
+    write_file("db/log.mark", "not a mark\n")
+    expect run_command("abandoned db") == CommandResult { stdout: lost_edit }
+
+    write_file("db/log", "not a log\n")
+    expect run_command("show db") == failure(3, "the store's log is damaged")
   })
 }

@@ -1,6 +1,6 @@
 // A release ends just the claim that it names, and only if that's her own and has no edit.
 import server/scenarios { CommandResult, run_command }
-import ./helpers/commands { with_tool }
+import ./helpers/commands { answers_of, script_of, with_tool }
 import ./helpers/sessions { abandoned_transfer, expect_session, two_balances }
 
 test "only a claim of her own can be released, and a refusal doesn't stop her commit" {
@@ -306,5 +306,43 @@ test "a release is refused without its claim, and ends the run without its slot"
     outcome = run_command("run db", input: "ann: fetch 0\nann: release 0\nann: claim 0 1\n")
     expect outcome.stdout == "ann: fetched page 0\n"
     expect outcome.exit_code == 2 and outcome.stderr.contains("line 2")
+  })
+}
+
+test "a record that she has edited stays claimed, and one whose edit was refused doesn't"
+    with scenarios {
+  with_tool(() => {
+    transcript = """
+      > ann: fetch 0
+      ann: fetched page 0
+      > ann: claim 0 0
+      ann: claimed page 0 slot 0 empty
+      > ann: reserve 0 6
+      ann: holds a grant of 6 bytes on page 0
+      > ann: put 0 0 apples
+      ann: wrote page 0 slot 0
+      > ann: release 0 0
+      ann: refused: ann has already edited page 0 slot 0
+      > ann: send
+      ann: sent 1 log entry
+      > ann: release 0 0
+      ann: refused: ann has already edited page 0 slot 0
+      > ann: commit
+      ann: committed 1 record
+      > ann: claim 0 1
+      ann: claimed page 0 slot 1 empty
+      > ann: put 0 1 pears
+      ann: refused: reserve 5 more bytes first
+      > ann: release 0 1
+      ann: released page 0 slot 1
+      > ann: commit
+      ann: refused: the edit of page 0 slot 1 is missing, so the transaction is aborted
+      > show 0
+      server: page 0 has 3,306 free bytes
+        slot 0 empty, awaiting v1 "apples"
+      server: rebuilt page 0 slot 0 from the log
+      """
+    expect run_command("run db", input: script_of(transcript))
+      == CommandResult { exit_code: 1, stdout: answers_of(transcript) }
   })
 }

@@ -56,3 +56,12 @@ pub fn log_of_killed_run(input: Str = two_edits, last_answer: Str = "ann: sent")
   kill_run(start_run(input, last_answer))
   read_file_bytes("db/log") else panic("a run makes a log")
 }
+
+// A transcript's lines that begin with ">" are a script, and the others are what the run prints.
+pub fn script_of(transcript: Str) -> Text {
+  transcript.lines().filter_map(line => "{try line.strip_prefix("> ")}\n").join("")
+}
+
+pub fn answers_of(transcript: Str) -> Text {
+  transcript.lines().filter(line => not line.starts_with(">")).map(line => "{line}\n").join("")
+}
