@@ -204,7 +204,7 @@ pub fn ActivePages.keep_all(edit self, take changed: Pages) {
   }
 }
 
-pub type Ending = commit | release
+pub type Ending = commit | abort
 
 // Commits or drops the client's drafts on every page, and ends its claims and grants.
 pub fn ActivePages.end_transaction(edit self, client: Str, ending: Ending) {
@@ -247,7 +247,7 @@ pub fn ActivePages.end_transaction(edit self, client: Str, ending: Ending) {
 fn ended(take shared: SharedPage, client: Str, ending: Ending) -> SharedPage {
   match ending {
     :commit => shared.commit(client)
-    :release => shared.release(client)
+    :abort => shared.abort(client)
   }
 
   shared

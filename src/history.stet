@@ -14,24 +14,27 @@ pub data Entry { client: ClientName, change: Edit }
 pub type Event =
   | sent(Entry)
   | committed(ClientName)
-  | released(ClientName)  // The client aborted or was killed.
+  | aborted(ClientName)  // The client asked for that, or was killed.
   | abandoned(Entry)  // Only older versions wrote this. Each counts as a transaction of its own.
   | unmerged(Edit)  // A checkpoint carries over a committed edit that isn't in its page's file.
   | listed(Transaction)
   | unlisted(TransactionNumber)  // It was dismissed, or this frame commits its redo.
   | numbered(TransactionNumber)  // A checkpoint carries over the last number that was given.
 
+// A case's name is part of the log's format.
+pub Event is Bytes { aborted as "released" }
+
 // The events of one frame of the log, which are kept or lost together.
 pub data Batch { events: List<Event> }
 pub Batch is Bytes { is_saved = true }
 
-// The entry that a client last sent for a record, unless it has since committed or been released.
+// The entry that a client last sent for a record, unless it has since committed or aborted.
 pub spec fn open_in(log: [Event], client: Str, address: Address) -> Record? {
   last = log.last() else return none
   match last {
     :sent(entry) if entry.client == client and entry.change.address == address =>
       entry.change.record
-    :committed(name) | :released(name) if name == client => none
+    :committed(name) | :aborted(name) if name == client => none
     else => open_in(log[..log.size - 1], client, address)
   }
 }
@@ -180,7 +183,7 @@ pub fn History.apply(edit self, event: Event) {
     }
   }
 
-  claim if event is :committed(client) | :released(client) { not @open.has(client) }
+  claim if event is :committed(client) | :aborted(client) { not @open.has(client) }
   claim @log == old @log + [event]
 
   @log = proof_only(@log + [event])
@@ -190,7 +193,7 @@ pub fn History.apply(edit self, event: Event) {
     :committed(client) => if @open.swap_remove(client) is some(edits) {
       for address, record in edits { @committed[address] = record }
     }
-    :released(client) => @open.swap_remove(client)
+    :aborted(client) => @open.swap_remove(client)
     :abandoned(Entry { client, change }) =>
       @abandoned.add(Transaction { number: @abandoned.last_number + 1, client, edits: [change] })
     :unmerged(change) => @committed[change.address] = change.record
@@ -200,7 +203,7 @@ pub fn History.apply(edit self, event: Event) {
   }
 }
 
-// Returns the transactions that were neither committed nor released, numbered by their clients'
+// Returns the transactions that were neither committed nor aborted, numbered by their clients'
 // names.
 pub fn History.unfinished(self) -> List<Transaction> {
   claim are_open_in(@log, result)

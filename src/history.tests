@@ -21,10 +21,10 @@ test "a commit covers only its own client's last entries" {
   ]
 }
 
-test "a client's next commit doesn't revive what it released" {
+test "a client's next commit doesn't revive what it aborted" {
   history = replay([
     :sent(entry("ann", 0, 0, record(1, "lost"))),
-    :released("ann"),
+    :aborted("ann"),
     :abandoned(entry("ann", 0, 0, record(1, "lost"))),
     :sent(entry("ann", 0, 1, record(1, "kept"))),
     :committed("ann"),

@@ -323,9 +323,9 @@ pub fn Server.abort(edit self, client: Str) {
   claim @active.keeps_drafts(old @active, client)
   claim if fails { identical(@active, old @active) }
 
-  @write([:released(client)])
+  @write([:aborted(client)])
   @redoing.swap_remove(client)
-  @active.end_transaction(client, :release)
+  @active.end_transaction(client, :abort)
 }
 
 pub fn Server.dismiss(edit self, named: Numeral) {
@@ -410,10 +410,10 @@ fn Server.abandon(edit self, client: Str) -> List<Transaction> {
   }
 
   listed = Transaction { number: @abandoned.last_number + 1, client, edits }
-  @write([:listed(listed), :released(client)])
+  @write([:listed(listed), :aborted(client)])
   @abandoned.add(listed)
   @redoing.swap_remove(client)
-  @active.end_transaction(client, :release)
+  @active.end_transaction(client, :abort)
   [listed]
 }
 

@@ -257,7 +257,7 @@ pub fn SharedPage.commit(edit self, client: Str) {
 }
 
 // Drops the client's drafts, and ends its claims and its grant.
-pub fn SharedPage.release(edit self, client: Str) {
+pub fn SharedPage.abort(edit self, client: Str) {
   claim every slot, before in old @slots {
     @slots[slot]
       == if before.holder == client {

@@ -2,7 +2,7 @@ import ./tests/helpers/samples { record }
 
 fn empty() -> SharedPage { SharedPage.new(Page.empty()) }
 
-test "a record has one holder, until that client commits or lets go" {
+test "a record has one holder, until that client commits or aborts" {
   var shared = empty()
   expect shared.claim_record("ann", 0) == Record {}
   expect shared.claim_record("bob", 0) fails Refusal.claimed_by("ann")
@@ -15,7 +15,7 @@ test "a record has one holder, until that client commits or lets go" {
   expect shared.accept_entry("bob", 0, record(1, "two")) fails Refusal.wrong_version
 
   shared.accept_entry("bob", 0, record(2, "two"))
-  shared.release("bob")
+  shared.abort("bob")
   expect shared.claim_record("ann", 0) == record(1, "one")
 }
 
@@ -89,7 +89,7 @@ test "a dropped edit isn't mistaken for a committed one of the same version" {
   var shared = empty()
   dropped = edited_copy(edit shared, "ann", 0, "dropped")
   expect shared.merge(dropped) == [(0, Verdict.uncommitted)]
-  shared.release("ann")
+  shared.abort("ann")
 
   _ = edited_copy(edit shared, "bob", 0, "kept")
   shared.commit("bob")
