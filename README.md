@@ -183,7 +183,7 @@ that no page has yet.
 ## How it works
 A commit only writes to the log, STORE/log. A page's file, STORE/pages/N, changes when a copy brings
 back a record whose version and value are the ones that were last committed. If no copy does,
-recovery redoes the edit from the log. Nothing uncommitted is saved in a page, so nothing is undone.
+recovery rebuilds the record from the log. Nothing uncommitted is saved in a page, so nothing is undone.
 
 Before a page is saved with a commit, STORE/log.mark is moved up to where that commit ends in the log,
 and a log that can't be read that far is refused. A checkpoint or a recovery removes the mark.

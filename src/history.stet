@@ -7,7 +7,7 @@ import ./shared_page { ClientName }
 pub data Address { page: PageNumber, slot: Slot }
 pub Address is Ordered
 
-// An edit holds the record's whole new value, so redoing it twice does no harm.
+// An edit holds the record's whole new value, so applying it twice does no harm.
 pub data Edit { address: Address, record: Record }
 pub data Entry { client: ClientName, change: Edit }
 

@@ -266,11 +266,11 @@ spec fn file_lacks(change: Edit) -> Bool {
 }
 
 // Each slot is as it was stored, or else has a newer record that the log committed there.
-spec fn is_redone(redone: Page, stored: Page, log: [Event], number: PageNumber) -> Bool {
+spec fn is_rebuilt(rebuilt: Page, stored: Page, log: [Event], number: PageNumber) -> Bool {
   every slot: Slot {
-    redone.get(slot) == stored.get(slot)
-      or (committed_in(log, Address { page: number, slot }) == redone.get(slot)
-        and redone.get(slot).version > stored.get(slot).version)
+    rebuilt.get(slot) == stored.get(slot)
+      or (committed_in(log, Address { page: number, slot }) == rebuilt.get(slot)
+        and rebuilt.get(slot).version > stored.get(slot).version)
   }
 }
 
@@ -283,10 +283,10 @@ spec fn has_commits(found: Page, log: [Event], number: PageNumber) -> Bool {
   }
 }
 
-// Redoes the edits that a page lacks. Returns their slots too.
-fn Findings.redo(self, number: PageNumber, stored: Page) -> (Page, List<Slot>) {
+// Gives a page the commits that it lacks. Returns their slots too.
+fn Findings.rebuild(self, number: PageNumber, stored: Page) -> (Page, List<Slot>) {
   claim if succeeds {
-    is_redone(result.0, stored, @log, number) and has_commits(result.0, @log, number)
+    is_rebuilt(result.0, stored, @log, number) and has_commits(result.0, @log, number)
   }
 
   claim if succeeds {
@@ -296,7 +296,7 @@ fn Findings.redo(self, number: PageNumber, stored: Page) -> (Page, List<Slot>) {
   }
 
   edits = @committed.get(number) else []
-  var records = stored.records(), redone = List<Slot>()
+  var records = stored.records(), slots = List<Slot>()
   for at, change in edits {
     invariant every slot: Slot {
       records[slot] == stored.get(slot)
@@ -308,12 +308,12 @@ fn Findings.redo(self, number: PageNumber, stored: Page) -> (Page, List<Slot>) {
       records[done.address.slot].version >= done.record.version
     }
 
-    invariant every slot: Slot { redone.has(slot) == (records[slot] != stored.get(slot)) }
+    invariant every slot: Slot { slots.has(slot) == (records[slot] != stored.get(slot)) }
 
     slot = change.address.slot
     if change.record.version > records[slot].version {
       records[slot] = change.record
-      redone.push(slot)
+      slots.push(slot)
     }
   }
 
@@ -326,7 +326,7 @@ fn Findings.redo(self, number: PageNumber, stored: Page) -> (Page, List<Slot>) {
   // The grants made sure that they fit, unless the page and the log don't belong together.
   if records.sum(record => Int(record.size())) > capacity { fail StoreError.damaged_page(number) }
 
-  (Page.of(records), redone)
+  (Page.of(records), slots)
 }
 
 pub data RebuiltPage { number: PageNumber, slots: List<Slot> }
@@ -347,7 +347,7 @@ pub fn Store.recover(self) -> Recovered {
   claim before Store.save_page(_, number, saved) {
     last Store.read_log returned found
       and last Store.read_page(number: number) returned stored
-      and is_redone(saved, stored, found.log, number)
+      and is_rebuilt(saved, stored, found.log, number)
   }
 
   // Each entry that the log left open is listed once, after those that were abandoned earlier.
@@ -386,10 +386,10 @@ pub fn Store.recover(self) -> Recovered {
       _rest.has(done) or file_has_commits(findings.log, done)
     }
 
-    (redone, slots) = findings.redo(number, @read_page(number))
+    (updated, slots) = findings.rebuild(number, @read_page(number))
     if slots.is_empty() { continue }
 
-    @save_page(number, redone)
+    @save_page(number, updated)
     rebuilt.push(RebuiltPage { number, slots })
   }
 
@@ -431,7 +431,7 @@ pub fn Store.each_page<E>(
   numbers.sort()
   numbers.dedup()
   for number in numbers {
-    (found, _) = findings.redo(number, @read_page(number)) catch failure {
+    (found, _) = findings.rebuild(number, @read_page(number)) catch failure {
       problems.push(match failure {
         StoreError(problem) => :damaged(problem)
         io.Error(problem) => :unreadable(problem)

@@ -11,7 +11,7 @@ fn save_record(store: Store, number: u32, slot: Slot, value: Record) {
   store.save_page(PageNumber(number), stored)
 }
 
-test "recovery redoes what the pages lack, and abandons what wasn't committed" {
+test "recovery rebuilds what the pages lack, and abandons what wasn't committed" {
   store = Store.open("db")
   unfinished = entry("bob", 1, 5, record(1, "unfinished"))
   _ = store.replace_log([

@@ -137,7 +137,7 @@ test "a refused commit names the lowest missing edit, and the next transaction s
     """)
 }
 
-test "after a killed server, a client can redo its edits or abort" {
+test "after a killed server, a client can make its edits again or abort" {
   expect_session("""
     > ann: fetch 0
     ann: fetched page 0

@@ -161,6 +161,6 @@ fn retype(address: Address) -> List<Action> {
     :fetch(address.page),
     :claim_record(address),
     :reserve(address.page, 4),
-    :put(address, copy "redo".bytes),
+    :put(address, copy "anew".bytes),
   ]
 }
