@@ -209,11 +209,11 @@ clients are proved one by one, and much of how they call each other is only test
 **The server,** from its start until it's killed, and wherever a checkpoint falls:
 - When a commit returns, the log commits the client's last sent entry for each record, on every page.
 - After each request, the log has every commit that isn't merged. It also has exactly the abandoned
-  edits and the *open entries*, which are the edits that were sent in transactions still open.
+  edits and the *drafts*, which are the edits that were sent in transactions still open.
 - A commit stays in the log until it's saved in its page, or a later one replaces it.
 - Only a commit makes the log commit a record. When the server is told of a client's abort or kill, it
-  ends that client's open entries.
-- Killing a client lists all of its open entries, and nobody else's, under the next number.
+  ends that client's drafts.
+- Killing a client lists all of its drafts, and nobody else's, under the next number.
 - A transaction stays listed, whole and under its number, until it's dismissed or a client who is
   redoing it commits. No number is given twice, and nothing is dismissed while it's being redone.
 - A commit takes just the transactions that its client is redoing off the list, in the same write.
@@ -226,7 +226,7 @@ so this doesn't show that a damaged log has lost no commit, or half of one:
   slots alone.
 - It drops the log's commits only once it has read or saved each in its page, at that version or a
   later one, and has synced the pages' folder.
-- Each entry that the log left open is added to the abandoned list once, in one transaction for each
+- Each draft that the log left is added to the abandoned list once, in one transaction for each
   client, under the next numbers. Those that were listed stay as they are. No edit that it adds is
   already in its page.
 

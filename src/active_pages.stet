@@ -253,7 +253,7 @@ fn ended(take shared: SharedPage, client: Str, ending: Ending) -> SharedPage {
   shared
 }
 
-// Returns the client's last entry for each record, in the order of their addresses.
+// Returns the client's drafts, in the order of their addresses.
 pub fn ActivePages.drafts(self, client: Str) -> List<Entry> {
   claim every entry: Entry {
     result.has(entry) == (entry.client == client and @has_draft(entry))

@@ -28,14 +28,14 @@ pub Event is Bytes { aborted as "released" }
 pub data Batch { events: List<Event> }
 pub Batch is Bytes { is_saved = true }
 
-// The entry that a client last sent for a record, unless it has since committed or aborted.
-pub spec fn open_in(log: [Event], client: Str, address: Address) -> Record? {
+// A draft is the edit that a client last sent for a record, until that client commits or aborts.
+pub spec fn draft_in(log: [Event], client: Str, address: Address) -> Record? {
   last = log.last() else return none
   match last {
     :sent(entry) if entry.client == client and entry.change.address == address =>
       entry.change.record
     :committed(name) | :aborted(name) if name == client => none
-    else => open_in(log[..log.size - 1], client, address)
+    else => draft_in(log[..log.size - 1], client, address)
   }
 }
 
@@ -44,7 +44,7 @@ pub spec fn committed_in(log: [Event], address: Address) -> Record? {
   last = log.last() else return none
   earlier = log[..log.size - 1]
   match last {
-    :committed(client) => open_in(earlier, client, address) else committed_in(earlier, address)
+    :committed(client) => draft_in(earlier, client, address) else committed_in(earlier, address)
     :unmerged(change) if change.address == address => change.record
     else => committed_in(earlier, address)
   }
@@ -85,36 +85,37 @@ pub spec fn lists(log: [Event], abandoned: AbandonedList) -> Bool {
   }
 }
 
-// Each client that the log leaves with open entries has one transaction, which has just those, and
-// none twice. The transactions have the next numbers.
-pub spec fn are_open_in(log: [Event], transactions: [Transaction]) -> Bool {
-  (every at, open in transactions {
-    open.number == last_number_in(log) + 1 + at
-      and has_open_entries(log, open)
-      and every earlier in 0..at { transactions[earlier].client != open.client }
+// Each client that the log leaves with drafts has one transaction, which has just those, and none
+// twice. The transactions have the next numbers.
+pub spec fn are_drafts_in(log: [Event], transactions: [Transaction]) -> Bool {
+  (every at, unfinished in transactions {
+    unfinished.number == last_number_in(log) + 1 + at
+      and has_its_drafts(log, unfinished)
+      and every earlier in 0..at { transactions[earlier].client != unfinished.client }
   })
     and every client: ClientName {
       every address: Address {
-        open_in(log, client, address) is none or any open in transactions { open.client == client }
+        draft_in(log, client, address) is none
+          or any unfinished in transactions { unfinished.client == client }
       }
     }
 }
 
-spec fn has_open_entries(log: [Event], open: Transaction) -> Bool {
+spec fn has_its_drafts(log: [Event], unfinished: Transaction) -> Bool {
   every change: Edit {
-    open.edits.count_of(change)
-      == if open_in(log, open.client, change.address) == change.record { 1 } else { 0 }
+    unfinished.edits.count_of(change)
+      == if draft_in(log, unfinished.client, change.address) == change.record { 1 } else { 0 }
   }
 }
 
 // Returns the events with which a new log carries on from an old one.
-pub fn carry_over(abandoned: AbandonedList, unmerged: [Edit], open: [Entry]) -> List<Event> {
-  claim carries(result, abandoned, unmerged, open)
+pub fn carry_over(abandoned: AbandonedList, unmerged: [Edit], drafts: [Entry]) -> List<Event> {
+  claim carries(result, abandoned, unmerged, drafts)
 
   var events = listing(abandoned)
   for change in unmerged { events.push(:unmerged(change)) }
 
-  for entry in open { events.push(:sent(entry)) }
+  for entry in drafts { events.push(:sent(entry)) }
 
   events
 }
@@ -133,18 +134,20 @@ pub spec fn carries(
   log: [Event],
   abandoned: AbandonedList,
   unmerged: [Edit],
-  open: [Entry],
+  drafts: [Entry],
 ) -> Bool {
   lists(log, abandoned)
     and (every change in unmerged { committed_in(log, change.address) is not none })
     and (every address: Address {
       if committed_in(log, address) is some(record) { unmerged.has(Edit { address, record }) }
     })
-    and (every entry in open { open_in(log, entry.client, entry.change.address) is not none })
+    and (every entry in drafts {
+      draft_in(log, entry.client, entry.change.address) is not none
+    })
     and every client: ClientName {
       every address: Address {
-        if open_in(log, client, address) is some(record) {
-          open.has(Entry { client, change: Edit { address, record } })
+        if draft_in(log, client, address) is some(record) {
+          drafts.has(Entry { client, change: Edit { address, record } })
         }
       }
     }
@@ -154,20 +157,20 @@ pub type Edits = Map<Address, Record>
 
 pub type History {
   pub readonly committed: Edits = Map(),
-  pub readonly open: Map<ClientName, Edits> = Map(),
+  pub readonly drafts: Map<ClientName, Edits> = Map(),
   pub readonly abandoned: AbandonedList = AbandonedList.new(),
   pub readonly log: ProofOnly<List<Event>> = proof_only([]),
 }
   claim every address: Address { @committed.get(address) == committed_in(@log, address) }
   claim every client: ClientName {
     every address: Address {
-      find_open(@open, client, address) == open_in(@log, client, address)
+      find_draft(@drafts, client, address) == draft_in(@log, client, address)
     }
   }
   claim lists(@log, @abandoned)
 
-spec fn find_open(open: Map<ClientName, Edits>, client: Str, address: Address) -> Record? {
-  if open.get(client) is some(edits) { edits.get(address) } else { none }
+spec fn find_draft(drafts: Map<ClientName, Edits>, client: Str, address: Address) -> Record? {
+  if drafts.get(client) is some(edits) { edits.get(address) } else { none }
 }
 
 pub fn History.new() -> History { History {} }
@@ -176,24 +179,24 @@ pub fn History.apply(edit self, event: Event) {
   // A record counts as committed once its own client commits, and no other event changes it.
   claim every address: Address {
     @committed.get(address) == match event {
-      :committed(client) if (old @open).get(client) is some(edits) and edits.has(address) =>
+      :committed(client) if (old @drafts).get(client) is some(edits) and edits.has(address) =>
         edits.get(address)
       :unmerged(change) if change.address == address => some(change.record)
       else => (old @committed).get(address)
     }
   }
 
-  claim if event is :committed(client) | :aborted(client) { not @open.has(client) }
+  claim if event is :committed(client) | :aborted(client) { not @drafts.has(client) }
   claim @log == old @log + [event]
 
   @log = proof_only(@log + [event])
   match event {
     :sent(entry) =>
-      @open.get_or_insert(entry.client, Map())[entry.change.address] = entry.change.record
-    :committed(client) => if @open.swap_remove(client) is some(edits) {
+      @drafts.get_or_insert(entry.client, Map())[entry.change.address] = entry.change.record
+    :committed(client) => if @drafts.swap_remove(client) is some(edits) {
       for address, record in edits { @committed[address] = record }
     }
-    :aborted(client) => @open.swap_remove(client)
+    :aborted(client) => @drafts.swap_remove(client)
     :abandoned(Entry { client, change }) =>
       @abandoned.add(Transaction { number: @abandoned.last_number + 1, client, edits: [change] })
     :unmerged(change) => @committed[change.address] = change.record
@@ -206,24 +209,24 @@ pub fn History.apply(edit self, event: Event) {
 // Returns the transactions that were neither committed nor aborted, numbered by their clients'
 // names.
 pub fn History.unfinished(self) -> List<Transaction> {
-  claim are_open_in(@log, result)
+  claim are_drafts_in(@log, result)
 
   var transactions = List<Transaction>()
-  clients = @open.keys().sorted()
+  clients = @drafts.keys().sorted()
   for at, client in clients {
     invariant transactions.size == at
-    invariant every done, open in transactions {
-      open.number == @abandoned.last_number + 1 + done
-        and open.client == clients[done]
-        and has_open_entries(@log, open)
+    invariant every done, unfinished in transactions {
+      unfinished.number == @abandoned.last_number + 1 + done
+        and unfinished.client == clients[done]
+        and has_its_drafts(@log, unfinished)
     }
 
     number = @abandoned.last_number + 1 + at
-    transactions.push(Transaction { number, client, edits: by_address(@open[client]) })
+    transactions.push(Transaction { number, client, edits: by_address(@drafts[client]) })
   }
 
   prove every at, client in clients { transactions[at].client == client }
-  prove every client, _ in @open { clients.has(client) }
+  prove every client, _ in @drafts { clients.has(client) }
   prove every at in 0..clients.size {
     every earlier in 0..at { clients[earlier] != clients[at] }
   }
@@ -258,7 +261,7 @@ pub spec fn last_edit(edits: [Edit], address: Address) -> Record? {
   if last.address == address { last.record } else { last_edit(edits[..edits.size - 1], address) }
 }
 
-pub proof fn sending_only_opens(log: [Event], events: [Event], client: ClientName, edits: [Edit]) {
+pub proof fn sending_only_drafts(log: [Event], events: [Event], client: ClientName, edits: [Edit]) {
   require events.size == edits.size
   require every at, change in edits { events[at] == Event.sent(Entry { client, change }) }
   claim last_number_in(log + events) == last_number_in(log)
@@ -272,18 +275,18 @@ pub proof fn sending_only_opens(log: [Event], events: [Event], client: ClientNam
 
   claim every name: ClientName {
     every address: Address {
-      open_in(log + events, name, address)
+      draft_in(log + events, name, address)
         == if name == client {
-          last_edit(edits, address) else open_in(log, name, address)
+          last_edit(edits, address) else draft_in(log, name, address)
         } else {
-          open_in(log, name, address)
+          draft_in(log, name, address)
         }
     }
   }
 
   last = edits.size - 1
   if last >= 0 {
-    sending_only_opens(log, events[..last], client, edits[..last])
+    sending_only_drafts(log, events[..last], client, edits[..last])
   }
 }
 
@@ -302,7 +305,7 @@ pub proof fn unlisting_only_removes(log: [Event], events: [Event], removed: [Tra
 
   claim every name: ClientName {
     every address: Address {
-      open_in(log + events, name, address) == open_in(log, name, address)
+      draft_in(log + events, name, address) == draft_in(log, name, address)
     }
   }
 

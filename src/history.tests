@@ -34,7 +34,7 @@ test "a client's next commit doesn't revive what it aborted" {
   expect history.unfinished().is_empty()
 }
 
-test "a client's open entries are one transaction, which is numbered after those that are listed" {
+test "a client's drafts are one transaction, which is numbered after those that are listed" {
   (first, second) =
     (entry("ann", 0, 0, record(1, "first")), entry("ann", 0, 1, record(1, "second")))
   history = replay([

@@ -15,7 +15,7 @@ pub data Model {
   merged: Map<Address, Record> = Map(),
   holders: Map<Address, Text> = Map(),
   edited: Map<Address, Record> = Map(),
-  sent: Map<Address, Record> = Map(),
+  drafts: Map<Address, Record> = Map(),
   attempted: Map<(Text, Address), Value?> = Map(),
   granted: Map<(Text, PageNumber), Int> = Map(),
   fetched: Set<(Text, PageNumber)> = Set(),
@@ -166,7 +166,7 @@ fn Model.act(edit self, name: Text, action: Action) -> Bool {
       @refused_redos.swap_remove((name, named))
       @redo(name, @listed(named) else panic("it's listed"))
     }
-    :send => for address, record in @edits_of(name, @edited) { @sent[address] = record }
+    :send => for address, record in @edits_of(name, @edited) { @drafts[address] = record }
     :commit => {
       is_whole = @missing(name).is_empty() and @missing_redos(name).is_empty()
       if is_whole {
@@ -242,8 +242,8 @@ fn Model.edits_of(self, name: Text, edits: Map<Address, Record>) -> Map<Address,
 }
 
 fn Model.abandon(edit self, name: Text) {
-  addresses = @edits_of(name, @sent).keys().sorted()
-  edits = addresses.map(address => Edit { address, record: @sent[address] })
+  addresses = @edits_of(name, @drafts).keys().sorted()
+  edits = addresses.map(address => Edit { address, record: @drafts[address] })
   if not edits.is_empty() {
     @numbers_given += 1
     @abandoned.push(Transaction { number: @numbers_given, client: name, edits })
@@ -268,6 +268,6 @@ fn Model.finish(edit self, name: Text) -> Bool {
   @redoers.retain((_, redoer) => redoer != name)
   @granted.retain(((owner, _), _) => owner != name)
   @edited.retain((address, _) => @holders.has(address))
-  @sent.retain((address, _) => @holders.has(address))
+  @drafts.retain((address, _) => @holders.has(address))
   @holders.size + @granted.size < held
 }

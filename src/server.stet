@@ -4,8 +4,8 @@ import ./abandoned_list { AbandonedList, Transaction, TransactionNumber }
 import ./active_pages { ActivePages, Pages, stands_for }
 import ./event_log { EventLog }
 import ./history {
-  Address, Edit, Entry, Event, carry_over, committed_in, last_edit, lists, open_in,
-  sending_only_opens, unlisting_only_removes,
+  Address, Edit, Entry, Event, carry_over, committed_in, last_edit, lists, draft_in,
+  sending_only_drafts, unlisting_only_removes,
 }
 import ./log_file { LogFile }
 import ./numeral { Numeral }
@@ -38,7 +38,7 @@ pub unique type Server {
     if (old self).is_logged() { commits_no_more(@log.events, old @log.events) }
   }
 
-  // An entry stays open until its own client replaces it or ends its transaction.
+  // A draft lasts until its own client replaces it or ends its transaction.
   claim every method except [receive, commit, abort, recover_client, abandon, restart] {
     @active.keeps_drafts(old @active, none)
   }
@@ -95,7 +95,7 @@ spec fn Server.is_logged_in(self, log: [Event]) -> Bool {
     })
     and every client: ClientName {
       every address: Address {
-        open_in(log, client, address) == @active.draft_of(client, address)
+        draft_in(log, client, address) == @active.draft_of(client, address)
       }
     }
 }
@@ -238,7 +238,7 @@ pub fn Server.receive(edit self, client: Str, edits: [Edit]) {
   changed = @accept_entries(client, edits)
   @write(edits.map(change => Event.sent(Entry { client, change })))
   spec events = edits.map(change => Event.sent(Entry { client, change }))
-  proof sending_only_opens(@log_before(events), events, client, edits)
+  proof sending_only_drafts(@log_before(events), events, client, edits)
   @active.keep_all(changed)
 }
 
@@ -269,7 +269,7 @@ pub fn Server.note_redo(edit self, client: Str, number: TransactionNumber) {
   @redoing.get_or_insert(client, Set()).add(number)
 }
 
-// One event commits the client's entries on every page. No page is written until a copy comes back.
+// One event commits the client's drafts on every page. No page is written until a copy comes back.
 // The same frame takes the transactions that it redid off the list. Returns those, lowest first.
 pub fn Server.commit(edit self, client: Str) -> List<TransactionNumber> {
   claim if succeeds { LogFile.append returned _ }
@@ -287,7 +287,7 @@ pub fn Server.commit(edit self, client: Str) -> List<TransactionNumber> {
     identical(@abandoned, old @abandoned)
   }
 
-  // Once this returns, the log commits every entry that the client had sent.
+  // Once this returns, the log commits every draft of the client's.
   claim if (old self).is_logged() and succeeds {
     every address: Address {
       if (old @active).draft_of(client, address) is some(draft) {

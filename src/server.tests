@@ -53,7 +53,7 @@ test "a page leaves memory with its last claim, and the transaction goes on with
   expect server.saved(0) == sent.change.record and server.active.pages.is_empty()
 }
 
-test "a killed client's commits are rebuilt, and its other entries abandoned" {
+test "a killed client's commits are rebuilt, and its drafts abandoned" {
   var server = Server.start("db").0
   kept = send_text(edit server, "ann", 0, "kept")
   _ = server.commit("ann")
@@ -69,19 +69,19 @@ test "a killed client's commits are rebuilt, and its other entries abandoned" {
   expect server.abandoned.in_order() == [transaction(1, [lost])]
 }
 
-test "a checkpoint carries over unmerged commits, open entries and abandoned ones" {
+test "a checkpoint carries over unmerged commits, drafts and abandoned ones" {
   var server = Server.start("db").0
   earlier = send_text(edit server, "dan", 3, "abandoned earlier")
   _ = server.recover_client("dan")
   unmerged = send_text(edit server, "ann", 0, "unmerged")
   _ = server.commit("ann")
   late = send_text(edit server, "bob", 1, "committed later")
-  open = send_text(edit server, "cat", 2, "never committed")
+  draft = send_text(edit server, "cat", 2, "never committed")
 
   server.checkpoint()
   _ = server.commit("bob")
-  expect server.restart().abandoned == [transaction(2, [open])]
-  expect server.abandoned.in_order() == [transaction(1, [earlier]), transaction(2, [open])]
+  expect server.restart().abandoned == [transaction(2, [draft])]
+  expect server.abandoned.in_order() == [transaction(1, [earlier]), transaction(2, [draft])]
   expect server.saved(0) == unmerged.change.record and server.saved(1) == late.change.record
 }
 
@@ -111,7 +111,7 @@ test "a checkpoint that carries much over isn't soon followed by another" {
 // The requests that write to the log, any of which may find that a checkpoint is due.
 type Request = send | commit | abort | kill
 
-// Bob has a commit that isn't merged, Ann and Cat have open entries, and Dan's was abandoned.
+// Bob has a commit that isn't merged, Ann and Cat have drafts, and Dan's was abandoned.
 fn server_before_checkpoint() -> Server {
   var server = Server.start("db", min_bytes_between_checkpoints: 1000).0
   _ = send_text(edit server, "dan", 4, "dan's")
@@ -171,7 +171,7 @@ test "a request that sets off a checkpoint survives a power cut" {
   expect recovered_values() == values_after(request)
 }
 
-test "entries that were dropped at a checkpoint aren't revived by their client's next commit" {
+test "drafts that were dropped at a checkpoint aren't revived by their client's next commit" {
   request = each(Request.abort, :kill)
   {
     var server = server_before_checkpoint()

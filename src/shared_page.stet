@@ -13,7 +13,7 @@ pub type Refusal =
   | grant_too_small(missing: Int)
 
 // `committed` is ahead of `merged` from a commit until a copy brings that record back. `draft` is
-// the holder's latest log entry, which isn't committed yet.
+// the last edit that the holder has sent, which isn't committed yet.
 pub data SlotState {
   merged: Record,
   committed: Record,

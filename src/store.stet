@@ -7,7 +7,7 @@ import io
 import ./abandoned_list { AbandonedList, Transaction, TransactionNumber }
 import ./event_log { EventLog, Replay }
 import ./history {
-  Address, Edit, Event, History, are_open_in, carry_over, committed_in, last_number_in, listed_in,
+  Address, Edit, Event, History, are_drafts_in, carry_over, committed_in, last_number_in, listed_in,
   lists,
 }
 import ./log_mark { Mark }
@@ -124,7 +124,7 @@ type Findings {
   claim every number: PageNumber {
     are_committed_on(@log, number, @committed.get(number) else [])
   }
-  claim are_open_in(@log, @abandoned_now) and extends_list(@abandoned, @log, @abandoned_now)
+  claim are_drafts_in(@log, @abandoned_now) and extends_list(@abandoned, @log, @abandoned_now)
 
 // The list has what the log lists, under the same numbers, and then the transactions that are
 // added.
@@ -160,7 +160,7 @@ fn Findings.of(replayed: History, has_torn_end: Bool) -> Findings {
 
   abandoned_now = replayed.unfinished()
   var abandoned = replayed.abandoned
-  for open in abandoned_now { abandoned.add(open) }
+  for unfinished in abandoned_now { abandoned.add(unfinished) }
 
   Findings {
     committed: sorted.group_by(change => change.address.page),
@@ -171,7 +171,7 @@ fn Findings.of(replayed: History, has_torn_end: Bool) -> Findings {
   }
 }
 
-// Returns a log that commits what this one did, and has nothing open.
+// Returns a log that commits what this one did, and has no drafts.
 fn Findings.carry_over(self) -> List<Event> {
   claim lists(result, @abandoned)
   claim every address: Address { committed_in(result, address) == committed_in(@log, address) }
@@ -223,14 +223,14 @@ fn Store.read_log(self) -> Findings {
 
   // An edit that has reached its page is never taken for abandoned.
   claim if succeeds {
-    every open in result.abandoned_now {
-      every change in open.edits { file_lacks(change) }
+    every unfinished in result.abandoned_now {
+      every change in unfinished.edits { file_lacks(change) }
     }
   }
 
   findings = @replay_log()
-  for open in findings.abandoned_now {
-    for change in open.edits { @check_unsaved(change) }
+  for unfinished in findings.abandoned_now {
+    for change in unfinished.edits { @check_unsaved(change) }
   }
 
   findings
@@ -239,8 +239,8 @@ fn Store.read_log(self) -> Findings {
 // The same, except that a page which can't be read isn't checked.
 fn Store.read_log_despite_pages(self) -> Findings {
   findings = @replay_log()
-  for open in findings.abandoned_now {
-    for change in open.edits {
+  for unfinished in findings.abandoned_now {
+    for change in unfinished.edits {
       @check_unsaved(change) catch problem {
         if problem is StoreError(:damaged_log) { fail problem }
       }
@@ -250,8 +250,7 @@ fn Store.read_log_despite_pages(self) -> Findings {
   findings
 }
 
-// An older version's store has no mark, but a commit that it has lost may have left its entries
-// open.
+// An older version's store has no mark, but a commit that it has lost may have left its drafts.
 fn Store.check_unsaved(self, change: Edit) {
   Edit { address, record } = change
   if @read_page(address.page).get(address.slot).version >= record.version {
@@ -350,10 +349,10 @@ pub fn Store.recover(self) -> Recovered {
       and is_rebuilt(saved, stored, found.log, number)
   }
 
-  // Each entry that the log left open is listed once, after those that were abandoned earlier.
+  // Each draft that the log left is listed once, after those that were abandoned earlier.
   claim if succeeds {
     last Store.read_log returned found
-      and are_open_in(found.log, result.recovery.abandoned)
+      and are_drafts_in(found.log, result.recovery.abandoned)
       and extends_list(result.abandoned, found.log, result.recovery.abandoned)
   }
 
@@ -451,7 +450,7 @@ pub fn Store.abandoned_edits(self) -> AbandonedList {
   claim if succeeds {
     last Store.read_log returned found
       and extends_list(result, found.log, found.abandoned_now)
-      and are_open_in(found.log, found.abandoned_now)
+      and are_drafts_in(found.log, found.abandoned_now)
   }
 
   findings = @read_log()

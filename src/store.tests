@@ -189,7 +189,7 @@ test "a page whose save was killed before its name was synced survives recovery 
   expect store.read_page(PageNumber(0)).get(0) == kept
 }
 
-test "a torn commit is reported, and its entries are abandoned" {
+test "a torn commit is reported, and its drafts are abandoned" {
   store = Store.open("db")
   sent = entry("ann", 0, 0, record(1, "torn"))
   {
@@ -261,7 +261,7 @@ test "a mark that outlasts its log isn't taken for the next one's, even if it dr
   expect store.recover().recovery == Recovery { rebuilt: [], abandoned: [] }
 }
 
-test "without a mark, a damaged commit is still noticed by its entries" {
+test "without a mark, a damaged commit is still noticed by its drafts" {
   store = Store.open("db")
   save_half_of_commit(store)
   io.remove("db/log.mark")

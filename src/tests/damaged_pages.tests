@@ -12,11 +12,11 @@ fn store_fruits() {
 }
 
 test "show prints every whole page, and names each damaged one" with scenarios {
-  has_open_edit = each(false, true)
+  has_draft = each(false, true)
   with_tool(() => {
     store_fruits()
-    if has_open_edit {
-      _ = log_of_killed_run("{write_lines("ann", 1, 1, "open")}ann: send\n")
+    if has_draft {
+      _ = log_of_killed_run("{write_lines("ann", 1, 1, "draft")}ann: send\n")
     }
 
     write_file("db/pages/1", "not a page\n")
@@ -36,8 +36,8 @@ test "show prints every whole page, and names each damaged one" with scenarios {
         """,
     }
 
-    // The others still need the pages that have open edits.
-    if has_open_edit {
+    // The others still need the pages that have drafts.
+    if has_draft {
       for command in ["abandoned", "run"] {
         expect run_command("{command} db") == failure(3, "the store's page 1 is damaged")
       }
@@ -46,7 +46,7 @@ test "show prints every whole page, and names each damaged one" with scenarios {
 }
 
 // What a killed run had done to a page, and what then became of its file.
-data PageFate { has_commit: Bool, has_open_edit: Bool, damage: PageDamage? }
+data PageFate { has_commit: Bool, has_draft: Bool, damage: PageDamage? }
 type PageDamage = changed(at: u16) | cut(size: u16) | grown | another_page | folder
 
 // Returns what show has to say of the page.
@@ -81,8 +81,8 @@ test "whichever pages are damaged, and however, show prints just the others" (
         input.add("{write_lines("ann", number, 1, "logged")}ann: commit\n")
       }
 
-      if fate.has_open_edit {
-        input.add("{write_lines("bob", number, 2, "open")}bob: send\n")
+      if fate.has_draft {
+        input.add("{write_lines("bob", number, 2, "draft")}bob: send\n")
       }
     }
 
