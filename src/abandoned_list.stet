@@ -1,14 +1,13 @@
 // The transactions that kills have taken from their clients, until they're redone or dismissed.
 import ./history { Edit }
 import ./numeral { Numeral }
+import ./refusal { Refusal }
 import ./shared_page { ClientName }
 
 pub type TransactionNumber = Int where it >= 0
 
 // The edits that one kill took from one client, in the order of their addresses.
 pub data Transaction { number: TransactionNumber, client: ClientName, edits: List<Edit> }
-
-pub data NotListed { named: Numeral }
 
 // `last_number` is the highest that has been given in this store, even if it has left the list.
 pub type AbandonedList {
@@ -66,8 +65,8 @@ pub fn AbandonedList.find(self, named: Numeral) -> read Transaction {
     named.to_int() == result.number and @transactions.get(result.number) == result
   }
 
-  number = named.to_int() else fail NotListed { named }
-  @transactions.get(number) else fail NotListed { named }
+  number = named.to_int() else fail Refusal.not_listed(named)
+  @transactions.get(number) else fail Refusal.not_listed(named)
 }
 
 pub fn AbandonedList.in_order(self) -> List<Transaction> {

@@ -2,20 +2,14 @@
 // it sends them. All that it has is in memory, so killing it is dropping it.
 part client_redo, client_room
 
-import ./abandoned_list { NotListed, TransactionNumber }
+import ./abandoned_list { TransactionNumber }
 import ./active_pages { Pages }
 import ./history { Address, Edit, last_edit }
 import ./numeral { Numeral }
 import ./page { Image, NoRoom, Page, PageNumber, Record, Slot, Value, capacity }
+import ./refusal { Refusal }
 import ./server { Server }
-import ./shared_page { ClientName, Refusal, SlotState, growth }
-
-pub type Mistake =
-  | not_fetched(PageNumber)
-  | not_claimed_by(ClientName, Address)
-  | no_transaction
-  | missing_edit(Address)
-  | missing_redo(Numeral)
+import ./shared_page { ClientName, SlotState, growth }
 
 // What the open transaction holds on one page. A claim has the committed record that came with it.
 // `has_grant` tells a grant of 0 bytes from none.
@@ -99,7 +93,7 @@ spec fn Client.is_clean(self) -> Bool { not @has_transaction() and @is_whole() }
 spec fn Client.is_whole(self) -> Bool { @missing.is_empty() and @missing_redos.is_empty() }
 
 pub fn Client.copy_of(self, number: PageNumber) -> read Page {
-  @copies.get(number) else fail Mistake.not_fetched(number)
+  @copies.get(number) else fail Refusal.not_fetched(number)
 }
 
 pub fn Client.image_of(self, number: PageNumber) -> Image { @copy_of(number).encode(number) }
@@ -141,8 +135,13 @@ pub fn Client.release_record(edit self, edit host: Server, address: Address) {
   claim @is_backed_by(host) and host.active.keeps_promises_to_others(old host.active, @name)
   claim host.active.keeps_drafts(old host.active, @name)
 
-  claim (fails Mistake) == not (old self).has_claimed(address)
-  claim (fails Obstacle) == (old @edited).has(address)
+  // The client refuses it for just these two reasons.
+  claim (fails Refusal.not_claimed_by(_, _)) == not (old self).has_claimed(address)
+  claim (fails Refusal.already_edited(_, _)) == (old @edited).has(address)
+  claim if (old self).has_claimed(address) and not (old @edited).has(address) {
+    succeeds or Server.release_record failed _
+  }
+
   claim if fails {
     identical(self, old self) and identical(host.active, old host.active)
   }
@@ -156,8 +155,8 @@ pub fn Client.release_record(edit self, edit host: Server, address: Address) {
     }
   }
 
-  if @committed_record(address) is none { fail Mistake.not_claimed_by(@name, address) }
-  if @edited.has(address) { fail Obstacle.edited_by(@name, address) }
+  if @committed_record(address) is none { fail Refusal.not_claimed_by(@name, address) }
+  if @edited.has(address) { fail Refusal.already_edited(@name, address) }
 
   host.release_record(@name, address)
   edit holding = @holdings[address.page]
@@ -233,7 +232,7 @@ fn Client.write_as(edit self, host: Server, address: Address, value: Value?, att
 }
 
 pub fn Client.rearrange(edit self, number: PageNumber, leading: [Slot]) {
-  edit local = @copies.get(number) else fail Mistake.not_fetched(number)
+  edit local = @copies.get(number) else fail Refusal.not_fetched(number)
   local.rearrange(leading)
   proof {
     if @holdings.get(number) is some(holding) {
@@ -271,22 +270,27 @@ pub fn Client.commit(edit self, edit host: Server) -> Commit {
     }
   }
 
-  claim if fails Mistake { Server.commit never called }
+  claim if fails Refusal(_) { Server.commit never called }
   claim if succeeds { (old self).is_whole() }
-  claim if (old self).is_whole() and (old self).has_transaction() { never (fails Mistake) }
-  claim if succeeds or fails Mistake { @is_clean() }
+
+  // Unless the server refuses one of its entries, only what it lacks can get it refused.
+  claim if (fails Refusal) and Server.receive never failed {
+    @is_clean() and not ((old self).is_whole() and (old self).has_transaction())
+  }
+
+  claim if succeeds { @is_clean() }
 
   if @missing.keys().min() is some(lowest) {
     @abort(edit host)
-    fail Mistake.missing_edit(lowest)
+    fail Refusal.missing_edit(lowest)
   }
 
   if @missing_redos.keys().min() is some(lowest) {
     @abort(edit host)
-    fail Mistake.missing_redo(lowest)
+    fail Refusal.missing_redo(lowest)
   }
 
-  if not @has_transaction() { fail Mistake.no_transaction }
+  if not @has_transaction() { fail Refusal.no_transaction }
 
   _ = @send(edit host)
   redone = host.commit(@name)
@@ -299,11 +303,11 @@ pub fn Client.abort(edit self, edit host: Server) {
   proved require @is_backed_by(host)
   claim @is_backed_by(host) and host.active.keeps_promises_to_others(old host.active, @name)
   claim host.active.keeps_drafts(old host.active, @name)
-  claim (fails Mistake) == (old self).is_clean()
+  claim (fails Refusal) == (old self).is_clean()
   claim if succeeds { @is_clean() }
 
   if not @has_transaction() and @missing.is_empty() and @missing_redos.is_empty() {
-    fail Mistake.no_transaction
+    fail Refusal.no_transaction
   }
 
   host.abort(@name)

@@ -1,14 +1,6 @@
 // How a client takes an abandoned transaction's edits into its own.
 part of client
 
-pub type Obstacle =
-  | changed(Address)
-  | claimed_by(ClientName, Address)
-  | edited_by(ClientName, Address)
-  | not_enough_free(PageNumber, free: Int)
-
-pub data AlreadyRedone { client: ClientName, number: TransactionNumber }
-
 // The bytes that the client's grant lacks, for each page of a redo.
 type Shortfalls = Map<PageNumber, Size>
 
@@ -19,12 +11,12 @@ pub fn Client.redo(edit self, edit host: Server, named: Numeral) -> Int {
   claim host.active.keeps_drafts(old host.active, @name)
 
   // A repeat is refused before any other reason, and changes nothing at all.
-  claim (fails AlreadyRedone)
+  claim (fails Refusal.already_redone(_, _))
     == (named.to_int() is some(number) and number >= 0 and (old host).is_redoing(@name, number))
-  claim if fails AlreadyRedone(_) { identical(self, old self) }
+  claim if fails Refusal.already_redone(_, _) { identical(self, old self) }
 
   // Any other refused redo changes nothing, except that it's then missing.
-  claim if (fails AlreadyRedone) or (fails NotListed) or (fails Obstacle) {
+  claim if fails Refusal(_) {
     identical(host.active, old host.active)
       and identical(host.redoing, old host.redoing)
       and identical(self, Client { ..old self, missing_redos: @missing_redos })
@@ -32,7 +24,7 @@ pub fn Client.redo(edit self, edit host: Server, named: Numeral) -> Int {
 
   claim every other: Numeral {
     @missing_redos.has(other)
-      == if other == named and not (fails AlreadyRedone) {
+      == if other == named and not (fails Refusal.already_redone(_, _)) {
         fails
       } else {
         (old @missing_redos).has(other)
@@ -59,17 +51,14 @@ pub fn Client.redo(edit self, edit host: Server, named: Numeral) -> Int {
   if named.to_int() is some(number)
       and host.redoing.get(@name) is some(redone)
       and redone.has(number) {
-    fail AlreadyRedone { client: @name, number }
+    fail Refusal.already_redone(@name, number)
   }
 
   @missing_redos.add(named)
   listed = copy host.abandoned.find(named)
   shortfalls = @check_redo(listed.edits, pages_of(host, listed.edits))
-  @take_over(edit host, listed.edits, shortfalls) catch problem {
-    match problem {
-      Refusal(_) | Mistake(_) => panic("nothing was in the redo's way")
-      else => fail problem
-    }
+  @take_over(edit host, listed.edits, shortfalls) catch Refusal(_) {
+    panic("nothing was in the redo's way")
   }
 
   host.note_redo(@name, listed.number)
@@ -118,22 +107,22 @@ fn pages_of(host: Server, edits: [Edit]) -> Pages {
   pages
 }
 
-// Fails with the first kind of obstacle that applies, at the first edit that has it.
+// Fails with the first reason that applies, at the first edit that has it.
 fn Client.check_redo(self, edits: [Edit], pages: Pages) -> Shortfalls {
   for change in edits {
     if has_changed_since(change, state_at(pages, change.address).committed) {
-      fail Obstacle.changed(change.address)
+      fail Refusal.changed_since_abandoned(change.address)
     }
   }
 
   for change in edits {
     if state_at(pages, change.address).holder is some(holder) and holder != @name {
-      fail Obstacle.claimed_by(holder, change.address)
+      fail Refusal.redo_record_claimed(holder, change.address)
     }
   }
 
   for change in edits {
-    if @edited.has(change.address) { fail Obstacle.edited_by(@name, change.address) }
+    if @edited.has(change.address) { fail Refusal.already_edited(@name, change.address) }
   }
 
   var shortfalls: Shortfalls = Map()
@@ -142,7 +131,7 @@ fn Client.check_redo(self, edits: [Edit], pages: Pages) -> Shortfalls {
       on_page.sum(change => Int(growth(state_at(pages, change.address).committed, change.record)))
     spare = if @holdings.has(number) { @bytes_left_for(on_page[0].address) } else { 0 }
     free = pages[number].free_bytes()
-    if needed - spare > free { fail Obstacle.not_enough_free(number, free) }
+    if needed - spare > free { fail Refusal.redo_page_full(number, free) }
 
     shortfalls[number] = max(needed - spare, 0)
   }

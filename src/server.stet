@@ -10,11 +10,11 @@ import ./history {
 import ./log_file { LogFile }
 import ./numeral { Numeral }
 import ./page { Image, Page, PageNumber, Record, Slot, capacity }
+import ./refusal { Refusal }
 import ./shared_page { ClientName, SharedPage, Verdict }
 import ./store { RebuiltPage, Recovered, Recovery, Store }
 
 pub type DamagedCopy {}
-pub data BeingRedone { client: ClientName, number: TransactionNumber }
 
 // `redoing` has the abandoned transactions that each client's open transaction has taken in.
 pub unique type Server {
@@ -341,7 +341,7 @@ pub fn Server.dismiss(edit self, named: Numeral) {
 
   number = @abandoned.find(named).number
   for client, numbers in @redoing {
-    if numbers.has(number) { fail BeingRedone { client, number } }
+    if numbers.has(number) { fail Refusal.being_redone(client, number) }
   }
 
   @write([:unlisted(number)])

@@ -1,6 +1,6 @@
 import io
 import system { FakeDisk }
-import ./shared_page { Refusal }
+import ./shared_page
 import ./tests/helpers/samples { at, record, transaction }
 
 with Fs, Disk, FileInfo, FileControl = FakeDisk.new()

@@ -1,16 +1,9 @@
 // What the server knows about one page: its merged records, the latest committed ones, who has
 // claimed each, and who has been granted its free bytes. Nothing here touches a file.
 import ./page { ByteCount, Page, Record, Slot, capacity, slot_count }
+import ./refusal { Refusal }
 
 pub type ClientName = Text
-
-pub type Refusal =
-  | claimed_by(ClientName)
-  | not_claimed
-  | has_draft
-  | wrong_version
-  | not_enough_free(free: Int)
-  | grant_too_small(missing: Int)
 
 // `committed` is ahead of `merged` from a commit until a copy brings that record back. `draft` is
 // the last edit that the holder has sent, which isn't committed yet.

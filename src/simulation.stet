@@ -1,17 +1,15 @@
 // Runs a script's steps on one server and its simulated clients, and says what each step did.
-import ./abandoned_list { NotListed }
-import ./client { AlreadyRedone, Client, Mistake, Obstacle }
+import ./client { Client }
 import ./page { Image, PageNumber }
+import ./refusal { Refusal }
 import ./script { Action, Step }
-import ./server { BeingRedone, DamagedCopy, Server }
-import ./shared_page { ClientName, Refusal }
+import ./server { DamagedCopy, Server }
+import ./shared_page { ClientName }
 import ./store { Recovery }
 import ./wording { page_name, place }
 
 // A copy that's on its way. It outlives any kill, and can be delivered late or many times.
 data PostedCopy { number: PageNumber, image: Image }
-
-type Unknown = client(ClientName) | label(Text)
 
 pub unique type Simulation {
   host: Server,
@@ -33,19 +31,6 @@ pub fn Simulation.run(edit self, step: Step) -> Text {
   @attempt(step) catch problem {
     reason = match problem {
       Refusal(refusal) => wording.refusal(refusal)
-      Mistake(:not_fetched(number)) => "fetch {page_name(number)} first"
-      Mistake(:not_claimed_by(name, address)) => "{name} hasn't claimed {place(address)}"
-      Mistake(:no_transaction) => "nothing is claimed or reserved"
-      Mistake(:missing_edit(address)) =>
-        "the edit of {place(address)} is missing, so the transaction is aborted"
-      Mistake(:missing_redo(named)) =>
-        "redo {named.digits} is missing, so the transaction is aborted"
-      Obstacle(obstacle) => wording.obstacle(obstacle)
-      AlreadyRedone(redo) => "{redo.client} has already redone transaction {redo.number}"
-      BeingRedone(redo) => "{redo.client} is redoing transaction {redo.number}"
-      NotListed(missing) => "transaction {missing.named.digits} isn't listed"
-      Unknown(:client(name)) => "no client is called {name}"
-      Unknown(:label(label)) => "no copy was posted as {label}"
       DamagedCopy(_) => panic("a simulated client's images are whole")
       else => fail problem
     }
@@ -62,12 +47,12 @@ fn Simulation.attempt(edit self, step: Step) -> Text {
   match step {
     :client(name, action) => @act(name, action)
     :deliver(label) => {
-      posted = @posted.get(label) else fail Unknown.label(label)
+      posted = @posted.get(label) else fail Refusal.unknown_label(label)
       deliver(edit @host, posted.number, posted.image)
     }
     :show(number) => {
       shared = @host.page(number)
-      free = shared.free_bytes().with_noun("free byte", "free bytes")
+      free = wording.free_bytes(shared.free_bytes())
       say("server", ["{page_name(number)} has {free}"]) + indent(wording.server_view(shared))
     }
     :abandoned => {
@@ -83,7 +68,7 @@ fn Simulation.attempt(edit self, step: Step) -> Text {
       say("server", ["wrote a checkpoint"])
     }
     :kill_client(name) => {
-      killed = @clients.swap_remove(name) else fail Unknown.client(name)
+      killed = @clients.swap_remove(name) else fail Refusal.unknown_client(name)
       say(name, ["killed{unsent_note(killed)}"]) + report(@host.recover_client(name))
     }
     :kill_server => say("server", ["killed and restarted"]) + @restart_server()

@@ -1,10 +1,10 @@
-// How records, pages, merges and recoveries are put into words.
+// How records, pages, refusals, merges and recoveries are put into words.
 import json
 import ./abandoned_list { Transaction }
-import ./client { Obstacle }
 import ./history { Address }
 import ./page { Page, PageNumber, Record, Slot }
-import ./shared_page { Refusal, SharedPage, Verdict }
+import ./refusal { Refusal }
+import ./shared_page { SharedPage, Verdict }
 import ./store { Recovery }
 
 pub fn page_name(number: PageNumber) -> Text { "page {u32(number)}" }
@@ -41,24 +41,31 @@ pub fn abandoned(listed: Transaction) -> List<Text> {
 
 pub fn refusal(reason: Refusal) -> Text {
   match reason {
+    :not_fetched(number) => "fetch {page_name(number)} first"
     :claimed_by(holder) => "{holder} has claimed that record"
+    :not_enough_free(free) => "the page has only {free_bytes(free)}"
     :not_claimed => "claim that record first"
+    :grant_too_small(shortfall) => "reserve {shortfall.with_noun("more byte", "more bytes")} first"
+    :not_claimed_by(name, address) => "{name} hasn't claimed {place(address)}"
+    :already_edited(name, address) => "{name} has already edited {place(address)}"
+    :no_transaction => "nothing is claimed or reserved"
+    :missing_edit(address) =>
+      "the edit of {place(address)} is missing, so the transaction is aborted"
+    :missing_redo(named) => "redo {named.digits} is missing, so the transaction is aborted"
+    :already_redone(name, number) => "{name} has already redone transaction {number}"
+    :changed_since_abandoned(address) => "{place(address)} has changed since it was abandoned"
+    :redo_record_claimed(holder, address) => "{holder} has claimed {place(address)}"
+    :redo_page_full(number, free) => "{page_name(number)} has only {free_bytes(free)}"
+    :not_listed(named) => "transaction {named.digits} isn't listed"
+    :being_redone(name, number) => "{name} is redoing transaction {number}"
+    :unknown_client(name) => "no client is called {name}"
+    :unknown_label(label) => "no copy was posted as {label}"
     :has_draft => "that record has an edit that isn't committed"
     :wrong_version => "the edit isn't based on the committed record"
-    :not_enough_free(free) => "the page has only {free.with_noun("free byte", "free bytes")}"
-    :grant_too_small(missing) => "reserve {missing.with_noun("more byte", "more bytes")} first"
   }
 }
 
-pub fn obstacle(reason: Obstacle) -> Text {
-  match reason {
-    :changed(address) => "{place(address)} has changed since it was abandoned"
-    :claimed_by(holder, address) => "{holder} has claimed {place(address)}"
-    :edited_by(name, address) => "{name} has already edited {place(address)}"
-    :not_enough_free(number, free) =>
-      "{page_name(number)} has only {free.with_noun("free byte", "free bytes")}"
-  }
-}
+pub fn free_bytes(count: Int) -> Text { count.with_noun("free byte", "free bytes") }
 
 // A client's copy, with the offset of each record.
 pub fn layout(local: Page) -> List<Text> {
