@@ -4,6 +4,7 @@ part client_redo, client_room
 
 import ./abandoned_list { TransactionNumber }
 import ./active_pages { Pages }
+import ./attempts { Attempts }
 import ./history { Address, Edit, last_edit }
 import ./numeral { Numeral }
 import ./page { Image, NoRoom, Page, PageNumber, Record, Slot, Value, capacity }
@@ -15,36 +16,35 @@ import ./shared_page { ClientName, SlotState, growth }
 // `has_grant` tells a grant of 0 bytes from none.
 data Holding { claims: Map<Slot, Record> = Map(), granted: Int = 0, has_grant: Bool = false }
 
-// `edited` has the records that it has written under its claims. `attempts` has what its commit has
-// to write: the last edit that it has tried of each record since its last commit or abort.
-// `missing` has the records where that was refused, or lost with a killed server, and
-// `missing_redos` has the numbers whose last redo was refused, other than as a repeat.
+// `holdings`, `unsent` and `attempts` are its open transaction, which only `end_transaction` ends.
 pub type Client {
   pub readonly name: ClientName,
   copies: Map<PageNumber, Page> = Map(),
   holdings: Map<PageNumber, Holding> = Map(),
   pub readonly unsent: List<Edit> = [],
-  edited: Set<Address> = Set(),
-  attempts: Map<Address, Value?> = Map(),
-  missing: Set<Address> = Set(),
-  missing_redos: Set<Numeral> = Set(),
+  attempts: Attempts = Attempts.new(),
 }
-  claim every method except [write, write_as, redo, take_over, commit, abort] {
-    identical(@attempts, old @attempts)
-  }
-  claim every method except [write, write_as, redo, take_over, commit, abort, lose_transaction] {
-    identical(@missing, old @missing)
+  claim every method except [write, redo, take_over, commit, abort, end_transaction] {
+    identical(@attempts.values, old @attempts.values)
   }
 
-  claim every method except [redo, commit, abort] { identical(@missing_redos, old @missing_redos) }
+  claim every method except [
+    write,
+    make_edit,
+    redo,
+    take_over,
+    commit,
+    abort,
+    lose_transaction,
+    end_transaction,
+  ] { identical(@attempts.missing, old @attempts.missing) }
 
-  // No attempt at an edit is forgotten.
-  claim every address: Address {
-    @attempts.has(address) == (@edited.has(address) or @missing.has(address))
+  claim every method except [redo, commit, abort, end_transaction] {
+    identical(@attempts.missing_redos, old @attempts.missing_redos)
   }
 
   // An edit never outlasts its claim, so a client that holds nothing has none left to lose.
-  claim every address in @edited { @has_claimed(address) }
+  claim every address in @attempts.edited { @has_claimed(address) }
 
   // It only has a holding where it has a claim or a grant.
   claim every _, holding in @holdings {
@@ -69,7 +69,7 @@ pub spec fn Client.is_backed_by(self, host: Server) -> Bool {
 
 spec fn Client.has_last_attempts(self, host: Server) -> Bool {
   every address: Address {
-    if @attempts.get(address) is some(attempt) and not @missing.has(address) {
+    if @attempts.values.get(address) is some(attempt) and not @attempts.missing.has(address) {
       (last_edit(@unsent, address) else host.active.draft_of(@name, address)) is some(record)
         and record.value == attempt
     }
@@ -88,9 +88,7 @@ spec fn Client.grant_on(self, number: PageNumber) -> Int? {
   if @holdings.get(number) is some(holding) and holding.has_grant { holding.granted } else { none }
 }
 
-spec fn Client.is_clean(self) -> Bool { not @has_transaction() and @is_whole() }
-
-spec fn Client.is_whole(self) -> Bool { @missing.is_empty() and @missing_redos.is_empty() }
+spec fn Client.is_clean(self) -> Bool { not @has_transaction() and @attempts.are_all_made() }
 
 pub fn Client.copy_of(self, number: PageNumber) -> read Page {
   @copies.get(number) else fail Refusal.not_fetched(number)
@@ -137,8 +135,8 @@ pub fn Client.release_record(edit self, edit host: Server, address: Address) {
 
   // The client refuses it for just these two reasons.
   claim (fails Refusal.not_claimed_by(_, _)) == not (old self).has_claimed(address)
-  claim (fails Refusal.already_edited(_, _)) == (old @edited).has(address)
-  claim if (old self).has_claimed(address) and not (old @edited).has(address) {
+  claim (fails Refusal.already_edited(_, _)) == (old @attempts.edited).has(address)
+  claim if (old self).has_claimed(address) and not (old @attempts.edited).has(address) {
     succeeds or Server.release_record failed _
   }
 
@@ -156,7 +154,7 @@ pub fn Client.release_record(edit self, edit host: Server, address: Address) {
   }
 
   if @committed_record(address) is none { fail Refusal.not_claimed_by(@name, address) }
-  if @edited.has(address) { fail Refusal.already_edited(@name, address) }
+  if @attempts.edited.has(address) { fail Refusal.already_edited(@name, address) }
 
   host.release_record(@name, address)
   edit holding = @holdings[address.page]
@@ -190,25 +188,19 @@ pub fn Client.write(edit self, host: Server, address: Address, value: Value?) {
     @copies.get(address.page) is some(local) and local.get(address.slot).value == value
   }
 
-  claim @has_attempted(old self, address, value) and @missing.has(address) == fails
+  claim @attempts.has_added(old @attempts, address, value)
+  claim @attempts.missing.has(address) == fails
 
-  @write_as(host, address, value, attempt: value)
+  @attempts.attempt_edit(address, value)
+  @make_edit(host, address, value)
 }
 
-spec fn Client.has_attempted(self, before: Client, address: Address, attempt: Value?) -> Bool {
-  @attempts.has(address) and @attempts[address] == attempt and every other: Address {
-    other == address
-      or (@attempts.get(other) == before.attempts.get(other)
-        and @missing.has(other) == before.missing.has(other))
-  }
-}
-
-// Writes the value, and counts `attempt` as the record's last edit. That's missing if they differ.
-fn Client.write_as(edit self, host: Server, address: Address, value: Value?, attempt: Value?) {
-  proved require @is_backed_by(host)
+// Writes the record and its log entry. The caller has already counted this as an attempt.
+fn Client.make_edit(edit self, host: Server, address: Address, value: Value?) {
+  proved require @is_backed_by(host) and @attempts.missing.has(address)
   claim @is_backed_by(host)
-  claim @has_attempted(old self, address, attempt)
-  claim @missing.has(address) == (fails or value != attempt)
+  claim @attempts.agrees_elsewhere(old @attempts, address)
+  claim @attempts.missing.has(address) == (fails or @attempts.values[address] != value)
   claim if succeeds {
     (old self).committed_record(address) is some(committed)
       and @unsent
@@ -216,10 +208,6 @@ fn Client.write_as(edit self, host: Server, address: Address, value: Value?, att
           + [Edit { address, record: Record { version: committed.version + 1, value } }]
   }
 
-  @attempts[address] = attempt
-
-  // The edit is missing until it has been made, so that no way of refusing it can be overlooked.
-  @missing.add(address)
   committed = @committed_record(address) else fail Refusal.not_claimed
   record = Record { version: committed.version + 1, value }
   shortfall = growth(committed, record) - @bytes_left_for(address)
@@ -227,8 +215,7 @@ fn Client.write_as(edit self, host: Server, address: Address, value: Value?, att
 
   @place(host, address, record)
   @unsent.push(Edit { address, record })
-  @edited.add(address)
-  if value == attempt { @missing.swap_remove(address) }
+  @attempts.note_edit(address, value)
 }
 
 pub fn Client.rearrange(edit self, number: PageNumber, leading: [Slot]) {
@@ -264,39 +251,33 @@ pub fn Client.commit(edit self, edit host: Server) -> Commit {
   // A commit has the last edit that was attempted of every record, or else it commits nothing.
   claim if (old host).is_logged() and succeeds {
     every address: Address {
-      if (old @attempts).get(address) is some(attempt) {
+      if (old @attempts.values).get(address) is some(attempt) {
         host.committed(address) is some(record) and record.value == attempt
       }
     }
   }
 
   claim if fails Refusal(_) { Server.commit never called }
-  claim if succeeds { (old self).is_whole() }
+  claim if succeeds { (old self).attempts.are_all_made() }
 
   // Unless the server refuses one of its entries, only what it lacks can get it refused.
   claim if (fails Refusal) and Server.receive never failed {
-    @is_clean() and not ((old self).is_whole() and (old self).has_transaction())
+    @is_clean() and not ((old self).attempts.are_all_made() and (old self).has_transaction())
   }
 
   claim if succeeds { @is_clean() }
 
-  if @missing.keys().min() is some(lowest) {
+  if @attempts.first_missing() is some(reason) {
     @abort(edit host)
-    fail Refusal.missing_edit(lowest)
-  }
-
-  if @missing_redos.keys().min() is some(lowest) {
-    @abort(edit host)
-    fail Refusal.missing_redo(lowest)
+    fail reason
   }
 
   if not @has_transaction() { fail Refusal.no_transaction }
 
   _ = @send(edit host)
-  redone = host.commit(@name)
-  @holdings.clear()
-  @attempts.clear()
-  Commit { records: replace(edit @edited, Set()).size, redone }
+  commit = Commit { records: @attempts.edited.size, redone: host.commit(@name) }
+  @end_transaction(host, :committed)
+  commit
 }
 
 pub fn Client.abort(edit self, edit host: Server) {
@@ -306,26 +287,35 @@ pub fn Client.abort(edit self, edit host: Server) {
   claim (fails Refusal) == (old self).is_clean()
   claim if succeeds { @is_clean() }
 
-  if not @has_transaction() and @missing.is_empty() and @missing_redos.is_empty() {
-    fail Refusal.no_transaction
-  }
+  if not @has_transaction() and not @attempts.has_missing() { fail Refusal.no_transaction }
 
   host.abort(@name)
-  @lose_transaction(host)
-  @missing.clear()
-  @missing_redos.clear()
-  @attempts.clear()
+  @end_transaction(host, :aborted)
 }
 
-// Undoes a transaction that the server no longer has, by fetching its pages again. Its edits are
-// then missing.
+// The server was killed, and no longer has the transaction. Its edits are then missing.
 pub fn Client.lose_transaction(edit self, host: Server) {
   claim not @has_transaction() and @is_backed_by(host)
-  claim every address: Address { @missing.has(address) == @attempts.has(address) }
+  claim every address: Address {
+    @attempts.missing.has(address) == @attempts.values.has(address)
+  }
 
-  @missing.add_all(replace(edit @edited, Set()))
+  @end_transaction(host, :lost)
+}
+
+type Outcome = committed | aborted | lost
+
+fn Client.end_transaction(edit self, host: Server, outcome: Outcome) {
+  claim not @has_transaction() and @is_backed_by(host)
+
+  held = replace(edit @holdings, Map())
   @unsent.clear()
-  for number in replace(edit @holdings, Map()).keys() { @fetch(host, number) }
+  if outcome is :lost { @attempts.lose_edits() } else { @attempts = Attempts.new() }
+
+  // Fetching the pages again takes the uncommitted edits out of their copies.
+  if outcome is :aborted | :lost {
+    for number, _ in held { @fetch(host, number) }
+  }
 }
 
 fn Client.committed_record(self, address: Address) -> read Record? {

@@ -19,27 +19,28 @@ pub fn Client.redo(edit self, edit host: Server, named: Numeral) -> Int {
   claim if fails Refusal(_) {
     identical(host.active, old host.active)
       and identical(host.redoing, old host.redoing)
-      and identical(self, Client { ..old self, missing_redos: @missing_redos })
+      and identical(self, Client { ..old self, attempts: @attempts })
+      and @attempts.has_same_edits(old @attempts)
   }
 
   claim every other: Numeral {
-    @missing_redos.has(other)
+    @attempts.missing_redos.has(other)
       == if other == named and not (fails Refusal.already_redone(_, _)) {
         fails
       } else {
-        (old @missing_redos).has(other)
+        (old @attempts.missing_redos).has(other)
       }
   }
 
   // Once the open transaction has a redo, no redo can make that one missing.
   claim every other: Numeral {
     if other.to_int() is some(number) and number >= 0 and (old host).is_redoing(@name, number) {
-      @missing_redos.has(other) == (old @missing_redos).has(other)
+      @attempts.missing_redos.has(other) == (old @attempts.missing_redos).has(other)
     }
   }
 
   // It never replaces an edit that the client has attempted, so the commit still has to have that.
-  claim @keeps_attempts(old self)
+  claim @attempts.keeps(old @attempts)
 
   claim if succeeds {
     (old host.abandoned).find(named) returns listed
@@ -54,7 +55,7 @@ pub fn Client.redo(edit self, edit host: Server, named: Numeral) -> Int {
     fail Refusal.already_redone(@name, number)
   }
 
-  @missing_redos.add(named)
+  @attempts.attempt_redo(named)
   listed = copy host.abandoned.find(named)
   shortfalls = @check_redo(listed.edits, pages_of(host, listed.edits))
   @take_over(edit host, listed.edits, shortfalls) catch Refusal(_) {
@@ -62,14 +63,8 @@ pub fn Client.redo(edit self, edit host: Server, named: Numeral) -> Int {
   }
 
   host.note_redo(@name, listed.number)
-  @missing_redos.swap_remove(named)
+  @attempts.note_redo(named)
   listed.edits.size
-}
-
-spec fn Client.keeps_attempts(self, before: Client) -> Bool {
-  every address: Address {
-    if before.attempts.has(address) { @attempts.get(address) == before.attempts.get(address) }
-  }
 }
 
 // The client has made just these edits since, and holds each record, which nobody has committed
@@ -82,13 +77,13 @@ spec fn Client.has_redone(self, before: Client, host: Server, edits: [Edit]) -> 
     })
     and every address: Address {
       if last_edit(edits, address) is some(record) {
-        @attempts.get(address) is some(attempt)
-          and @missing.has(address) == (attempt != record.value)
-          and (before.attempts.has(address)
+        @attempts.values.get(address) is some(attempt)
+          and @attempts.missing.has(address) == (attempt != record.value)
+          and (before.attempts.values.has(address)
             or any change in edits { change.address == address and change.record.value == attempt })
       } else {
-        @attempts.get(address) == before.attempts.get(address)
-          and @missing.has(address) == before.missing.has(address)
+        @attempts.values.get(address) == before.attempts.values.get(address)
+          and @attempts.missing.has(address) == before.attempts.missing.has(address)
       }
     }
 }
@@ -122,7 +117,7 @@ fn Client.check_redo(self, edits: [Edit], pages: Pages) -> Shortfalls {
   }
 
   for change in edits {
-    if @edited.has(change.address) { fail Refusal.already_edited(@name, change.address) }
+    if @attempts.edited.has(change.address) { fail Refusal.already_edited(@name, change.address) }
   }
 
   var shortfalls: Shortfalls = Map()
@@ -153,7 +148,7 @@ fn Client.take_over(edit self, edit host: Server, edits: [Edit], shortfalls: Sho
   claim @is_backed_by(host) and host.active.keeps_promises_to_others(old host.active, @name)
   claim host.active.keeps_drafts(old host.active, @name)
   claim identical(host.redoing, old host.redoing)
-  claim @keeps_attempts(old self)
+  claim @attempts.keeps(old @attempts)
   claim if succeeds { @has_redone(old self, host, edits) }
 
   for number, shortfall in shortfalls {
@@ -168,9 +163,7 @@ fn Client.take_over(edit self, edit host: Server, edits: [Edit], shortfalls: Sho
     committed = @committed_record(change.address) else panic("a claim comes with its record")
     if has_changed_since(change, committed) { panic("a record has changed during a redo") }
 
-    // The client hasn't edited this record, so any attempt at it is missing.
-    value = change.record.value
-    attempt = if @attempts.has(change.address) { @attempts[change.address] } else { value }
-    @write_as(host, change.address, value, attempt)
+    @attempts.attempt_redone_edit(change.address, change.record.value)
+    @make_edit(host, change.address, change.record.value)
   }
 }
