@@ -11,14 +11,13 @@ pub fn Client.redo(edit self, edit host: Server, named: Numeral) -> Int {
   claim host.active.keeps_drafts(old host.active, @name)
 
   // A repeat is refused before any other reason, and changes nothing at all.
-  claim (fails Refusal.already_redone(_, _))
-    == (named.to_int() is some(number) and number >= 0 and (old host).is_redoing(@name, number))
+  claim (fails Refusal.already_redone(_, _)) == (old host).is_repeated_redo(@name, named)
   claim if fails Refusal.already_redone(_, _) { identical(self, old self) }
 
   // Any other refused redo changes nothing, except that it's then missing.
   claim if fails Refusal(_) {
     identical(host.active, old host.active)
-      and identical(host.redoing, old host.redoing)
+      and host.has_same_redos(old host)
       and identical(self, Client { ..old self, attempts: @attempts })
       and @attempts.has_same_edits(old @attempts)
   }
@@ -34,7 +33,7 @@ pub fn Client.redo(edit self, edit host: Server, named: Numeral) -> Int {
 
   // Once the open transaction has a redo, no redo can make that one missing.
   claim every other: Numeral {
-    if other.to_int() is some(number) and number >= 0 and (old host).is_redoing(@name, number) {
+    if (old host).is_repeated_redo(@name, other) {
       @attempts.missing_redos.has(other) == (old @attempts.missing_redos).has(other)
     }
   }
@@ -49,12 +48,7 @@ pub fn Client.redo(edit self, edit host: Server, named: Numeral) -> Int {
       and @has_redone(old self, host, listed.edits)
   }
 
-  if named.to_int() is some(number)
-      and host.redoing.get(@name) is some(redone)
-      and redone.has(number) {
-    fail Refusal.already_redone(@name, number)
-  }
-
+  host.refuse_repeated_redo(@name, named)
   @attempts.attempt_redo(named)
   listed = copy host.abandoned.find(named)
   shortfalls = @check_redo(listed.edits, pages_of(host, listed.edits))
@@ -147,7 +141,7 @@ fn Client.take_over(edit self, edit host: Server, edits: [Edit], shortfalls: Sho
   proved require @is_backed_by(host)
   claim @is_backed_by(host) and host.active.keeps_promises_to_others(old host.active, @name)
   claim host.active.keeps_drafts(old host.active, @name)
-  claim identical(host.redoing, old host.redoing)
+  claim host.has_same_redos(old host)
   claim @attempts.keeps(old @attempts)
   claim if succeeds { @has_redone(old self, host, edits) }
 

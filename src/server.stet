@@ -23,7 +23,7 @@ pub unique type Server {
   min_bytes_between_checkpoints: Size,
   pub readonly abandoned: AbandonedList,
   pub readonly active: ActivePages = ActivePages.new(),
-  pub readonly redoing: Map<ClientName, Set<TransactionNumber>> = Map(),
+  redoing: Map<ClientName, Set<TransactionNumber>> = Map(),
 }
   // Every request leaves the log in step with memory, even if it made a checkpoint.
   claim every method except [write, restart] {
@@ -62,8 +62,16 @@ pub unique type Server {
     identical(@redoing, old @redoing)
   }
 
-pub spec fn Server.is_redoing(self, client: Str, number: TransactionNumber) -> Bool {
+spec fn Server.is_redoing(self, client: Str, number: TransactionNumber) -> Bool {
   @redoing.get(client) is some(numbers) and numbers.has(number)
+}
+
+pub spec fn Server.is_repeated_redo(self, client: Str, named: Numeral) -> Bool {
+  named.to_int() is some(number) and number >= 0 and @is_redoing(client, number)
+}
+
+pub spec fn Server.has_same_redos(self, before: Server) -> Bool {
+  identical(@redoing, before.redoing)
 }
 
 pub spec fn Server.has_added_redo(
@@ -260,6 +268,16 @@ fn Server.accept_entries(self, client: Str, edits: [Edit]) -> Pages {
   }
 
   changed
+}
+
+// Fails if the client's open transaction has already taken in this one.
+pub fn Server.refuse_repeated_redo(self, client: Str, named: Numeral) {
+  claim if @is_repeated_redo(client, named) { fails Refusal.already_redone(_, _) } else { succeeds }
+
+  number = named.to_int() else return
+  if @redoing.get(client) is some(numbers) and numbers.has(number) {
+    fail Refusal.already_redone(client, number)
+  }
 }
 
 // The client has made all of this transaction's edits its own.
