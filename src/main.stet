@@ -5,10 +5,11 @@ import system
 import ./client { Client }
 import ./history { Address }
 import ./log_file { LogFile }
+import ./page { PageNumber }
 import ./script { BadLine }
 import ./server { Server }
 import ./simulation { Simulation }
-import ./store { Store, StoreError }
+import ./store { DamagedPage, Store, StoreError }
 import ./wording
 
 // These are the only ways to change a page's file or the log, and each has claims of its own.
@@ -120,10 +121,10 @@ fn show(folder: Path) -> u8 {
     io.write_stdout(lines)
   })
 
-  for page in left_out {
-    _ = match page {
-      :damaged(problem) => report_error(failed, describe(problem))
-      :unreadable(problem) => report_error(failed, "{problem}")
+  for problem in left_out {
+    _ = match problem {
+      :damaged(number) => report_error(failed, describe_damage(number))
+      :unreadable(reason) => report_error(failed, "{reason}")
     }
   }
 
@@ -144,8 +145,11 @@ fn describe(problem: StoreError) -> Text {
     :in_use => "the store is in use"
     :missing_log => "the store has pages, but its log is missing"
     :damaged_log => "the store's log is damaged"
-    :damaged_page(number) => "the store's {wording.page_name(number)} is damaged"
   }
+}
+
+fn describe_damage(number: PageNumber) -> Text {
+  "the store's {wording.page_name(number)} is damaged"
 }
 
 fn report_error(exit_code: u8, message: Str) -> u8 {
@@ -164,6 +168,7 @@ fn main() -> u8 {
     match failure {
       UnreadableScript(problem) => report_error(bad_input, problem.message)
       StoreError(problem) => report_error(failed, describe(problem))
+      DamagedPage(damaged) => report_error(failed, describe_damage(damaged.number))
       io.Error(problem) => report_error(failed, "{problem}")
     }
   }

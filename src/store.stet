@@ -13,7 +13,10 @@ import ./history {
 import ./log_mark { Mark }
 import ./page { Page, PageNumber, Record, Slot, capacity, image_size, slot_count }
 
-pub type StoreError = no_store | in_use | missing_log | damaged_log | damaged_page(PageNumber)
+pub type StoreError = no_store | in_use | missing_log | damaged_log
+
+// Unlike a StoreError, this leaves the rest of the store readable.
+pub data DamagedPage { number: PageNumber }
 
 const log_name = "log"
 const mark_name = "log.mark"
@@ -58,12 +61,12 @@ pub fn Store.read_page(self, number: PageNumber) -> Page {
   image = @folder.read(page_path(number), max_bytes: image_size) catch problem {
     match problem.reason {
       :missing => return Page.empty()
-      :too_large => fail StoreError.damaged_page(number)
+      :too_large => fail DamagedPage { number }
       else => fail problem
     }
   }
 
-  Page.decode(image, number) else fail StoreError.damaged_page(number)
+  Page.decode(image, number) else fail DamagedPage { number }
 }
 
 // A save replaces the whole file, so a page is never torn, and the log needn't hold its image.
@@ -323,7 +326,7 @@ fn Findings.rebuild(self, number: PageNumber, stored: Page) -> (Page, List<Slot>
   }
 
   // The grants made sure that they fit, unless the page and the log don't belong together.
-  if records.sum(record => Int(record.size())) > capacity { fail StoreError.damaged_page(number) }
+  if records.sum(record => Int(record.size())) > capacity { fail DamagedPage { number } }
 
   (Page.of(records), slots)
 }
@@ -417,7 +420,7 @@ spec fn file_has_commits(log: [Event], number: PageNumber) -> Bool {
 
 pub fn Store.has_torn_end(self) -> Bool { @read_log_despite_pages().has_torn_end }
 
-pub type PageProblem = damaged(StoreError) | unreadable(io.Error)
+pub type PageProblem = damaged(PageNumber) | unreadable(io.Error)
 
 // Visits the pages in order, as recovery would leave them, and changes no file. Returns what's
 // wrong with each one that it had to leave out.
@@ -432,7 +435,7 @@ pub fn Store.each_page<E>(
   for number in numbers {
     (found, _) = findings.rebuild(number, @read_page(number)) catch failure {
       problems.push(match failure {
-        StoreError(problem) => :damaged(problem)
+        DamagedPage(_) => :damaged(number)
         io.Error(problem) => :unreadable(problem)
       })
 

@@ -78,10 +78,10 @@ test "damage is refused, and not taken for an empty store" {
   expect store.recover() fails StoreError.missing_log
 
   _ = store.replace_log([:unmerged(entry("ann", 0, 1, record(1, "y".repeat(3000))).change)])
-  expect store.recover() fails StoreError.damaged_page(PageNumber(0))
+  expect store.recover() fails DamagedPage { number: PageNumber(0) }
 
   io.save("db/pages/0", "not a page")
-  expect store.read_page(PageNumber(0)) fails StoreError.damaged_page(PageNumber(0))
+  expect store.read_page(PageNumber(0)) fails DamagedPage { number: PageNumber(0) }
 
   io.save("db/log", "not a log")
   expect store.recover() fails StoreError.damaged_log
@@ -277,8 +277,7 @@ test "a page that its commits don't fit in is left out, and the next is still vi
   save_record(store, 1, 0, record(1, "whole"))
 
   var seen = List<u32>()
-  expect store.each_page((number, _) => seen.push(u32(number)))
-      is [:damaged(:damaged_page(left_out))]
+  expect store.each_page((number, _) => seen.push(u32(number))) is [:damaged(left_out)]
     and left_out == PageNumber(0)
   expect seen == [1]
 }
