@@ -4,21 +4,19 @@
 //     log.mark  how much of the log the pages rely on, if that's more than its checkpoint
 //     pages/N   the merged page N. A page that has no file is empty.
 import io
-import ./abandoned_list { AbandonedList, Transaction, TransactionNumber }
+import ./abandoned_list { AbandonedList, Transaction }
 import ./event_log { EventLog, Replay }
-import ./history {
-  Address, Edit, Event, History, are_drafts_in, carry_over, committed_in, last_number_in, listed_in,
-  lists,
-}
+import ./findings { Findings, extends_list, has_commits, is_rebuilt }
+import ./history { Address, Event, are_drafts_in, carry_over, committed_in, lists }
 import ./log_mark { Mark }
-import ./page { Page, PageNumber, Record, Slot, capacity, image_size, slot_count }
+import ./page { Page, PageNumber, Record, Slot, image_size }
 
 pub type StoreError = no_store | in_use | missing_log | damaged_log
 
 // Unlike a StoreError, this leaves the rest of the store readable.
 pub data DamagedPage { number: PageNumber }
 
-const log_name = "log"
+pub const log_name = "log"
 const mark_name = "log.mark"
 const pages_folder = "pages"
 
@@ -84,6 +82,14 @@ fn Store.stored_pages(self) -> List<PageNumber> {
   @folder.list_names(pages_folder).filter_map(name => PageNumber(try u32.of(try name.to_u64())))
 }
 
+// Returns none for a new store, which has no log yet.
+pub fn Store.read_log(self) -> List<u8>? {
+  @folder.read(log_name) catch io.Error { reason: :missing, .. } {
+    if not @stored_pages().is_empty() { fail StoreError.missing_log }
+    return none
+  }
+}
+
 pub fn Store.replace_log(self, take events: List<Event>) -> EventLog {
   claim if succeeds { result.events == old events }
 
@@ -107,228 +113,12 @@ fn Store.read_mark(self) -> List<u8>? {
 }
 
 // Returns whether a page may have part of a commit that can't be read from the log.
-fn Store.relies_on_lost_end(self, found: Replay) -> Bool {
+pub fn Store.relies_on_lost_end(self, found: Replay) -> Bool {
   saved = @read_mark() else return false
 
   // A damaged mark could have been anywhere.
   mark = Mark.decode(saved) else return found.has_torn_end
   mark.salt == found.salt and mark.size > found.end
-}
-
-// What the log says, once everything that it left unfinished is abandoned. `abandoned` is the whole
-// list, which ends with `abandoned_now`.
-type Findings {
-  committed: Map<PageNumber, List<Edit>>,
-  abandoned: AbandonedList,
-  abandoned_now: List<Transaction>,
-  has_torn_end: Bool,
-  log: ProofOnly<List<Event>>,
-}
-  claim every number: PageNumber {
-    are_committed_on(@log, number, @committed.get(number) else [])
-  }
-  claim are_drafts_in(@log, @abandoned_now) and extends_list(@abandoned, @log, @abandoned_now)
-
-// The list has what the log lists, under the same numbers, and then the transactions that are
-// added.
-spec fn extends_list(abandoned: AbandonedList, log: [Event], added: [Transaction]) -> Bool {
-  given = last_number_in(log)
-  abandoned.last_number == given + added.size and every number: TransactionNumber {
-    abandoned.transactions.get(number)
-      == if given < number <= given + added.size {
-        some(added[number - given - 1])
-      } else {
-        listed_in(log, number)
-      }
-  }
-}
-
-// The edits are just those that the log last committed on the page.
-spec fn are_committed_on(log: [Event], number: PageNumber, edits: [Edit]) -> Bool {
-  every change: Edit {
-    edits.has(change)
-      == (change.address.page == number and committed_in(log, change.address) == change.record)
-  }
-}
-
-fn Findings.of(replayed: History, has_torn_end: Bool) -> Findings {
-  claim result.log == replayed.log
-
-  edits = replayed.committed.map((address, record) => Edit { address, record })
-
-  sorted = edits.sorted_by(change => change.address)
-  prove every change: Edit {
-    sorted.has(change) == (replayed.committed.get(change.address) == change.record)
-  }
-
-  abandoned_now = replayed.unfinished()
-  var abandoned = replayed.abandoned
-  for unfinished in abandoned_now { abandoned.add(unfinished) }
-
-  Findings {
-    committed: sorted.group_by(change => change.address.page),
-    abandoned,
-    abandoned_now,
-    has_torn_end,
-    log: replayed.log,
-  }
-}
-
-// Returns a log that commits what this one did, and has no drafts.
-fn Findings.carry_over(self) -> List<Event> {
-  claim lists(result, @abandoned)
-  claim every address: Address { committed_in(result, address) == committed_in(@log, address) }
-
-  var unmerged = List<Edit>()
-  for _, edits in @committed {
-    invariant every change: Edit {
-      unmerged.has(change)
-        == (not _rest.has(change.address.page)
-          and committed_in(@log, change.address) == change.record)
-    }
-
-    unmerged.extend(edits)
-  }
-
-  prove every address: Address {
-    if committed_in(@log, address) is some(record) { unmerged.has(Edit { address, record }) }
-  }
-
-  carry_over(@abandoned, unmerged, [])
-}
-
-fn Store.replay_log(self) -> Findings {
-  claim if succeeds {
-    (any io.Folder.read(_, path, _) returned contents {
-      path == log_name
-        and event_log.replay(contents) is some(whole)
-        and result.log == whole.replayed.log
-    }) or io.Folder.read(path: log_name) failed io.Error { reason: :missing, .. }
-  }
-
-  log = @folder.read(log_name) catch io.Error { reason: :missing, .. } {
-    if not @stored_pages().is_empty() { fail StoreError.missing_log }
-    return Findings.of(History.new(), has_torn_end: false)
-  }
-
-  found = event_log.replay(log) else fail StoreError.damaged_log
-
-  // A page is only saved once its commit is synced, so no crash explains a log that lacks one.
-  if @relies_on_lost_end(found) { fail StoreError.damaged_log }
-
-  Findings.of(found.replayed, found.has_torn_end)
-}
-
-fn Store.read_log(self) -> Findings {
-  claim if succeeds {
-    last Store.replay_log returned found and result.log == found.log
-  }
-
-  // An edit that has reached its page is never taken for abandoned.
-  claim if succeeds {
-    every unfinished in result.abandoned_now {
-      every change in unfinished.edits { file_lacks(change) }
-    }
-  }
-
-  findings = @replay_log()
-  for unfinished in findings.abandoned_now {
-    for change in unfinished.edits { @check_unsaved(change) }
-  }
-
-  findings
-}
-
-// The same, except that a page which can't be read isn't checked.
-fn Store.read_log_despite_pages(self) -> Findings {
-  findings = @replay_log()
-  for unfinished in findings.abandoned_now {
-    for change in unfinished.edits {
-      @check_unsaved(change) catch problem {
-        if problem is StoreError(:damaged_log) { fail problem }
-      }
-    }
-  }
-
-  findings
-}
-
-// An older version's store has no mark, but a commit that it has lost may have left its drafts.
-fn Store.check_unsaved(self, change: Edit) {
-  Edit { address, record } = change
-  if @read_page(address.page).get(address.slot).version >= record.version {
-    fail StoreError.damaged_log
-  }
-}
-
-spec fn file_lacks(change: Edit) -> Bool {
-  any Store.read_page(_, from) returned stored {
-    from == change.address.page and stored.get(change.address.slot).version < change.record.version
-  }
-}
-
-// Each slot is as it was stored, or else has a newer record that the log committed there.
-spec fn is_rebuilt(rebuilt: Page, stored: Page, log: [Event], number: PageNumber) -> Bool {
-  every slot: Slot {
-    rebuilt.get(slot) == stored.get(slot)
-      or (committed_in(log, Address { page: number, slot }) == rebuilt.get(slot)
-        and rebuilt.get(slot).version > stored.get(slot).version)
-  }
-}
-
-// No slot is older than what the log committed there.
-spec fn has_commits(found: Page, log: [Event], number: PageNumber) -> Bool {
-  every slot: Slot {
-    if committed_in(log, Address { page: number, slot }) is some(record) {
-      found.get(slot).version >= record.version
-    }
-  }
-}
-
-// Gives a page the commits that it lacks. Returns their slots too.
-fn Findings.rebuild(self, number: PageNumber, stored: Page) -> (Page, List<Slot>) {
-  claim if succeeds {
-    is_rebuilt(result.0, stored, @log, number) and has_commits(result.0, @log, number)
-  }
-
-  claim if succeeds {
-    every slot: Slot {
-      result.1.has(slot) == (result.0.get(slot) != stored.get(slot))
-    }
-  }
-
-  edits = @committed.get(number) else []
-  var records = stored.records(), slots = List<Slot>()
-  for at, change in edits {
-    invariant every slot: Slot {
-      records[slot] == stored.get(slot)
-        or (committed_in(@log, Address { page: number, slot }) == records[slot]
-          and records[slot].version > stored.get(slot).version)
-    }
-
-    invariant every done in edits[..at] {
-      records[done.address.slot].version >= done.record.version
-    }
-
-    invariant every slot: Slot { slots.has(slot) == (records[slot] != stored.get(slot)) }
-
-    slot = change.address.slot
-    if change.record.version > records[slot].version {
-      records[slot] = change.record
-      slots.push(slot)
-    }
-  }
-
-  prove every slot: Slot {
-    if committed_in(@log, Address { page: number, slot }) is some(record) {
-      edits.has(Edit { address: Address { page: number, slot }, record })
-    }
-  }
-
-  // The grants made sure that they fit, unless the page and the log don't belong together.
-  if records.sum(record => Int(record.size())) > capacity { fail DamagedPage { number } }
-
-  (Page.of(records), slots)
 }
 
 pub data RebuiltPage { number: PageNumber, slots: List<Slot> }
@@ -347,14 +137,14 @@ pub data Recovered { log: EventLog, abandoned: AbandonedList, recovery: Recovery
 pub fn Store.recover(self) -> Recovered {
   // It only saves what the log committed, never over a newer record, and leaves other slots alone.
   claim before Store.save_page(_, number, saved) {
-    last Store.read_log returned found
+    last Findings.read(on_bad_page: :stop) returned found
       and last Store.read_page(number: number) returned stored
       and is_rebuilt(saved, stored, found.log, number)
   }
 
   // Each draft that the log left is listed once, after those that were abandoned earlier.
   claim if succeeds {
-    last Store.read_log returned found
+    last Findings.read(on_bad_page: :stop) returned found
       and are_drafts_in(found.log, result.recovery.abandoned)
       and extends_list(result.abandoned, found.log, result.recovery.abandoned)
   }
@@ -362,7 +152,7 @@ pub fn Store.recover(self) -> Recovered {
   // Any log that it writes has the whole abandoned list. It has the same commits too, until each is
   // in its page's file and the pages' folder has been synced.
   claim before Store.replace_log(_, events) {
-    last Store.read_log returned found
+    last Findings.read(on_bad_page: :stop) returned found
       and lists(events, found.abandoned)
       and ((every address: Address {
         committed_in(events, address) == committed_in(found.log, address)
@@ -376,7 +166,7 @@ pub fn Store.recover(self) -> Recovered {
   // The new log has only the abandoned list.
   claim if succeeds { history.carries(result.log.events, result.abandoned, [], []) }
 
-  findings = @read_log()
+  findings = Findings.read(self, on_bad_page: :stop)
 
   // The last commit may be readable without being synced. If one of its pages were saved and the
   // power then failed, half of it would remain. So the log is made durable first.
@@ -418,7 +208,7 @@ spec fn file_has_commits(log: [Event], number: PageNumber) -> Bool {
     }
 }
 
-pub fn Store.has_torn_end(self) -> Bool { @read_log_despite_pages().has_torn_end }
+pub fn Store.has_torn_end(self) -> Bool { Findings.read(self, on_bad_page: :skip).has_torn_end }
 
 pub type PageProblem = damaged(PageNumber) | unreadable(io.Error)
 
@@ -428,7 +218,7 @@ pub fn Store.each_page<E>(
   self,
   visit: fn(PageNumber, Page) fails E | StoreError | io.Error,
 ) -> List<PageProblem> {
-  findings = @read_log_despite_pages()
+  findings = Findings.read(self, on_bad_page: :skip)
   var numbers = @stored_pages() + findings.committed.keys(), problems = List<PageProblem>()
   numbers.sort()
   numbers.dedup()
@@ -451,12 +241,12 @@ pub fn Store.each_page<E>(
 // Returns the list as recovery would leave it, and changes no file.
 pub fn Store.abandoned_edits(self) -> AbandonedList {
   claim if succeeds {
-    last Store.read_log returned found
+    last Findings.read(on_bad_page: :stop) returned found
       and extends_list(result, found.log, found.abandoned_now)
       and are_drafts_in(found.log, found.abandoned_now)
   }
 
-  findings = @read_log()
+  findings = Findings.read(self, on_bad_page: :stop)
 
   // A killed run may not have synced its last write. If a power cut then took that away, the next
   // run could give these numbers to other transactions.

@@ -147,7 +147,7 @@ test "the numbers that are read from a killed store outlast a power cut" {
 
     // The next recovery may be killed too, before it has synced its new log's name.
     if each(false, true) {
-      _ = EventLog.replace(store.folder, "saving", store.read_log().carry_over())
+      _ = EventLog.replace(store.folder, "saving", Findings.read(store, :stop).carry_over())
       io.rename("db/saving", "db/log", durable: false)
     }
   }
