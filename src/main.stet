@@ -6,6 +6,7 @@ import ./client { Client }
 import ./history { Address }
 import ./log_file { LogFile }
 import ./page { PageNumber }
+import ./recovery { recover }
 import ./script { BadLine }
 import ./server { Server }
 import ./simulation { Simulation }
@@ -13,8 +14,8 @@ import ./store { DamagedPage, Store, StoreError }
 import ./wording
 
 // These are the only ways to change a page's file or the log, and each has claims of its own.
-claim never uses Store.save_page except [Server.merge, Server.rebuild, Store.recover]
-claim never uses LogFile.replace except [Server.checkpoint, Store.recover]
+claim never uses Store.save_page except [Server.merge, Server.rebuild, recover]
+claim never uses LogFile.replace except [Server.checkpoint, recover]
 claim never uses LogFile.append except [Server.write]
 claim never uses Store.mark_log except [Server.merge, Server.rebuild]
 

@@ -10,9 +10,10 @@ import ./history {
 import ./log_file { LogFile }
 import ./numeral { Numeral }
 import ./page { Image, Page, PageNumber, Record, Slot, capacity }
+import ./recovery { RebuiltPage, Recovered, Recovery, recover }
 import ./refusal { Refusal }
 import ./shared_page { ClientName, SharedPage, Verdict }
-import ./store { RebuiltPage, Recovered, Recovery, Store }
+import ./store { Store }
 
 pub type DamagedCopy {}
 
@@ -147,7 +148,7 @@ pub fn Server.start(
   claim if succeeds { result.0.is_logged() }
 
   files = Store.open(folder)
-  Recovered { log, abandoned, recovery } = take files.recover()
+  Recovered { log, abandoned, recovery } = take recover(files)
   (Server { files, log, min_bytes_between_checkpoints, abandoned }, recovery)
 }
 
@@ -158,7 +159,7 @@ pub fn Server.restart(edit self) -> Recovery {
 
   @active = ActivePages.new()
   @redoing.clear()
-  Recovered { log, abandoned, recovery } = take @files.recover()
+  Recovered { log, abandoned, recovery } = take recover(@files)
   (@log, @abandoned) = (log, abandoned)
   recovery
 }

@@ -1,11 +1,11 @@
 // Runs a script's steps on one server and its simulated clients, and says what each step did.
 import ./client { Client }
 import ./page { Image, PageNumber }
+import ./recovery { Recovery }
 import ./refusal { Refusal }
 import ./script { Action, Step }
 import ./server { DamagedCopy, Server }
 import ./shared_page { ClientName }
-import ./store { Recovery }
 import ./wording { page_name, place }
 
 // A copy that's on its way. It outlives any kill, and can be delivered late or many times.

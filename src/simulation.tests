@@ -8,6 +8,7 @@ import ./tests/helpers/random_steps {
   lost_edit_steps, mixed_steps, page_count, recovery_steps, release_steps, slots_in_use,
 }
 import ./tests/helpers/sessions { records_in }
+import ./store
 
 with Fs, Disk, FileInfo, FileControl = FakeDisk.new()
 

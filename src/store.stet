@@ -1,13 +1,13 @@
-// A store's folder, and how it's recovered.
+// A store's folder, and the files in it.
 //
 //     log       a checkpoint, and the events since
 //     log.mark  how much of the log the pages rely on, if that's more than its checkpoint
 //     pages/N   the merged page N. A page that has no file is empty.
 import io
-import ./abandoned_list { AbandonedList, Transaction }
+import ./abandoned_list { AbandonedList }
 import ./event_log { EventLog, Replay }
-import ./findings { Findings, extends_list, has_commits, is_rebuilt }
-import ./history { Address, Event, are_drafts_in, carry_over, committed_in, lists }
+import ./findings { Findings, extends_list }
+import ./history { Address, Event, are_drafts_in }
 import ./log_mark { Mark }
 import ./page { Page, PageNumber, Record, Slot, image_size }
 
@@ -18,7 +18,7 @@ pub data DamagedPage { number: PageNumber }
 
 pub const log_name = "log"
 const mark_name = "log.mark"
-const pages_folder = "pages"
+pub const pages_folder = "pages"
 
 // The folder stays open, so that it's still the one that was locked if its path comes to name
 // another.
@@ -77,6 +77,8 @@ pub fn Store.save_page(self, number: PageNumber, merged: Page) {
   @folder.save(page_path(number), merged.encode(number))
 }
 
+pub fn Store.sync_pages(self) { @folder.sync(pages_folder) }
+
 // Other names are skipped, since a killed save may leave its temporary file behind.
 fn Store.stored_pages(self) -> List<PageNumber> {
   @folder.list_names(pages_folder).filter_map(name => PageNumber(try u32.of(try name.to_u64())))
@@ -119,93 +121,6 @@ pub fn Store.relies_on_lost_end(self, found: Replay) -> Bool {
   // A damaged mark could have been anywhere.
   mark = Mark.decode(saved) else return found.has_torn_end
   mark.salt == found.salt and mark.size > found.end
-}
-
-pub data RebuiltPage { number: PageNumber, slots: List<Slot> }
-
-// What had to be done after a kill.
-pub data Recovery {
-  rebuilt: List<RebuiltPage>,
-  abandoned: List<Transaction>,
-  has_torn_end: Bool = false,
-}
-
-// `abandoned` is the whole list, and not just what this recovery added.
-pub data Recovered { log: EventLog, abandoned: AbandonedList, recovery: Recovery }
-
-// Brings every page up to its last commit, and starts a new log. It's safe to kill at any point.
-pub fn Store.recover(self) -> Recovered {
-  // It only saves what the log committed, never over a newer record, and leaves other slots alone.
-  claim before Store.save_page(_, number, saved) {
-    last Findings.read(on_bad_page: :stop) returned found
-      and last Store.read_page(number: number) returned stored
-      and is_rebuilt(saved, stored, found.log, number)
-  }
-
-  // Each draft that the log left is listed once, after those that were abandoned earlier.
-  claim if succeeds {
-    last Findings.read(on_bad_page: :stop) returned found
-      and are_drafts_in(found.log, result.recovery.abandoned)
-      and extends_list(result.abandoned, found.log, result.recovery.abandoned)
-  }
-
-  // Any log that it writes has the whole abandoned list. It has the same commits too, until each is
-  // in its page's file and the pages' folder has been synced.
-  claim before Store.replace_log(_, events) {
-    last Findings.read(on_bad_page: :stop) returned found
-      and lists(events, found.abandoned)
-      and ((every address: Address {
-        committed_in(events, address) == committed_in(found.log, address)
-      })
-        or (io.Folder.sync(path: pages_folder) returned _
-          and every number, _ in found.committed { file_has_commits(found.log, number) }))
-  }
-
-  claim before Store.save_page(_, _, _) { Store.replace_log returned _ }
-
-  // The new log has only the abandoned list.
-  claim if succeeds { history.carries(result.log.events, result.abandoned, [], []) }
-
-  findings = Findings.read(self, on_bad_page: :stop)
-
-  // The last commit may be readable without being synced. If one of its pages were saved and the
-  // power then failed, half of it would remain. So the log is made durable first.
-  if not findings.committed.is_empty() { _ = @replace_log(findings.carry_over()) }
-
-  var rebuilt = List<RebuiltPage>()
-  for number, _ in findings.committed {
-    invariant every done, _ in findings.committed {
-      _rest.has(done) or file_has_commits(findings.log, done)
-    }
-
-    (updated, slots) = findings.rebuild(number, @read_page(number))
-    if slots.is_empty() { continue }
-
-    @save_page(number, updated)
-    rebuilt.push(RebuiltPage { number, slots })
-  }
-
-  // A page that needed nothing may have been renamed into place by a save that was then killed.
-  @folder.sync(pages_folder)
-
-  Recovered {
-    log: @replace_log(carry_over(findings.abandoned, [], [])),
-    abandoned: findings.abandoned,
-    recovery: Recovery {
-      rebuilt,
-      abandoned: findings.abandoned_now,
-      has_torn_end: findings.has_torn_end,
-    },
-  }
-}
-
-spec fn file_has_commits(log: [Event], number: PageNumber) -> Bool {
-  (any Store.read_page(_, from) returned stored {
-    from == number and has_commits(stored, log, number)
-  })
-    or any Store.save_page(_, to, saved) returned _ {
-      to == number and has_commits(saved, log, number)
-    }
 }
 
 pub fn Store.has_torn_end(self) -> Bool { Findings.read(self, on_bad_page: :skip).has_torn_end }

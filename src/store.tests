@@ -1,65 +1,14 @@
 import file_details
 import system { FakeDisk }
-import ./log_file { LogFile }
+import ./recovery { RebuiltPage, Recovery, recover }
 import ./tests/helpers/samples { entry, record, transaction }
 
 with Fs, Disk, FileInfo, FileControl = FakeDisk.new()
 
-fn save_record(store: Store, number: u32, slot: Slot, value: Record) {
+pub fn save_record(store: Store, number: u32, slot: Slot, value: Record) {
   var stored = Page.empty()
   stored.put(slot, value)
   store.save_page(PageNumber(number), stored)
-}
-
-test "recovery rebuilds what the pages lack, and abandons what wasn't committed" {
-  store = Store.open("db")
-  unfinished = entry("bob", 1, 5, record(1, "unfinished"))
-  _ = store.replace_log([
-    :sent(entry("ann", 0, 0, record(1, "merged"))),
-    :sent(entry("ann", 1, 2, record(1, "logged"))),
-    :sent(unfinished),
-    :committed("ann"),
-  ])
-  save_record(store, 0, 0, record(1, "merged"))
-  expect store.abandoned_edits().in_order() == [transaction(1, [unfinished])]
-
-  expect store.recover().recovery == Recovery {
-    rebuilt: [RebuiltPage { number: PageNumber(1), slots: [2] }],
-    abandoned: [transaction(1, [unfinished])],
-  }
-
-  expect store.read_page(PageNumber(1)).get(2) == record(1, "logged")
-  expect store.read_page(PageNumber(1)).get(5) == Record {}
-
-  again = store.recover()
-  expect again.recovery == Recovery { rebuilt: [], abandoned: [] }
-    and again.abandoned.in_order() == [transaction(1, [unfinished])]
-}
-
-test "a log that's older than a page doesn't undo it" {
-  store = Store.open("db")
-  _ = store.replace_log([:unmerged(entry("ann", 0, 0, record(1, "old")).change)])
-  save_record(store, 0, 0, record(2, "new"))
-  expect store.recover().recovery.rebuilt.is_empty()
-  expect store.read_page(PageNumber(0)).get(0) == record(2, "new")
-}
-
-test "rebuilding one slot keeps a page's other records, and any that's newer than the log's" {
-  store = Store.open("db")
-  _ = store.replace_log([
-    :unmerged(entry("ann", 0, 0, record(1, "old")).change),
-    :unmerged(entry("ann", 0, 63, Record { version: 2 }).change),
-    :sent(entry("bob", 0, 1, record(2, "never committed"))),
-  ])
-  var stored = Page.empty()
-  stored.put(0, record(2, "new"))
-  stored.put(1, record(1, "kept"))
-  stored.put(63, record(1, "deleted since"))
-  store.save_page(PageNumber(0), stored)
-
-  expect store.recover().recovery.rebuilt == [RebuiltPage { number: PageNumber(0), slots: [63] }]
-  stored.put(63, Record { version: 2 })
-  expect store.read_page(PageNumber(0)).records() == stored.records()
 }
 
 test "pages are visited in order, whether they're in a file or only in the log" {
@@ -72,35 +21,6 @@ test "pages are visited in order, whether they're in a file or only in the log" 
   expect seen == [(u32(9), record(1, "logged")), (u32(10), record(1, "saved"))]
 }
 
-test "damage is refused, and not taken for an empty store" {
-  store = Store.open("db")
-  save_record(store, 0, 0, record(1, "x".repeat(3000)))
-  expect store.recover() fails StoreError.missing_log
-
-  _ = store.replace_log([:unmerged(entry("ann", 0, 1, record(1, "y".repeat(3000))).change)])
-  expect store.recover() fails DamagedPage { number: PageNumber(0) }
-
-  io.save("db/pages/0", "not a page")
-  expect store.read_page(PageNumber(0)) fails DamagedPage { number: PageNumber(0) }
-
-  io.save("db/log", "not a log")
-  expect store.recover() fails StoreError.damaged_log
-
-  _ = LogFile.replace(store.folder, log_name, "a whole frame, but not a batch")
-  expect store.recover() fails StoreError.damaged_log
-}
-
-test "a log that needs a number past the highest is refused as damaged" {
-  store = Store.open("db")
-  lost = entry("ann", 0, 0, record(1, "lost"))
-  _ = store.replace_log([:numbered(Int.max_value() - 1), :abandoned(lost)])
-  expect store.recover().abandoned.in_order() == [transaction(Int.max_value(), [lost])]
-
-  highest = each(Event.numbered(Int.max_value()), :listed(transaction(Int.max_value(), [lost])))
-  _ = store.replace_log([highest, :abandoned(lost)])
-  expect store.recover() fails StoreError.damaged_log
-}
-
 test "a store has one server at a time" {
   expect Store.open_to_read("db") fails StoreError.no_store
   _store = Store.open("db")
@@ -109,30 +29,10 @@ test "a store has one server at a time" {
 }
 
 // Leaves the disk as a kill between the log's last write and its sync would.
-fn unsync_log_from(synced_size: Size) {
+pub fn unsync_log_from(synced_size: Size) {
   whole = io.read("db/log")
   io.save("db/log", whole[..synced_size])
   io.open_to_write("db/log").add(whole[synced_size..])
-}
-
-test "a commit that was never synced isn't half kept if the power fails during recovery" {
-  {
-    store = Store.open("db")
-    var log = store.replace_log(
-      [0, 1].map(number => Event.sent(entry("ann", u32(number), 0, record(1, "new"))))
-    )
-    synced_size = log.file.size
-    log.append([:committed("ann")])
-    unsync_log_from(synced_size)
-
-    Disk.power_loss_after = each(0..25)
-    _ = store.recover() catch io.Error { .. } {}
-  }
-
-  Disk.restart(each(0..10))
-  store = Store.open("db")
-  _ = store.recover()
-  expect store.read_page(PageNumber(0)).get(0) == store.read_page(PageNumber(1)).get(0)
 }
 
 // Ann's entry isn't durable. If it were lost, Bob's would take its number.
@@ -156,7 +56,7 @@ test "the numbers that are read from a killed store outlast a power cut" {
   expect shown.in_order() == [transaction(1, [from_ann]), transaction(2, [from_bob])]
 
   Disk.restart(each(0..10))
-  expect Store.open("db").recover().abandoned == shown
+  expect recover(Store.open("db")).abandoned == shown
 }
 
 test "the list can be read from a disk that can't be written" {
@@ -170,42 +70,9 @@ test "the list can be read from a disk that can't be written" {
   expect Store.open_to_read("db").abandoned_edits().in_order() == [transaction(1, [lost])]
 }
 
-test "a page whose save was killed before its name was synced survives recovery and a power cut" {
-  kept = record(1, "kept")
-  {
-    store = Store.open("db")
-    _ = store.replace_log([:unmerged(entry("ann", 0, 0, kept).change)])
-
-    var merged = Page.empty()
-    merged.put(0, kept)
-    io.save("db/pages/saving", merged.encode(PageNumber(0)))
-    io.rename("db/pages/saving", "db/pages/0", durable: false)
-    expect store.recover().recovery.rebuilt.is_empty()
-  }
-
-  Disk.restart(each(0..10))
-  store = Store.open("db")
-  _ = store.recover()
-  expect store.read_page(PageNumber(0)).get(0) == kept
-}
-
-test "a torn commit is reported, and its drafts are abandoned" {
-  store = Store.open("db")
-  sent = entry("ann", 0, 0, record(1, "torn"))
-  {
-    var log = store.replace_log([:sent(sent)])
-    log.append([:committed("ann")])
-  }
-
-  whole = io.read("db/log")
-  io.save("db/log", whole[..whole.size - 1])
-  expect store.recover().recovery
-    == Recovery { rebuilt: [], abandoned: [transaction(1, [sent])], has_torn_end: true }
-}
-
 test "the last page is found by its file, and a killed save's leftover is skipped" {
   store = Store.open("db")
-  _ = store.recover()
+  _ = recover(store)
   save_record(store, u32.max_value(), 0, record(1, "last"))
   io.save("db/pages/.0.saving~", "part of a page")
 
@@ -241,10 +108,10 @@ test "a damaged mark only gets a store refused if the log's end can't be read ei
 
   whole = io.read("db/log")
   io.save("db/log", whole[..whole.size - 40])
-  expect store.recover() fails StoreError.damaged_log
+  expect recover(store) fails StoreError.damaged_log
 
   io.save("db/log", whole)
-  expect store.recover().recovery.rebuilt == [RebuiltPage { number: PageNumber(1), slots: [0] }]
+  expect recover(store).recovery.rebuilt == [RebuiltPage { number: PageNumber(1), slots: [0] }]
   expect not io.exists("db/log.mark")
 }
 
@@ -258,7 +125,7 @@ test "a mark that outlasts its log isn't taken for the next one's, even if it dr
   Random.below.answer_next(7)
   _ = store.replace_log([])
   io.save("db/log.mark", mark)
-  expect store.recover().recovery == Recovery { rebuilt: [], abandoned: [] }
+  expect recover(store).recovery == Recovery { rebuilt: [], abandoned: [] }
 }
 
 test "without a mark, a damaged commit is still noticed by its drafts" {
@@ -267,7 +134,7 @@ test "without a mark, a damaged commit is still noticed by its drafts" {
   io.remove("db/log.mark")
   whole = io.read("db/log")
   io.save("db/log", whole[..whole.size - 1])
-  expect store.recover() fails StoreError.damaged_log
+  expect recover(store) fails StoreError.damaged_log
 }
 
 test "a page that its commits don't fit in is left out, and the next is still visited" {

@@ -3,9 +3,9 @@ import json
 import ./abandoned_list { Transaction }
 import ./history { Address }
 import ./page { Page, PageNumber, Record, Slot }
+import ./recovery { Recovery }
 import ./refusal { Refusal }
 import ./shared_page { SharedPage, Verdict }
-import ./store { Recovery }
 
 pub fn page_name(number: PageNumber) -> Text { "page {u32(number)}" }
 

@@ -1,5 +1,5 @@
 // Wherever the power or the disk fails, a commit is whole or absent, and a confirmed one is kept.
-// src/server.tests cuts the power during checkpoints, and src/store.tests during recovery.
+// src/server.tests cuts the power during checkpoints, and src/recovery.tests during recovery.
 import io
 import system { FakeDisk }
 import server/scenarios { check_all_or_nothing, run_command }
