@@ -4,6 +4,7 @@ import io
 import system
 import ./client { Client }
 import ./history { Address }
+import ./inspection
 import ./log_file { LogFile }
 import ./page { PageNumber }
 import ./recovery { recover }
@@ -102,16 +103,16 @@ fn run_lines(edit world: Simulation, edit input: io.Reader) {
 }
 
 // This is for the commands that don't recover the store, and so have no recovery to report.
-fn warn_of_torn_end(files: Store) {
-  if files.has_torn_end() {
-    io.print_error("pagemerge: ignored an unfinished write at the end of the log")
-  }
+fn warn_of_torn_end() {
+  io.print_error("pagemerge: ignored an unfinished write at the end of the log")
 }
 
 fn show(folder: Path) -> u8 {
   files = Store.open_to_read(folder)
-  warn_of_torn_end(files)
-  left_out = files.each_page((number, found) => {
+  pages = inspection.committed_pages(files)
+  if pages.has_torn_end() { warn_of_torn_end() }
+
+  left_out = pages.each_page((number, found) => {
     var lines = ""
     for slot, record in found.records() {
       if record.value is none { continue }
@@ -134,8 +135,10 @@ fn show(folder: Path) -> u8 {
 
 fn list_abandoned(folder: Path) -> u8 {
   files = Store.open_to_read(folder)
-  lines = files.abandoned_edits().in_order().flat_map(wording.abandoned)
-  warn_of_torn_end(files)
+  abandoned = inspection.abandoned_edits(files)
+  if abandoned.has_torn_end { warn_of_torn_end() }
+
+  lines = abandoned.list.in_order().flat_map(wording.abandoned)
   io.write_stdout(lines.map(line => "{line}\n").join(""))
   0
 }

@@ -1,4 +1,5 @@
 import system { FakeDisk }
+import ./inspection { abandoned_edits }
 import ./log_file { LogFile }
 import ./page { Page, Record }
 import ./store { DamagedPage, StoreError, save_record, unsync_log_from }
@@ -16,7 +17,7 @@ test "recovery rebuilds what the pages lack, and abandons what wasn't committed"
     :committed("ann"),
   ])
   save_record(store, 0, 0, record(1, "merged"))
-  expect store.abandoned_edits().in_order() == [transaction(1, [unfinished])]
+  expect abandoned_edits(store).list.in_order() == [transaction(1, [unfinished])]
 
   expect recover(store).recovery == Recovery {
     rebuilt: [RebuiltPage { number: PageNumber(1), slots: [2] }],

@@ -2,13 +2,14 @@
 import random
 import system { FakeDisk }
 import ./history { Address }
+import ./inspection { abandoned_edits }
 import ./model { Model, lookup }
 import ./page { Page }
+import ./store { Store }
 import ./tests/helpers/random_steps {
   lost_edit_steps, mixed_steps, page_count, recovery_steps, release_steps, slots_in_use,
 }
 import ./tests/helpers/sessions { records_in }
-import ./store
 
 with Fs, Disk, FileInfo, FileControl = FakeDisk.new()
 
@@ -95,11 +96,11 @@ pub fn copy_store() {
 
 fn expect_recoverable(expected: Model) {
   copy_store()
-  files = store.Store.open_to_read("copy")
+  files = Store.open_to_read("copy")
   var after_kill = copy expected
   _ = after_kill.apply(:kill_server)
   expect records_in(files) == after_kill.committed
-    and files.abandoned_edits().in_order() == after_kill.abandoned
+    and abandoned_edits(files).list.in_order() == after_kill.abandoned
 }
 
 // The server makes a checkpoint whenever its log has doubled, so they fall on all kinds of request.

@@ -4,10 +4,8 @@
 //     log.mark  how much of the log the pages rely on, if that's more than its checkpoint
 //     pages/N   the merged page N. A page that has no file is empty.
 import io
-import ./abandoned_list { AbandonedList }
 import ./event_log { EventLog, Replay }
-import ./findings { Findings, extends_list }
-import ./history { Address, Event, are_drafts_in }
+import ./history { Address, Event }
 import ./log_mark { Mark }
 import ./page { Page, PageNumber, Record, Slot, image_size }
 
@@ -80,7 +78,7 @@ pub fn Store.save_page(self, number: PageNumber, merged: Page) {
 pub fn Store.sync_pages(self) { @folder.sync(pages_folder) }
 
 // Other names are skipped, since a killed save may leave its temporary file behind.
-fn Store.stored_pages(self) -> List<PageNumber> {
+pub fn Store.stored_pages(self) -> List<PageNumber> {
   @folder.list_names(pages_folder).filter_map(name => PageNumber(try u32.of(try name.to_u64())))
 }
 
@@ -123,55 +121,8 @@ pub fn Store.relies_on_lost_end(self, found: Replay) -> Bool {
   mark.salt == found.salt and mark.size > found.end
 }
 
-pub fn Store.has_torn_end(self) -> Bool { Findings.read(self, on_bad_page: :skip).has_torn_end }
-
-pub type PageProblem = damaged(PageNumber) | unreadable(io.Error)
-
-// Visits the pages in order, as recovery would leave them, and changes no file. Returns what's
-// wrong with each one that it had to leave out.
-pub fn Store.each_page<E>(
-  self,
-  visit: fn(PageNumber, Page) fails E | StoreError | io.Error,
-) -> List<PageProblem> {
-  findings = Findings.read(self, on_bad_page: :skip)
-  var numbers = @stored_pages() + findings.committed.keys(), problems = List<PageProblem>()
-  numbers.sort()
-  numbers.dedup()
-  for number in numbers {
-    (found, _) = findings.rebuild(number, @read_page(number)) catch failure {
-      problems.push(match failure {
-        DamagedPage(_) => :damaged(number)
-        io.Error(problem) => :unreadable(problem)
-      })
-
-      continue
-    }
-
-    visit(number, found)
-  }
-
-  problems
-}
-
-// Returns the list as recovery would leave it, and changes no file.
-pub fn Store.abandoned_edits(self) -> AbandonedList {
-  claim if succeeds {
-    last Findings.read(on_bad_page: :stop) returned found
-      and extends_list(result, found.log, found.abandoned_now)
-      and are_drafts_in(found.log, found.abandoned_now)
-  }
-
-  findings = Findings.read(self, on_bad_page: :stop)
-
-  // A killed run may not have synced its last write. If a power cut then took that away, the next
-  // run could give these numbers to other transactions.
-  if not findings.abandoned.transactions.is_empty() { @sync_log() }
-
-  findings.abandoned
-}
-
 // A disk that can't be written may refuse a sync, but then it has nothing to lose.
-fn Store.sync_log(self) {
+pub fn Store.sync_log(self) {
   {
     @folder.sync(log_name)
     @folder.sync()

@@ -5,6 +5,7 @@ import random
 import system { FakeDisk }
 import server/scenarios { CommandResult, read_file_bytes, run_command, write_file }
 import /src/history { Address }
+import /src/inspection { abandoned_edits, committed_pages }
 import /src/model { Model, lookup }
 import /src/page { PageNumber, Record }
 import /src/server { Server, send_text, recovered_values }
@@ -110,8 +111,8 @@ test "wherever the last commit is cut or changed, it's dropped whole or the stor
   if returned.is_empty() {
     expect recovered_values() == " | debit credit"
   } else {
-    expect Store.open_to_read("db").each_page((_, _) => {}) fails StoreError.damaged_log
-    expect Store.open_to_read("db").abandoned_edits() fails StoreError.damaged_log
+    expect committed_pages(Store.open_to_read("db")) fails StoreError.damaged_log
+    expect abandoned_edits(Store.open_to_read("db")) fails StoreError.damaged_log
     expect recovered_values() fails StoreError.damaged_log
   }
 }
@@ -171,7 +172,8 @@ fn expect_whole_commits(edit rng: random.Rng, states: [LogState], expected: Mode
       and expected.merged.all(
         (address, saved) => saved.version <= lookup(kept.committed, address).version
       ) {
-    expect records_in(files) == kept.committed and files.has_torn_end() == (intact < log.size)
+    expect records_in(files) == kept.committed
+      and committed_pages(files).has_torn_end() == (intact < log.size)
   } else {
     expect records_in(files) fails StoreError.damaged_log
   }

@@ -2,6 +2,7 @@
 // that several subjects start from.
 import system { FakeDisk }
 import /src/history { Address }
+import /src/inspection { committed_pages }
 import /src/page { Record }
 import /src/script
 import /src/simulation { Simulation }
@@ -63,7 +64,7 @@ pub const abandoned_transfer = "{open_transfer}\nkill bob"
 // Returns the records that `show` would find, in order. No page may be damaged.
 pub fn records_in(files: Store) -> Map<Address, Record> {
   var found = Map<Address, Record>()
-  left_out = files.each_page(
+  left_out = committed_pages(files).each_page(
     (number, rebuilt) => for slot, record in rebuilt.records() {
       if record != Record {} { found[Address { page: number, slot }] = record }
     }
