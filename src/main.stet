@@ -15,10 +15,11 @@ import ./store { DamagedPage, Store, StoreError }
 import ./wording
 
 // These are the only ways to change a page's file or the log, and each has claims of its own.
-claim never uses Store.save_page except [Server.merge, Server.rebuild, recover]
+claim never uses Store.save_page except [Server.merge_page, recover]
+claim never uses Server.merge_page except [Server.merge, Server.rebuild]
 claim never uses LogFile.replace except [Server.checkpoint, recover]
 claim never uses LogFile.append except [Server.write]
-claim never uses Store.mark_log except [Server.merge, Server.rebuild]
+claim never uses Store.mark_log except [Server.merge_page]
 
 // Only these check that a transaction has all of its edits.
 claim never uses Server.commit except [Client.commit]

@@ -12,7 +12,7 @@ import ./numeral { Numeral }
 import ./page { Image, Page, PageNumber, Record, Slot, capacity }
 import ./recovery { RebuiltPage, Recovered, Recovery, recover }
 import ./refusal { Refusal }
-import ./shared_page { ClientName, SharedPage, Verdict }
+import ./shared_page { ClientName, SharedPage, Verdict, slots_with }
 import ./store { Store }
 
 pub type DamagedCopy {}
@@ -368,16 +368,27 @@ pub fn Server.dismiss(edit self, named: Numeral) {
 }
 
 pub fn Server.merge(edit self, number: PageNumber, image: [u8]) -> List<(Slot, Verdict)> {
+  @merge_page(number, Page.decode(image, number) else fail DamagedCopy {})
+}
+
+// This is the only request that saves a page.
+fn Server.merge_page(edit self, number: PageNumber, returned: Page) -> List<(Slot, Verdict)> {
   claim before Store.save_page(_, to, saved) {
     last Server.page(number: to) returned found and only_gains_commits(saved, found)
   }
 
   claim before Store.save_page(_, to, _) { Store.mark_log(number: to) returned _ }
 
-  returned = Page.decode(image, number) else fail DamagedCopy {}
+  // No commit that the copy has is left waiting.
+  claim if succeeds {
+    every slot: Slot {
+      @active.unmerged(Address { page: number, slot }) != returned.get(slot)
+    }
+  }
+
   var shared = @page(number)
   verdicts = shared.merge(returned)
-  slots = verdicts.filter(((_, verdict)) => verdict is :merged).map(((slot, _)) => slot)
+  slots = slots_with(verdicts, :merged)
   if not slots.is_empty() {
     @files.mark_log(edit @log, number, slots)
     @files.save_page(number, shared.merged_page())
@@ -443,26 +454,14 @@ fn Server.rebuild_waiting_pages(edit self) -> List<RebuiltPage> {
   rebuilt
 }
 
+// To rebuild a page is to merge a copy that has all of its committed records.
 fn Server.rebuild(edit self, number: PageNumber) -> RebuiltPage {
-  claim before Store.save_page(_, to, saved) {
-    last Server.page(number: to) returned found and only_gains_commits(saved, found)
+  claim if succeeds {
+    every slot: Slot { @active.unmerged(Address { page: number, slot }) is none }
   }
 
-  claim before Store.save_page(_, to, _) { Store.mark_log(number: to) returned _ }
-
-  var shared = @page(number)
-  slots = shared.rebuild()
-  @files.mark_log(edit @log, number, slots)
-  @files.save_page(number, shared.merged_page())
-  @active.keep(number, shared)
-
-  prove every name: ClientName {
-    every address: Address {
-      @active.draft_of(name, address) == (old @active).draft_of(name, address)
-    }
-  }
-
-  RebuiltPage { number, slots }
+  verdicts = @merge_page(number, @active.pages[number].committed_page())
+  RebuiltPage { number, slots: slots_with(verdicts, :merged) }
 }
 
 // Replaces the log with one that has only what the pages' files lack.

@@ -277,6 +277,12 @@ pub fn SharedPage.abort(edit self, client: Str) {
 // What a merge did with a slot in which the copy differed from the merged page.
 pub type Verdict = merged | outdated | uncommitted
 
+pub fn slots_with(verdicts: [(Slot, Verdict)], wanted: Verdict) -> List<Slot> {
+  claim every slot: Slot { result.has(slot) == verdicts.has((slot, wanted)) }
+
+  verdicts.filter(((_, given)) => given == wanted).map(((slot, _)) => slot)
+}
+
 // Merges a copy slot by slot, so its layout doesn't matter. A client can send anything, and an edit
 // that was dropped has the same version as the next one that's committed, so a record is only taken
 // if its value matches the log's too.
@@ -288,6 +294,10 @@ pub fn SharedPage.merge(edit self, returned: Page) -> List<(Slot, Verdict)> {
       } else {
         before
       }
+  }
+
+  claim every slot: Slot {
+    result.has((slot, :merged)) == (@slots[slot].merged != old @slots[slot].merged)
   }
 
   claim identical(@grants, old @grants)
@@ -310,17 +320,6 @@ pub fn SharedPage.merge(edit self, returned: Page) -> List<(Slot, Verdict)> {
   }
 
   verdicts
-}
-
-// Merges the committed records that no copy has brought back, and returns their slots.
-pub fn SharedPage.rebuild(edit self) -> List<Slot> {
-  claim every slot, before in old @slots {
-    @slots[slot] == SlotState { ..before, merged: before.committed }
-  }
-
-  claim every name: ClientName { @granted(name) == (old self).granted(name) }
-
-  @merge(@committed_page()).map(((slot, _)) => slot)
 }
 
 pub fn SharedPage.merged_page(self) -> Page {

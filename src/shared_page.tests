@@ -94,7 +94,7 @@ test "a dropped edit isn't mistaken for a committed one of the same version" {
   _ = edited_copy(edit shared, "bob", 0, "kept")
   shared.commit("bob")
   expect shared.merge(dropped) == [(0, Verdict.uncommitted)]
-  expect shared.rebuild() == [0]
+  expect shared.merge(shared.committed_page()) == [(0, Verdict.merged)]
   expect shared.merged_page().get(0) == record(1, "kept")
 }
 

@@ -5,7 +5,7 @@ import ./history { Address }
 import ./page { Page, PageNumber, Record, Slot }
 import ./recovery { Recovery }
 import ./refusal { Refusal }
-import ./shared_page { SharedPage, Verdict }
+import ./shared_page { SharedPage, Verdict, slots_with }
 
 pub fn page_name(number: PageNumber) -> Text { "page {u32(number)}" }
 
@@ -104,7 +104,7 @@ pub fn server_view(shared: SharedPage) -> List<Text> {
 pub fn merge(number: PageNumber, verdicts: [(Slot, Verdict)]) -> Text {
   var parts = List<Text>()
   for verdict in Verdict.all {
-    matching = verdicts.filter(((_, given)) => given == verdict).map(((slot, _)) => slot)
+    matching = slots_with(verdicts, verdict)
     if not matching.is_empty() { parts.push("{verb(verdict)} {slots(matching)}") }
   }
 
