@@ -3,31 +3,28 @@ import bytes
 import io
 import ./history { Address, Batch, Event, History, last_number_in, numbers_only_rise }
 import ./log_file { LogFile }
-import ./log_mark { Mark }
+import ./log_mark { Marker }
+import ./page { PageNumber, Slot }
 
-// `events` is all that has been written to this log and synced. `commit_ends` says where the frame
-// that last committed each record ends. It leaves out the first frame, which is never dropped.
+// `events` is all that has been written to this log and synced.
 pub unique type EventLog {
   pub readonly file: LogFile,
-  commit_ends: Map<Address, Size> = Map(),
-  marked_size: Size = 0,
+  marker: Marker,
   batches: ProofOnly<List<Batch>>,
   pub readonly events: ProofOnly<List<Event>>,
 }
   claim spell(@file.payloads, @batches) and @events == events_of(@batches)
+  claim @marker.salt == @file.salt
 
 // Replaces the log with one that has just these events. A crash leaves the old log or the new one.
-pub fn EventLog.replace(
-  folder: io.Folder,
-  name: Str,
-  take events: List<Event>,
-  used_salt: u32? = none,
-) -> EventLog {
+pub fn EventLog.replace(folder: io.Folder, name: Str, take events: List<Event>) -> EventLog {
   claim if succeeds { result.events == old events }
 
   batch = Batch { events }
+  file = log_mark.replace_log(folder, name, bytes.encode(batch))
   EventLog {
-    file: LogFile.replace(folder, name, bytes.encode(batch), used_salt),
+    marker: Marker.new(file, batch.events),
+    file,
     batches: proof_only([batch]),
     events: proof_only(batch.events),
   }
@@ -39,31 +36,12 @@ pub fn EventLog.append(edit self, take events: List<Event>) {
 
   batch = Batch { events }
   @file.append(bytes.encode(batch))
+  @marker.follow(batch.events, end: @file.size)
   (@batches, @events) = (proof_only(@batches + [batch]), proof_only(@events + batch.events))
 }
 
-// The last frame has committed these records.
-pub fn EventLog.note_commit(edit self, addresses: [Address]) {
-  for address in addresses { @commit_ends[address] = @file.size }
-}
-
-// Moves the mark just far enough to cover these records' last commits.
-pub fn EventLog.mark(edit self, folder: io.Folder, name: Str, addresses: [Address]) {
-  claim @marked_size >= old @marked_size
-  claim if succeeds {
-    every address in addresses { (@commit_ends.get(address) else 0) <= @marked_size }
-  }
-
-  claim @marked_size == old @marked_size
-    or any io.Folder.save(_, to, saved, _, is_durable) returned _ {
-      is_durable and to == name and saved == Mark { salt: @file.salt, size: @marked_size }.encode()
-    }
-
-  size = addresses.map(address => @commit_ends.get(address) else 0).max() else 0
-  if size <= @marked_size { return }
-
-  folder.save(name, Mark { salt: @file.salt, size }.encode())
-  @marked_size = size
+pub fn EventLog.cover(edit self, folder: io.Folder, number: PageNumber, slots: [Slot]) {
+  @marker.cover(folder, slots.map(slot => Address { page: number, slot }))
 }
 
 // `end` is where the last whole frame ends.

@@ -6,6 +6,7 @@ import ./history {
   Address, Edit, Event, History, are_drafts_in, carry_over, committed_in, last_number_in, listed_in,
   lists,
 }
+import ./log_mark { has_lost_marked_commit, has_lost_unmarked_commit }
 import ./page { Page, PageNumber, Slot, capacity }
 import ./store { DamagedPage, Store, StoreError, log_name }
 
@@ -67,11 +68,8 @@ pub fn Findings.read(files: Store, on_bad_page: OnBadPage) -> Findings {
 
   contents = files.read_log() else return Findings.of(History.new(), has_torn_end: false)
   found = event_log.replay(contents) else fail StoreError.damaged_log
+  if has_lost_marked_commit(files.read_mark(), found) { fail StoreError.damaged_log }
 
-  // A page is only saved once its commit is synced, so no crash explains a log that lacks one.
-  if files.relies_on_lost_end(found) { fail StoreError.damaged_log }
-
-  // An older version's store has no mark, but a commit that it has lost may have left its drafts.
   findings = Findings.of(found.replayed, found.has_torn_end)
   for unfinished in findings.abandoned_now {
     for draft in unfinished.edits {
@@ -80,9 +78,7 @@ pub fn Findings.read(files: Store, on_bad_page: OnBadPage) -> Findings {
         fail problem
       }
 
-      if stored.get(draft.address.slot).version >= draft.record.version {
-        fail StoreError.damaged_log
-      }
+      if has_lost_unmarked_commit(stored, draft) { fail StoreError.damaged_log }
     }
   }
 

@@ -27,23 +27,17 @@ pub unique type LogFile {
     if @contents.is_prefix_of(log) { has_frames(log, @salt, @payloads) }
   }
 
-// Replaces the log with one that has a single frame. A crash leaves the old log or the new one.
-pub fn LogFile.replace(
-  folder: io.Folder,
-  name: Str,
-  payload: [u8],
-  used_salt: u32? = none,
-) -> LogFile {
+// Replaces the log with one that has a single frame. A crash leaves the old log or the new one. The
+// salt has to be random.
+pub fn LogFile.replace(folder: io.Folder, name: Str, salt: u32, payload: [u8]) -> LogFile {
   require not payload.is_empty()
-  claim if succeeds { used_salt != result.salt }
+  claim if succeeds { result.salt == salt }
   claim if succeeds {
     result.payloads == [payload] and any io.Folder.save(_, to, saved, _, is_durable) returned _ {
       is_durable and to == name and saved == result.contents
     }
   }
 
-  drawn = u32(Random.below(1 << 32))
-  salt = if used_salt == drawn { drawn +% 1 } else { drawn }
   contents = beginning(salt, payload)
   folder.save(name, contents)
   LogFile {

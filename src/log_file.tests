@@ -1,8 +1,11 @@
 import system { FakeDisk }
+import ./log_mark
 
 with Fs, Disk, FileInfo, FileControl = FakeDisk.new()
 
-fn new_log() -> LogFile { LogFile.replace(io.Folder.open_to_edit("."), "log", "first") }
+fn new_log() -> LogFile {
+  log_mark.replace_log(io.Folder.open_to_edit("."), "log", "first")
+}
 
 // Returns a log of three frames, and the offset at which the last one starts.
 fn sample_log() -> (List<u8>, Size) {

@@ -3,6 +3,7 @@ import cli
 import io
 import system
 import ./client { Client }
+import ./event_log { EventLog }
 import ./history { Address }
 import ./inspection
 import ./log_file { LogFile }
@@ -15,11 +16,12 @@ import ./store { DamagedPage, Store, StoreError }
 import ./wording
 
 // These are the only ways to change a page's file or the log, and each has claims of its own.
+claim never uses Store.write_page except [Store.save_page]
 claim never uses Store.save_page except [Server.merge_page, recover]
 claim never uses Server.merge_page except [Server.merge, Server.rebuild]
 claim never uses LogFile.replace except [Server.checkpoint, recover]
 claim never uses LogFile.append except [Server.write]
-claim never uses Store.mark_log except [Server.merge_page]
+claim never uses EventLog.cover except [Store.save_page]
 
 // Only these check that a transaction has all of its edits.
 claim never uses Server.commit except [Client.commit]
@@ -33,7 +35,6 @@ claim never uses files except [
   io.Folder.sync,
   Store.save_page,
   Store.replace_log,
-  Store.mark_log,
   LogFile.append,
 ]
 

@@ -22,7 +22,7 @@ pub data Recovered { log: EventLog, abandoned: AbandonedList, recovery: Recovery
 // Brings every page up to its last commit, and starts a new log. It's safe to kill at any point.
 pub fn recover(files: Store) -> Recovered {
   // It only saves what the log committed, never over a newer record, and leaves other slots alone.
-  claim before Store.save_page(_, number, saved) {
+  claim before Store.save_page(_, _, number, saved, _) {
     last Findings.read(on_bad_page: :stop) returned found
       and last Store.read_page(number: number) returned stored
       and is_rebuilt(saved, stored, found.log, number)
@@ -47,28 +47,28 @@ pub fn recover(files: Store) -> Recovered {
           and every number, _ in found.committed { file_has_commits(found.log, number) }))
   }
 
-  claim before Store.save_page(_, _, _) { Store.replace_log returned _ }
+  claim before Store.save_page(_, _, _, _, _) { Store.replace_log returned _ }
 
   // The new log has only the abandoned list.
   claim if succeeds { history.carries(result.log.events, result.abandoned, [], []) }
 
   findings = Findings.read(files, on_bad_page: :stop)
-
-  // The last commit may be readable without being synced. If one of its pages were saved and the
-  // power then failed, half of it would remain. So the log is made durable first.
-  if not findings.committed.is_empty() { _ = files.replace_log(findings.carry_over()) }
-
   var rebuilt = List<RebuiltPage>()
-  for number, _ in findings.committed {
-    invariant every done, _ in findings.committed {
-      _rest.has(done) or file_has_commits(findings.log, done)
+  if not findings.committed.is_empty() {
+    // The last commit may be readable without being synced. If one of its pages were saved and the
+    // power then failed, half of it would remain. So the log is made durable first.
+    var log = files.replace_log(findings.carry_over())
+    for number, _ in findings.committed {
+      invariant every done, _ in findings.committed {
+        _rest.has(done) or file_has_commits(findings.log, done)
+      }
+
+      (updated, slots) = findings.rebuild(number, files.read_page(number))
+      if slots.is_empty() { continue }
+
+      files.save_page(edit log, number, updated, gained: slots)
+      rebuilt.push(RebuiltPage { number, slots })
     }
-
-    (updated, slots) = findings.rebuild(number, files.read_page(number))
-    if slots.is_empty() { continue }
-
-    files.save_page(number, updated)
-    rebuilt.push(RebuiltPage { number, slots })
   }
 
   // A page that needed nothing may have been renamed into place by a save that was then killed.
@@ -89,7 +89,7 @@ spec fn file_has_commits(log: [Event], number: PageNumber) -> Bool {
   (any Store.read_page(_, from) returned stored {
     from == number and has_commits(stored, log, number)
   })
-    or any Store.save_page(_, to, saved) returned _ {
+    or any Store.save_page(_, _, to, saved, _) returned _ {
       to == number and has_commits(saved, log, number)
     }
 }

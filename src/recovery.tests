@@ -51,7 +51,7 @@ test "rebuilding one slot keeps a page's other records, and any that's newer tha
   stored.put(0, record(2, "new"))
   stored.put(1, record(1, "kept"))
   stored.put(63, record(1, "deleted since"))
-  store.save_page(PageNumber(0), stored)
+  io.save("db/pages/0", stored.encode(PageNumber(0)))
 
   expect recover(store).recovery.rebuilt == [RebuiltPage { number: PageNumber(0), slots: [63] }]
   stored.put(63, Record { version: 2 })
@@ -72,7 +72,12 @@ test "damage is refused, and not taken for an empty store" {
   io.save("db/log", "not a log")
   expect recover(store) fails StoreError.damaged_log
 
-  _ = LogFile.replace(io.Folder.open_to_edit("db"), "log", "a whole frame, but not a batch")
+  _ = LogFile.replace(
+    io.Folder.open_to_edit("db"),
+    "log",
+    salt: 1,
+    payload: "a whole frame, but not a batch",
+  )
   expect recover(store) fails StoreError.damaged_log
 }
 

@@ -125,7 +125,7 @@ spec fn Server.has_kept_or_saved(self, before: ActivePages) -> Bool {
   every address: Address {
     if before.unmerged(address) is some(record) {
       @active.unmerged(address) == record
-        or any Store.save_page(_, number, saved) returned _ {
+        or any Store.save_page(_, _, number, saved, _) returned _ {
           number == address.page and saved.get(address.slot) == record
         }
     }
@@ -325,7 +325,6 @@ pub fn Server.commit(edit self, client: Str) -> List<TransactionNumber> {
   @write(redone.map(number => Event.unlisted(number)) + [Event.committed(client)])
   spec unlisted = redone.map(number => Event.unlisted(number))
   proof unlisting_only_removes(@log_before(unlisted + [Event.committed(client)]), unlisted, redone)
-  @log.note_commit(@active.drafts(client).map(entry => entry.change.address))
   @abandoned.remove(redone)
   @redoing.swap_remove(client)
   @active.end_transaction(client, :commit)
@@ -373,11 +372,16 @@ pub fn Server.merge(edit self, number: PageNumber, image: [u8]) -> List<(Slot, V
 
 // This is the only request that saves a page.
 fn Server.merge_page(edit self, number: PageNumber, returned: Page) -> List<(Slot, Verdict)> {
-  claim before Store.save_page(_, to, saved) {
+  claim before Store.save_page(_, _, to, saved, _) {
     last Server.page(number: to) returned found and only_gains_commits(saved, found)
   }
 
-  claim before Store.save_page(_, to, _) { Store.mark_log(number: to) returned _ }
+  // The log's mark is moved for every slot that changes.
+  claim before Store.save_page(_, _, to, saved, gained) {
+    last Server.page(number: to) returned found and every slot: Slot {
+      gained.has(slot) or saved.get(slot) == found.slots[slot].merged
+    }
+  }
 
   // No commit that the copy has is left waiting.
   claim if succeeds {
@@ -390,8 +394,7 @@ fn Server.merge_page(edit self, number: PageNumber, returned: Page) -> List<(Slo
   verdicts = shared.merge(returned)
   slots = slots_with(verdicts, :merged)
   if not slots.is_empty() {
-    @files.mark_log(edit @log, number, slots)
-    @files.save_page(number, shared.merged_page())
+    @files.save_page(edit @log, number, shared.merged_page(), gained: slots)
     @active.keep(number, shared)
   }
 

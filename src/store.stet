@@ -1,13 +1,13 @@
 // A store's folder, and the files in it.
 //
 //     log       a checkpoint, and the events since
-//     log.mark  how much of the log the pages rely on, if that's more than its checkpoint
+//     log.mark  how much of the log the pages rely on, which src/log_mark.stet explains
 //     pages/N   the merged page N. A page that has no file is empty.
 import io
-import ./event_log { EventLog, Replay }
-import ./history { Address, Event }
-import ./log_mark { Mark }
-import ./page { Page, PageNumber, Record, Slot, image_size }
+import ./event_log { EventLog }
+import ./history { Event }
+import ./log_mark { SavedMark }
+import ./page { Page, PageNumber, Slot, image_size }
 
 pub type StoreError = no_store | in_use | missing_log | damaged_log
 
@@ -15,7 +15,6 @@ pub type StoreError = no_store | in_use | missing_log | damaged_log
 pub data DamagedPage { number: PageNumber }
 
 pub const log_name = "log"
-const mark_name = "log.mark"
 pub const pages_folder = "pages"
 
 // The folder stays open, so that it's still the one that was locked if its path comes to name
@@ -65,8 +64,23 @@ pub fn Store.read_page(self, number: PageNumber) -> Page {
   Page.decode(image, number) else fail DamagedPage { number }
 }
 
-// A save replaces the whole file, so a page is never torn, and the log needn't hold its image.
-pub fn Store.save_page(self, number: PageNumber, merged: Page) {
+// Saves a page that has just gained these slots' last commits, once the log's mark covers those.
+pub fn Store.save_page(self, edit log: EventLog, number: PageNumber, merged: Page, gained: [Slot]) {
+  claim if succeeds { Store.write_page returned _ }
+  claim before Store.write_page(_, to, written) {
+    to == number
+      and written == merged
+      and any EventLog.cover(_, _, covered, slots) returned _ {
+        covered == number and slots == gained
+      }
+  }
+
+  log.cover(@folder, number, gained)
+  @write_page(number, merged)
+}
+
+// It replaces the whole file, so a page is never torn, and the log needn't hold its image.
+fn Store.write_page(self, number: PageNumber, merged: Page) {
   claim if succeeds { io.Folder.save returned _ }
   claim before io.Folder.save(_, path, image, _, is_durable) {
     is_durable and path == page_path(number) and merged.has_image(image, number)
@@ -93,33 +107,10 @@ pub fn Store.read_log(self) -> List<u8>? {
 pub fn Store.replace_log(self, take events: List<Event>) -> EventLog {
   claim if succeeds { result.events == old events }
 
-  // The old log needs its mark until it's gone.
-  claim before io.Folder.remove(_, _, _) { EventLog.replace returned _ }
-
-  // A crash may leave that mark beside the new log, so their salts have to differ.
-  saved = @read_mark() else return EventLog.replace(@folder, log_name, events)
-  log = EventLog.replace(@folder, log_name, events, used_salt: Mark.decode(saved)?.salt)
-  @folder.remove(mark_name)
-  log
+  EventLog.replace(@folder, log_name, events)
 }
 
-// Call this before a page is saved with these slots' last commits.
-pub fn Store.mark_log(self, edit log: EventLog, number: PageNumber, slots: [Slot]) {
-  log.mark(@folder, mark_name, slots.map(slot => Address { page: number, slot }))
-}
-
-fn Store.read_mark(self) -> List<u8>? {
-  @folder.read(mark_name) catch io.Error { reason: :missing, .. } { return none }
-}
-
-// Returns whether a page may have part of a commit that can't be read from the log.
-pub fn Store.relies_on_lost_end(self, found: Replay) -> Bool {
-  saved = @read_mark() else return false
-
-  // A damaged mark could have been anywhere.
-  mark = Mark.decode(saved) else return found.has_torn_end
-  mark.salt == found.salt and mark.size > found.end
-}
+pub fn Store.read_mark(self) -> SavedMark { log_mark.read_mark(@folder) }
 
 // A disk that can't be written may refuse a sync, but then it has nothing to lose.
 pub fn Store.sync_log(self) {
