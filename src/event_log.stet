@@ -14,17 +14,15 @@ pub unique type EventLog {
   pub readonly events: ProofOnly<List<Event>>,
 }
   claim spell(@file.payloads, @batches) and @events == events_of(@batches)
-  claim @marker.salt == @file.salt
 
 // Replaces the log with one that has just these events. A crash leaves the old log or the new one.
 pub fn EventLog.replace(folder: io.Folder, name: Str, take events: List<Event>) -> EventLog {
   claim if succeeds { result.events == old events }
 
   batch = Batch { events }
-  file = log_mark.replace_log(folder, name, bytes.encode(batch))
   EventLog {
-    marker: Marker.new(file, batch.events),
-    file,
+    marker: Marker.new(batch.events),
+    file: log_mark.replace_log(folder, name, bytes.encode(batch)),
     batches: proof_only([batch]),
     events: proof_only(batch.events),
   }
@@ -35,13 +33,19 @@ pub fn EventLog.append(edit self, take events: List<Event>) {
   claim @events == if succeeds { old @events + old events } else { old @events }
 
   batch = Batch { events }
-  @file.append(bytes.encode(batch))
-  @marker.follow(batch.events, end: @file.size)
+  payload = bytes.encode(batch)
+
+  // This comes first, so that a large batch needn't stay in memory while it's written. If the write
+  // fails, nothing more may be done with this log.
+  @marker.follow(batch.events, end: @file.size_with(payload))
+  @file.append(payload)
   (@batches, @events) = (proof_only(@batches + [batch]), proof_only(@events + batch.events))
 }
 
 pub fn EventLog.cover(edit self, folder: io.Folder, number: PageNumber, slots: [Slot]) {
-  @marker.cover(folder, slots.map(slot => Address { page: number, slot }))
+  claim before Marker.cover(_, _, salt, _) { salt == old @file.salt }
+
+  @marker.cover(folder, @file.salt, slots.map(slot => Address { page: number, slot }))
 }
 
 // `end` is where the last whole frame ends.

@@ -50,6 +50,8 @@ pub fn LogFile.replace(folder: io.Folder, name: Str, salt: u32, payload: [u8]) -
   }
 }
 
+pub fn LogFile.size_with(self, payload: [u8]) -> Size { @size + frame_header_size + payload.size }
+
 // Each frame is synced before the next is written, so only the last can ever be torn.
 pub fn LogFile.append(edit self, payload: [u8]) {
   require not payload.is_empty()
@@ -57,6 +59,7 @@ pub fn LogFile.append(edit self, payload: [u8]) {
     io.Appender.add returned _ and @appender.synced_size == @appender.size
   }
 
+  claim if succeeds { @size == (old self).size_with(payload) }
   claim @payloads == if succeeds { old @payloads + [payload] } else { old @payloads }
   claim if succeeds {
     @appender.added == old @appender.added + @contents[old @size..]

@@ -34,20 +34,19 @@ pub type SavedMark = absent | damaged | whole(Mark)
 // `drafted` has the records that each client's next commit will cover, and `commit_ends` says where
 // the write that last committed each record ends.
 pub type Marker {
-  pub readonly salt: u32,
-  marked_size: Size,
+  marked_size: Size = 0,
   drafted: Map<ClientName, List<Address>> = Map(),
   commit_ends: Map<Address, Size> = Map(),
 }
 
-// The file has only its first write, which has these events and needs no mark.
-pub fn Marker.new(file: LogFile, events: [Event]) -> Marker {
-  var marker = Marker { salt: file.salt, marked_size: file.size }
-  marker.follow(events, end: file.size)
+// The log's first write has these events, and needs no mark.
+pub fn Marker.new(events: [Event]) -> Marker {
+  var marker = Marker {}
+  marker.follow(events, end: 0)
   marker
 }
 
-// The log has gained a write of these events.
+// The log's next write has these events.
 pub fn Marker.follow(edit self, events: [Event], end: Size) {
   for event in events {
     match event {
@@ -62,7 +61,7 @@ pub fn Marker.follow(edit self, events: [Event], end: Size) {
 }
 
 // Moves the mark just far enough to cover these records' last commits.
-pub fn Marker.cover(edit self, folder: io.Folder, addresses: [Address]) {
+pub fn Marker.cover(edit self, folder: io.Folder, salt: u32, addresses: [Address]) {
   claim @marked_size >= old @marked_size
   claim if succeeds {
     every address in addresses { (@commit_ends.get(address) else 0) <= @marked_size }
@@ -70,13 +69,13 @@ pub fn Marker.cover(edit self, folder: io.Folder, addresses: [Address]) {
 
   claim @marked_size == old @marked_size
     or any io.Folder.save(_, to, saved, _, is_durable) returned _ {
-      is_durable and to == mark_name and saved == Mark { salt: @salt, size: @marked_size }.encode()
+      is_durable and to == mark_name and saved == Mark { salt, size: @marked_size }.encode()
     }
 
   size = addresses.map(address => @commit_ends.get(address) else 0).max() else 0
   if size <= @marked_size { return }
 
-  folder.save(mark_name, Mark { salt: @salt, size }.encode())
+  folder.save(mark_name, Mark { salt, size }.encode())
   @marked_size = size
 }
 
