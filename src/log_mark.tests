@@ -70,3 +70,24 @@ test "a damaged page doesn't hide that the log is damaged too" {
   io.save("db/pages/{damaged}", "not a page")
   expect committed_pages(store) fails StoreError.damaged_log
 }
+
+fn saved_size() -> Size? {
+  if read_mark(io.Folder.open_to_read("db")) is :whole(mark) { mark.size } else { none }
+}
+
+test "the mark covers a record's last commit, even of a draft from before a checkpoint" {
+  store = Store.open("db")
+  var log = store.replace_log([:sent(entry("ann", 0, 0, record(1, "carried over")))])
+  log.append([:committed("ann")])
+  end_of_commit = log.file.size
+
+  // Bob's commit doesn't have the draft that he aborted.
+  log.append([:sent(entry("bob", 0, 0, record(2, "dropped"))), :aborted("bob")])
+  log.append([:sent(entry("bob", 1, 0, record(1, "elsewhere"))), :committed("bob")])
+  expect saved_size() is none
+
+  var merged = Page.empty()
+  merged.put(0, record(1, "carried over"))
+  store.save_page(edit log, PageNumber(0), merged, gained: [0])
+  expect saved_size() == end_of_commit
+}
