@@ -4,7 +4,7 @@ import system { FakeDisk }
 import server/scenarios { check_concurrent, run_command }
 import /src/page { Slot }
 import /src/simulation { Simulation }
-import ./helpers/commands { with_tool }
+import ./helpers/commands { with_tool, write_lines }
 import ./helpers/sessions { committed_values, play }
 
 table Concurrent | arguments: Str {
@@ -27,13 +27,7 @@ test "two commands at once act as if one ran after the other" (
 // Starts a run in which a client has committed its own name to a slot of page 0.
 fn run_with_commit(folder: Path, name: Str, slot: Slot) -> Simulation {
   var world = Simulation.start(folder).0
-  play(edit world, """
-    {name}: fetch 0
-    {name}: claim 0 {slot}
-    {name}: reserve 0 {name.size}
-    {name}: put 0 {slot} {name}
-    {name}: commit
-    """)
+  play(edit world, "{write_lines(name, 0, slot, name)}{name}: commit")
   world
 }
 
