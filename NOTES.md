@@ -10,8 +10,9 @@
    all. Kills and power cuts alone never get it refused.
 6. An edit that I sent, and that a kill kept me from committing, is listed as abandoned.
 7. However I rearrange my copy, every record in it stays the same.
-8. A commit that succeeds has my last attempted edit of every record since my previous commit, abort
-   or kill, and never a redo's different text in its place. Otherwise it commits nothing.
+8. A commit that succeeds has my last attempted edit of every record since my previous commit or
+   abort, unless I was killed in between, and never a redo's different text in its place. Otherwise it
+   commits nothing.
 9. Any text that fits in a record can be written, and reads back the same after any kill.
 10. An abandoned transaction stays listed, whole, until it's dismissed or its redo is committed.
     Whenever a kill falls, either that commit is kept and the transaction is off the list, or neither.
